@@ -1,0 +1,50 @@
+// The people who take part, and the rules about who can give to whom.
+import unicode
+
+// In whole units of the family's one currency.
+pub type Amount = Int where it >= 0
+
+// What someone is happy to spend, and to have spent on them. `most` is none if there's no limit.
+pub data Spending { least: Amount = 0, most: Amount? = none } where least <= (most else least)
+
+// Within one list of people, each household and each country has one spelling.
+pub data Person {
+  name: Text,
+  household: Text,
+  country: Text,
+  ships_abroad: Bool = false,
+  spending: Spending = Spending {},
+}
+
+// Two spellings of a name mean the same thing if they have the same key.
+pub fn key(name: Str) -> Text { unicode.name_key(tidy(name)) }
+
+// Removes the spaces around a text, and leaves one between its words.
+pub fn tidy(text: Str) -> Text { unicode.trim(text).words().list().join(" ") }
+
+pub spec fn Spending.has(self, amount: Int) -> Bool {
+  amount >= @least and amount <= (@most else amount)
+}
+
+// Returns the amounts that suit both, or none if no amount does.
+pub fn Spending.shared_with(self, other: Spending) -> Spending? {
+  claim every amount: Int {
+    (@has(amount) and other.has(amount)) == (result is some(both) and both.has(amount))
+  }
+
+  least = max(@least, other.least)
+  most = match (@most, other.most) {
+    (some(mine), some(theirs)) => some(min(mine, theirs))
+    else => @most else other.most
+  }
+
+  if most is some(limit) and limit < least { return none }
+  Spending { least, most }
+}
+
+// The rules that are never relaxed. Nobody can draw themselves, as they're in their own household.
+pub fn can_give(giver: Person, recipient: Person) -> Bool {
+  giver.household != recipient.household
+    and (giver.ships_abroad or giver.country == recipient.country)
+    and giver.spending.shared_with(recipient.spending) is not none
+}

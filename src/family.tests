@@ -1,0 +1,30 @@
+fn ada() -> Person {
+  Person { name: "Ada", household: "Okafor", country: "Nigeria" }
+}
+
+fn bo() -> Person { Person { name: "Bo", household: "Berg", country: "Nigeria" } }
+
+test "nobody gives within their household" {
+  expect can_give(ada(), bo())
+  expect not can_give(ada(), ada())
+  expect not can_give(ada(), Person { ..bo(), household: "Okafor" })
+}
+
+test "it's the giver who has to be able to ship abroad" {
+  abroad = Person { ..bo(), country: "Sweden", ships_abroad: true }
+  expect can_give(abroad, ada())
+  expect not can_give(ada(), abroad)
+}
+
+test "spending ranges have to overlap, if only at one amount" {
+  modest = Person { ..ada(), spending: Spending { least: 10, most: 20 } }
+  expect can_give(modest, Person { ..bo(), spending: Spending { least: 20 } })
+  expect not can_give(modest, Person { ..bo(), spending: Spending { least: 21 } })
+  expect modest.spending.shared_with(Spending { least: 15, most: 40 })
+    == Spending { least: 15, most: 20 }
+}
+
+test "case, spacing and the way an accent is typed don't make a new name" {
+  expect key("  ZOË   Berg ") == key("Zoe\u{308} Berg")
+  expect key("Zoë") != key("Zoe")
+}

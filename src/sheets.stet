@@ -1,0 +1,125 @@
+// Reads the spreadsheets that the organizer writes.
+import csv
+import ./family { Amount, Person, Spending }
+
+// `line` counts from 1.
+pub data Mistake { line: Int, message: Text }
+
+// A row's cells, tidied, by the name of their column.
+type Row { line: Int, cells: Map<Text, Text> }
+
+// A note's file is named after its giver, and most disks allow 255 bytes for that.
+const max_name_bytes = 251
+const not_in_file_names = `/\:*?"<>|`
+
+// Returns the people in order of their names, so the order of the rows doesn't matter.
+pub fn read_people(text: Str) -> List<Person> {
+  required = ["name", "household", "country", "ships_abroad"]
+  var people = List<Person>(), lines = Map<Text, Int>()
+  var households = Map<Text, Text>(), countries = Map<Text, Text>()
+  for row in read_rows(text, required, ["spend_min", "spend_max"]) {
+    name = row.name()
+    if lines.get(family.key(name)) is some(first) {
+      fail row.mistake("{name} is on line {first} too; give each person a name of their own")
+    }
+
+    lines[family.key(name)] = row.line
+    people.push(Person {
+      name,
+      household: first_spelling(edit households, row.filled("household")),
+      country: first_spelling(edit countries, row.filled("country")),
+      ships_abroad: row.yes_or_no("ships_abroad"),
+      spending: row.spending(),
+    })
+  }
+
+  if people.is_empty() {
+    fail Mistake { line: 1, message: "nobody is listed below the headings" }
+  }
+
+  people.sorted_by(person => family.key(person.name))
+}
+
+fn first_spelling(edit spellings: Map<Text, Text>, label: Str) -> Text {
+  spellings.get_or_insert(family.key(label), label)
+}
+
+// An unknown column is refused, since a misspelled one would silently drop a rule.
+fn read_rows(text: Str, required: [Str], optional: [Str]) -> List<Row> {
+  {
+    var reader = csv.named_reader(text, csv.guess_separator(text))
+    reader.rename_columns(heading => family.key(heading).replace(" ", "_"))
+    check_headings(reader.names, required, optional)
+
+    var rows = List<Row>()
+    while reader.next() {
+      var row = Row { line: reader.line, cells: Map() }
+      for at, column in reader.names { row.cells[column] = family.tidy(reader.row[at]) }
+      if row.cells.any((_, cell) => cell.chars.any(c => c.is_unsafe_to_print())) {
+        fail row.mistake("a cell has a control character in it")
+      }
+
+      if row.cells.any((_, cell) => not cell.is_empty()) { rows.push(row) }
+    }
+
+    rows
+  } catch csv.ParseError(e) {
+    fail Mistake { line: e.line, message: "{e.kind.message()}" }
+  }
+}
+
+fn check_headings(headings: [Text], required: [Str], optional: [Str]) {
+  for column in required {
+    if not headings.any(heading => heading == column) {
+      fail Mistake { line: 1, message: "there's no column called {column}" }
+    }
+  }
+
+  known = required + optional
+  for heading in headings {
+    if not known.has(heading) {
+      fail Mistake { line: 1, message: "the column \"{heading}\" isn't one of {known.join(", ")}" }
+    }
+  }
+}
+
+fn Row.mistake(self, message: Str) -> Mistake { Mistake { line: @line, message } }
+
+// Returns none if the cell is blank, or the sheet doesn't have that column.
+fn Row.cell(self, column: Str) -> Text? {
+  cell = try @cells.get(column)
+  if cell.is_empty() { none } else { cell }
+}
+
+fn Row.filled(self, column: Str) -> Text { @cell(column) else fail @mistake("{column} is blank") }
+
+fn Row.name(self) -> Text {
+  name = @filled("name")
+  if name.starts_with(".") or name.bytes.any(byte => not_in_file_names.bytes.has(byte)) {
+    fail @mistake("a name can't start with a dot or have any of {not_in_file_names} in it")
+  }
+
+  if name.size > max_name_bytes { fail @mistake("the name is too long to name a note's file") }
+  name
+}
+
+fn Row.yes_or_no(self, column: Str) -> Bool {
+  match @filled(column).lower_ascii() {
+    "yes" => true
+    "no" => false
+    else => fail @mistake("{column} has to be yes or no")
+  }
+}
+
+fn Row.amount(self, column: Str) -> Amount? {
+  digits = try @cell(column)
+  number = digits.parse_digits(10) else fail @mistake("{column} has to be a whole number, or blank")
+  Amount.of(number) else fail @mistake("{column} is too large")
+}
+
+fn Row.spending(self) -> Spending {
+  least = @amount("spend_min") else 0
+  most = @amount("spend_max")
+  if most is some(limit) and limit < least { fail @mistake("spend_min is above spend_max") }
+  Spending { least, most }
+}

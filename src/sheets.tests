@@ -1,0 +1,58 @@
+const headings = "name,household,country,ships_abroad,spend_min,spend_max\n"
+
+fn mistake_in(text: Str) -> Text {
+  _ = read_people(text) catch e { return "{e.line}: {e.message}" }
+  "none"
+}
+
+test "people are read in order of their names, with one spelling for each place" {
+  people = read_people("{headings}bo, The  Bergs ,Sweden,YES,10,25\nAda,the bergs,SWEDEN,no,,\n")
+  expect people == [
+    Person { name: "Ada", household: "The Bergs", country: "Sweden" },
+    Person {
+      name: "bo",
+      household: "The Bergs",
+      country: "Sweden",
+      ships_abroad: true,
+      spending: Spending { least: 10, most: 25 },
+    },
+  ]
+}
+
+test "a spreadsheet's export is read, with its semicolons and empty rows" {
+  text = "\u{feff}Country;Name;Ships abroad;Household\r\nPeru;Berg, Bo;no;B\r\n;;;\r\n"
+  expect read_people(text) == [Person { name: "Berg, Bo", household: "B", country: "Peru" }]
+}
+
+test "a mistake in a row is reported with its line" {
+  for (row, message) in [
+    ("ADA,B,Peru,no,,", "ADA is on line 2 too; give each person a name of their own"),
+    ("Bo,,Peru,no,,", "household is blank"),
+    ("Bo,B,Peru,maybe,,", "ships_abroad has to be yes or no"),
+    ("Bo,B,Peru,no,-1,", "spend_min has to be a whole number, or blank"),
+    ("Bo,B,Peru,no,,9.50", "spend_max has to be a whole number, or blank"),
+    ("Bo,B,Peru,no,21,20", "spend_min is above spend_max"),
+    ("../Bo,B,Peru,no,,", `a name can't start with a dot or have any of /\:*?"<>| in it`),
+    ("Bo\u{1b},B,Peru,no,,", "a cell has a control character in it"),
+    ("\"Bo,B,Peru,no,,", "a quote isn't closed"),
+  ] {
+    expect mistake_in("{headings}Ada,A,Peru,no,,\n{row}\n") == "3: {message}"
+  }
+
+  expect mistake_in("{headings}{"x".repeat(252)},A,Peru,no,,")
+    == "2: the name is too long to name a note's file"
+}
+
+test "a missing or misspelled column is refused, and so is an empty list" {
+  expect mistake_in("") == "1: there's no column called name"
+  expect mistake_in("name,household,country\n") == "1: there's no column called ships_abroad"
+  expect mistake_in(headings.replace("spend_max", "max")).starts_with("1: the column \"max\" isn't")
+  expect mistake_in(headings) == "1: nobody is listed below the headings"
+}
+
+test "a damaged list is read or refused, and never crashes" (position: u16, new_byte: u8?) {
+  var input = copy "{headings}Ada,A,Peru,no,5,20\n\"Bo\",B,Peru,yes,,\n".bytes
+  at = Int(position) % input.size
+  if new_byte is some(byte) { input[at] = byte } else { input.truncate(at) }
+  _ = mistake_in(input.utf8_lossy())
+}

@@ -1,0 +1,90 @@
+// Pairs each of n givers with their own one of n recipients. Both are numbered from 0.
+//
+// `options[giver]` lists the recipients that a giver may have. A matching lists the recipient that
+// each giver does have.
+import graph
+import random
+
+// The givers can only give to these recipients, and outnumber them.
+pub data Shortage { givers: List<Int>, recipients: List<Int> }
+
+// In a family of forty, each step of `pick` moves a few givers, so this moves each hundreds of
+// times.
+const steps_per_giver = 100
+
+pub fn options_where(count: Size, is_allowed: fn(Int, Int) -> Bool) -> List<List<Int>> {
+  List.filled_by(count, giver => {
+    List.filled_by(count, recipient => recipient).filter(recipient => is_allowed(giver, recipient))
+  })
+}
+
+// Returns none if there's a matching. Otherwise it names every giver that some best attempt would
+// leave out, so the answer depends only on the options, and shows all of the trouble at once.
+pub fn find_shortage(options: [List<Int>]) -> Shortage? {
+  attempt = cheapest(options, (_, _) => false)
+  left_out = List
+    .filled_by(options.size, giver => giver)
+    .filter(giver => not options[giver].has(attempt[giver]))
+  if left_out.is_empty() { return none }
+
+  // Someone who's left out could take another giver's recipient, and leave that giver out instead.
+  giver_of = inverse(attempt)
+  givers = graph.reachable(left_out, giver => options[giver].map(wanted => giver_of[wanted]))
+  var recipients = Set<Int>()
+  for giver in givers { recipients.extend(options[giver]) }
+
+  Shortage { givers: givers.keys().sorted(), recipients: recipients.keys().sorted() }
+}
+
+// Returns a random matching. There has to be one.
+//
+// It starts from any matching and keeps passing recipients around random circles of givers. Each
+// such step is as likely as the one that undoes it, so every matching tends to the same chance.
+pub fn pick(options: [List<Int>], edit rng: random.Rng) -> List<Int> {
+  var matching = cheapest(options, (_, _) => false)
+  var giver_of = inverse(matching)
+  for _ in 0..steps_per_giver * options.size {
+    for (giver, recipient) in random_circle(options, giver_of, edit rng) {
+      matching[giver] = recipient
+      giver_of[recipient] = giver
+    }
+  }
+
+  matching
+}
+
+// Each giver asks for a random recipient, whose present giver asks next, until the turn comes back
+// to someone. Returns the givers on that circle, each with the recipient that they asked for.
+fn random_circle(options: [List<Int>], giver_of: [Int], edit rng: random.Rng) -> List<(Int, Int)> {
+  var asked = List<(Int, Int)>(), giver = rng.below(options.size)
+  loop {
+    if asked.find_where(request => request.0 == giver) is some(start) {
+      return asked.split_off(start)
+    }
+
+    recipient = rng.choice(options[giver]) else panic("in a matching, every giver has an option")
+    asked.push((giver, recipient))
+    giver = giver_of[recipient]
+  }
+}
+
+// Gives everyone their own recipient, with as few pairs from outside the options as possible, and
+// then as few unwanted ones.
+fn cheapest(options: [List<Int>], is_unwanted: fn(Int, Int) -> Bool) -> List<Int> {
+  count = options.size
+  var costs = List.filled(count * count, u32(count + 1))
+  for giver, recipients in options {
+    for recipient in recipients {
+      costs[giver * count + recipient] = if is_unwanted(giver, recipient) { 1 } else { 0 }
+    }
+  }
+
+  graph.min_cost_assignment(count, count, costs)
+    .map(column => Int(column else panic("in a square, every row gets a column")))
+}
+
+fn inverse(matching: [Int]) -> List<Int> {
+  var giver_of = List.filled(matching.size, 0)
+  for giver, recipient in matching { giver_of[recipient] = giver }
+  giver_of
+}

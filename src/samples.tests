@@ -1,0 +1,33 @@
+// Families for the tests.
+import random
+import ./family { Person, Spending }
+
+// Each letter is a person, and each word is a household. They all live in Peru.
+pub fn households(words: Str) -> List<Person> {
+  var people = List<Person>()
+  for word in words.words() {
+    for letter in word.chars {
+      people.push(Person { name: "{letter}", household: word, country: "Peru" })
+    }
+  }
+
+  people
+}
+
+// Someone whose household, country and limits often clash with other people's.
+pub fn random_person(name: Str, edit rng: random.Rng) -> Person {
+  least = rng.below(4) * 10
+  Person {
+    name,
+    household: "house {rng.below(8)}",
+    country: if rng.chance(0.75) { "Peru" } else { "Sweden" },
+    ships_abroad: rng.chance(0.6),
+    spending: if rng.chance(0.3) { Spending { least, most: least + 10 } } else { Spending {} },
+  }
+}
+
+pub fn random_family(names: Str, edit rng: random.Rng) -> List<Person> {
+  var people = List<Person>()
+  for letter in names.chars { people.push(random_person("{letter}", edit rng)) }
+  people
+}

@@ -1,0 +1,49 @@
+import random
+import ./family { Person }
+import ./samples
+
+test "a note says who, where and how much" {
+  ada = Person {
+    name: "Ada",
+    household: "Okafor",
+    country: "Nigeria",
+    ships_abroad: true,
+    spending: Spending { least: 10, most: 30 },
+  }
+
+  bo = Person {
+    ..ada,
+    name: "Bo",
+    household: "Berg",
+    country: "Sweden",
+    spending: Spending { least: 20 },
+  }
+
+  var rng = random.new(1)
+  expect all(draws.draw(2027, "EUR", [ada, bo], edit rng))[0].trim_end() == """
+    Family gift draw 2027
+    This note is for Ada only.
+
+    You are giving a present to Bo (Berg).
+    It has to be shipped abroad, to Sweden.
+    Spend 20 to 30 EUR.
+    """
+}
+
+test "each note has its own giver's recipient, and all are the same size" (seed: Int) {
+  var people = samples.households("AB CD E F"), rng = random.new(seed)
+  people[0].name = "Åsa".repeat(60)
+  draw = draws.draw(2027, none, people, edit rng)
+  texts = all(draw)
+  for giver, text in texts {
+    expect text.size == texts[0].size
+    expect text.contains("for {people[giver].name} only")
+    expect text.contains("present to {people[draw.assignment_of(giver).recipient].name} (")
+    expect not text.contains("abroad")
+  }
+}
+
+expect spending_advice(Spending {}, "EUR") == "Spend what you like."
+expect spending_advice(Spending { least: 5 }, "EUR") == "Spend at least 5 EUR."
+expect spending_advice(Spending { most: 5 }, none) == "Spend up to 5."
+expect spending_advice(Spending { least: 5, most: 5 }, none) == "Spend 5."

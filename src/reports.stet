@@ -1,0 +1,50 @@
+// What the organizer is shown. The organizer takes part too, so none of it may give away a pairing.
+import unicode/wrapping
+import ./draws { Draw, NoDraw }
+import ./family { Person }
+
+const width = 96.0
+
+pub fn summary(draw: Draw) -> Text {
+  households = draw.people.group_by(person => person.household)
+  countries = Set.of(draw.people.map(person => person.country))
+  var text = "Gift draw {draw.year}: {draw.people.size} people, {households.size} households, "
+    + "{countries.size.with_noun("country", "countries")}.\n"
+
+  // A misspelled household would count as a new one, and here that's easy to spot.
+  for household in households.keys().sorted_by(name => family.key(name)) {
+    members = households.get(household) else panic("that's one of its keys")
+    text += "  {household}: {members.map(person => person.name).join(", ")}\n"
+  }
+
+  text
+}
+
+pub fn no_draw(problem: NoDraw, people: [Person]) -> Text {
+  var text = "No draw is possible.\n"
+  text += match problem.givers.size {
+    1 => "This giver has no possible recipient:\n"
+    count => "These {count} givers have {possible(problem.recipients.size)} among them:\n"
+  }
+
+  text += name_list(problem.givers)
+
+  others = people.map(person => person.name).filter(name => not problem.recipients.has(name))
+  if others.size < problem.recipients.size {
+    text += "None of them can give to:\n{name_list(others)}"
+  } else if not problem.recipients.is_empty() {
+    text += "They can only give to:\n{name_list(problem.recipients)}"
+  }
+
+  text + "Look at their households, their spending ranges and who can ship abroad.\n"
+}
+
+fn possible(count: Int) -> Text {
+  if count == 0 { return "no possible recipient" }
+  "only {count.with_noun("possible recipient", "possible recipients")}"
+}
+
+fn name_list(names: [Text]) -> Text {
+  rows = wrapping.at_spaces(names.join(", "), width, word => F64(word.char_count()))
+  rows.map(row => "  {row}\n").join("")
+}

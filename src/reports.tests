@@ -1,0 +1,38 @@
+import random
+import ./samples { households }
+
+fn report_for(people: [Person]) -> Text {
+  var rng = random.new(1)
+  summary(draws.draw(2027, none, people, edit rng) catch e { return no_draw(e, people) })
+}
+
+test "the summary lists the households, and is the same however the draw falls" (seed: Int) {
+  var rng = random.new(seed)
+  expect summary(draws.draw(2027, none, households("E CD AB"), edit rng)) == """
+    Gift draw 2027: 5 people, 3 households, 1 country.
+      AB: A, B
+      CD: C, D
+      E: E
+
+    """
+}
+
+test "a report names the givers and their few recipients" {
+  expect report_for(households("ABC D E")) == """
+    No draw is possible.
+    These 3 givers have only 2 possible recipients among them:
+      A, B, C
+    They can only give to:
+      D, E
+    Look at their households, their spending ranges and who can ship abroad.
+
+    """
+  expect report_for(households("A")).contains("This giver has no possible recipient:\n  A\nLook")
+  expect report_for(households("AB")).contains("These 2 givers have no possible recipient among")
+}
+
+test "a report points out someone whom nobody can reach" {
+  var people = households("A B C D")
+  people[3] = Person { ..people[3], country: "Sweden", ships_abroad: true }
+  expect report_for(people).contains("  A, B, C, D\nNone of them can give to:\n  D\n")
+}

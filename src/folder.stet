@@ -1,0 +1,70 @@
+// The family's folder:
+//
+//     people.csv            written by the organizer
+//     2027/draw.sealed      the draw, in a form that can't be read at a glance
+//     2027/notes/Ada.txt    a note for each giver
+import bytes
+import io
+import ./draws { Draw, Year }
+import ./family { Person }
+import ./notes
+import ./sheets
+
+pub data BadFile { message: Text }
+
+// Other runs wait until this is dropped.
+pub type Folder { path: Path, _lock: io.Lock }
+
+pub fn open(take path: Path) -> Folder {
+  lock = io.lock("{path}/")
+  Folder { path, _lock: lock }
+}
+
+pub fn Folder.people(self) -> List<Person> {
+  sheets.read_people(io.read_text("{@path}/people.csv")) catch sheets.Mistake(e) {
+    fail BadFile { message: "people.csv, line {e.line}: {e.message}" }
+  }
+}
+
+// The years that have been drawn here, oldest first.
+fn Folder.years(self) -> List<Year> {
+  var years = List<Year>()
+  for name in io.list_names(@path) {
+    year = Year.of(name.parse_digits(10) else continue) else continue
+    if name != "{year}" or io.stat("{@path}/{year}")?.kind != :folder { continue }
+    if io.exists(@draw_file(year)) { years.push(year) }
+  }
+
+  years.sorted()
+}
+
+pub fn Folder.latest_draw(self) -> Draw? { @load(try @years().last()) }
+
+fn Folder.load(self, year: Year) -> Draw {
+  draw = bytes.try_decode<Draw>(io.read(@draw_file(year)))
+    else fail BadFile { message: "{year}/draw.sealed is damaged; put back a copy of it" }
+  if draw.year != year {
+    fail BadFile { message: "{year}/draw.sealed is the draw of {draw.year}" }
+  }
+
+  draw
+}
+
+pub fn Folder.save(self, draw: Draw) {
+  io.make_private_folders("{@path}/{draw.year}")
+  io.save_private(@draw_file(draw.year), bytes.encode(draw))
+}
+
+// Save the draw first, so that nobody can be sent a note from a draw that was lost.
+pub fn Folder.write_notes(self, draw: Draw) {
+  io.make_private_folders("{@path}/{draw.year}/notes")
+  for giver, text in notes.all(draw) {
+    io.save_private(@note_file(draw.year, draw.people[giver]), text)
+  }
+}
+
+fn Folder.draw_file(self, year: Year) -> Path { "{@path}/{year}/draw.sealed" }
+
+fn Folder.note_file(self, year: Year, giver: Person) -> Path {
+  "{@path}/{year}/notes/{giver.name}.txt"
+}

@@ -36,6 +36,48 @@ pub fn find_shortage(options: [List<Int>]) -> Shortage? {
   Shortage { givers: givers.keys().sorted(), recipients: recipients.keys().sorted() }
 }
 
+// Removes options, so that the matchings that are left are just those with the fewest unwanted
+// pairs. There has to be a matching. A later call chooses only among what an earlier one left, so
+// call this first for what matters most.
+pub fn avoid(edit options: List<List<Int>>, is_unwanted: fn(Int, Int) -> Bool) {
+  best = cheapest(options, is_unwanted)
+  extra_costs = List.filled_by(options.size, giver => {
+    now = cost(is_unwanted(giver, best[giver]))
+    options[giver].map(recipient => cost(is_unwanted(giver, recipient)) - now)
+  })
+
+  // Any other matching is `best` with recipients passed around some circles of givers. These are
+  // shortest distances along such moves, by Bellman-Ford, which ends because no circle saves
+  // anything. A circle costs nothing exactly if each of its moves is on a shortest path.
+  var distances = List.filled(options.size, 0), is_settled = false
+  while not is_settled {
+    is_settled = true
+    for giver, recipients in options {
+      for at, recipient in recipients {
+        distance = distances[best[giver]] + extra_costs[giver][at]
+        if distance < distances[recipient] {
+          distances[recipient] = distance
+          is_settled = false
+        }
+      }
+    }
+  }
+
+  for giver in 0..options.size {
+    var kept = List<Int>()
+    for at, recipient in options[giver] {
+      distance = distances[best[giver]] + extra_costs[giver][at]
+      if distance == distances[recipient] { kept.push(recipient) }
+    }
+
+    options[giver] = kept
+  }
+}
+
+fn cost(is_unwanted: Bool) -> Int {
+  if is_unwanted { 1 } else { 0 }
+}
+
 // Returns a random matching. There has to be one.
 //
 // It starts from any matching and keeps passing recipients around random circles of givers. Each
@@ -75,7 +117,7 @@ fn cheapest(options: [List<Int>], is_unwanted: fn(Int, Int) -> Bool) -> List<Int
   var costs = List.filled(count * count, u32(count + 1))
   for giver, recipients in options {
     for recipient in recipients {
-      costs[giver * count + recipient] = if is_unwanted(giver, recipient) { 1 } else { 0 }
+      costs[giver * count + recipient] = u32(cost(is_unwanted(giver, recipient)))
     }
   }
 

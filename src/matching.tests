@@ -35,6 +35,30 @@ test "and so do six" (seed: Int) {
   check_options(options_of(6, rng.below(1 << 36)), seed)
 }
 
+test "avoiding some pairs leaves all of the best matchings, and no others" (seed: Int) {
+  var rng = random.new(seed)
+  var options = options_of(5, rng.below(1 << 25) | rng.below(1 << 25))
+  var expected = all_matchings(options)
+  if expected.is_empty() { return }
+
+  for _ in 0..3 {
+    unwanted = rng.below(1 << 25) | rng.below(1 << 25)
+    fewest = expected.map(order => count_in(unwanted, order)).min()
+    expected.retain(order => count_in(unwanted, order) == fewest)
+    avoid(edit options, (giver, recipient) => has_bit(unwanted, giver * 5 + recipient))
+    expect all_matchings(options) == expected
+  }
+}
+
+fn count_in(grid: Int, order: [Int]) -> Int {
+  var count = 0
+  for giver, recipient in order {
+    if has_bit(grid, giver * order.size + recipient) { count += 1 }
+  }
+
+  count
+}
+
 test "a shortage names all who compete for too few recipients, and nobody else" {
   expect find_shortage([[0], [0], [0], [0, 1, 2, 3, 4], []])
     == Shortage { givers: [0, 1, 2, 4], recipients: [0] }

@@ -5,3 +5,4 @@ limits src/main.stet
   may edit $1
   only src/folder may use files
   only src/notes may use src/draws.Draw.assignment_of
+  only src/folder may use src/draws.Draw.gifts

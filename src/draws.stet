@@ -2,9 +2,8 @@
 import bytes { Bytes }
 import random
 import ./family { Person }
+import ./history { Gift, Year }
 import ./matching
-
-pub type Year = Int where 1 <= it <= 9999
 
 // `recipient` is a position in the draw's list of people.
 pub data Assignment { recipient: Size }
@@ -13,7 +12,9 @@ pub type Draw {
   pub readonly year: Year,
   pub readonly currency: Text?,
   pub readonly people: List<Person>,
-  assignments: List<Assignment>,  // One for each person, in the same order.
+  pub readonly earlier_years: List<Year>,  // The years whose pairings were known, oldest first.
+  pub readonly newest_repeat: Year?,       // No pairing from a later year than this is repeated.
+  assignments: List<Assignment>,           // One for each person, in the same order.
 }
   claim is_exchange(@people, @assignments)
 
@@ -34,8 +35,16 @@ fn is_exchange(people: [Person], assignments: [Assignment]) -> Bool {
     })
 }
 
-pub fn draw(year: Year, take currency: Text?, people: [Person], edit rng: random.Rng) -> Draw {
-  options = matching.options_where(people.size, (giver, recipient) => {
+// It repeats as few pairings as it can from the newest year in `past`, then as few from the year
+// before, and so on. Among the draws that do that equally well, it picks one at random.
+pub fn draw(
+  year: Year,
+  take currency: Text?,
+  people: [Person],
+  past: [Gift],
+  edit rng: random.Rng,
+) -> Draw {
+  var options = matching.options_where(people.size, (giver, recipient) => {
     family.can_give(people[giver], people[recipient])
   })
 
@@ -46,9 +55,24 @@ pub fn draw(year: Year, take currency: Text?, people: [Person], edit rng: random
     }
   }
 
-  assignments = matching.pick(options, edit rng).map(recipient => Assignment { recipient })
+  last_paired = history.last_paired(past, people)
+  earlier_years = history.years(past)
+  for _, earlier in reverse earlier_years {
+    matching.avoid(
+      edit options,
+      (giver, recipient) => last_paired.get((giver, recipient)) == earlier,
+    )
+  }
+
+  recipients = matching.pick(options, edit rng)
+  newest_repeat = last_paired
+    .filter_map((pair, earlier) => {
+      if recipients[pair.0] == pair.1 { some(earlier) } else { none }
+    })
+    .max()
+  assignments = recipients.map(recipient => Assignment { recipient })
   if not is_exchange(people, assignments) { panic("the search broke a rule") }
-  Draw { year, currency, people, assignments }
+  Draw { year, currency, people, earlier_years, newest_repeat, assignments }
 }
 
 // This gives away a secret, so it's only for the giver's own note.
@@ -56,4 +80,13 @@ pub fn Draw.assignment_of(self, giver: Size) -> Assignment {
   require giver < @people.size
 
   @assignments[giver]
+}
+
+// This gives away every secret, so it's only for the history of a later year's draw.
+pub fn Draw.gifts(self) -> List<Gift> {
+  List.filled_by(@people.size, giver => Gift {
+    year: @year,
+    giver: @people[giver].name,
+    recipient: @people[@assignments[giver].recipient].name,
+  })
 }

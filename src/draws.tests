@@ -18,10 +18,32 @@ fn model_draws(people: [Person]) -> List<List<Int>> {
 
 fn Draw.order(self) -> List<Int> { @assignments.map(assignment => Int(assignment.recipient)) }
 
-test "a draw is found if there is one, and otherwise the shortage is real" (seed: Int) {
+// How many pairings were last made in each year, newest year first. A smaller list is better.
+fn model_repeats(pairs: [(Text, Text)], past: [Gift]) -> List<Int> {
+  [2026, 2025, 2024].map(year => pairs.count(pair => {
+    past.filter(gift => (gift.giver, gift.recipient) == pair).map(gift => gift.year).max() == year
+  }))
+}
+
+fn named_pairs(people: [Person], order: [Int]) -> List<(Text, Text)> {
+  List.filled_by(people.size, giver => (people[giver].name, people[order[giver]].name))
+}
+
+fn random_past(edit rng: random.Rng) -> List<Gift> {
+  var past = List<Gift>()
+  for _ in 0..rng.below(60) {
+    (giver, recipient) = (Char(u8('A' + rng.below(8))), Char(u8('A' + rng.below(8))))
+    past.push(Gift { year: 2024 + rng.below(3), giver: "{giver}", recipient: "{recipient}" })
+  }
+
+  past
+}
+
+test "the best draw is found if there is one, and otherwise the shortage is real" (seed: Int) {
   var rng = random.new(seed)
   people = samples.random_family("ABCDEF"[..1 + rng.below(6)], edit rng)
-  drawn = draw(2027, none, people, edit rng) catch no_draw {
+  past = random_past(edit rng)
+  drawn = draw(2027, none, people, past, edit rng) catch no_draw {
     expect model_draws(people).is_empty()
     givers = people.filter(person => no_draw.givers.has(person.name))
     reached = people.filter(person => givers.any(giver => model_allows(giver, person)))
@@ -30,12 +52,26 @@ test "a draw is found if there is one, and otherwise the shortage is real" (seed
     return
   }
 
-  expect model_draws(people).has(drawn.order())
+  possible = model_draws(people)
+  expect possible.has(drawn.order())
+  repeats = model_repeats(named_pairs(people, drawn.order()), past)
+  expect repeats == possible.map(order => model_repeats(named_pairs(people, order), past)).min()
+  expect drawn.newest_repeat == repeats.find_where(count => count > 0).map(age => 2026 - age)
+}
+
+test "three repeats from an old year come before one from a newer year" (seed: Int) {
+  var rng = random.new(seed)
+  past = [(2026, "A", "B"), (2020, "A", "C"), (2020, "C", "B"), (2020, "B", "A")].map(
+    ((year, giver, recipient)) => Gift { year, giver, recipient }
+  )
+  drawn = draw(2027, none, households("A B C"), past, edit rng)
+  expect drawn.order() == [2, 0, 1]
+  expect drawn.newest_repeat == 2020
 }
 
 test "a household of more than half the family is named" {
   var rng = random.new(1)
-  expect draw(2027, none, households("ABC D E"), edit rng) fails NoDraw {
+  expect draw(2027, none, households("ABC D E"), [], edit rng) fails NoDraw {
     givers: ["A", "B", "C"],
     recipients: ["D", "E"],
   }

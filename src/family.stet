@@ -19,6 +19,13 @@ pub data Person {
 // Two spellings of a name mean the same thing if they have the same key.
 pub fn key(name: Str) -> Text { unicode.name_key(tidy(name)) }
 
+// Each person's position in the list, by the key of their name.
+pub fn positions(people: [Person]) -> Map<Text, Size> {
+  var by_key = Map<Text, Size>()
+  for position, person in people { by_key[key(person.name)] = position }
+  by_key
+}
+
 // Removes the spaces around a text, and leaves one between its words.
 pub fn tidy(text: Str) -> Text { unicode.trim(text).words().list().join(" ") }
 

@@ -1,12 +1,14 @@
 // The family's folder:
 //
 //     people.csv            written by the organizer
+//     history.csv           written by the organizer, if there were draws before this program
 //     2027/draw.sealed      the draw, in a form that can't be read at a glance
 //     2027/notes/Ada.txt    a note for each giver
 import bytes
 import io
-import ./draws { Draw, Year }
+import ./draws { Draw }
 import ./family { Person }
+import ./history { Gift, Year }
 import ./notes
 import ./sheets
 
@@ -24,6 +26,22 @@ pub fn Folder.people(self) -> List<Person> {
   sheets.read_people(io.read_text("{@path}/people.csv")) catch sheets.Mistake(e) {
     fail BadFile { message: "people.csv, line {e.line}: {e.message}" }
   }
+}
+
+// The pairings from before `year`, both those in history.csv and those that were drawn here.
+pub fn Folder.past(self, year: Year) -> List<Gift> {
+  var gifts = List<Gift>()
+  if io.exists("{@path}/history.csv") {
+    gifts = sheets.read_history(io.read_text("{@path}/history.csv"), year) catch sheets.Mistake(e) {
+      fail BadFile { message: "history.csv, line {e.line}: {e.message}" }
+    }
+  }
+
+  for earlier in @years() {
+    if earlier < year { gifts += @load(earlier).gifts() }
+  }
+
+  gifts
 }
 
 // The years that have been drawn here, oldest first.

@@ -2,12 +2,14 @@ import cli
 import io
 import random
 import system
-import ./draws { Draw, Year }
+import ./draws { Draw }
 import ./folder { Folder }
+import ./history { Year }
 import ./reports
 
 // Draws secret gift assignments for a family. FOLDER holds people.csv, whose columns are name,
-// household, country, ships_abroad (yes or no) and, if you like, spend_min and spend_max.
+// household, country, ships_abroad (yes or no) and, if you like, spend_min and spend_max. It may
+// also hold history.csv, whose columns are year, giver and recipient.
 type Command =
   | draw(folder: cli.File, year: Year, DrawOptions)  // draw a year, and write a note for each giver
   | status(folder: cli.File)                         // show the summary of the latest draw
@@ -41,12 +43,13 @@ fn draw_year(home: Folder, year: Year, currency: Text?) -> Text {
     return "{year} is already drawn, and stays as it is.\n{publish(home, latest)}"
   }
 
+  past = home.past(year)
   var rng = new_rng()
-  drawn = draws.draw(year, currency, people, edit rng) catch e {
+  drawn = draws.draw(year, currency, people, past, edit rng) catch e {
     fail Failure.no_draw(reports.no_draw(e, people))
   }
 
-  publish(home, drawn)
+  reports.absent(history.absent(past, people)) + publish(home, drawn)
 }
 
 // Saves the draw, writes its notes and returns what to tell the organizer.

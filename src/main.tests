@@ -95,3 +95,24 @@ test "whatever fails, a draw is made whole or not at all" with scenarios {
 test "two draws at once act as if one ran after the other" with scenarios {
   with_family("A B", () => check_concurrent("draw f 2027", "draw f 2027 --currency EUR"))
 }
+
+test "history.csv and this program's own draws are avoided, oldest giving way first"
+    with scenarios {
+  with_family("A B C", () => {
+    write_file("f/history.csv", "year,giver,recipient\n2026,a,b\n2026,Zed,A\n")
+    first = succeed("draw f 2027")
+    expect first.starts_with(
+      "In earlier years but not in people.csv (check the spelling):\n  Zed\n"
+    )
+    expect first.contains("Nothing is repeated from 2026.\nSend")
+    expect recipients_of("ABC") == "CAB"
+
+    expect succeed("draw f 2028")
+      .contains("Nothing is repeated from 2027.\nHistory had to be relaxed for 2026.\n")
+    expect recipients_of("ABC", 2028) == "BCA"
+
+    write_file("f/history.csv", "year,giver,recipient\n2030,A,B\n")
+    expect run_command("draw f 2029")
+      == refusal("history.csv, line 2: 2030 isn't before 2029, the year of this draw")
+  })
+}

@@ -20,7 +20,7 @@ test "a note says who, where and how much" {
   }
 
   var rng = random.new(1)
-  expect all(draws.draw(2027, "EUR", [ada, bo], edit rng))[0].trim_end() == """
+  expect all(draws.draw(2027, "EUR", [ada, bo], [], edit rng))[0].trim_end() == """
     Family gift draw 2027
     This note is for Ada only.
 
@@ -33,7 +33,7 @@ test "a note says who, where and how much" {
 test "each note has its own giver's recipient, and all are the same size" (seed: Int) {
   var people = samples.households("AB CD E F"), rng = random.new(seed)
   people[0].name = "Åsa".repeat(60)
-  draw = draws.draw(2027, none, people, edit rng)
+  draw = draws.draw(2027, none, people, [], edit rng)
   texts = all(draw)
   for giver, text in texts {
     expect text.size == texts[0].size

@@ -2,6 +2,7 @@
 import unicode/wrapping
 import ./draws { Draw, NoDraw }
 import ./family { Person }
+import ./history { Year }
 
 const width = 96.0
 
@@ -17,7 +18,28 @@ pub fn summary(draw: Draw) -> Text {
     text += "  {household}: {members.map(person => person.name).join(", ")}\n"
   }
 
+  text + history_lines(draw.earlier_years, draw.newest_repeat)
+}
+
+// This doesn't count the repeats, which would help to tell which they are.
+fn history_lines(years: [Year], newest_repeat: Year?) -> Text {
+  relaxed = years.filter(year => newest_repeat is some(newest) and year <= newest)
+  avoided = years.filter(year => not relaxed.has(year))
+  var text = ""
+  if not avoided.is_empty() { text += "Nothing is repeated from {year_list(avoided)}.\n" }
+  if not relaxed.is_empty() {
+    text += "History had to be relaxed for {year_list(relaxed)}.\n"
+  }
+
   text
+}
+
+fn year_list(years: [Year]) -> Text { years.map(year => "{year}").join(", ") }
+
+// A name that's spelled differently this year would lose its history without a word.
+pub fn absent(names: [Text]) -> Text {
+  if names.is_empty() { return "" }
+  "In earlier years but not in people.csv (check the spelling):\n{name_list(names)}"
 }
 
 pub fn no_draw(problem: NoDraw, people: [Person]) -> Text {

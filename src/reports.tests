@@ -3,12 +3,12 @@ import ./samples { households }
 
 fn report_for(people: [Person]) -> Text {
   var rng = random.new(1)
-  summary(draws.draw(2027, none, people, edit rng) catch e { return no_draw(e, people) })
+  summary(draws.draw(2027, none, people, [], edit rng) catch e { return no_draw(e, people) })
 }
 
 test "the summary lists the households, and is the same however the draw falls" (seed: Int) {
   var rng = random.new(seed)
-  expect summary(draws.draw(2027, none, households("E CD AB"), edit rng)) == """
+  expect summary(draws.draw(2027, none, households("E CD AB"), [], edit rng)) == """
     Gift draw 2027: 5 people, 3 households, 1 country.
       AB: A, B
       CD: C, D

@@ -1,6 +1,7 @@
 // Reads the spreadsheets that the organizer writes.
 import csv
 import ./family { Amount, Person, Spending }
+import ./history { Gift, Year }
 
 // `line` counts from 1.
 pub data Mistake { line: Int, message: Text }
@@ -38,6 +39,21 @@ pub fn read_people(text: Str) -> List<Person> {
   }
 
   people.sorted_by(person => family.key(person.name))
+}
+
+// `drawing` is the year that this is the history of.
+pub fn read_history(text: Str, drawing: Year) -> List<Gift> {
+  var gifts = List<Gift>()
+  for row in read_rows(text, ["year", "giver", "recipient"], []) {
+    year = row.year()
+    if year >= drawing {
+      fail row.mistake("{year} isn't before {drawing}, the year of this draw")
+    }
+
+    gifts.push(Gift { year, giver: row.filled("giver"), recipient: row.filled("recipient") })
+  }
+
+  gifts
 }
 
 fn first_spelling(edit spellings: Map<Text, Text>, label: Str) -> Text {
@@ -109,6 +125,14 @@ fn Row.yes_or_no(self, column: Str) -> Bool {
     "no" => false
     else => fail @mistake("{column} has to be yes or no")
   }
+}
+
+fn Row.year(self) -> Year {
+  if @filled("year").parse_digits(10) is some(number) and Year.of(number) is some(year) {
+    return year
+  }
+
+  fail @mistake("year has to be a year, such as 2026")
 }
 
 fn Row.amount(self, column: Str) -> Amount? {

@@ -56,3 +56,16 @@ test "a damaged list is read or refused, and never crashes" (position: u16, new_
   if new_byte is some(byte) { input[at] = byte } else { input.truncate(at) }
   _ = mistake_in(input.utf8_lossy())
 }
+
+test "history has to be from earlier years" {
+  expect read_history("year,giver,recipient\n2026, Ada ,Bo\n", 2027)
+    == [Gift { year: 2026, giver: "Ada", recipient: "Bo" }]
+  for (row, message) in [
+    ("2027,Ada,Bo", "2027 isn't before 2027, the year of this draw"),
+    ("26,Ada,Bo", "year has to be a year, such as 2026"),
+    ("2026,Ada,", "recipient is blank"),
+  ] {
+    expect read_history("year,giver,recipient\n{row}", 2027) fails e
+      and e == Mistake { line: 2, message }
+  }
+}

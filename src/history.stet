@@ -1,0 +1,46 @@
+// Who gave to whom in earlier years.
+import ./family { Person }
+
+// A year has four digits, so that 26 can't be taken for one that's older than 2025.
+pub type Year = Int where 1000 <= it <= 9999
+pub data Gift { year: Year, giver: Text, recipient: Text }
+
+// For a giver and a recipient, by their positions in `people`, the last year that they were paired.
+pub fn last_paired(gifts: [Gift], people: [Person]) -> Map<(Int, Int), Year> {
+  positions = family.positions(people)
+  var last = Map<(Int, Int), Year>()
+  for gift in gifts {
+    giver = positions.get(family.key(gift.giver)) else continue
+    recipient = positions.get(family.key(gift.recipient)) else continue
+    edit year = last.get_or_insert((giver, recipient), gift.year)
+    year = max(year, gift.year)
+  }
+
+  last
+}
+
+// Oldest first.
+pub fn years(gifts: [Gift]) -> List<Year> { Set.of(gifts.map(gift => gift.year)).keys().sorted() }
+
+// The names from earlier years that aren't among `people`. They're sorted, which hides the pairs.
+pub fn absent(gifts: [Gift], people: [Person]) -> List<Text> {
+  positions = family.positions(people)
+  var names = gifts.map(gift => gift.giver) + gifts.map(gift => gift.recipient)
+  names.retain(name => not positions.has(family.key(name)))
+  names.sort_by(name => (family.key(name), name))
+  names.dedup_by(name => family.key(name))
+  names
+}
+
+test "history is matched to people by name, and a pair counts for its latest year" {
+  people = ["Ada", "Bo"].map(name => Person { name, household: name, country: "Peru" })
+  gifts = [
+    Gift { year: 2025, giver: "ADA", recipient: "bo" },
+    Gift { year: 2021, giver: "Ada", recipient: "Bo" },
+    Gift { year: 2021, giver: "Zed", recipient: "Cy" },
+    Gift { year: 2023, giver: "Bo", recipient: "Zed" },
+  ]
+  expect last_paired(gifts, people) == Map.of_pairs([((0, 1), 2025)])
+  expect years(gifts) == [2021, 2023, 2025]
+  expect absent(gifts, people) == ["Cy", "Zed"]
+}

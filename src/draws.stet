@@ -14,9 +14,11 @@ pub type Draw {
   pub readonly people: List<Person>,
   pub readonly earlier_years: List<Year>,  // The years whose pairings were known, oldest first.
   pub readonly newest_repeat: Year?,       // No pairing from a later year than this is repeated.
+  pub readonly has_bought: List<Bool>,     // One for each person, in the same order.
   assignments: List<Assignment>,           // One for each person, in the same order.
 }
   claim is_exchange(@people, @assignments)
+  claim @has_bought.size == @people.size
 
 pub Draw is Bytes { is_saved = true }
 
@@ -72,7 +74,15 @@ pub fn draw(
     .max()
   assignments = recipients.map(recipient => Assignment { recipient })
   if not is_exchange(people, assignments) { panic("the search broke a rule") }
-  Draw { year, currency, people, earlier_years, newest_repeat, assignments }
+  has_bought = List.filled(people.size, false)
+  Draw { year, currency, people, earlier_years, newest_repeat, has_bought, assignments }
+}
+
+pub fn Draw.set_bought(edit self, giver: Size, has_bought: Bool) {
+  require giver < @people.size
+  claim @people == old @people and @assignments == old @assignments
+
+  @has_bought[giver] = has_bought
 }
 
 // This gives away a secret, so it's only for the giver's own note.

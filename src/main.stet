@@ -3,6 +3,7 @@ import io
 import random
 import system
 import ./draws { Draw }
+import ./family
 import ./folder { Folder }
 import ./history { Year }
 import ./reports
@@ -12,11 +13,18 @@ import ./reports
 // also hold history.csv, whose columns are year, giver and recipient.
 type Command =
   | draw(folder: cli.File, year: Year, DrawOptions)  // draw a year, and write a note for each giver
-  | status(folder: cli.File)                         // show the summary of the latest draw
+  | bought(folder: cli.File, names: Names, BoughtOptions)  // record who has bought their present
+  | status(folder: cli.File)  // show the summary of the latest draw
 
 data DrawOptions {
   currency: Text?,  // what the spending ranges are in, such as EUR
 }
+
+data BoughtOptions {
+  undo: Bool,  // record that they haven't after all
+}
+
+type Names = List<Text> where it.size > 0
 
 Command is cli.Cli
 DrawOptions is cli.Cli { currency as "--currency NAME" }
@@ -52,6 +60,19 @@ fn draw_year(home: Folder, year: Year, currency: Text?) -> Text {
   reports.absent(history.absent(past, people)) + publish(home, drawn)
 }
 
+fn record_purchases(home: Folder, names: [Text], has_bought: Bool) -> Text {
+  var draw = latest_draw(home)
+  positions = family.positions(draw.people)
+  for name in names {
+    giver = positions.get(family.key(name))
+      else fail Failure.refused("nobody called {name} is in the {draw.year} draw")
+    draw.set_bought(giver, has_bought)
+  }
+
+  home.save(draw)
+  reports.buyers(draw)
+}
+
 // Saves the draw, writes its notes and returns what to tell the organizer.
 fn publish(home: Folder, draw: Draw) -> Text {
   home.save(draw)
@@ -62,6 +83,8 @@ fn publish(home: Folder, draw: Draw) -> Text {
 fn run(command: Command) -> Text {
   match command {
     :draw(path, year, options) => draw_year(folder.open(path.path()), year, options.currency)
+    :bought(path, names, options) =>
+      record_purchases(folder.open(path.path()), names, not options.undo)
     :status(path) => reports.summary(latest_draw(folder.open(path.path())))
   }
 }

@@ -44,6 +44,7 @@ fn recipients_of(givers: Str, year: Int = 2027) -> Text {
 test "a draw writes a note for each giver, and prints a summary" with scenarios {
   with_family("AB CD", () => {
     summary = "Gift draw 2027: 4 people, 2 households, 1 country.\n  AB: A, B\n  CD: C, D\n"
+      + "Nobody has bought a present yet.\n"
     expect succeed("draw f 2027")
       == "{summary}Send everyone their own note from 2027/notes, unopened.\n"
     expect recipients_of("ABCD") is "CDAB" | "CDBA" | "DCAB" | "DCBA"
@@ -104,7 +105,7 @@ test "history.csv and this program's own draws are avoided, oldest giving way fi
     expect first.starts_with(
       "In earlier years but not in people.csv (check the spelling):\n  Zed\n"
     )
-    expect first.contains("Nothing is repeated from 2026.\nSend")
+    expect first.contains("Nothing is repeated from 2026.\nNobody")
     expect recipients_of("ABC") == "CAB"
 
     expect succeed("draw f 2028")
@@ -114,5 +115,30 @@ test "history.csv and this program's own draws are avoided, oldest giving way fi
     write_file("f/history.csv", "year,giver,recipient\n2030,A,B\n")
     expect run_command("draw f 2029")
       == refusal("history.csv, line 2: 2030 isn't before 2029, the year of this draw")
+  })
+}
+
+test "purchases are recorded by name, all or none, and can be undone" with scenarios {
+  with_family("A B C", () => {
+    _ = succeed("draw f 2027")
+    expect succeed("bought f c A") == "Presents bought, 2 of 3:\n  A, C\n"
+    expect run_command("bought f B Zed") == refusal("nobody called Zed is in the 2027 draw")
+    _ = succeed("bought f --undo A")
+    _ = succeed("draw f 2027")
+    expect succeed("status f").ends_with("Presents bought, 1 of 3:\n  C\n")
+  })
+}
+
+test "two purchases that are recorded at once both count" with scenarios {
+  with_family("A B C", () => {
+    _ = succeed("draw f 2027")
+    check_concurrent("bought f A", "bought f B", reads: ["status f"])
+  })
+}
+
+test "whatever fails, purchases are recorded whole or not at all" with scenarios {
+  with_family("A B", () => {
+    _ = succeed("draw f 2027")
+    check_all_or_nothing("bought f A B", reads: ["status f"])
   })
 }

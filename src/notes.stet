@@ -25,8 +25,8 @@ fn note(draw: Draw, position: Size) -> Text {
     text += "It has to be shipped abroad, to {recipient.country}.\n"
   }
 
-  text += "{spending_advice(spending, draw.currency)}\n"
-  text
+  text += "{spending_advice(spending, draw.currency)}\n\n"
+  text + "When you have bought it, tell the organizer, but don't say who it's for.\n"
 }
 
 fn spending_advice(spending: Spending, currency: Text?) -> Text {

@@ -27,6 +27,8 @@ test "a note says who, where and how much" {
     You are giving a present to Bo (Berg).
     It has to be shipped abroad, to Sweden.
     Spend 20 to 30 EUR.
+
+    When you have bought it, tell the organizer, but don't say who it's for.
     """
 }
 

@@ -18,7 +18,17 @@ pub fn summary(draw: Draw) -> Text {
     text += "  {household}: {members.map(person => person.name).join(", ")}\n"
   }
 
-  text + history_lines(draw.earlier_years, draw.newest_repeat)
+  text + history_lines(draw.earlier_years, draw.newest_repeat) + buyers(draw)
+}
+
+pub fn buyers(draw: Draw) -> Text {
+  var names = List<Text>()
+  for position, person in draw.people {
+    if draw.has_bought[position] { names.push(person.name) }
+  }
+
+  if names.is_empty() { return "Nobody has bought a present yet.\n" }
+  "Presents bought, {names.size} of {draw.people.size}:\n{name_list(names)}"
 }
 
 // This doesn't count the repeats, which would help to tell which they are.

@@ -13,6 +13,7 @@ test "the summary lists the households, and is the same however the draw falls" 
       AB: A, B
       CD: C, D
       E: E
+    Nobody has bought a present yet.
 
     """
 }

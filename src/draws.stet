@@ -3,7 +3,7 @@ import bytes { Bytes }
 import random
 import ./family { Person }
 import ./history { Gift, Year }
-import ./matching
+import ./search { Start }
 
 // `recipient` is a position in the draw's list of people.
 pub data Assignment { recipient: Size }
@@ -22,9 +22,6 @@ pub type Draw {
 
 pub Draw is Bytes { is_saved = true }
 
-// The names of some givers, and of the fewer people that any of them could give to.
-pub data NoDraw { givers: List<Text>, recipients: List<Text> }
-
 // Everyone gives one gift, outside their household, and everyone receives one.
 fn is_exchange(people: [Person], assignments: [Assignment]) -> Bool {
   assignments.size == people.size
@@ -37,8 +34,12 @@ fn is_exchange(people: [Person], assignments: [Assignment]) -> Bool {
     })
 }
 
-// It repeats as few pairings as it can from the newest year in `past`, then as few from the year
-// before, and so on. Among the draws that do that equally well, it picks one at random.
+fn check_exchange(people: [Person], assignments: [Assignment]) {
+  claim is_exchange(people, assignments)
+
+  if not is_exchange(people, assignments) { panic("the search broke a rule") }
+}
+
 pub fn draw(
   year: Year,
   take currency: Text?,
@@ -46,36 +47,19 @@ pub fn draw(
   past: [Gift],
   edit rng: random.Rng,
 ) -> Draw {
-  var options = matching.options_where(people.size, (giver, recipient) => {
-    family.can_give(people[giver], people[recipient])
-  })
-
-  if matching.find_shortage(options) is some(shortage) {
-    fail NoDraw {
-      givers: shortage.givers.map(giver => people[giver].name),
-      recipients: shortage.recipients.map(recipient => people[recipient].name),
-    }
-  }
-
-  last_paired = history.last_paired(past, people)
-  earlier_years = history.years(past)
-  for _, earlier in reverse earlier_years {
-    matching.avoid(
-      edit options,
-      (giver, recipient) => last_paired.get((giver, recipient)) == earlier,
-    )
-  }
-
-  recipients = matching.pick(options, edit rng)
-  newest_repeat = last_paired
-    .filter_map((pair, earlier) => {
-      if recipients[pair.0] == pair.1 { some(earlier) } else { none }
-    })
-    .max()
+  starts = List.filled(people.size, Start.newcomer)
+  recipients = search.recipients(people, starts, past, edit rng)
   assignments = recipients.map(recipient => Assignment { recipient })
-  if not is_exchange(people, assignments) { panic("the search broke a rule") }
-  has_bought = List.filled(people.size, false)
-  Draw { year, currency, people, earlier_years, newest_repeat, has_bought, assignments }
+  check_exchange(people, assignments)
+  Draw {
+    year,
+    currency,
+    people,
+    earlier_years: history.years(past),
+    newest_repeat: history.newest_repeat(past, people, recipients),
+    has_bought: List.filled(people.size, false),
+    assignments,
+  }
 }
 
 pub fn Draw.set_bought(edit self, giver: Size, has_bought: Bool) {

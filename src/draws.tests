@@ -45,9 +45,10 @@ test "the best draw is found if there is one, and otherwise the shortage is real
   past = random_past(edit rng)
   drawn = draw(2027, none, people, past, edit rng) catch no_draw {
     expect model_draws(people).is_empty()
-    givers = people.filter(person => no_draw.givers.has(person.name))
+    :by_rules(giver_names, recipient_names) = no_draw else panic("nobody has bought anything")
+    givers = people.filter(person => giver_names.has(person.name))
     reached = people.filter(person => givers.any(giver => model_allows(giver, person)))
-    expect no_draw.recipients == reached.map(person => person.name)
+    expect recipient_names == reached.map(person => person.name)
     expect reached.size < givers.size
     return
   }
@@ -71,10 +72,10 @@ test "three repeats from an old year come before one from a newer year" (seed: I
 
 test "a household of more than half the family is named" {
   var rng = random.new(1)
-  expect draw(2027, none, households("ABC D E"), [], edit rng) fails NoDraw {
-    givers: ["A", "B", "C"],
-    recipients: ["D", "E"],
-  }
+  expect draw(2027, none, households("ABC D E"), [], edit rng) fails :by_rules(
+    ["A", "B", "C"],
+    ["D", "E"],
+  )
 }
 
 test "a draw that breaks the first two rules isn't an exchange" {

@@ -19,6 +19,15 @@ pub fn last_paired(gifts: [Gift], people: [Person]) -> Map<(Int, Int), Year> {
   last
 }
 
+// The latest year in which any giver had the recipient that they have in `recipients`.
+pub fn newest_repeat(gifts: [Gift], people: [Person], recipients: [Int]) -> Year? {
+  repeats = last_paired(gifts, people).filter_map((pair, year) => {
+    if recipients[pair.0] == pair.1 { some(year) } else { none }
+  })
+
+  repeats.max()
+}
+
 // Oldest first.
 pub fn years(gifts: [Gift]) -> List<Year> { Set.of(gifts.map(gift => gift.year)).keys().sorted() }
 

@@ -1,8 +1,9 @@
 // What the organizer is shown. The organizer takes part too, so none of it may give away a pairing.
 import unicode/wrapping
-import ./draws { Draw, NoDraw }
+import ./draws { Draw }
 import ./family { Person }
 import ./history { Year }
+import ./search { NoDraw }
 
 const width = 96.0
 
@@ -53,22 +54,31 @@ pub fn absent(names: [Text]) -> Text {
 }
 
 pub fn no_draw(problem: NoDraw, people: [Person]) -> Text {
-  var text = "No draw is possible.\n"
-  text += match problem.givers.size {
-    1 => "This giver has no possible recipient:\n"
-    count => "These {count} givers have {possible(problem.recipients.size)} among them:\n"
+  match problem {
+    :by_rules(givers, recipients) => "No draw is possible.\n"
+      + short_givers(givers, recipients.size)
+      + few_recipients(recipients, people)
+      + "Look at their households, their spending ranges and who can ship abroad.\n"
+    :by_purchases(givers, count) => "No draw is possible that leaves the buyers alone.\n"
+      + short_givers(givers, count)
+      + "Loosen their limits, or find a buyer who is willing to change and use bought --undo.\n"
+  }
+}
+
+fn short_givers(givers: [Text], recipient_count: Int) -> Text {
+  if givers.size == 1 {
+    return "This giver has no possible recipient:\n{name_list(givers)}"
   }
 
-  text += name_list(problem.givers)
+  "These {givers.size} givers have {possible(recipient_count)} among them:\n{name_list(givers)}"
+}
 
-  others = people.map(person => person.name).filter(name => not problem.recipients.has(name))
-  if others.size < problem.recipients.size {
-    text += "None of them can give to:\n{name_list(others)}"
-  } else if not problem.recipients.is_empty() {
-    text += "They can only give to:\n{name_list(problem.recipients)}"
-  }
-
-  text + "Look at their households, their spending ranges and who can ship abroad.\n"
+// Names the recipients, or everyone else if that's shorter.
+fn few_recipients(recipients: [Text], people: [Person]) -> Text {
+  if recipients.is_empty() { return "" }
+  others = people.map(person => person.name).filter(name => not recipients.has(name))
+  if others.size < recipients.size { return "None of them can give to:\n{name_list(others)}" }
+  "They can only give to:\n{name_list(recipients)}"
 }
 
 fn possible(count: Int) -> Text {

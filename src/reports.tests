@@ -37,3 +37,13 @@ test "a report points out someone whom nobody can reach" {
   people[3] = Person { ..people[3], country: "Sweden", ships_abroad: true }
   expect report_for(people).contains("  A, B, C, D\nNone of them can give to:\n  D\n")
 }
+
+test "a report about purchases doesn't name the recipients who are left" {
+  expect no_draw(:by_purchases(["A", "B"], 1), households("AB C D")) == """
+    No draw is possible that leaves the buyers alone.
+    These 2 givers have only 1 possible recipient among them:
+      A, B
+    Loosen their limits, or find a buyer who is willing to change and use bought --undo.
+
+    """
+}

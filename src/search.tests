@@ -1,0 +1,41 @@
+import ./samples { households }
+
+fn search(people: [Person], starts: [Start], past: [Gift] = [], seed: Int = 1) -> List<Int> {
+  var rng = random.new(seed)
+  recipients(people, starts, past, edit rng)
+}
+
+test "a newcomer is fitted in by the one giver who hasn't bought" (seed: Int) {
+  expect search(households("A B C D"), [:keeps(1), :has(2), :keeps(0), :newcomer], seed: seed)
+    == [1, 3, 0, 2]
+}
+
+test "two newcomers draw each other only if they have to" (seed: Int) {
+  people = households("A B C D")
+  found = search(people, [:has(1), :has(0), :newcomer, :newcomer], seed: seed)
+  expect found[2] < 2 and found[3] < 2
+  expect search(people, [:keeps(1), :keeps(0), :newcomer, :newcomer], seed: seed) == [1, 0, 3, 2]
+}
+
+test "a repeat that already stands isn't undone" {
+  past = [Gift { year: 2026, giver: "A", recipient: "B" }]
+  expect search(households("A B C"), [:has(1), :has(2), :has(0)], past) == [1, 2, 0]
+}
+
+test "purchases are blamed only if the rules alone aren't at fault" {
+  expect search(households("A B C"), [:keeps(1), :keeps(0), :newcomer]) fails :by_purchases(
+    ["C"],
+    0,
+  )
+  expect search(households("AC B"), [:keeps(2), :newcomer, :keeps(0)]) fails :by_rules(
+    ["A", "C"],
+    ["B"],
+  )
+}
+
+test "a buyer keeps a recipient who has moved abroad, and isn't blamed for it" {
+  var people = households("A B C")
+  people[1].country = "Sweden"
+  expect search(people[..2], [:keeps(1), :keeps(0)]) == [1, 0]
+  expect search(people, [:keeps(1), :keeps(0), :newcomer]) fails :by_purchases(["C"], 0)
+}

@@ -5,17 +5,27 @@ import ./family { Person }
 import ./history { Gift, Year }
 import ./search { Start }
 
-// `recipient` is a position in the draw's list of people.
-pub data Assignment { recipient: Size }
+// The first draw is edition 1, and each mend makes the next.
+pub type Edition = Int where it >= 1
 
+// `recipient` is a position in the draw's list of people, and `since` is when the giver got them.
+pub data Assignment { recipient: Size, since: Edition = 1 }
+
+// The public fields follow from what the organizer has entered, however the draw fell.
 pub type Draw {
   pub readonly year: Year,
   pub readonly currency: Text?,
+  pub readonly edition: Edition = 1,
   pub readonly people: List<Person>,
-  pub readonly earlier_years: List<Year>,  // The years whose pairings were known, oldest first.
-  pub readonly newest_repeat: Year?,       // No pairing from a later year than this is repeated.
-  pub readonly has_bought: List<Bool>,     // One for each person, in the same order.
-  assignments: List<Assignment>,           // One for each person, in the same order.
+  // The years that the first edition knew of, oldest first, and the newest that it had to repeat
+  // from. A mend leaves these alone, since a repeat that came with a newcomer would point to them.
+  pub readonly earlier_years: List<Year>,
+  pub readonly newest_repeat: Year?,
+  // Whether a purchase has been undone since this edition was made.
+  pub readonly has_undone_purchase: Bool = false,
+  // These two have an item for each person, in the same order.
+  pub readonly has_bought: List<Bool>,
+  assignments: List<Assignment>,
 }
   claim is_exchange(@people, @assignments)
   claim @has_bought.size == @people.size
@@ -62,10 +72,43 @@ pub fn draw(
   }
 }
 
+// Undoing a purchase counts, as it may have been all that kept a pairing that the rules now forbid.
+pub fn Draw.needs_mending(self, people: [Person]) -> Bool {
+  @people != people or @has_undone_purchase
+}
+
+// Returns the next edition, for a new list of people. They're matched with the old ones by name.
+pub fn Draw.mended(self, people: [Person], past: [Gift], edit rng: random.Rng) -> Draw {
+  old_positions = family.positions_in(@people, people)
+  new_positions = family.positions_in(people, @people)
+  starts: List<Start> = List.filled_by(people.size, giver => {
+    was = old_positions[giver] else return :newcomer
+    recipient = new_positions[@assignments[was].recipient] else return :lost_recipient
+    if people[recipient].household == people[giver].household { return :lost_recipient }
+    if @has_bought[was] { :keeps(recipient) } else { :has(recipient) }
+  })
+
+  edition = @edition + 1
+  recipients = search.recipients(people, starts, past, edit rng)
+  assignments = List.filled_by(people.size, giver => {
+    recipient = recipients[giver]
+    if old_positions[giver] is some(was) and starts[giver].holds(recipient) {
+      return Assignment { recipient, since: @assignments[was].since }
+    }
+
+    Assignment { recipient, since: edition }
+  })
+
+  check_exchange(people, assignments)
+  has_bought = old_positions.map(position => position is some(was) and @has_bought[was])
+  Draw { ..self, edition, people, has_undone_purchase: false, has_bought, assignments }
+}
+
 pub fn Draw.set_bought(edit self, giver: Size, has_bought: Bool) {
   require giver < @people.size
   claim @people == old @people and @assignments == old @assignments
 
+  if @has_bought[giver] and not has_bought { @has_undone_purchase = true }
   @has_bought[giver] = has_bought
 }
 

@@ -87,3 +87,121 @@ test "a draw that breaks the first two rules isn't an exchange" {
   expect not is_exchange(people, [])
   expect is_exchange(people, [2, 3, 0, 1].map(recipient => Assignment { recipient }))
 }
+
+fn Draw.pairs(self) -> List<(Text, Text)> { named_pairs(@people, @order()) }
+
+fn named(people: [Person], name: Str) -> Person? {
+  people.first_where(person => person.name == name)
+}
+
+// The pairs of `was` that have a present, and are still both there and in different households.
+fn model_kept(was: Draw, buyers: [Text], people: [Person]) -> List<(Text, Text)> {
+  was.pairs().filter(pair => {
+    giver = named(people, pair.0) else return false
+    recipient = named(people, pair.1) else return false
+    buyers.has(pair.0) and giver.household != recipient.household
+  })
+}
+
+fn model_mends(kept: [(Text, Text)], people: [Person]) -> List<List<(Text, Text)>> {
+  orders = brute_force.permutations(people.size).filter(order => {
+    every giver, person in people {
+      recipient = people[order[giver]]
+      match kept.first_where(pair => pair.0 == person.name) {
+        some(pair) => pair.1 == recipient.name
+        none => model_allows(person, recipient)
+      }
+    }
+  })
+
+  orders.map(order => named_pairs(people, order))
+}
+
+// New repeats, then newcomers with newcomers, then changes. A smaller list is better.
+fn model_cost(was: Draw, pairs: [(Text, Text)], past: [Gift]) -> List<Int> {
+  old_pairs = was.pairs()
+  changed = pairs.filter(pair => not old_pairs.has(pair))
+  among_newcomers = pairs.count(pair => {
+    named(was.people, pair.0) is none and named(was.people, pair.1) is none
+  })
+
+  model_repeats(changed, past) + [among_newcomers, changed.size]
+}
+
+// Some withdraw, some join, and a few change their household, country or limits. There are never
+// more than six, since the model tries every order.
+fn random_changes(people: [Person], edit rng: random.Rng) -> List<Person> {
+  var next = List<Person>()
+  for letter in "ABCDEFGH".chars {
+    name = "{letter}"
+    if named(people, name) is some(person) {
+      if rng.chance(0.15) { continue }
+      next.push(if rng.chance(0.15) { samples.random_person(name, edit rng) } else { person })
+    } else if rng.chance(0.25) {
+      next.push(samples.random_person(name, edit rng))
+    }
+  }
+
+  rng.sample(next, 6)
+}
+
+test "each mend is the best that leaves the buyers alone, or there is none" (seed: Int) {
+  var rng = random.new(seed), buyers = List<Text>()
+  past = random_past(edit rng)
+  var was = draw(2027, none, households("AB C D E"), past, edit rng)
+  for _ in 0..4 {
+    (buyer, has_bought) = (rng.below(was.people.size), rng.chance(0.8))
+    was.set_bought(buyer, has_bought)
+    buyers.retain(name => name != was.people[buyer].name)
+    if has_bought { buyers.push(was.people[buyer].name) }
+
+    people = random_changes(was.people, edit rng)
+    if people.is_empty() { continue }
+    kept = model_kept(was, buyers, people)
+    possible = model_mends(kept, people)
+    now = was.mended(people, past, edit rng) catch no_draw {
+      expect possible.is_empty()
+      check_shortage(no_draw, kept, people)
+      continue
+    }
+
+    expect possible.has(now.pairs())
+    expect model_cost(was, now.pairs(), past)
+      == possible.map(pairs => model_cost(was, pairs, past)).min()
+    buyers.retain(name => named(people, name) is not none)
+    for giver, pair in now.pairs() {
+      expect (now.assignments[giver].since == now.edition) == not was.pairs().has(pair)
+      expect now.has_bought[giver] == buyers.has(pair.0)
+    }
+
+    was = now
+  }
+}
+
+fn check_shortage(no_draw: search.NoDraw, kept: [(Text, Text)], people: [Person]) {
+  (names, count, taken) = match no_draw {
+    :by_rules(givers, recipients) => (givers, Int(recipients.size), List<Text>())
+    :by_purchases(givers, left) => (givers, Int(left), kept.map(pair => pair.1))
+  }
+
+  givers = people.filter(person => names.has(person.name))
+  expect count < givers.size
+  expect count == people.count(person => {
+    not taken.has(person.name) and givers.any(giver => model_allows(giver, person))
+  })
+}
+
+test "once a purchase is undone, a pairing that only it kept is mended" {
+  var rng = random.new(1), people = households("A B C D")
+  var first = draw(2027, none, people, [], edit rng)
+  for edit person in people { person.ships_abroad = person.name != "A" }
+  abroad = first.order()[0]
+  people[abroad].country = "Sweden"
+  first.set_bought(0, true)
+
+  var second = first.mended(people, [], edit rng)
+  expect second.order() == first.order() and not second.needs_mending(people)
+  second.set_bought(0, false)
+  expect second.needs_mending(people)
+  expect second.mended(people, [], edit rng).order()[0] != abroad
+}

@@ -26,6 +26,12 @@ pub fn positions(people: [Person]) -> Map<Text, Size> {
   by_key
 }
 
+// For each of `wanted`, where the person of that name is in `people`.
+pub fn positions_in(people: [Person], wanted: [Person]) -> List<Size?> {
+  by_key = positions(people)
+  wanted.map(person => by_key.get(key(person.name)))
+}
+
 // Removes the spaces around a text, and leaves one between its words.
 pub fn tidy(text: Str) -> Text { unicode.trim(text).words().list().join(" ") }
 

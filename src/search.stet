@@ -17,7 +17,7 @@ pub type NoDraw =
   // Naming the recipients who are left would show which ones the buyers have.
   | by_purchases(givers: List<Text>, recipient_count: Size)
 
-fn Start.holds(self, recipient: Int) -> Bool {
+pub fn Start.holds(self, recipient: Int) -> Bool {
   self is :has(held) | :keeps(held) and held == recipient
 }
 

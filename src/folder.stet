@@ -81,6 +81,12 @@ pub fn Folder.write_notes(self, draw: Draw) {
   }
 }
 
+// Do this before saving the next edition. If that's cut short, some notes are missing, but a mix of
+// two editions could have two people giving to the same person.
+pub fn Folder.remove_notes(self, draw: Draw) {
+  for giver in draw.people { io.remove(@note_file(draw.year, giver)) }
+}
+
 fn Folder.draw_file(self, year: Year) -> Path { "{@path}/{year}/draw.sealed" }
 
 fn Folder.note_file(self, year: Year, giver: Person) -> Path {

@@ -13,6 +13,7 @@ import ./reports
 // also hold history.csv, whose columns are year, giver and recipient.
 type Command =
   | draw(folder: cli.File, year: Year, DrawOptions)  // draw a year, and write a note for each giver
+  | mend(folder: cli.File)  // follow changes to people.csv, moving as few givers as it can
   | bought(folder: cli.File, names: Names, BoughtOptions)  // record who has bought their present
   | status(folder: cli.File)  // show the summary of the latest draw
 
@@ -44,7 +45,7 @@ fn draw_year(home: Folder, year: Year, currency: Text?) -> Text {
   if home.latest_draw() is some(latest) and latest.year >= year {
     if latest.year != year or latest.people != people or latest.currency != currency {
       fail Failure.refused(
-        "{latest.year} is already drawn; to throw that draw away, delete the folder {latest.year}"
+        "{latest.year} is already drawn; use mend, or delete the folder {latest.year} to start over"
       )
     }
 
@@ -58,6 +59,23 @@ fn draw_year(home: Folder, year: Year, currency: Text?) -> Text {
   }
 
   reports.absent(history.absent(past, people)) + publish(home, drawn)
+}
+
+fn mend(home: Folder) -> Text {
+  was = latest_draw(home)
+  people = home.people()
+  if not was.needs_mending(people) { return "There is nothing to mend.\n{publish(home, was)}" }
+
+  past = home.past(was.year)
+  var rng = new_rng()
+  now = was.mended(people, past, edit rng) catch e {
+    fail Failure.no_draw("{reports.no_draw(e, people)}Edition {was.edition} still stands.")
+  }
+
+  home.remove_notes(was)
+  reports.absent(history.absent(past, people))
+    + reports.changes(was.people, people)
+    + publish(home, now)
 }
 
 fn record_purchases(home: Folder, names: [Text], has_bought: Bool) -> Text {
@@ -83,6 +101,7 @@ fn publish(home: Folder, draw: Draw) -> Text {
 fn run(command: Command) -> Text {
   match command {
     :draw(path, year, options) => draw_year(folder.open(path.path()), year, options.currency)
+    :mend(path) => mend(folder.open(path.path()))
     :bought(path, names, options) =>
       record_purchases(folder.open(path.path()), names, not options.undo)
     :status(path) => reports.summary(latest_draw(folder.open(path.path())))

@@ -43,8 +43,9 @@ fn recipients_of(givers: Str, year: Int = 2027) -> Text {
 
 test "a draw writes a note for each giver, and prints a summary" with scenarios {
   with_family("AB CD", () => {
-    summary = "Gift draw 2027: 4 people, 2 households, 1 country.\n  AB: A, B\n  CD: C, D\n"
-      + "Nobody has bought a present yet.\n"
+    summary =
+      "Gift draw 2027, edition 1: 4 people, 2 households, 1 country.\n  AB: A, B\n  CD: C, D\n"
+        + "Nobody has bought a present yet.\n"
     expect succeed("draw f 2027")
       == "{summary}Send everyone their own note from 2027/notes, unopened.\n"
     expect recipients_of("ABCD") is "CDAB" | "CDBA" | "DCAB" | "DCBA"
@@ -58,7 +59,7 @@ test "a year is never drawn twice" with scenarios {
     first = recipients_of("ABCDEFGH")
     expect succeed("draw f 2027").starts_with("2027 is already drawn, and stays as it is.\n")
 
-    refused = refusal("2027 is already drawn; to throw that draw away, delete the folder 2027")
+    refused = refusal("2027 is already drawn; use mend, or delete the folder 2027 to start over")
     expect run_command("draw f 2026") == refused
     expect run_command("draw f 2027 --currency EUR") == refused
     write_file("f/people.csv", sheet("A B"))
@@ -105,11 +106,11 @@ test "history.csv and this program's own draws are avoided, oldest giving way fi
     expect first.starts_with(
       "In earlier years but not in people.csv (check the spelling):\n  Zed\n"
     )
-    expect first.contains("Nothing is repeated from 2026.\nNobody")
+    expect first.contains("The first draw repeated nothing from 2026.\nNobody")
     expect recipients_of("ABC") == "CAB"
 
     expect succeed("draw f 2028")
-      .contains("Nothing is repeated from 2027.\nHistory had to be relaxed for 2026.\n")
+      .contains("repeated nothing from 2027.\nThe first draw had to relax 2026.\n")
     expect recipients_of("ABC", 2028) == "BCA"
 
     write_file("f/history.csv", "year,giver,recipient\n2030,A,B\n")
@@ -140,5 +141,94 @@ test "whatever fails, purchases are recorded whole or not at all" with scenarios
   with_family("A B", () => {
     _ = succeed("draw f 2027")
     check_all_or_nothing("bought f A B", reads: ["status f"])
+  })
+}
+
+// Draws A to B, B to C, C to D and D to A, since last year rules out the rest.
+fn draw_circle() {
+  pairs = ["A,C", "A,D", "B,A", "B,D", "C,A", "C,B", "D,B", "D,C"]
+  write_file("f/history.csv", "year,giver,recipient\n{pairs.map(pair => "2026,{pair}\n").join("")}")
+  _ = succeed("draw f 2027")
+  expect recipients_of("ABCD") == "BCDA"
+}
+
+test "a newcomer changes one assignment, which only its giver is told" with scenarios {
+  with_family("A B C D", () => {
+    draw_circle()
+    _ = succeed("bought f A B D")
+    write_file("f/people.csv", sheet("E D C B A"))
+    expect succeed("mend f").starts_with("Joined:\n  E\nMended. Every note is new")
+    expect recipients_of("ABCDE") == "BCEAD"
+    expect note_of('C')?.contains("edition 2\nThis note is for C only.\n\nYOUR RECIPIENT IS NEW")
+      == true
+    expect note_of('A')?.contains("Your recipient is the same as in edition 1.") == true
+
+    write_file("f/people.csv", sheet("A B C D E"))
+    expect succeed("mend f").starts_with("There is nothing to mend.\nGift draw 2027, edition 2:")
+    expect recipients_of("ABCDE") == "BCEAD"
+  })
+}
+
+test "a withdrawal moves only the giver who lost their recipient, even a buyer" with scenarios {
+  with_family("A B C D", () => {
+    draw_circle()
+    _ = succeed("bought f A C D")
+    write_file("f/people.csv", sheet("A C D"))
+    output = succeed("mend f")
+    expect output.contains("Withdrew:\n  B\n") and output.contains("3 of 3:\n  A, C, D\n")
+    expect recipients_of("ACD") == "CDA"
+    expect note_of('B') is none
+  })
+}
+
+test "a mend that would move a buyer is refused, until one of them is willing" with scenarios {
+  with_family("A B C D", () => {
+    draw_circle()
+    _ = succeed("bought f A B C D")
+    write_file("f/people.csv", sheet("A B C D E"))
+    ran = run_command("mend f")
+    expect ran.exit_code == 1 and ran.stderr.ends_with("Edition 1 still stands.\n")
+    expect ran.stderr.contains("This giver has no possible recipient:\n  E\n")
+    expect recipients_of("ABCD") == "BCDA" and note_of('E') is none
+
+    _ = succeed("bought f --undo B")
+    _ = succeed("mend f")
+    expect recipients_of("ABCDE") == "BEDAC"
+  })
+}
+
+fn draw_and_replace_b() {
+  _ = succeed("draw f 2027")
+  write_file("f/people.csv", sheet("A C"))
+}
+
+test "whatever fails, a mend is made whole or not at all" with scenarios {
+  with_family("A B", () => {
+    draw_and_replace_b()
+    check_all_or_nothing("mend f", reads: ["status f"])
+  })
+}
+
+test "a mend that's cut short never leaves notes from two editions" with scenarios {
+  for operations in 0..40 {
+    with_family("A B", () => {
+      draw_and_replace_b()
+      scenarios.set_disk_fault(:error_after(operations), optional: true)
+      _ = run_command("mend f")
+      scenarios.set_disk_fault(:ok)
+      edition = if succeed("status f").contains("edition 1") { "edition 1" } else { "edition 2" }
+      for giver in "ABC".chars {
+        if note_of(giver) is some(note) {
+          expect note.starts_with("Family gift draw 2027, {edition}")
+        }
+      }
+    })
+  }
+}
+
+test "a mend and a purchase at once act as if one ran after the other" with scenarios {
+  with_family("A B", () => {
+    draw_and_replace_b()
+    check_concurrent("mend f", "bought f A", reads: ["status f"])
   })
 }

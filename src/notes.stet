@@ -15,18 +15,28 @@ pub fn all(draw: Draw) -> List<Text> {
 
 fn note(draw: Draw, position: Size) -> Text {
   giver = draw.people[position]
-  recipient = draw.people[draw.assignment_of(position).recipient]
+  assignment = draw.assignment_of(position)
+  recipient = draw.people[assignment.recipient]
+
+  // A buyer keeps their recipient even if their ranges no longer overlap.
   spending = giver.spending.shared_with(recipient.spending) else giver.spending
 
-  var text = "Family gift draw {draw.year}\n"
+  var text = "Family gift draw {draw.year}, edition {draw.edition}\n"
   text += "This note is for {giver.name} only.\n\n"
+  if assignment.since < draw.edition {
+    text += "Your recipient is the same as in edition {assignment.since}.\n"
+  } else if draw.edition > 1 {
+    text += "YOUR RECIPIENT IS NEW. This replaces any earlier note.\n"
+  }
+
   text += "You are giving a present to {recipient.name} ({recipient.household}).\n"
   if recipient.country != giver.country {
     text += "It has to be shipped abroad, to {recipient.country}.\n"
   }
 
   text += "{spending_advice(spending, draw.currency)}\n\n"
-  text + "When you have bought it, tell the organizer, but don't say who it's for.\n"
+  text += "When you have bought it, tell the organizer, but don't say who it's for.\n"
+  text + "After that your recipient changes only if they withdraw or join your household.\n"
 }
 
 fn spending_advice(spending: Spending, currency: Text?) -> Text {

@@ -21,7 +21,7 @@ test "a note says who, where and how much" {
 
   var rng = random.new(1)
   expect all(draws.draw(2027, "EUR", [ada, bo], [], edit rng))[0].trim_end() == """
-    Family gift draw 2027
+    Family gift draw 2027, edition 1
     This note is for Ada only.
 
     You are giving a present to Bo (Berg).
@@ -29,6 +29,7 @@ test "a note says who, where and how much" {
     Spend 20 to 30 EUR.
 
     When you have bought it, tell the organizer, but don't say who it's for.
+    After that your recipient changes only if they withdraw or join your household.
     """
 }
 

@@ -10,8 +10,8 @@ const width = 96.0
 pub fn summary(draw: Draw) -> Text {
   households = draw.people.group_by(person => person.household)
   countries = Set.of(draw.people.map(person => person.country))
-  var text = "Gift draw {draw.year}: {draw.people.size} people, {households.size} households, "
-    + "{countries.size.with_noun("country", "countries")}.\n"
+  var text = "Gift draw {draw.year}, edition {draw.edition}: {draw.people.size} people, "
+    + "{households.size} households, {countries.size.with_noun("country", "countries")}.\n"
 
   // A misspelled household would count as a new one, and here that's easy to spot.
   for household in households.keys().sorted_by(name => family.key(name)) {
@@ -19,7 +19,7 @@ pub fn summary(draw: Draw) -> Text {
     text += "  {household}: {members.map(person => person.name).join(", ")}\n"
   }
 
-  text + history_lines(draw.earlier_years, draw.newest_repeat) + buyers(draw)
+  text + history_lines(draw) + buyers(draw)
 }
 
 pub fn buyers(draw: Draw) -> Text {
@@ -33,19 +33,38 @@ pub fn buyers(draw: Draw) -> Text {
 }
 
 // This doesn't count the repeats, which would help to tell which they are.
-fn history_lines(years: [Year], newest_repeat: Year?) -> Text {
-  relaxed = years.filter(year => newest_repeat is some(newest) and year <= newest)
-  avoided = years.filter(year => not relaxed.has(year))
+fn history_lines(draw: Draw) -> Text {
+  relaxed = draw.earlier_years.filter(year => draw.newest_repeat is some(newest) and year <= newest)
+  avoided = draw.earlier_years.filter(year => not relaxed.has(year))
   var text = ""
-  if not avoided.is_empty() { text += "Nothing is repeated from {year_list(avoided)}.\n" }
+  if not avoided.is_empty() {
+    text += "The first draw repeated nothing from {year_list(avoided)}.\n"
+  }
+
   if not relaxed.is_empty() {
-    text += "History had to be relaxed for {year_list(relaxed)}.\n"
+    text += "The first draw had to relax {year_list(relaxed)}.\n"
   }
 
   text
 }
 
 fn year_list(years: [Year]) -> Text { years.map(year => "{year}").join(", ") }
+
+// This doesn't say whose recipient changed, since that's who gives to a newcomer, or gave to
+// someone who withdrew. Nor does it say how many did, which can give that away too.
+pub fn changes(was: [Person], now: [Person]) -> Text {
+  var text = ""
+  for (heading, names) in [("Joined", only_in(now, was)), ("Withdrew", only_in(was, now))] {
+    if not names.is_empty() { text += "{heading}:\n{name_list(names)}" }
+  }
+
+  text + "Mended. Every note is new, so that you can't tell whose recipient changed.\n"
+}
+
+fn only_in(people: [Person], others: [Person]) -> List<Text> {
+  known = family.positions(others)
+  people.map(person => person.name).filter(name => not known.has(family.key(name)))
+}
 
 // A name that's spelled differently this year would lose its history without a word.
 pub fn absent(names: [Text]) -> Text {

@@ -1,4 +1,5 @@
 import random
+import ./history { Gift }
 import ./samples { households }
 
 fn report_for(people: [Person]) -> Text {
@@ -9,7 +10,7 @@ fn report_for(people: [Person]) -> Text {
 test "the summary lists the households, and is the same however the draw falls" (seed: Int) {
   var rng = random.new(seed)
   expect summary(draws.draw(2027, none, households("E CD AB"), [], edit rng)) == """
-    Gift draw 2027: 5 people, 3 households, 1 country.
+    Gift draw 2027, edition 1: 5 people, 3 households, 1 country.
       AB: A, B
       CD: C, D
       E: E
@@ -46,4 +47,18 @@ test "a report about purchases doesn't name the recipients who are left" {
     Loosen their limits, or find a buyer who is willing to change and use bought --undo.
 
     """
+}
+
+// What the organizer sees when A buys a present, and then B withdraws and G and H join.
+fn season(seed: Int) -> List<Text> {
+  var rng = random.new(seed)
+  past = ["A", "C", "D"].map(recipient => Gift { year: 2026, giver: "G", recipient })
+  var first = draws.draw(2027, none, households("AB C D"), past, edit rng)
+  first.set_bought(0, true)
+  second = first.mended(households("A C D GH"), past, edit rng)
+  [summary(first), changes(first.people, second.people), summary(second)]
+}
+
+test "a mend is reported in the same words however it falls" (seed: Int) {
+  expect season(seed) == season(0)
 }

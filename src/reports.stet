@@ -48,7 +48,19 @@ fn history_lines(draw: Draw) -> Text {
   text
 }
 
-fn year_list(years: [Year]) -> Text { years.map(year => "{year}").join(", ") }
+// Writes each run of years as one item, as in "2019, 2021-2026".
+fn year_list(years: [Year]) -> Text {
+  var runs = List<(Year, Year)>()
+  for year in years {
+    if edit runs.last() is some(run) and run.1 + 1 == year {
+      run.1 = year
+    } else {
+      runs.push((year, year))
+    }
+  }
+
+  runs.map(((first, last)) => if first == last { "{first}" } else { "{first}-{last}" }).join(", ")
+}
 
 // This doesn't say whose recipient changed, since that's who gives to a newcomer, or gave to
 // someone who withdrew. Nor does it say how many did, which can give that away too.

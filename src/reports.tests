@@ -62,3 +62,5 @@ fn season(seed: Int) -> List<Text> {
 test "a mend is reported in the same words however it falls" (seed: Int) {
   expect season(seed) == season(0)
 }
+
+expect year_list([2019, 2021, 2022, 2023, 2026]) == "2019, 2021-2023, 2026"

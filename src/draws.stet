@@ -29,6 +29,7 @@ pub type Draw {
 }
   claim is_exchange(@people, @assignments)
   claim @has_bought.size == @people.size
+  claim @assignments.all(assignment => assignment.since <= @edition)
 
 pub Draw is Bytes { is_saved = true }
 
@@ -57,6 +58,12 @@ pub fn draw(
   past: [Gift],
   edit rng: random.Rng,
 ) -> Draw {
+  claim if succeeds {
+    result.people == people and every giver, assignment in result.assignments {
+      family.can_give(people[giver], people[assignment.recipient])
+    }
+  }
+
   starts = List.filled(people.size, Start.newcomer)
   recipients = search.recipients(people, starts, past, edit rng)
   assignments = recipients.map(recipient => Assignment { recipient })
@@ -77,17 +84,60 @@ pub fn Draw.needs_mending(self, people: [Person]) -> Bool {
   @people != people or @has_undone_purchase
 }
 
-// Returns the next edition, for a new list of people. They're matched with the old ones by name.
-pub fn Draw.mended(self, people: [Person], past: [Gift], edit rng: random.Rng) -> Draw {
+// Whether `giver` has bought a present for `recipient`, and they still live in different
+// households.
+spec fn Draw.has_present(self, giver: Person, recipient: Person) -> Bool {
+  giver.household != recipient.household and any was, assignment in @assignments {
+    @has_bought[was]
+      and family.is_same(@people[was], giver)
+      and family.is_same(@people[assignment.recipient], recipient)
+  }
+}
+
+// What each of `people` comes into a mend of this draw with.
+fn Draw.starts_for(self, people: [Person]) -> List<Start> {
+  claim result.size == people.size
+  claim if family.has_distinct_names(@people) and family.has_distinct_names(people) {
+    every giver in 0..people.size {
+      every recipient in 0..people.size {
+        if @has_present(people[giver], people[recipient]) { result[giver] == :keeps(recipient) }
+      }
+    }
+  }
+
   old_positions = family.positions_in(@people, people)
   new_positions = family.positions_in(people, @people)
-  starts: List<Start> = List.filled_by(people.size, giver => {
+  List.filled_by(people.size, giver => {
     was = old_positions[giver] else return :newcomer
     recipient = new_positions[@assignments[was].recipient] else return :lost_recipient
     if people[recipient].household == people[giver].household { return :lost_recipient }
     if @has_bought[was] { :keeps(recipient) } else { :has(recipient) }
   })
+}
 
+// Returns the next edition, for a new list of people. They're matched with the old ones by name.
+pub fn Draw.mended(self, people: [Person], past: [Gift], edit rng: random.Rng) -> Draw {
+  // Whoever has bought a present keeps their recipient.
+  claim if succeeds and family.has_distinct_names(@people) and family.has_distinct_names(people) {
+    every giver in 0..people.size {
+      every recipient in 0..people.size {
+        if @has_present(people[giver], people[recipient]) {
+          result.assignments[giver].recipient == recipient
+        }
+      }
+    }
+  }
+
+  // Only a buyer can be left with someone whom they couldn't be given today.
+  claim if succeeds {
+    result.people == people and every giver, assignment in result.assignments {
+      family.can_give(people[giver], people[assignment.recipient])
+        or (result.has_bought[giver] and assignment.since <= @edition)
+    }
+  }
+
+  old_positions = family.positions_in(@people, people)
+  starts = @starts_for(people)
   edition = @edition + 1
   recipients = search.recipients(people, starts, past, edit rng)
   assignments = List.filled_by(people.size, giver => {

@@ -19,8 +19,20 @@ pub data Person {
 // Two spellings of a name mean the same thing if they have the same key.
 pub fn key(name: Str) -> Text { unicode.name_key(tidy(name)) }
 
+pub spec fn is_same(a: Person, b: Person) -> Bool { key(a.name) == key(b.name) }
+
+pub spec fn has_distinct_names(people: [Person]) -> Bool {
+  people.all_distinct(person => key(person.name))
+}
+
 // Each person's position in the list, by the key of their name.
 pub fn positions(people: [Person]) -> Map<Text, Size> {
+  claim every name, position in result {
+    position < people.size and key(people[position].name) == name
+  }
+
+  claim every person in people { result.has(key(person.name)) }
+
   var by_key = Map<Text, Size>()
   for position, person in people { by_key[key(person.name)] = position }
   by_key
@@ -28,6 +40,15 @@ pub fn positions(people: [Person]) -> Map<Text, Size> {
 
 // For each of `wanted`, where the person of that name is in `people`.
 pub fn positions_in(people: [Person], wanted: [Person]) -> List<Size?> {
+  claim result.size == wanted.size
+  claim every at, person in wanted {
+    if result[at] is some(position) {
+      position < people.size and is_same(people[position], person)
+    } else {
+      every other in people { not is_same(other, person) }
+    }
+  }
+
   by_key = positions(people)
   wanted.map(person => by_key.get(key(person.name)))
 }
@@ -57,6 +78,28 @@ pub fn Spending.shared_with(self, other: Spending) -> Spending? {
 
 // The rules that are never relaxed. Nobody can draw themselves, as they're in their own household.
 pub fn can_give(giver: Person, recipient: Person) -> Bool {
+  claim if giver.household == recipient.household { not result }
+  claim every amount: Int {
+    if giver.spending.has(amount)
+        and recipient.spending.has(amount)
+        and giver.household != recipient.household
+        and (giver.country == recipient.country or giver.ships_abroad) {
+      result
+    }
+  }
+
+  claim if giver.country != recipient.country and not giver.ships_abroad { not result }
+  claim if result {
+    any amount: Int {
+      giver.spending.has(amount) and recipient.spending.has(amount)
+    }
+  }
+
+  spec least = max(giver.spending.least, recipient.spending.least)
+  prove if giver.spending.shared_with(recipient.spending) is not none {
+    giver.spending.has(least) and recipient.spending.has(least)
+  }
+
   giver.household != recipient.household
     and (giver.ships_abroad or giver.country == recipient.country)
     and giver.spending.shared_with(recipient.spending) is not none

@@ -12,7 +12,41 @@ pub data Shortage { givers: List<Int>, recipients: List<Int> }
 // times.
 const steps_per_giver = 100
 
-pub fn options_where(count: Size, is_allowed: fn(Int, Int) -> Bool) -> List<List<Int>> {
+pub spec fn is_matching(options: [List<Int>], matching: [Int]) -> Bool {
+  matching.size == options.size
+    and matching.all_distinct(recipient => recipient)
+    and every giver, recipient in matching { options[giver].has(recipient) }
+}
+
+// Whether these are different givers, who outnumber all of their options put together.
+pub fn Shortage.is_real(self, options: [List<Int>]) -> Bool {
+  @recipients.size < @givers.size
+    and (every at, giver in @givers { 0 <= giver < options.size and not @givers[..at].has(giver) })
+    and (@givers.all(giver => options[giver].all(wanted => @recipients.has(wanted))))
+}
+
+pub proof fn shortage_rules_out(options: [List<Int>], shortage: Shortage, matching: [Int]) {
+  require shortage.is_real(options)
+  claim not is_matching(options, matching)
+
+  if is_matching(options, matching) {
+    prove every giver in shortage.givers { 0 <= giver < matching.size }
+    prove shortage.givers.all_distinct(giver => giver)
+    given = shortage.givers.map(giver => matching.get(giver) else -1)
+    prove given.all_distinct(recipient => recipient)
+    prove every recipient in given { shortage.recipients.has(recipient) }
+    pigeonhole(given, recipient => recipient, shortage.recipients)
+  }
+}
+
+pub fn options_where(count: Size, is_allowed: pure fn(Int, Int) -> Bool) -> List<List<Int>> {
+  claim result.size == count
+  claim every giver in 0..count {
+    every recipient in 0..count {
+      if is_allowed(giver, recipient) { result[giver].has(recipient) }
+    }
+  }
+
   List.filled_by(count, giver => {
     List.filled_by(count, recipient => recipient).filter(recipient => is_allowed(giver, recipient))
   })
@@ -21,6 +55,8 @@ pub fn options_where(count: Size, is_allowed: fn(Int, Int) -> Bool) -> List<List
 // Returns none if there's a matching. Otherwise it names every giver that some best attempt would
 // leave out, so the answer depends only on the options, and shows all of the trouble at once.
 pub fn find_shortage(options: [List<Int>]) -> Shortage? {
+  claim if result is some(shortage) { shortage.is_real(options) }
+
   attempt = cheapest(options, (_, _) => false)
   left_out = List
     .filled_by(options.size, giver => giver)
@@ -33,7 +69,9 @@ pub fn find_shortage(options: [List<Int>]) -> Shortage? {
   var recipients = Set<Int>()
   for giver in givers { recipients.extend(options[giver]) }
 
-  Shortage { givers: givers.keys().sorted(), recipients: recipients.keys().sorted() }
+  found = Shortage { givers: givers.keys().sorted(), recipients: recipients.keys().sorted() }
+  if not found.is_real(options) { panic("the shortage isn't real") }
+  found
 }
 
 // Removes options, so that the matchings that are left are just those with the fewest unwanted

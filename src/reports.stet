@@ -22,6 +22,15 @@ pub fn summary(draw: Draw) -> Text {
   text + history_lines(draw) + buyers(draw)
 }
 
+// The summary is the same whoever gives to whom.
+pub proof fn summary_ignores_pairings(a: Draw, b: Draw) {
+  require a.year == b.year, a.edition == b.edition, a.people == b.people
+  require a.earlier_years == b.earlier_years, a.newest_repeat == b.newest_repeat
+  require a.has_bought == b.has_bought
+
+  claim summary(a) == summary(b)
+}
+
 pub fn buyers(draw: Draw) -> Text {
   var names = List<Text>()
   for position, person in draw.people {

@@ -21,6 +21,16 @@ pub fn Start.holds(self, recipient: Int) -> Bool {
   self is :has(held) | :keeps(held) and held == recipient
 }
 
+// Whether every giver has the recipient that they keep, or else one whom they can give to.
+pub fn follows_rules(people: [Person], starts: [Start], chosen: [Int]) -> Bool {
+  chosen.size == people.size and starts.size == people.size and every giver, recipient in chosen {
+    0 <= recipient < people.size and match starts[giver] {
+      :keeps(kept) => recipient == kept
+      else => family.can_give(people[giver], people[recipient])
+    }
+  }
+}
+
 // Returns each giver's recipient. Among the ways that the rules allow, it takes those with:
 // 1. the fewest new repeats from the newest year in `past`, then from the year before, and so on
 // 2. the fewest newcomers who give to newcomers
@@ -33,9 +43,25 @@ pub fn recipients(
   edit rng: random.Rng,
 ) -> List<Int> {
   require starts.size == people.size
+  claim if succeeds { follows_rules(people, starts, result) }
+
+  // It only gives up if every way to hand out the names breaks a rule.
+  claim if fails {
+    every chosen: List<Int> {
+      not (follows_rules(people, starts, chosen) and chosen.all_distinct(recipient => recipient))
+    }
+  }
 
   var options = options_for(people, starts)
-  if matching.find_shortage(options) is some(shortage) { fail explain(shortage, people, starts) }
+  if matching.find_shortage(options) is some(shortage) {
+    prove every chosen: List<Int> {
+      not (follows_rules(people, starts, chosen) and chosen.all_distinct(recipient => recipient))
+    } by {
+      matching.shortage_rules_out(options, shortage, chosen)
+    }
+
+    fail explain(shortage, people, starts)
+  }
 
   last_paired = history.last_paired(past, people)
   for _, year in reverse history.years(past) {
@@ -50,14 +76,16 @@ pub fn recipients(
   })
 
   matching.avoid(edit options, (giver, recipient) => not starts[giver].holds(recipient))
-  matching.pick(options, edit rng)
+  picked = matching.pick(options, edit rng)
+  if not follows_rules(people, starts, picked) { panic("the search broke a rule") }
+  picked
 }
 
 fn options_for(people: [Person], starts: [Start]) -> List<List<Int>> {
-  var is_taken = List.filled(people.size, false)
-  for start in starts {
-    if start is :keeps(recipient) { is_taken[recipient] = true }
-  }
+  is_taken = List.filled_by(
+    people.size,
+    person => starts.any(start => start is :keeps(kept) and kept == person),
+  )
 
   matching.options_where(people.size, (giver, recipient) => {
     if starts[giver] is :keeps(kept) { return recipient == kept }

@@ -30,11 +30,7 @@ pub proof fn shortage_rules_out(options: [List<Int>], shortage: Shortage, matchi
   claim not is_matching(options, matching)
 
   if is_matching(options, matching) {
-    prove every giver in shortage.givers { 0 <= giver < matching.size }
-    prove shortage.givers.all_distinct(giver => giver)
     given = shortage.givers.map(giver => matching.get(giver) else -1)
-    prove given.all_distinct(recipient => recipient)
-    prove every recipient in given { shortage.recipients.has(recipient) }
     pigeonhole(given, recipient => recipient, shortage.recipients)
   }
 }

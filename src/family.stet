@@ -54,7 +54,15 @@ pub fn positions_in(people: [Person], wanted: [Person]) -> List<Size?> {
 }
 
 // Removes the spaces around a text, and leaves one between its words.
-pub fn tidy(text: Str) -> Text { unicode.trim(text).words().list().join(" ") }
+// That includes the no-break spaces in pasted text, which would split a household unseen.
+pub fn tidy(text: Str) -> Text {
+  var spaced = ""
+  for character in text.chars {
+    spaced.push_char(if character.is_space() { ' ' } else { character })
+  }
+
+  spaced.words().list().join(" ")
+}
 
 pub spec fn Spending.has(self, amount: Int) -> Bool {
   amount >= @least and amount <= (@most else amount)

@@ -26,5 +26,6 @@ test "spending ranges have to overlap, if only at one amount" {
 
 test "case, spacing and the way an accent is typed don't make a new name" {
   expect key("  ZOË   Berg ") == key("Zoe\u{308} Berg")
+  expect key("The\u{a0}Bergs") == key("The Bergs")
   expect key("Zoë") != key("Zoe")
 }

@@ -30,6 +30,9 @@ type Names = List<Text> where it.size > 0
 Command is cli.Cli
 DrawOptions is cli.Cli { currency as "--currency NAME" }
 
+// Nobody can be sent a note from a draw that wasn't saved.
+claim before Folder.write_notes(_, written) { Folder.save(_, written) returned _ }
+
 // Each holds the words for the organizer.
 type Failure = no_draw(Text) | refused(Text)
 
@@ -93,8 +96,13 @@ fn record_purchases(home: Folder, names: [Text], has_bought: Bool) -> Text {
 
 // Saves the draw, writes its notes and returns what to tell the organizer.
 fn publish(home: Folder, draw: Draw) -> Text {
-  home.save(draw)
-  home.write_notes(draw)
+  {
+    home.save(draw)
+    home.write_notes(draw)
+  } catch e {
+    fail Failure.refused("{e.unquoted()}; run this again before you send any notes")
+  }
+
   "{reports.summary(draw)}Send everyone their own note from {draw.year}/notes, unopened.\n"
 }
 

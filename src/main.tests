@@ -232,3 +232,15 @@ test "a mend and a purchase at once act as if one ran after the other" with scen
     check_concurrent("mend f", "bought f A", reads: ["status f"])
   })
 }
+
+test "a full disk says to run the command again, which finishes the work" with scenarios {
+  with_family("A B", () => {
+    scenarios.set_disk_fault(:full)
+    ran = run_command("draw f 2027")
+    expect ran.exit_code == 2
+      and ran.stderr.ends_with("; run this again before you send any notes\n")
+    scenarios.set_disk_fault(:ok)
+    _ = succeed("draw f 2027")
+    expect recipients_of("AB") == "BA"
+  })
+}

@@ -7,14 +7,40 @@
   "too few possible recipients" couldn't explain a draw that failed for that reason.
 - **What if a present was bought for someone who withdraws, or who moves into the giver's
   household?** Everyone has to give, and never at home, so here that giver gets a new recipient.
-  Only their own note says so.
+  Only their own note says so. They still count as a buyer, and so keep the new one.
+- **In a mend, which matters more: history or few changes?** Here history does, so a mend will move
+  more givers who haven't bought to avoid a new repeat.
+- **May the summary say which years were relaxed?** Here it does, for the first draw. That follows
+  from the organizer's own sheets, but if a year has very few rows, it points to the forced repeat.
+- **How much may a refused mend say?** If purchases are the obstacle, it names the givers, as SPEC.md
+  asks, but only counts their recipients. That can still hint at whom a buyer has, or at who gave to
+  someone who's withdrawing, most of all when few have bought or few haven't.
 
 ## Rules that must always hold
 1. Everyone gives exactly one gift and receives exactly one.
 2. Nobody gives within their own household.
-3. Nobody is asked to ship abroad if they can't, or to spend outside their range.
+3. Nobody is given a recipient that they can't ship to, or asked to spend outside their range.
 4. An earlier pairing is repeated only if there's no other way, and the oldest years give way first.
 5. If I've bought my present, a mend leaves me alone, and it changes few of the others.
-6. Nothing that the organizer is shown says who gives to whom.
+6. The organizer's summary never says who gives to whom.
 7. If the program says that there's no draw, there is none, and the givers that it names really have
    too few possible recipients among them.
+
+## Other rules
+- A draw has the fewest repeats from the newest year, then from the year before, and so on. A repeat
+  is the same giver with the same recipient, and counts for the last year that it happened.
+- A mend has the fewest new repeats, in that order; then the fewest newcomers giving to newcomers, or
+  two who join together would know that they have each other; and then the fewest changes.
+- A mend never undoes a pairing because of history, and doesn't say whether it added a repeat.
+- A buyer keeps their recipient even if shipping or spending would now rule the pair out. After
+  `bought --undo`, the next mend makes a new edition, and changes such a pair.
+- Names, households and countries match whatever their case and spacing. Accents count.
+- A respelled name is a withdrawal and a newcomer, so respell one name for each mend. A draw or a mend
+  lists the names from earlier years that match nobody.
+- A name is its note's file name, so it can't start with a dot, have any of `/\:*?"<>|` in it, or be
+  over 251 bytes.
+- A sheet is refused if it has an unknown column or a control character, if people.csv repeats a name
+  or lists nobody, or if history.csv has a year that isn't before the draw's. Years have four digits.
+- A year can't be drawn if a later one has been.
+- All of an edition's notes are padded to one size, and only their owner can read the files.
+- A mend removes the old notes before it saves, so the folder never has notes from two editions.

@@ -27,6 +27,7 @@ pub type Draw {
   pub readonly has_bought: List<Bool>,
   assignments: List<Assignment>,
 }
+  claim family.is_unambiguous(@people)
   claim is_exchange(@people, @assignments)
   claim @has_bought.size == @people.size
   claim @assignments.all(assignment => assignment.since <= @edition)
@@ -45,6 +46,14 @@ fn is_exchange(people: [Person], assignments: [Assignment]) -> Bool {
     })
 }
 
+// Nobody gives within their household, however its name was typed.
+pub proof fn no_gift_stays_home(draw: Draw) {
+  claim every giver, assignment in draw.assignments {
+    family.key(draw.people[giver].household)
+      != family.key(draw.people[assignment.recipient].household)
+  }
+}
+
 fn check_exchange(people: [Person], assignments: [Assignment]) {
   claim is_exchange(people, assignments)
 
@@ -58,6 +67,7 @@ pub fn draw(
   past: [Gift],
   edit rng: random.Rng,
 ) -> Draw {
+  proved require family.is_unambiguous(people)
   claim if succeeds {
     result.people == people and every giver, assignment in result.assignments {
       family.can_give(people[giver], people[assignment.recipient])
@@ -96,12 +106,11 @@ spec fn Draw.has_present(self, giver: Person, recipient: Person) -> Bool {
 
 // What each of `people` comes into a mend of this draw with.
 fn Draw.starts_for(self, people: [Person]) -> List<Start> {
+  proved require family.has_distinct_names(people)
   claim result.size == people.size
-  claim if family.has_distinct_names(@people) and family.has_distinct_names(people) {
-    every giver in 0..people.size {
-      every recipient in 0..people.size {
-        if @has_present(people[giver], people[recipient]) { result[giver] == :keeps(recipient) }
-      }
+  claim every giver in 0..people.size {
+    every recipient in 0..people.size {
+      if @has_present(people[giver], people[recipient]) { result[giver] == :keeps(recipient) }
     }
   }
 
@@ -117,8 +126,10 @@ fn Draw.starts_for(self, people: [Person]) -> List<Start> {
 
 // Returns the next edition, for a new list of people. They're matched with the old ones by name.
 pub fn Draw.mended(self, people: [Person], past: [Gift], edit rng: random.Rng) -> Draw {
+  proved require family.is_unambiguous(people)
+
   // Whoever has bought a present keeps their recipient.
-  claim if succeeds and family.has_distinct_names(@people) and family.has_distinct_names(people) {
+  claim if succeeds {
     every giver in 0..people.size {
       every recipient in 0..people.size {
         if @has_present(people[giver], people[recipient]) {

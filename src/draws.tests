@@ -88,6 +88,14 @@ test "a draw that breaks the first two rules isn't an exchange" {
   expect is_exchange(people, [2, 3, 0, 1].map(recipient => Assignment { recipient }))
 }
 
+test "a saved draw isn't read if two of its people have come to share a name" {
+  var rng = random.new(1), people = households("A B")
+  (people[0].name, people[1].name) = ("Ada", "Eve")
+  saved = bytes.encode(draw(2027, none, people, [], edit rng))
+  expect bytes.try_decode<Draw>(saved.replace("Eve", "Ida")) is not none
+  expect bytes.try_decode<Draw>(saved.replace("Eve", "ADA")) is none
+}
+
 fn Draw.pairs(self) -> List<(Text, Text)> { named_pairs(@people, @order()) }
 
 fn named(people: [Person], name: Str) -> Person? {

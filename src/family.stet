@@ -25,6 +25,38 @@ pub spec fn has_distinct_names(people: [Person]) -> Bool {
   people.all_distinct(person => key(person.name))
 }
 
+// Labels that mean the same are spelled the same, so the rules can compare them with `==`.
+pub spec fn has_one_spelling(people: [Person]) -> Bool {
+  every a in people {
+    every b in people {
+      (a.household == b.household) == (key(a.household) == key(b.household))
+        and (a.country == b.country) == (key(a.country) == key(b.country))
+    }
+  }
+}
+
+// This runs whenever a saved draw is read, so it doesn't compare every two people.
+pub fn is_unambiguous(people: [Person]) -> Bool {
+  claim result == (has_distinct_names(people) and has_one_spelling(people))
+
+  by_name = positions(people)
+  (every at, person in people { by_name.get(key(person.name)) == at })
+    and is_spelled_alike(people.map(person => person.household))
+    and is_spelled_alike(people.map(person => person.country))
+}
+
+fn is_spelled_alike(labels: [Text]) -> Bool {
+  claim result == every a in labels {
+    every b in labels { (a == b) == (key(a) == key(b)) }
+  }
+
+  var spellings = Map<Text, Text>()
+  for label in labels { spellings[key(label)] = label }
+  prove every name, spelling in spellings { labels.has(spelling) and key(spelling) == name }
+  prove every label in labels { spellings.has(key(label)) }
+  labels.all(label => spellings.get(key(label)) == label)
+}
+
 // Each person's position in the list, by the key of their name.
 pub fn positions(people: [Person]) -> Map<Text, Size> {
   claim every name, position in result {

@@ -23,9 +23,15 @@ pub fn open(take path: Path) -> Folder {
 }
 
 pub fn Folder.people(self) -> List<Person> {
-  sheets.read_people(io.read_text("{@path}/people.csv")) catch sheets.Mistake(e) {
+  claim if succeeds { family.is_unambiguous(result) }
+
+  people = sheets.read_people(io.read_text("{@path}/people.csv")) catch sheets.Mistake(e) {
     fail BadFile { message: "people.csv, line {e.line}: {e.message}" }
   }
+
+  // `read_people` is proved to pass this, but a Draw's claim needs the check to have returned.
+  if not family.is_unambiguous(people) { panic("the list of people is ambiguous") }
+  people
 }
 
 // The pairings from before `year`, both those in history.csv and those that were drawn here.

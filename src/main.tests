@@ -77,6 +77,13 @@ test "an impossible draw exits with 1, and saves nothing" with scenarios {
   })
 }
 
+test "a household counts as one, however it's typed" with scenarios {
+  with_family("", () => {
+    write_file("f/people.csv", "{sheet("")}A,The Bergs,Peru,no\nB, the\u{a0}BERGS,Peru,no\n")
+    expect run_command("draw f 2027").stderr.contains("2 givers have no possible recipient")
+  })
+}
+
 test "bad input and a damaged draw exit with 2" with scenarios {
   with_family("A B", () => {
     expect run_command("draw f 20270").exit_code == 2

@@ -15,10 +15,25 @@ const not_in_file_names = `/\:*?"<>|`
 
 // Returns the people in order of their names, so the order of the rows doesn't matter.
 pub fn read_people(text: Str) -> List<Person> {
+  // Nobody is listed twice, and each household and country has one spelling.
+  claim if succeeds {
+    family.has_distinct_names(result) and family.has_one_spelling(result)
+  }
+
   required = ["name", "household", "country", "ships_abroad"]
   var people = List<Person>(), lines = Map<Text, Int>()
   var households = Map<Text, Text>(), countries = Map<Text, Text>()
   for row in read_rows(text, required, ["spend_min", "spend_max"]) {
+    invariant family.has_distinct_names(people)
+    invariant every person in people {
+      lines.has(family.key(person.name))
+        and households.get(family.key(person.household)) == person.household
+        and countries.get(family.key(person.country)) == person.country
+    }
+
+    invariant every key, spelling in households { family.key(spelling) == key }
+    invariant every key, spelling in countries { family.key(spelling) == key }
+
     name = row.name()
     if lines.get(family.key(name)) is some(first) {
       fail row.mistake("{name} is on line {first} too; give each person a name of their own")

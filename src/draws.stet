@@ -34,6 +34,8 @@ pub type Draw {
 
 pub Draw is Bytes { is_saved = true }
 
+pub data UnknownName { name: Text }
+
 // Everyone gives one gift, outside their household, and everyone receives one.
 fn is_exchange(people: [Person], assignments: [Assignment]) -> Bool {
   assignments.size == people.size
@@ -104,6 +106,10 @@ spec fn Draw.has_present(self, giver: Person, recipient: Person) -> Bool {
   }
 }
 
+spec fn Draw.is_buyer(self, person: Person) -> Bool {
+  any was, other in @people { @has_bought[was] and family.is_same(other, person) }
+}
+
 // What each of `people` comes into a mend of this draw with.
 fn Draw.starts_for(self, people: [Person]) -> List<Start> {
   proved require family.has_distinct_names(people)
@@ -139,6 +145,11 @@ pub fn Draw.mended(self, people: [Person], past: [Gift], edit rng: random.Rng) -
     }
   }
 
+  // Every buyer is still a buyer, and nobody else becomes one.
+  claim if succeeds {
+    every giver, person in people { result.has_bought[giver] == @is_buyer(person) }
+  }
+
   // Only a buyer can be left with someone whom they couldn't be given today.
   claim if succeeds {
     result.people == people and every giver, assignment in result.assignments {
@@ -165,9 +176,47 @@ pub fn Draw.mended(self, people: [Person], past: [Gift], edit rng: random.Rng) -
   Draw { ..self, edition, people, has_undone_purchase: false, has_bought, assignments }
 }
 
+// Records that the people with these names have bought their presents, or haven't after all.
+pub fn Draw.with_purchases(self, names: [Text], has_bought: Bool) -> Draw {
+  // It's refused just if one of the names is nobody's.
+  claim succeeds == every name in names {
+    any person in @people { person.is_called(name) }
+  }
+
+  // It marks those who are named and nobody else, and changes no pairing.
+  claim if succeeds {
+    result.year == @year
+      and result.edition == @edition
+      and result.people == @people
+      and result.assignments == @assignments
+      and every giver, person in @people {
+        result.has_bought[giver]
+          == if person.is_among(names) { has_bought } else { @has_bought[giver] }
+      }
+  }
+
+  var next = copy self
+  positions = family.positions(@people)
+  for at, name in names {
+    invariant next.year == @year and next.edition == @edition
+    invariant next.people == @people and next.assignments == @assignments
+    invariant every earlier in names[..at] { positions.has(family.key(earlier)) }
+    invariant every giver, person in @people {
+      next.has_bought[giver]
+        == if person.is_among(names[..at]) { has_bought } else { @has_bought[giver] }
+    }
+
+    giver = positions.get(family.key(name)) else fail UnknownName { name }
+    next.set_bought(giver, has_bought)
+  }
+
+  next
+}
+
 pub fn Draw.set_bought(edit self, giver: Size, has_bought: Bool) {
   require giver < @people.size
   claim @people == old @people and @assignments == old @assignments
+  claim @has_bought == (old @has_bought).with_item_at(giver, has_bought)
 
   if @has_bought[giver] and not has_bought { @has_undone_purchase = true }
   @has_bought[giver] = has_bought

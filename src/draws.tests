@@ -213,3 +213,12 @@ test "once a purchase is undone, a pairing that only it kept is mended" {
   expect second.needs_mending(people)
   expect second.mended(people, [], edit rng).order()[0] != abroad
 }
+
+test "a purchase marks just those who are named, however often and in whatever case" {
+  var rng = random.new(1)
+  first = draw(2027, none, households("A B C"), [], edit rng).with_purchases(["c", " A", "C"], true)
+  expect first.has_bought == [true, false, true]
+  expect not first.with_purchases(["B"], false).has_undone_purchase
+  expect first.with_purchases(["B", "C"], false).has_bought == [true, false, false]
+  expect first.with_purchases(["B", ""], true) fails UnknownName { name: "" }
+}

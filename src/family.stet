@@ -21,6 +21,12 @@ pub fn key(name: Str) -> Text { unicode.name_key(tidy(name)) }
 
 pub spec fn is_same(a: Person, b: Person) -> Bool { key(a.name) == key(b.name) }
 
+pub spec fn Person.is_called(self, name: Text) -> Bool { key(@name) == key(name) }
+
+pub spec fn Person.is_among(self, names: [Text]) -> Bool {
+  any name in names { @is_called(name) }
+}
+
 pub spec fn has_distinct_names(people: [Person]) -> Bool {
   people.all_distinct(person => key(person.name))
 }

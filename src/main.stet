@@ -3,7 +3,6 @@ import io
 import random
 import system
 import ./draws { Draw }
-import ./family
 import ./folder { Folder }
 import ./history { Year }
 import ./reports
@@ -82,16 +81,13 @@ fn mend(home: Folder) -> Text {
 }
 
 fn record_purchases(home: Folder, names: [Text], has_bought: Bool) -> Text {
-  var draw = latest_draw(home)
-  positions = family.positions(draw.people)
-  for name in names {
-    giver = positions.get(family.key(name))
-      else fail Failure.refused("nobody called {name} is in the {draw.year} draw")
-    draw.set_bought(giver, has_bought)
+  was = latest_draw(home)
+  now = was.with_purchases(names, has_bought) catch e {
+    fail Failure.refused("nobody called {e.name} is in the {was.year} draw")
   }
 
-  home.save(draw)
-  reports.buyers(draw)
+  home.save(now)
+  reports.buyers(now)
 }
 
 // Saves the draw, writes its notes and returns what to tell the organizer.

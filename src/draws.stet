@@ -110,6 +110,19 @@ spec fn Draw.is_buyer(self, person: Person) -> Bool {
   any was, other in @people { @has_bought[was] and family.is_same(other, person) }
 }
 
+// Whether `next` may be saved in place of this draw. Each buyer who still takes part keeps their
+// recipient, and stays a buyer unless their purchase is one of those `undone`.
+pub spec fn Draw.is_honored_by(self, next: Draw, undone: [Text]) -> Bool {
+  next.year == @year and every giver, person in next.people {
+    (if @is_buyer(person) and not person.is_among(undone) { next.has_bought[giver] })
+      and every recipient, other in next.people {
+        if @has_present(person, other) { next.assignments[giver].recipient == recipient }
+      }
+  }
+}
+
+pub proof fn honors_itself(draw: Draw) { claim draw.is_honored_by(draw, []) }
+
 // What each of `people` comes into a mend of this draw with.
 fn Draw.starts_for(self, people: [Person]) -> List<Start> {
   proved require family.has_distinct_names(people)
@@ -149,6 +162,8 @@ pub fn Draw.mended(self, people: [Person], past: [Gift], edit rng: random.Rng) -
   claim if succeeds {
     every giver, person in people { result.has_bought[giver] == @is_buyer(person) }
   }
+
+  claim if succeeds { @is_honored_by(result, []) }
 
   // Only a buyer can be left with someone whom they couldn't be given today.
   claim if succeeds {
@@ -195,6 +210,10 @@ pub fn Draw.with_purchases(self, names: [Text], has_bought: Bool) -> Draw {
       }
   }
 
+  claim if succeeds {
+    @is_honored_by(result, if has_bought { [] } else { names })
+  }
+
   var next = copy self
   positions = family.positions(@people)
   for at, name in names {
@@ -210,6 +229,7 @@ pub fn Draw.with_purchases(self, names: [Text], has_bought: Bool) -> Draw {
     next.set_bought(giver, has_bought)
   }
 
+  proof honors_itself(self)
   next
 }
 
@@ -220,6 +240,30 @@ pub fn Draw.set_bought(edit self, giver: Size, has_bought: Bool) {
 
   if @has_bought[giver] and not has_bought { @has_undone_purchase = true }
   @has_bought[giver] = has_bought
+}
+
+// Whether people with these two names take part, and live in different households.
+spec fn Draw.has_apart(self, giver: Person, recipient: Person) -> Bool {
+  any a in @people {
+    any b in @people {
+      family.is_same(a, giver) and family.is_same(b, recipient) and a.household != b.household
+    }
+  }
+}
+
+// A present that's bought is still for the right person after any number of mends and purchases, so
+// long as its purchase isn't undone, and the two take part and live apart throughout.
+pub proof fn present_lasts(season: [Draw], undone: [Text], giver: Person, recipient: Person) {
+  require season.size > 0, season[0].has_present(giver, recipient), not giver.is_among(undone)
+  require every at in 1..season.size {
+    season[at - 1].is_honored_by(season[at], undone) and season[at].has_apart(giver, recipient)
+  }
+
+  claim season[season.size - 1].has_present(giver, recipient)
+
+  if season.size > 1 {
+    present_lasts(season[..season.size - 1], undone, giver, recipient)
+  }
 }
 
 // This gives away a secret, so it's only for the giver's own note.

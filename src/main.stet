@@ -32,6 +32,17 @@ DrawOptions is cli.Cli { currency as "--currency NAME" }
 // Nobody can be sent a note from a draw that wasn't saved.
 claim before Folder.write_notes(_, written) { Folder.save(_, written) returned _ }
 
+// Nothing is written in any other way, so the claims about these calls cover the whole program.
+claim never uses Folder.save except [run]
+
+claim never uses files except [
+  files.read,
+  folder.open,
+  Folder.save,
+  Folder.write_notes,
+  Folder.remove_notes,
+]
+
 // Each holds the words for the organizer.
 type Failure = no_draw(Text) | refused(Text)
 
@@ -51,6 +62,7 @@ fn draw_year(home: Folder, year: Year, currency: Text?) -> Text {
       )
     }
 
+    proof draws.honors_itself(latest)
     return "{year} is already drawn, and stays as it is.\n{publish(home, latest)}"
   }
 
@@ -66,7 +78,10 @@ fn draw_year(home: Folder, year: Year, currency: Text?) -> Text {
 fn mend(home: Folder) -> Text {
   was = latest_draw(home)
   people = home.people()
-  if not was.needs_mending(people) { return "There is nothing to mend.\n{publish(home, was)}" }
+  if not was.needs_mending(people) {
+    proof draws.honors_itself(was)
+    return "There is nothing to mend.\n{publish(home, was)}"
+  }
 
   past = home.past(was.year)
   var rng = new_rng()
@@ -102,7 +117,20 @@ fn publish(home: Folder, draw: Draw) -> Text {
   "{reports.summary(draw)}Send everyone their own note from {draw.year}/notes, unopened.\n"
 }
 
+spec fn undone_by(command: Command) -> [Text] {
+  if command is :bought(_, names, options) and options.undo { names } else { [] }
+}
+
 fn run(command: Command) -> Text {
+  // Whatever a command saves either begins a new year, or honors the purchases in the draw that it
+  // read. Only `bought --undo` takes one back.
+  claim before Folder.save(_, now) {
+    last Folder.latest_draw returned latest
+      and if latest is some(was) {
+        was.year < now.year or was.is_honored_by(now, undone_by(command))
+      }
+  }
+
   match command {
     :draw(path, year, options) => draw_year(folder.open(path.path()), year, options.currency)
     :mend(path) => mend(folder.open(path.path()))

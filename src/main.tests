@@ -204,6 +204,59 @@ test "a mend that would move a buyer is refused, until one of them is willing" w
   })
 }
 
+type Relative = a | b | c | d | e | f
+type Event = buys(Relative) | undoes(Relative) | joins_or_withdraws(Relative)
+type Season = List<Event> where it.size <= 12
+
+fn Relative.letter(self) -> Text { @name.upper_ascii() }
+
+test "over a season, a buyer stays a buyer and their note keeps its recipient" (season: Season)
+    with scenarios {
+  with_family("A B C D E", () => {
+    var members: List<Text> = ["A", "B", "C", "D", "E"]
+    _ = succeed("draw f 2027")
+    _ = succeed("bought f A")
+    var presents = Map<Text, Text>()
+    presents["A"] = recipients_of("A")
+    for event in season {
+      match event {
+        :buys(who) => if members.has(who.letter()) {
+          _ = succeed("bought f {who.name}")
+          presents[who.letter()] = recipients_of(who.letter())
+        }
+        :undoes(who) => if members.has(who.letter()) {
+          _ = succeed("bought f --undo {who.name}")
+          _ = presents.swap_remove(who.letter())
+        }
+        :joins_or_withdraws(who) => {
+          var next = members.filter(member => member != who.letter())
+          if next == members { next.push(who.letter()) }
+          write_file("f/people.csv", sheet(next.join(" ")))
+          kept = presents.count((giver, recipient) => next.has(giver) and next.has(recipient))
+
+          // They all live apart, so the only obstacle is one free giver who's left with themselves.
+          is_blocked = kept == next.size - 1 and next.any(member => {
+            not presents.any((giver, recipient) => {
+              next.has(giver) and next.has(recipient) and (giver == member or recipient == member)
+            })
+          })
+
+          expect run_command("mend f").exit_code == if is_blocked { 1 } else { 0 }
+          if not is_blocked { members = next }
+          presents.retain((giver, _) => members.has(giver))
+          for giver in presents.keys() {
+            if not members.has(presents[giver]) { presents[giver] = recipients_of(giver) }
+          }
+        }
+      }
+
+      for giver, recipient in presents { expect recipients_of(giver) == recipient }
+      buyers = presents.keys().sorted().join(", ")
+      expect succeed("status f").ends_with(if buyers == "" { "yet.\n" } else { ":\n  {buyers}\n" })
+    }
+  })
+}
+
 fn draw_and_replace_b() {
   _ = succeed("draw f 2027")
   write_file("f/people.csv", sheet("A C"))

@@ -46,6 +46,17 @@ test "each note has its own giver's recipient, and all are the same size" (seed:
   }
 }
 
+test "the notes' size doesn't show whether two people with long names were paired" {
+  var people = samples.households("A B C D"), sizes = Set<Int>()
+  (people[0].name, people[1].name) = ("अ".repeat(50), "ब".repeat(50))
+  for seed in 0..20 {
+    var rng = random.new(seed)
+    sizes.add(all(draws.draw(2027, none, people, [], edit rng))[0].size)
+  }
+
+  expect sizes.size == 1
+}
+
 expect spending_advice(Spending {}, "EUR") == "Spend what you like."
 expect spending_advice(Spending { least: 5 }, "EUR") == "Spend at least 5 EUR."
 expect spending_advice(Spending { most: 5 }, none) == "Spend up to 5."

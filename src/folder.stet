@@ -81,6 +81,19 @@ pub fn Folder.save(self, draw: Draw) {
 
 // Save the draw first, so that nobody can be sent a note from a draw that was lost.
 pub fn Folder.write_notes(self, draw: Draw) {
+  // Each note goes in its own giver's file, and everyone gets one.
+  claim before io.save_private(file, text) {
+    any giver, person in draw.people {
+      file == @note_file(draw.year, person) and text == notes.all(draw)[giver]
+    }
+  }
+
+  claim if succeeds {
+    every person in draw.people {
+      any io.save_private(file, _) returned _ { file == @note_file(draw.year, person) }
+    }
+  }
+
   io.make_private_folders("{@path}/{draw.year}/notes")
   for giver, text in notes.all(draw) {
     io.save_private(@note_file(draw.year, draw.people[giver]), text)

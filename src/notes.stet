@@ -5,9 +5,35 @@ import ./family { Person, Spending }
 // A note's own words and its numbers fit in this.
 const wording_bytes = 512
 
+// Whether `text` is addressed to this giver, names their own recipient and has the pair's amounts.
+pub spec fn is_note_for(draw: Draw, position: Int, text: [u8]) -> Bool {
+  if not 0 <= position < draw.people.size { return false }
+  giver = draw.people[position]
+  recipient = draw.people[draw.assignment_of(position).recipient]
+  text.contains("This note is for {giver.name} only.\n")
+    and text.contains("You are giving a present to {recipient.name} ({recipient.household}).\n")
+    and text.contains(asking_for(spending_for(giver, recipient), draw.currency))
+}
+
+// The sentence that allows these amounts and no others.
+spec fn asking_for(asked: Spending, currency: Text?) -> [u8] {
+  unit: [u8] = if currency is some(name) { " {name}" } else { "" }
+  most = asked.most else {
+    if asked.least == 0 { return "Spend what you like." }
+    return "Spend at least {asked.least}" + unit + "."
+  }
+
+  if asked.least == most { return "Spend {most}" + unit + "." }
+  if asked.least == 0 { return "Spend up to {most}" + unit + "." }
+  "Spend {asked.least} to {most}" + unit + "."
+}
+
 // Returns a note for each person, in order. They're padded with spaces to one size, or a listing of
 // their folder would show whose recipient has a long name.
 pub fn all(draw: Draw) -> List<Text> {
+  claim result.size == draw.people.size
+  claim every giver, text in result { is_note_for(draw, giver, text) }
+
   // That size doesn't depend on how the draw fell.
   claim every text in result { text.size == room_for(draw.people, draw.currency) + 1 }
 
@@ -41,6 +67,7 @@ spec fn label_bytes(giver: Person, recipient: Person, currency: Text?) -> Int {
 
 fn note(draw: Draw, position: Size) -> Text {
   require position < draw.people.size
+  claim is_note_for(draw, position, result)
   claim result.size
     <= wording_bytes + label_bytes(
       draw.people[position],
@@ -51,9 +78,6 @@ fn note(draw: Draw, position: Size) -> Text {
   giver = draw.people[position]
   assignment = draw.assignment_of(position)
   recipient = draw.people[assignment.recipient]
-
-  // A buyer keeps their recipient even if their ranges no longer overlap.
-  spending = giver.spending.shared_with(recipient.spending) else giver.spending
 
   var text = "Family gift draw {draw.year}, edition {draw.edition}\n"
   text += "This note is for {giver.name} only.\n\n"
@@ -68,12 +92,42 @@ fn note(draw: Draw, position: Size) -> Text {
     text += "It has to be shipped abroad, to {recipient.country}.\n"
   }
 
-  text += "{spending_advice(spending, draw.currency)}\n\n"
+  advice = spending_advice(spending_for(giver, recipient), draw.currency)
+  text += "{advice}\n\n"
+  prove text.contains(advice)
+  prove advice == asking_for(spending_for(giver, recipient), draw.currency)
+  prove text.bytes.contains(asking_for(spending_for(giver, recipient), draw.currency))
   text += "When you have bought it, tell the organizer, but don't say who it's for.\n"
   text + "After that your recipient changes only if they withdraw or join your household.\n"
 }
 
+// A note says nothing of anyone else's assignment.
+pub proof fn note_ignores_other_pairings(a: Draw, b: Draw, giver: Size) {
+  require a.year == b.year, a.edition == b.edition, a.currency == b.currency, a.people == b.people
+  require giver < a.people.size, a.assignment_of(giver) == b.assignment_of(giver)
+
+  claim all(a)[giver] == all(b)[giver]
+}
+
+fn spending_for(giver: Person, recipient: Person) -> Spending {
+  // Nobody is asked to spend outside their own range.
+  claim every amount: Int {
+    if result.has(amount) { giver.spending.has(amount) }
+  }
+
+  // If the rules allow the pair, the amounts are those that suit both.
+  claim if family.can_give(giver, recipient) {
+    every amount: Int {
+      result.has(amount) == (giver.spending.has(amount) and recipient.spending.has(amount))
+    }
+  }
+
+  // A buyer keeps their recipient even if their ranges no longer overlap.
+  giver.spending.shared_with(recipient.spending) else giver.spending
+}
+
 fn spending_advice(spending: Spending, currency: Text?) -> Text {
+  claim result == asking_for(spending, currency)
   claim result.size <= 64 + (currency?.size else 0)
 
   unit = if currency is some(name) { " {name}" } else { "" }

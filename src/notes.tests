@@ -57,6 +57,14 @@ test "the notes' size doesn't show whether two people with long names were paire
   expect sizes.size == 1
 }
 
+test "a buyer whose recipient's range has moved away is told their own" {
+  var people = samples.households("A B"), rng = random.new(1)
+  first = draws.draw(2027, none, people, [], edit rng).with_purchases(["A", "B"], true)
+  (people[0].spending, people[1].spending) = (Spending { most: 10 }, Spending { least: 50 })
+  texts = all(first.mended(people, [], edit rng))
+  expect texts[0].contains("\nSpend up to 10.\n") and texts[1].contains("\nSpend at least 50.\n")
+}
+
 expect spending_advice(Spending {}, "EUR") == "Spend what you like."
 expect spending_advice(Spending { least: 5 }, "EUR") == "Spend at least 5 EUR."
 expect spending_advice(Spending { most: 5 }, none) == "Spend up to 5."

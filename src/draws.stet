@@ -76,6 +76,11 @@ pub fn draw(
     }
   }
 
+  // If there's no draw, the givers who are named have too few possible recipients among them.
+  claim if fails problem {
+    problem.is_true(people, List.filled(people.size, Start.newcomer))
+  }
+
   starts = List.filled(people.size, Start.newcomer)
   recipients = search.recipients(people, starts, past, edit rng)
   assignments = recipients.map(recipient => Assignment { recipient })
@@ -129,8 +134,12 @@ fn Draw.starts_for(self, people: [Person]) -> List<Start> {
   claim result.size == people.size
   claim every giver in 0..people.size {
     every recipient in 0..people.size {
-      if @has_present(people[giver], people[recipient]) { result[giver] == :keeps(recipient) }
+      (result[giver] == :keeps(recipient)) == @has_present(people[giver], people[recipient])
     }
+  }
+
+  claim every start in result {
+    if start is :keeps(kept) { kept < people.size }
   }
 
   old_positions = family.positions_in(@people, people)
@@ -172,6 +181,8 @@ pub fn Draw.mended(self, people: [Person], past: [Gift], edit rng: random.Rng) -
         or (result.has_bought[giver] and assignment.since <= @edition)
     }
   }
+
+  claim if fails problem { problem.is_true(people, @starts_for(people)) }
 
   old_positions = family.positions_in(@people, people)
   starts = @starts_for(people)

@@ -38,8 +38,8 @@ pub proof fn shortage_rules_out(options: [List<Int>], shortage: Shortage, matchi
 pub fn options_where(count: Size, is_allowed: pure fn(Int, Int) -> Bool) -> List<List<Int>> {
   claim result.size == count
   claim every giver in 0..count {
-    every recipient in 0..count {
-      if is_allowed(giver, recipient) { result[giver].has(recipient) }
+    every recipient: Int {
+      result[giver].has(recipient) == (0 <= recipient < count and is_allowed(giver, recipient))
     }
   }
 

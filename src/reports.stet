@@ -94,6 +94,12 @@ pub fn absent(names: [Text]) -> Text {
 }
 
 pub fn no_draw(problem: NoDraw, people: [Person]) -> Text {
+  // The report lists the givers that the search named, with the number of their recipients.
+  claim match problem {
+    :by_rules(givers, recipients) => result.contains(short_givers(givers, recipients.size))
+    :by_purchases(givers, count) => result.contains(short_givers(givers, count))
+  }
+
   match problem {
     :by_rules(givers, recipients) => "No draw is possible.\n"
       + short_givers(givers, recipients.size)
@@ -106,6 +112,8 @@ pub fn no_draw(problem: NoDraw, people: [Person]) -> Text {
 }
 
 fn short_givers(givers: [Text], recipient_count: Int) -> Text {
+  claim result.ends_with(name_list(givers))
+
   if givers.size == 1 {
     return "This giver has no possible recipient:\n{name_list(givers)}"
   }

@@ -39,6 +39,20 @@ test "a report points out someone whom nobody can reach" {
   expect report_for(people).contains("  A, B, C, D\nNone of them can give to:\n  D\n")
 }
 
+test "a report on a family of forty lists every giver who is short, over several lines" {
+  people = List.filled_by(40, at => Person {
+    name: "Cousin {at}",
+    household: if at < 21 { "Berg" } else { "house {at}" },
+    country: "Peru",
+  })
+
+  report = report_for(people)
+  listed = people[..21].map(person => person.name).join(", ")
+  expect report.replace("\n  ", " ")
+    .contains("These 21 givers have only 19 possible recipients among them: {listed}\n")
+  expect report.lines().all(line => line.size <= 100)
+}
+
 test "a report about purchases doesn't name the recipients who are left" {
   expect no_draw(:by_purchases(["A", "B"], 1), households("AB C D")) == """
     No draw is possible that leaves the buyers alone.

@@ -17,6 +17,51 @@ pub type NoDraw =
   // Naming the recipients who are left would show which ones the buyers have.
   | by_purchases(givers: List<Text>, recipient_count: Size)
 
+// Whether the givers that it names outnumber all whom any of them could be given, and its list or
+// count of those recipients leaves nobody out.
+pub spec fn NoDraw.is_true(self, people: [Person], starts: [Start]) -> Bool {
+  match self {
+    :by_rules(givers, reached) => is_group(givers, people)
+      and reached.size < givers.size
+      and every giver in people {
+        every recipient in people {
+          if givers.has(giver.name) and family.can_give(giver, recipient) {
+            reached.has(recipient.name)
+          }
+        }
+      }
+    :by_purchases(givers, count) => is_group(givers, people)
+      and count < givers.size
+      and any reached: List<Int> {
+        reached.size == count and can_only_reach(givers, reached, people, starts)
+      }
+  }
+}
+
+spec fn is_group(names: [Text], people: [Person]) -> Bool {
+  names.all_distinct(name => name) and every name in names {
+    any person in people { person.name == name }
+  }
+}
+
+spec fn can_only_reach(givers: [Text], reached: [Int], people: [Person], starts: [Start]) -> Bool {
+  every giver in 0..people.size {
+    every recipient in 0..people.size {
+      if givers.has(people[giver].name) and is_open(people, starts, giver, recipient) {
+        reached.has(recipient)
+      }
+    }
+  }
+}
+
+// A buyer can only have the recipient that they keep, and nobody else can have that one.
+spec fn is_open(people: [Person], starts: [Start], giver: Int, recipient: Int) -> Bool {
+  if not (0 <= giver < people.size and 0 <= recipient < people.size) { return false }
+  if starts.get(giver) is some(:keeps(kept)) { return recipient == kept }
+  family.can_give(people[giver], people[recipient])
+    and every start in starts { not (start is :keeps(kept) and kept == recipient) }
+}
+
 pub fn Start.holds(self, recipient: Int) -> Bool {
   self is :has(held) | :keeps(held) and held == recipient
 }
@@ -43,6 +88,7 @@ pub fn recipients(
   edit rng: random.Rng,
 ) -> List<Int> {
   require starts.size == people.size
+  proved require family.has_distinct_names(people)
   claim if succeeds { follows_rules(people, starts, result) }
 
   // It only gives up if every way to hand out the names breaks a rule.
@@ -51,6 +97,9 @@ pub fn recipients(
       not (follows_rules(people, starts, chosen) and chosen.all_distinct(recipient => recipient))
     }
   }
+
+  // And then the givers that it names have too few possible recipients among them.
+  claim if fails problem { problem.is_true(people, starts) }
 
   var options = options_for(people, starts)
   if matching.find_shortage(options) is some(shortage) {
@@ -82,6 +131,14 @@ pub fn recipients(
 }
 
 fn options_for(people: [Person], starts: [Start]) -> List<List<Int>> {
+  require starts.size == people.size
+  claim result.size == people.size
+  claim every giver, options in result {
+    every recipient: Int {
+      options.has(recipient) == is_open(people, starts, giver, recipient)
+    }
+  }
+
   is_taken = List.filled_by(
     people.size,
     person => starts.any(start => start is :keeps(kept) and kept == person),
@@ -95,6 +152,10 @@ fn options_for(people: [Person], starts: [Start]) -> List<List<Int>> {
 
 // Blames the rules alone if it can, since that report is more use, and rests on no secret.
 fn explain(shortage: matching.Shortage, people: [Person], starts: [Start]) -> NoDraw {
+  require starts.size == people.size
+  proved require family.has_distinct_names(people), shortage.is_real(options_for(people, starts))
+  claim result.is_true(people, starts)
+
   // A buyer may keep a recipient whom the rules would no longer allow. That's not the obstacle.
   keeps_only_allowed = every giver, start in starts {
     if start is :keeps(kept) { family.can_give(people[giver], people[kept]) } else { true }
@@ -105,9 +166,15 @@ fn explain(shortage: matching.Shortage, people: [Person], starts: [Start]) -> No
     return :by_rules(names(found.givers, people), names(found.recipients, people))
   }
 
+  prove can_only_reach(names(shortage.givers, people), shortage.recipients, people, starts)
   :by_purchases(names(shortage.givers, people), shortage.recipients.size)
 }
 
 fn names(positions: [Int], people: [Person]) -> List<Text> {
+  proved require family.has_distinct_names(people)
+  claim result.size == positions.size
+  claim every at, person in people { result.has(person.name) == positions.has(at) }
+  claim if positions.all_distinct(at => at) { is_group(result, people) }
+
   positions.map(position => people[position].name)
 }

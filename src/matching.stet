@@ -2,11 +2,16 @@
 //
 // `options[giver]` lists the recipients that a giver may have. A matching lists the recipient that
 // each giver does have.
+part proofs/matching
+
 import graph
 import random
 
 // The givers can only give to these recipients, and outnumber them.
 pub data Shortage { givers: List<Int>, recipients: List<Int> }
+
+// Some pairs of a giver and a recipient. It has a row for each giver.
+pub type Pairs { rows: List<List<Bool>> }
 
 // In a family of forty, each step of `pick` moves a few givers, so this moves each hundreds of
 // times.
@@ -16,6 +21,21 @@ pub spec fn is_matching(options: [List<Int>], matching: [Int]) -> Bool {
   matching.size == options.size
     and matching.all_distinct(recipient => recipient)
     and every giver, recipient in matching { options[giver].has(recipient) }
+}
+
+// Whether every option is one of the n recipients.
+pub spec fn is_square(options: [List<Int>]) -> Bool {
+  every recipients in options {
+    every recipient in recipients { 0 <= recipient < options.size }
+  }
+}
+
+pub spec fn Pairs.has(self, giver: Int, recipient: Int) -> Bool {
+  @rows.get(giver) is some(row) and row.get(recipient) == true
+}
+
+pub spec fn count_pairs(matching: [Int], pairs: Pairs) -> Int {
+  range_list(0, matching.size).count(giver => pairs.has(giver, item(matching, giver)))
 }
 
 // Whether these are different givers, who outnumber all of their options put together.
@@ -48,12 +68,26 @@ pub fn options_where(count: Size, is_allowed: pure fn(Int, Int) -> Bool) -> List
   })
 }
 
+pub fn pairs_where(count: Size, is_included: pure fn(Int, Int) -> Bool) -> Pairs {
+  claim every giver in 0..count {
+    every recipient in 0..count {
+      result.has(giver, recipient) == is_included(giver, recipient)
+    }
+  }
+
+  rows = List.filled_by(
+    count,
+    giver => List.filled_by(count, recipient => is_included(giver, recipient)),
+  )
+  Pairs { rows }
+}
+
 // Returns none if there's a matching. Otherwise it names every giver that some best attempt would
 // leave out, so the answer depends only on the options, and shows all of the trouble at once.
 pub fn find_shortage(options: [List<Int>]) -> Shortage? {
   claim if result is some(shortage) { shortage.is_real(options) }
 
-  attempt = cheapest(options, (_, _) => false)
+  attempt = cheapest(options, (_, _) => 0)
   left_out = List
     .filled_by(options.size, giver => giver)
     .filter(giver => not options[giver].has(attempt[giver]))
@@ -73,43 +107,114 @@ pub fn find_shortage(options: [List<Int>]) -> Shortage? {
 // Removes options, so that the matchings that are left are just those with the fewest unwanted
 // pairs. There has to be a matching. A later call chooses only among what an earlier one left, so
 // call this first for what matters most.
-pub fn avoid(edit options: List<List<Int>>, is_unwanted: fn(Int, Int) -> Bool) {
-  best = cheapest(options, is_unwanted)
-  extra_costs = List.filled_by(options.size, giver => {
-    now = cost(is_unwanted(giver, best[giver]))
-    options[giver].map(recipient => cost(is_unwanted(giver, recipient)) - now)
-  })
+pub fn avoid(edit options: List<List<Int>>, unwanted: Pairs) {
+  proved require is_square(options)
+  claim is_square(options)
+  claim every kept: List<Int> {
+    if is_matching(options, kept) { is_matching(old options, kept) }
+  }
 
-  // Any other matching is `best` with recipients passed around some circles of givers. These are
-  // shortest distances along such moves, by Bellman-Ford, which ends because no circle saves
-  // anything. A circle costs nothing exactly if each of its moves is on a shortest path.
-  var distances = List.filled(options.size, 0), is_settled = false
-  while not is_settled {
-    is_settled = true
+  // No matching beats one that's left, and any that ties with it is left too.
+  claim every kept: List<Int> {
+    every other: List<Int> {
+      if is_matching(options, kept) and is_matching(old options, other) {
+        count_pairs(kept, unwanted) < count_pairs(other, unwanted)
+          or (count_pairs(kept, unwanted) == count_pairs(other, unwanted)
+            and is_matching(options, other))
+      }
+    }
+  }
+
+  best = cheapest(options, (giver, recipient) => unwanted.cost(giver, recipient))
+  check_matching(options, best)
+
+  // Any other matching is `best` with recipients passed around some circles of givers. A circle
+  // costs nothing exactly if each of its moves is on a shortest path.
+  distances = shortest_distances(options, best, unwanted)
+  spec wide = options
+  for giver in 0..options.size {
+    invariant options.size == wide.size
+      and every later in giver..wide.size { options[later] == wide[later] }
+    invariant every done in 0..giver {
+      every recipient: Int {
+        options[done].has(recipient)
+          == (wide[done].has(recipient) and detour(best, distances, unwanted, done, recipient) == 0)
+      }
+    }
+
+    start = distances[best[giver]] - unwanted.cost(giver, best[giver])
+    options[giver].retain(
+      recipient => start + unwanted.cost(giver, recipient) == distances[recipient]
+    )
+  }
+
+  prove every other: List<Int> {
+    if is_matching(wide, other) {
+      count_pairs(other, unwanted) >= count_pairs(best, unwanted)
+        and is_matching(options, other)
+          == (count_pairs(other, unwanted) == count_pairs(best, unwanted))
+    }
+  } by {
+    detours_decide(best, other, distances, unwanted)
+  }
+}
+
+// For each recipient, the least that a chain of moves to them can cost, where a move takes a giver
+// from their recipient in `best` to one of their options. It's Bellman-Ford, which ends only if no
+// circle of moves saves anything. So nothing that's proved rests on `best` being the cheapest.
+fn shortest_distances(options: [List<Int>], best: [Int], unwanted: Pairs) -> List<Int> {
+  claim result.size == options.size
+  claim every giver, recipients in options {
+    every recipient in recipients { detour(best, result, unwanted, giver, recipient) >= 0 }
+  }
+
+  var distances = List.filled(options.size, 0)
+  loop {
+    var is_settled = true
     for giver, recipients in options {
+      invariant if is_settled {
+        every done in 0..giver {
+          every recipient in options[done] {
+            detour(best, distances, unwanted, done, recipient) >= 0
+          }
+        }
+      }
+
+      spec before = distances
+      spec was_settled = is_settled
+      now = unwanted.cost(giver, best[giver])
       for at, recipient in recipients {
-        distance = distances[best[giver]] + extra_costs[giver][at]
+        invariant if is_settled {
+          was_settled and distances == before and every done in recipients[..at] {
+            detour(best, distances, unwanted, giver, done) >= 0
+          }
+        }
+
+        distance = distances[best[giver]] + unwanted.cost(giver, recipient) - now
         if distance < distances[recipient] {
           distances[recipient] = distance
           is_settled = false
         }
       }
     }
-  }
 
-  for giver in 0..options.size {
-    var kept = List<Int>()
-    for at, recipient in options[giver] {
-      distance = distances[best[giver]] + extra_costs[giver][at]
-      if distance == distances[recipient] { kept.push(recipient) }
-    }
-
-    options[giver] = kept
+    if is_settled { return distances }
   }
 }
 
-fn cost(is_unwanted: Bool) -> Int {
-  if is_unwanted { 1 } else { 0 }
+fn check_matching(options: [List<Int>], matching: [Int]) {
+  claim is_matching(options, matching)
+
+  giver_of = inverse(matching)
+  is_valid = matching.size == options.size and every giver, recipient in matching {
+    options[giver].has(recipient) and giver_of[recipient] == giver
+  }
+
+  if not is_valid { panic("the search didn't find a matching") }
+}
+
+fn Pairs.cost(self, giver: Int, recipient: Int) -> Int {
+  if @rows[giver][recipient] { 1 } else { 0 }
 }
 
 // Returns a random matching. There has to be one.
@@ -117,7 +222,9 @@ fn cost(is_unwanted: Bool) -> Int {
 // It starts from any matching and keeps passing recipients around random circles of givers. Each
 // such step is as likely as the one that undoes it, so every matching tends to the same chance.
 pub fn pick(options: [List<Int>], edit rng: random.Rng) -> List<Int> {
-  var matching = cheapest(options, (_, _) => false)
+  claim is_matching(options, result)
+
+  var matching = cheapest(options, (_, _) => 0)
   var giver_of = inverse(matching)
   for _ in 0..steps_per_giver * options.size {
     for (giver, recipient) in random_circle(options, giver_of, edit rng) {
@@ -126,6 +233,7 @@ pub fn pick(options: [List<Int>], edit rng: random.Rng) -> List<Int> {
     }
   }
 
+  check_matching(options, matching)
   matching
 }
 
@@ -145,13 +253,13 @@ fn random_circle(options: [List<Int>], giver_of: [Int], edit rng: random.Rng) ->
 }
 
 // Gives everyone their own recipient, with as few pairs from outside the options as possible, and
-// then as few unwanted ones.
-fn cheapest(options: [List<Int>], is_unwanted: fn(Int, Int) -> Bool) -> List<Int> {
+// then at the least cost. A pair costs 0 or 1.
+fn cheapest(options: [List<Int>], cost: fn(Int, Int) -> Int) -> List<Int> {
   count = options.size
   var costs = List.filled(count * count, u32(count + 1))
   for giver, recipients in options {
     for recipient in recipients {
-      costs[giver * count + recipient] = u32(cost(is_unwanted(giver, recipient)))
+      costs[giver * count + recipient] = u32(cost(giver, recipient))
     }
   }
 

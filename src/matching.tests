@@ -45,7 +45,10 @@ test "avoiding some pairs leaves all of the best matchings, and no others" (seed
     unwanted = rng.below(1 << 25) | rng.below(1 << 25)
     fewest = expected.map(order => count_in(unwanted, order)).min()
     expected.retain(order => count_in(unwanted, order) == fewest)
-    avoid(edit options, (giver, recipient) => has_bit(unwanted, giver * 5 + recipient))
+    avoid(
+      edit options,
+      pairs_where(5, (giver, recipient) => has_bit(unwanted, giver * 5 + recipient)),
+    )
     expect all_matchings(options) == expected
   }
 }

@@ -114,17 +114,20 @@ pub fn recipients(
 
   last_paired = history.last_paired(past, people)
   for _, year in reverse history.years(past) {
-    matching.avoid(edit options, (giver, recipient) => {
+    matching.avoid(edit options, matching.pairs_where(people.size, (giver, recipient) => {
       last_paired.get((giver, recipient)) == year and not starts[giver].holds(recipient)
-    })
+    }))
   }
 
   // Otherwise two who join together would always draw each other, and everyone would know it.
-  matching.avoid(edit options, (giver, recipient) => {
+  matching.avoid(edit options, matching.pairs_where(people.size, (giver, recipient) => {
     starts[giver] is :newcomer and starts[recipient] is :newcomer
-  })
+  }))
 
-  matching.avoid(edit options, (giver, recipient) => not starts[giver].holds(recipient))
+  matching.avoid(
+    edit options,
+    matching.pairs_where(people.size, (giver, recipient) => not starts[giver].holds(recipient)),
+  )
   picked = matching.pick(options, edit rng)
   if not follows_rules(people, starts, picked) { panic("the search broke a rule") }
   picked

@@ -3,7 +3,7 @@ import bytes { Bytes }
 import random
 import ./family { Person }
 import ./history { Gift, Year }
-import ./search { Start }
+import ./search { Problem, Start }
 
 // The first draw is edition 1, and each mend makes the next.
 pub type Edition = Int where it >= 1
@@ -62,6 +62,13 @@ fn check_exchange(people: [Person], assignments: [Assignment]) {
   if not is_exchange(people, assignments) { panic("the search broke a rule") }
 }
 
+// Each giver's recipient.
+spec fn Draw.chosen(self) -> List<Int> { @assignments.map(assignment => Int(assignment.recipient)) }
+
+spec fn first_problem(people: [Person], past: [Gift]) -> Problem {
+  Problem { people, starts: people.map(_ => Start.newcomer), past }
+}
+
 pub fn draw(
   year: Year,
   take currency: Text?,
@@ -76,6 +83,9 @@ pub fn draw(
     }
   }
 
+  // No other draw has fewer repeats from some year, unless it has more from a later one.
+  claim if succeeds { first_problem(people, past).is_best(result.chosen()) }
+
   // If there's no draw, the givers who are named have too few possible recipients among them.
   claim if fails problem {
     problem.is_true(people, List.filled(people.size, Start.newcomer))
@@ -84,6 +94,8 @@ pub fn draw(
   starts = List.filled(people.size, Start.newcomer)
   recipients = search.recipients(people, starts, past, edit rng)
   assignments = recipients.map(recipient => Assignment { recipient })
+  prove starts == first_problem(people, past).starts
+  prove assignments.map(assignment => Int(assignment.recipient)) == recipients
   check_exchange(people, assignments)
   Draw {
     year,
@@ -108,6 +120,13 @@ spec fn Draw.has_present(self, giver: Person, recipient: Person) -> Bool {
     @has_bought[was]
       and family.is_same(@people[was], giver)
       and family.is_same(@people[assignment.recipient], recipient)
+  }
+}
+
+// The same, whether or not the present has been bought.
+spec fn Draw.has_pair(self, giver: Person, recipient: Person) -> Bool {
+  giver.household != recipient.household and any was, assignment in @assignments {
+    family.is_same(@people[was], giver) and family.is_same(@people[assignment.recipient], recipient)
   }
 }
 
@@ -140,6 +159,16 @@ fn Draw.starts_for(self, people: [Person]) -> List<Start> {
 
   claim every start in result {
     if start is :keeps(kept) { kept < people.size }
+  }
+
+  claim every giver in 0..people.size {
+    every recipient in 0..people.size {
+      result[giver].holds(recipient) == @has_pair(people[giver], people[recipient])
+    }
+  }
+
+  claim every giver, person in people {
+    (result[giver] == :newcomer) == every other in @people { not family.is_same(other, person) }
   }
 
   old_positions = family.positions_in(@people, people)
@@ -182,7 +211,19 @@ pub fn Draw.mended(self, people: [Person], past: [Gift], edit rng: random.Rng) -
     }
   }
 
-  claim if fails problem { problem.is_true(people, @starts_for(people)) }
+  // An assignment dates from this edition just if the giver didn't have it before.
+  claim if succeeds {
+    result.edition == @edition + 1 and every giver, assignment in result.assignments {
+      (assignment.since < result.edition) == @has_pair(people[giver], people[assignment.recipient])
+    }
+  }
+
+  // It has the fewest new repeats, then the fewest pairs of newcomers, then the fewest changes.
+  claim if succeeds {
+    Problem { people, starts: @starts_for(people), past }.is_best(result.chosen())
+  }
+
+  claim if fails no_draw { no_draw.is_true(people, @starts_for(people)) }
 
   old_positions = family.positions_in(@people, people)
   starts = @starts_for(people)
@@ -197,6 +238,7 @@ pub fn Draw.mended(self, people: [Person], past: [Gift], edit rng: random.Rng) -
     Assignment { recipient, since: edition }
   })
 
+  prove assignments.map(assignment => Int(assignment.recipient)) == recipients
   check_exchange(people, assignments)
   has_bought = old_positions.map(position => position is some(was) and @has_bought[was])
   Draw { ..self, edition, people, has_undone_purchase: false, has_bought, assignments }

@@ -5,11 +5,58 @@ import ./family { Person }
 pub type Year = Int where 1000 <= it <= 9999
 pub data Gift { year: Year, giver: Text, recipient: Text }
 
+spec fn Gift.is_between(self, giver: Person, recipient: Person) -> Bool {
+  giver.is_called(@giver) and recipient.is_called(@recipient)
+}
+
+// Whether the people at these two positions were paired in `year`, and haven't been since.
+pub spec fn was_last_paired(
+  gifts: [Gift],
+  people: [Person],
+  giver: Int,
+  recipient: Int,
+  year: Int,
+) -> Bool {
+  people.get(giver) is some(from)
+    and people.get(recipient) is some(to)
+    and (any gift in gifts { gift.is_between(from, to) and gift.year == year })
+    and every gift in gifts {
+      if gift.is_between(from, to) { gift.year <= year }
+    }
+}
+
 // For a giver and a recipient, by their positions in `people`, the last year that they were paired.
 pub fn last_paired(gifts: [Gift], people: [Person]) -> Map<(Int, Int), Year> {
+  proved require family.has_distinct_names(people)
+  claim every pair, year in result { was_last_paired(gifts, people, pair.0, pair.1, year) }
+  claim every giver in 0..people.size {
+    every recipient in 0..people.size {
+      every year: Year {
+        (result.get((giver, recipient)) == year)
+          == was_last_paired(gifts, people, giver, recipient, year)
+      }
+    }
+  }
+
   positions = family.positions(people)
   var last = Map<(Int, Int), Year>()
-  for gift in gifts {
+  for at, gift in gifts {
+    invariant every pair, year in last {
+      0 <= pair.0 < people.size and 0 <= pair.1 < people.size and any seen in gifts {
+        seen.is_between(people[pair.0], people[pair.1]) and seen.year == year
+      }
+    }
+
+    invariant every seen in gifts[..at] {
+      every from in 0..people.size {
+        every to in 0..people.size {
+          if seen.is_between(people[from], people[to]) {
+            last.get((from, to)) is some(year) and year >= seen.year
+          }
+        }
+      }
+    }
+
     giver = positions.get(family.key(gift.giver)) else continue
     recipient = positions.get(family.key(gift.recipient)) else continue
     edit year = last.get_or_insert((giver, recipient), gift.year)
@@ -21,6 +68,8 @@ pub fn last_paired(gifts: [Gift], people: [Person]) -> Map<(Int, Int), Year> {
 
 // The latest year in which any giver had the recipient that they have in `recipients`.
 pub fn newest_repeat(gifts: [Gift], people: [Person], recipients: [Int]) -> Year? {
+  proved require family.has_distinct_names(people)
+
   repeats = last_paired(gifts, people).filter_map((pair, year) => {
     if recipients[pair.0] == pair.1 { some(year) } else { none }
   })
@@ -29,7 +78,14 @@ pub fn newest_repeat(gifts: [Gift], people: [Person], recipients: [Int]) -> Year
 }
 
 // Oldest first.
-pub fn years(gifts: [Gift]) -> List<Year> { Set.of(gifts.map(gift => gift.year)).keys().sorted() }
+pub fn years(gifts: [Gift]) -> List<Year> {
+  claim every gift in gifts { result.has(gift.year) }
+  claim every later in 0..result.size {
+    every earlier in 0..later { result[earlier] < result[later] }
+  }
+
+  Set.of(gifts.map(gift => gift.year)).keys().sorted()
+}
 
 // The names from earlier years that aren't among `people`. They're sorted, which hides the pairs.
 pub fn absent(gifts: [Gift], people: [Person]) -> List<Text> {

@@ -38,6 +38,19 @@ pub spec fn count_pairs(matching: [Int], pairs: Pairs) -> Int {
   range_list(0, matching.size).count(giver => pairs.has(giver, item(matching, giver)))
 }
 
+// Whether the matchings of `narrow` are among those of `wide`, none of which has fewer unwanted
+// pairs, and include all that tie with them.
+pub spec fn keeps_fewest(wide: [List<Int>], narrow: [List<Int>], unwanted: Pairs) -> Bool {
+  every kept: List<Int> {
+    if is_matching(narrow, kept) {
+      is_matching(wide, kept) and every other: List<Int> {
+        extra = count_pairs(other, unwanted) - count_pairs(kept, unwanted)
+        if is_matching(wide, other) { extra > 0 or (extra == 0 and is_matching(narrow, other)) }
+      }
+    }
+  }
+}
+
 // Whether these are different givers, who outnumber all of their options put together.
 pub fn Shortage.is_real(self, options: [List<Int>]) -> Bool {
   @recipients.size < @givers.size
@@ -82,6 +95,25 @@ pub fn pairs_where(count: Size, is_included: pure fn(Int, Int) -> Bool) -> Pairs
   Pairs { rows }
 }
 
+pub fn Pairs.of(count: Size, pairs: [(Int, Int)]) -> Pairs {
+  claim every giver in 0..count {
+    every recipient in 0..count {
+      result.has(giver, recipient) == pairs.has((giver, recipient))
+    }
+  }
+
+  var rows = List.filled(count, List.filled(count, false))
+  for at, (giver, recipient) in pairs {
+    invariant rows.size == count and every from, row in rows {
+      row.size == count and every to in 0..count { row[to] == pairs[..at].has((from, to)) }
+    }
+
+    rows[giver][recipient] = true
+  }
+
+  Pairs { rows }
+}
+
 // Returns none if there's a matching. Otherwise it names every giver that some best attempt would
 // leave out, so the answer depends only on the options, and shows all of the trouble at once.
 pub fn find_shortage(options: [List<Int>]) -> Shortage? {
@@ -109,21 +141,8 @@ pub fn find_shortage(options: [List<Int>]) -> Shortage? {
 // call this first for what matters most.
 pub fn avoid(edit options: List<List<Int>>, unwanted: Pairs) {
   proved require is_square(options)
-  claim is_square(options)
-  claim every kept: List<Int> {
-    if is_matching(options, kept) { is_matching(old options, kept) }
-  }
-
-  // No matching beats one that's left, and any that ties with it is left too.
-  claim every kept: List<Int> {
-    every other: List<Int> {
-      if is_matching(options, kept) and is_matching(old options, other) {
-        count_pairs(kept, unwanted) < count_pairs(other, unwanted)
-          or (count_pairs(kept, unwanted) == count_pairs(other, unwanted)
-            and is_matching(options, other))
-      }
-    }
-  }
+  claim options.size == old options.size and is_square(options)
+  claim keeps_fewest(old options, options, unwanted)
 
   best = cheapest(options, (giver, recipient) => unwanted.cost(giver, recipient))
   check_matching(options, best)

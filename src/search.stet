@@ -1,7 +1,9 @@
 // Chooses everyone's recipient. A first draw is the case in which everyone is a newcomer.
+part proofs/search
+
 import random
 import ./family { Person }
-import ./history { Gift }
+import ./history { Gift, Year }
 import ./matching
 
 // What a giver comes into a search with. A recipient is a position in the list of people.
@@ -10,6 +12,15 @@ pub type Start =
   | lost_recipient
   | has(Size)    // This may change, but shouldn't without need.
   | keeps(Size)  // This may not change.
+
+// A kind of pairing that the search has as few of as it can.
+pub type Concern =
+  | repeat(Year)  // It was last made in that year, and the giver doesn't have it already.
+  | newcomers     // Otherwise two who join together would always draw each other, and know it.
+  | change        // The giver doesn't have it already.
+
+// What a search is given.
+pub spec data Problem { people: List<Person>, starts: List<Start>, past: List<Gift> }
 
 pub type NoDraw =
   // The names of some givers, and of the fewer people that any of them could give to.
@@ -76,6 +87,58 @@ pub fn follows_rules(people: [Person], starts: [Start], chosen: [Int]) -> Bool {
   }
 }
 
+// A concern outweighs all those of a lower rank, put together.
+spec fn Concern.rank(self) -> Int {
+  match self {
+    :repeat(year) => year
+    :newcomers => 1
+    :change => 0
+  }
+}
+
+spec fn Problem.raises(self, concern: Concern, giver: Int, recipient: Int) -> Bool {
+  start = @starts.get(giver) else return false
+  is_held = start is :has(held) | :keeps(held) and held == recipient
+  match concern {
+    :repeat(year) => not is_held and history.was_last_paired(@past, @people, giver, recipient, year)
+    :newcomers => start is :newcomer and @starts.get(recipient) is some(:newcomer)
+    :change => not is_held
+  }
+}
+
+spec fn Problem.count(self, concern: Concern, chosen: [Int]) -> Int {
+  range_list(0, chosen.size).count(giver => @raises(concern, giver, chosen.get(giver) else 0))
+}
+
+// Whether this way to hand out the names keeps the rules that are never relaxed.
+pub spec fn Problem.allows(self, chosen: [Int]) -> Bool {
+  chosen.size == @people.size
+    and chosen.all_distinct(recipient => recipient)
+    and every giver, recipient in chosen {
+      0 <= recipient < @people.size and match @starts.get(giver) {
+        some(:keeps(kept)) => recipient == kept
+        else => family.can_give(@people[giver], @people[recipient])
+      }
+    }
+}
+
+// Whether no other way that's allowed does better on the weightiest concern in which they differ.
+pub spec fn Problem.is_best(self, chosen: [Int]) -> Bool {
+  @allows(chosen) and every other: List<Int> {
+    every concern: Concern {
+      if @allows(other) and @ties_above(concern, chosen, other) {
+        @count(concern, chosen) <= @count(concern, other)
+      }
+    }
+  }
+}
+
+spec fn Problem.ties_above(self, concern: Concern, a: [Int], b: [Int]) -> Bool {
+  every weightier: Concern {
+    if weightier.rank() > concern.rank() { @count(weightier, a) == @count(weightier, b) }
+  }
+}
+
 // Returns each giver's recipient. Among the ways that the rules allow, it takes those with:
 // 1. the fewest new repeats from the newest year in `past`, then from the year before, and so on
 // 2. the fewest newcomers who give to newcomers
@@ -90,6 +153,7 @@ pub fn recipients(
   require starts.size == people.size
   proved require family.has_distinct_names(people)
   claim if succeeds { follows_rules(people, starts, result) }
+  claim if succeeds { Problem { people, starts, past }.is_best(result) }
 
   // It only gives up if every way to hand out the names breaks a rule.
   claim if fails {
@@ -99,7 +163,7 @@ pub fn recipients(
   }
 
   // And then the givers that it names have too few possible recipients among them.
-  claim if fails problem { problem.is_true(people, starts) }
+  claim if fails no_draw { no_draw.is_true(people, starts) }
 
   var options = options_for(people, starts)
   if matching.find_shortage(options) is some(shortage) {
@@ -113,24 +177,58 @@ pub fn recipients(
   }
 
   last_paired = history.last_paired(past, people)
-  for _, year in reverse history.years(past) {
-    matching.avoid(edit options, matching.pairs_where(people.size, (giver, recipient) => {
-      last_paired.get((giver, recipient)) == year and not starts[giver].holds(recipient)
-    }))
+  concerns = concerns_for(past)
+  spec problem = Problem { people, starts, past }
+  proof starts_with_every_way(problem, options, concerns)
+  for done, concern in concerns {
+    invariant options.size == people.size and matching.is_square(options)
+    invariant has_best_so_far(problem, options, concerns, done)
+
+    unwanted = pairs_raising(concern, starts, last_paired)
+    spec wide = options
+    matching.avoid(edit options, unwanted)
+    proof settles_next(problem, wide, options, concerns, done, unwanted)
   }
 
-  // Otherwise two who join together would always draw each other, and everyone would know it.
-  matching.avoid(edit options, matching.pairs_where(people.size, (giver, recipient) => {
-    starts[giver] is :newcomer and starts[recipient] is :newcomer
-  }))
-
-  matching.avoid(
-    edit options,
-    matching.pairs_where(people.size, (giver, recipient) => not starts[giver].holds(recipient)),
-  )
   picked = matching.pick(options, edit rng)
   if not follows_rules(people, starts, picked) { panic("the search broke a rule") }
+  proof ends_with_the_best(problem, options, concerns, picked)
   picked
+}
+
+// The weightiest comes first.
+fn concerns_for(past: [Gift]) -> List<Concern> {
+  claim are_all_in_order(result, past)
+
+  history.years(past).reversed().map(year => Concern.repeat(year)) + [Concern.newcomers, :change]
+}
+
+fn pairs_raising(
+  concern: Concern,
+  starts: [Start],
+  last_paired: Map<(Int, Int), Year>,
+) -> matching.Pairs {
+  claim every giver in 0..starts.size {
+    every recipient in 0..starts.size {
+      result.has(giver, recipient) == match concern {
+        :repeat(year) =>
+          last_paired.get((giver, recipient)) == year and not starts[giver].holds(recipient)
+        :newcomers => starts[giver] is :newcomer and starts[recipient] is :newcomer
+        :change => not starts[giver].holds(recipient)
+      }
+    }
+  }
+
+  match concern {
+    :repeat(year) => matching.Pairs.of(starts.size, last_paired.keys().filter(pair => {
+      last_paired.get(pair) == year and not starts[pair.0].holds(pair.1)
+    }))
+    :newcomers => matching.pairs_where(starts.size, (giver, recipient) => {
+      starts[giver] is :newcomer and starts[recipient] is :newcomer
+    })
+    :change =>
+      matching.pairs_where(starts.size, (giver, recipient) => not starts[giver].holds(recipient))
+  }
 }
 
 fn options_for(people: [Person], starts: [Start]) -> List<List<Int>> {

@@ -199,6 +199,99 @@ fn check_shortage(no_draw: search.NoDraw, kept: [(Text, Text)], people: [Person]
   })
 }
 
+// Four to a household, in three countries. One in three can ship abroad.
+fn relative(number: Int) -> Person {
+  house = number / 4
+  Person {
+    name: "P{number}",
+    household: "H{house}",
+    country: "C{house % 3}",
+    ships_abroad: number % 3 == 0,
+  }
+}
+
+// The last year of each pairing. Some givers have had everyone lately, so repeats are forced from
+// several years, and have to be traded against each other.
+fn crowded_years(count: Int, edit rng: random.Rng) -> Map<(Text, Text), Int> {
+  var years = Map<(Text, Text), Int>()
+  for giver in 0..count {
+    oldest = 2020 + rng.below(5)
+    for recipient in 0..count {
+      year = oldest + rng.below(2027 - oldest)
+      if year > 2020 { years[("P{giver}", "P{recipient}")] = year }
+    }
+  }
+
+  years
+}
+
+// NOTES.md's order as one number. A unit of each kind outweighs 63 of all that matters less.
+fn model_weight(
+  pair: (Text, Text),
+  old_pairs: Map<Text, Text>,
+  years: Map<(Text, Text), Int>,
+) -> Int {
+  if old_pairs.get(pair.0) == pair.1 { return 0 }
+  repeat = if years.get(pair) is some(year) { 1 << (6 * (year - 2019)) } else { 0 }
+  repeat + if old_pairs.has(pair.0) or old_pairs.has(pair.1) { 1 } else { 65 }
+}
+
+// Any other draw is this one with recipients passed around circles of givers, so it's the best just
+// if no circle saves anything. This looks for one by Floyd-Warshall, which the search doesn't use.
+fn can_be_improved(order: [Int], weight: fn(Int, Int) -> Int?) -> Bool {
+  far = 1 << 60
+  var extra = List.filled_by(order.size, giver => {
+    now = weight(giver, order[giver]) else panic("the draw has a pair that isn't allowed")
+    order.map(recipient => weight(giver, recipient).map(other => other - now) else far)
+  })
+
+  for via in 0..order.size {
+    for from in 0..order.size {
+      for to in 0..order.size {
+        extra[from][to] = min(extra[from][to], extra[from][via] + extra[via][to])
+      }
+
+      if extra[from][from] < 0 { return true }
+    }
+  }
+
+  false
+}
+
+expect can_be_improved([0, 1, 2], (giver, recipient) => [2, 1, 9][(3 + recipient - giver) % 3])
+expect not can_be_improved([1, 2, 0], (giver, recipient) => [2, 1, 9][(3 + recipient - giver) % 3])
+
+fn check_is_best(now: Draw, old_pairs: [(Text, Text)], years: Map<(Text, Text), Int>) {
+  had = Map.of_pairs(old_pairs)
+  expect not can_be_improved(now.order(), (giver, recipient) => {
+    (from, to) = (now.people[giver], now.people[recipient])
+    if now.has_bought[giver] and named(now.people, had[from.name]) is some(kept) {
+      return if kept == to { some(0) } else { none }
+    }
+
+    if model_allows(from, to) { some(model_weight((from.name, to.name), had, years)) } else { none }
+  })
+}
+
+test "in a family of forty with a crowded history, no draw or mend can be improved" {
+  var rng = random.new(each(0..12))
+  years = crowded_years(46, edit rng)
+  past = years.map((pair, year) => Gift { year, giver: pair.0, recipient: pair.1 })
+  var was = draw(2027, none, List.filled_by(40, relative), past, edit rng)
+  expect was.newest_repeat is some(year) and year >= 2024
+  check_is_best(was, [], years)
+
+  // Each time three more buy their presents, two withdraw and two join.
+  for newcomer in 40..46 by 2 {
+    was = was.with_purchases(rng.sample(was.people, 3).map(person => person.name), true)
+    people = rng.sample(was.people, 38)
+      + [relative(newcomer), Person { ..relative(newcomer + 1), household: "new" }]
+    now = was.mended(people, past, edit rng)
+    check_is_best(now, was.pairs(), years)
+    was = now
+  }
+}
+
 test "once a purchase is undone, a pairing that only it kept is mended" {
   var rng = random.new(1), people = households("A B C D")
   var first = draw(2027, none, people, [], edit rng)

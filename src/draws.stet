@@ -69,6 +69,51 @@ spec fn first_problem(people: [Person], past: [Gift]) -> Problem {
   Problem { people, starts: people.map(_ => Start.newcomer), past }
 }
 
+// Whether two draws differ in nothing but their assignments.
+pub spec fn Draw.looks_like(self, other: Draw) -> Bool {
+  @year == other.year
+    and @currency == other.currency
+    and @edition == other.edition
+    and @people == other.people
+    and @earlier_years == other.earlier_years
+    and @newest_repeat == other.newest_repeat
+    and @has_undone_purchase == other.has_undone_purchase
+    and @has_bought == other.has_bought
+}
+
+pub spec fn Draw.is_first_edition(
+  self,
+  year: Year,
+  currency: Text?,
+  people: [Person],
+  past: [Gift],
+) -> Bool {
+  @year == year
+    and @currency == currency
+    and @edition == 1
+    and @people == people
+    and @earlier_years == history.years(past)
+    and history.is_newest_repeat(@newest_repeat, past, people, @chosen())
+    and first_problem(people, past).is_best(@chosen())
+    and not @has_undone_purchase
+    and not @has_bought.has(true)
+}
+
+// That includes `newest_repeat`, though it's worked out from the pairings.
+pub proof fn first_editions_look_alike(a: Draw, b: Draw, past: [Gift]) {
+  require a.is_first_edition(a.year, a.currency, a.people, past)
+  require b.is_first_edition(a.year, a.currency, a.people, past)
+  claim a.looks_like(b)
+
+  search.best_draws_relax_alike(
+    first_problem(a.people, past),
+    a.chosen(),
+    b.chosen(),
+    a.newest_repeat,
+    b.newest_repeat,
+  )
+}
+
 pub fn draw(
   year: Year,
   take currency: Text?,
@@ -85,6 +130,9 @@ pub fn draw(
 
   // No other draw has fewer repeats from some year, unless it has more from a later one.
   claim if succeeds { first_problem(people, past).is_best(result.chosen()) }
+
+  // All that the organizer can see of it follows from what they entered.
+  claim if succeeds { result.is_first_edition(year, old currency, people, past) }
 
   // If there's no draw, the givers who are named have too few possible recipients among them.
   claim if fails problem {

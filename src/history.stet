@@ -66,9 +66,30 @@ pub fn last_paired(gifts: [Gift], people: [Person]) -> Map<(Int, Int), Year> {
   last
 }
 
+// Whether `chosen` repeats a pairing from `newest`, if that's a year, and none from a later one.
+pub spec fn is_newest_repeat(
+  newest: Year?,
+  gifts: [Gift],
+  people: [Person],
+  chosen: [Int],
+) -> Bool {
+  (if newest is some(year) {
+    any giver, recipient in chosen { was_last_paired(gifts, people, giver, recipient, year) }
+  })
+    and every giver, recipient in chosen {
+      every year: Year {
+        if was_last_paired(gifts, people, giver, recipient, year) {
+          newest is some(limit) and year <= limit
+        }
+      }
+    }
+}
+
 // The latest year in which any giver had the recipient that they have in `recipients`.
 pub fn newest_repeat(gifts: [Gift], people: [Person], recipients: [Int]) -> Year? {
   proved require family.has_distinct_names(people)
+  require recipients.size == people.size
+  claim is_newest_repeat(result, gifts, people, recipients)
 
   repeats = last_paired(gifts, people).filter_map((pair, year) => {
     if recipients[pair.0] == pair.1 { some(year) } else { none }

@@ -196,6 +196,24 @@ pub fn recipients(
   picked
 }
 
+// How far the history has to be relaxed is the same for all of the best first draws.
+pub proof fn best_draws_relax_alike(
+  problem: Problem,
+  a: List<Int>,
+  b: List<Int>,
+  for_a: Year?,
+  for_b: Year?,
+) {
+  require problem.starts.size == problem.people.size <= 1 << 48,
+    problem.starts.all(start => start is :newcomer)
+  require problem.is_best(a), history.is_newest_repeat(for_a, problem.past, problem.people, a)
+  require problem.is_best(b), history.is_newest_repeat(for_b, problem.past, problem.people, b)
+  claim for_a == for_b
+
+  if for_a is some(year) { relaxes_no_further(problem, a, b, year, for_b) }
+  if for_b is some(year) { relaxes_no_further(problem, b, a, year, for_a) }
+}
+
 // The weightiest comes first.
 fn concerns_for(past: [Gift]) -> List<Concern> {
   claim are_all_in_order(result, past)

@@ -123,3 +123,60 @@ proof fn ends_with_the_best(
     }
   }
 }
+
+proof fn counts_repeats(problem: Problem, chosen: [Int], newest: Year?, year: Year) {
+  require problem.starts.size == chosen.size, problem.starts.all(start => start is :newcomer)
+  require history.is_newest_repeat(newest, problem.past, problem.people, chosen)
+  claim if newest == year { problem.count(:repeat(year), chosen) > 0 }
+  claim if not (newest is some(limit) and limit >= year) {
+    problem.count(:repeat(year), chosen) == 0
+  }
+
+  everyone = range_list(0, chosen.size)
+  count_range(everyone, giver => problem.raises(:repeat(year), giver, chosen.get(giver) else 0))
+  prove every giver, recipient in chosen {
+    everyone[giver] == giver
+      and (chosen.get(giver) else 0) == recipient
+      and problem.raises(:repeat(year), giver, recipient)
+        == history.was_last_paired(problem.past, problem.people, giver, recipient, year)
+  }
+
+  if everyone.find_where(giver => problem.raises(:repeat(year), giver, chosen.get(giver) else 0))
+      is some(giver) {
+    prove history.was_last_paired(problem.past, problem.people, giver, chosen[giver], year)
+  }
+}
+
+// If the best draw repeats a pairing from `year`, any other repeats one that's at least as new.
+proof fn relaxes_no_further(
+  problem: Problem,
+  best: List<Int>,
+  other: List<Int>,
+  year: Year,
+  for_other: Year?,
+) {
+  require problem.starts.size == problem.people.size <= 1 << 48,
+    problem.starts.all(start => start is :newcomer)
+  require problem.is_best(best), history.is_newest_repeat(year, problem.past, problem.people, best)
+  require problem.allows(other),
+    history.is_newest_repeat(for_other, problem.past, problem.people, other)
+  claim for_other is some(newest) and newest >= year
+
+  if not (for_other is some(newest) and newest >= year) {
+    prove every weightier: Concern {
+      if weightier.rank() > year {
+        problem.count(weightier, best) == problem.count(weightier, other)
+      }
+    } by {
+      if weightier is :repeat(later) {
+        counts_repeats(problem, best, year, later)
+        counts_repeats(problem, other, for_other, later)
+      }
+    }
+
+    prove problem.ties_above(:repeat(year), best, other)
+    prove problem.count(:repeat(year), best) <= problem.count(:repeat(year), other)
+    counts_repeats(problem, best, year, year)
+    counts_repeats(problem, other, for_other, year)
+  }
+}

@@ -315,32 +315,35 @@ pub fn Draw.with_purchases(self, names: [Text], has_bought: Bool) -> Draw {
     @is_honored_by(result, if has_bought { [] } else { names })
   }
 
-  var next = copy self
-  positions = family.positions(@people)
-  for at, name in names {
-    invariant next.year == @year and next.edition == @edition
-    invariant next.people == @people and next.assignments == @assignments
-    invariant every earlier in names[..at] { positions.has(family.key(earlier)) }
-    invariant every giver, person in @people {
-      next.has_bought[giver]
-        == if person.is_among(names[..at]) { has_bought } else { @has_bought[giver] }
-    }
+  is_named = who_is_named(@people, names)
+  marks = List.filled_by(@people.size, giver => if is_named[giver] {
+    has_bought
+  } else {
+    @has_bought[giver]
+  })
 
-    giver = positions.get(family.key(name)) else fail UnknownName { name }
-    next.set_bought(giver, has_bought)
-  }
-
+  is_undone = not has_bought and marks != @has_bought
   proof honors_itself(self)
-  next
+  Draw { ..self, has_undone_purchase: @has_undone_purchase or is_undone, has_bought: marks }
 }
 
-pub fn Draw.set_bought(edit self, giver: Size, has_bought: Bool) {
-  require giver < @people.size
-  claim @people == old @people and @assignments == old @assignments
-  claim @has_bought == (old @has_bought).with_item_at(giver, has_bought)
+fn who_is_named(people: [Person], names: [Text]) -> List<Bool> {
+  claim succeeds == every name in names {
+    any person in people { person.is_called(name) }
+  }
 
-  if @has_bought[giver] and not has_bought { @has_undone_purchase = true }
-  @has_bought[giver] = has_bought
+  claim if succeeds {
+    result.size == people.size
+      and every at, person in people { result[at] == person.is_among(names) }
+  }
+
+  positions = family.positions(people)
+  for name in names {
+    if not positions.has(family.key(name)) { fail UnknownName { name } }
+  }
+
+  keys = Set.of(names.map(name => family.key(name)))
+  people.map(person => keys.has(family.key(person.name)))
 }
 
 // Whether people with these two names take part, and live in different households.

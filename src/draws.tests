@@ -159,7 +159,7 @@ test "each mend is the best that leaves the buyers alone, or there is none" (see
   var was = draw(2027, none, households("AB C D E"), past, edit rng)
   for _ in 0..4 {
     (buyer, has_bought) = (rng.below(was.people.size), rng.chance(0.8))
-    was.set_bought(buyer, has_bought)
+    was = was.with_purchases([was.people[buyer].name], has_bought)
     buyers.retain(name => name != was.people[buyer].name)
     if has_bought { buyers.push(was.people[buyer].name) }
 
@@ -298,11 +298,11 @@ test "once a purchase is undone, a pairing that only it kept is mended" {
   for edit person in people { person.ships_abroad = person.name != "A" }
   abroad = first.order()[0]
   people[abroad].country = "Sweden"
-  first.set_bought(0, true)
+  first = first.with_purchases(["A"], true)
 
   var second = first.mended(people, [], edit rng)
   expect second.order() == first.order() and not second.needs_mending(people)
-  second.set_bought(0, false)
+  second = second.with_purchases(["A"], false)
   expect second.needs_mending(people)
   expect second.mended(people, [], edit rng).order()[0] != abroad
 }

@@ -54,6 +54,32 @@ fn latest_draw(home: Folder) -> Draw {
 
 // Running this twice never draws twice, since the first notes may have been sent.
 fn draw_year(home: Folder, year: Year, currency: Text?) -> Text {
+  // It says nothing but one of these reports, which secrecy.stet proves to give nothing away.
+  claim if succeeds {
+    last Folder.latest_draw returned found
+      and if found is some(was) and was.year >= year {
+        result == reports.already_drawn(was)
+      } else {
+        last Folder.past returned gifts
+          and last draws.draw returned now
+          and result == reports.drawn(now, gifts)
+      }
+  }
+
+  // It draws for the people and the history that it read, and a refusal is the search's own.
+  claim before draws.draw(drawing, _, listed, gifts, _) {
+    drawing == year
+      and last Folder.people returned sheet
+      and listed == sheet
+      and last Folder.past(_, until) returned earlier
+      and until == year
+      and gifts == earlier
+  }
+
+  claim if fails Failure(:no_draw(report)) {
+    any draws.draw(_, _, listed, _, _) failed problem { report == reports.no_draw(problem, listed) }
+  }
+
   people = home.people()
   if home.latest_draw() is some(latest) and latest.year >= year {
     if latest.year != year or latest.people != people or latest.currency != currency {
@@ -63,7 +89,8 @@ fn draw_year(home: Folder, year: Year, currency: Text?) -> Text {
     }
 
     proof draws.honors_itself(latest)
-    return "{year} is already drawn, and stays as it is.\n{publish(home, latest)}"
+    publish(home, latest)
+    return reports.already_drawn(latest)
   }
 
   past = home.past(year)
@@ -72,15 +99,45 @@ fn draw_year(home: Folder, year: Year, currency: Text?) -> Text {
     fail Failure.no_draw(reports.no_draw(e, people))
   }
 
-  reports.absent(history.absent(past, people)) + publish(home, drawn)
+  publish(home, drawn)
+  reports.drawn(drawn, past)
 }
 
 fn mend(home: Folder) -> Text {
+  // It says nothing but one of these reports, which secrecy.stet proves to give nothing away.
+  claim if succeeds {
+    last Folder.latest_draw returned some(found)
+      and last Folder.people returned listed
+      and if found.needs_mending(listed) {
+        last Folder.past returned gifts
+          and last Draw.mended returned saved
+          and result == reports.mended(found, saved, gifts)
+      } else {
+        result == reports.nothing_to_mend(found)
+      }
+  }
+
+  // It mends for the people and the history that it read, and a refusal is the search's own.
+  claim before Draw.mended(standing, listed, gifts, _) {
+    last Folder.people returned sheet
+      and listed == sheet
+      and last Folder.past(_, until) returned earlier
+      and until == standing.year
+      and gifts == earlier
+  }
+
+  claim if fails Failure(:no_draw(report)) {
+    any Draw.mended(standing, listed, _, _) failed problem {
+      report == "{reports.no_draw(problem, listed)}Edition {standing.edition} still stands."
+    }
+  }
+
   was = latest_draw(home)
   people = home.people()
   if not was.needs_mending(people) {
     proof draws.honors_itself(was)
-    return "There is nothing to mend.\n{publish(home, was)}"
+    publish(home, was)
+    return reports.nothing_to_mend(was)
   }
 
   past = home.past(was.year)
@@ -90,12 +147,15 @@ fn mend(home: Folder) -> Text {
   }
 
   home.remove_notes(was)
-  reports.absent(history.absent(past, people))
-    + reports.changes(was.people, people)
-    + publish(home, now)
+  publish(home, now)
+  reports.mended(was, now, past)
 }
 
 fn record_purchases(home: Folder, names: [Text], has_bought: Bool) -> Text {
+  claim if succeeds {
+    last Folder.save(_, saved) returned _ and result == reports.buyers(saved)
+  }
+
   was = latest_draw(home)
   now = was.with_purchases(names, has_bought) catch e {
     fail Failure.refused("nobody called {e.name} is in the {was.year} draw")
@@ -105,16 +165,13 @@ fn record_purchases(home: Folder, names: [Text], has_bought: Bool) -> Text {
   reports.buyers(now)
 }
 
-// Saves the draw, writes its notes and returns what to tell the organizer.
-fn publish(home: Folder, draw: Draw) -> Text {
+fn publish(home: Folder, draw: Draw) {
   {
     home.save(draw)
     home.write_notes(draw)
   } catch e {
     fail Failure.refused("{e.unquoted()}; run this again before you send any notes")
   }
-
-  "{reports.summary(draw)}Send everyone their own note from {draw.year}/notes, unopened.\n"
 }
 
 spec fn undone_by(command: Command) -> [Text] {
@@ -131,6 +188,19 @@ fn run(command: Command) -> Text {
       }
   }
 
+  // A command prints nothing by itself, and nothing is added to its report.
+  claim never uses Stdout
+  claim never uses Log except [io.lock]
+  claim if succeeds {
+    match command {
+      :draw(_, _, _) => last draw_year returned report and result == report
+      :mend(_) => last mend returned report and result == report
+      :bought(_, _, _) => last record_purchases returned report and result == report
+      :status(_) =>
+        last Folder.latest_draw returned some(found) and result == reports.summary(found)
+    }
+  }
+
   match command {
     :draw(path, year, options) => draw_year(folder.open(path.path()), year, options.currency)
     :mend(path) => mend(folder.open(path.path()))
@@ -143,6 +213,8 @@ fn run(command: Command) -> Text {
 fn refuse(message: Str) -> u8 { io.report(2, "giftdraw: {system.unquoted_line(message)}") }
 
 fn main() -> u8 {
+  claim before Console.print(text) { last run returned report and text == report.trim_end() }
+
   command = cli.read<Command>("giftdraw") catch e { return cli.report(e) }
   output = run(command) catch e {
     return match e {

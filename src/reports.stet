@@ -1,11 +1,34 @@
 // What the organizer is shown. The organizer takes part too, so none of it may give away a pairing.
+part secrecy
+
+import random
 import unicode/wrapping
 import ./draws { Draw }
 import ./family { Person }
-import ./history { Year }
+import ./history { Gift, Year }
 import ./search { NoDraw }
 
 const width = 96.0
+
+// All that `draw` prints, when it has made one.
+pub fn drawn(draw: Draw, past: [Gift]) -> Text {
+  absent(history.absent(past, draw.people)) + ready_to_send(draw)
+}
+
+pub fn already_drawn(draw: Draw) -> Text {
+  "{draw.year} is already drawn, and stays as it is.\n{ready_to_send(draw)}"
+}
+
+// All that `mend` prints, when it has made a new edition.
+pub fn mended(was: Draw, now: Draw, past: [Gift]) -> Text {
+  absent(history.absent(past, now.people)) + changes(was.people, now.people) + ready_to_send(now)
+}
+
+pub fn nothing_to_mend(draw: Draw) -> Text { "There is nothing to mend.\n{ready_to_send(draw)}" }
+
+fn ready_to_send(draw: Draw) -> Text {
+  "{summary(draw)}Send everyone their own note from {draw.year}/notes, unopened.\n"
+}
 
 pub fn summary(draw: Draw) -> Text {
   households = draw.people.group_by(person => person.household)
@@ -20,15 +43,6 @@ pub fn summary(draw: Draw) -> Text {
   }
 
   text + history_lines(draw) + buyers(draw)
-}
-
-// The summary is the same whoever gives to whom.
-pub proof fn summary_ignores_pairings(a: Draw, b: Draw) {
-  require a.year == b.year, a.edition == b.edition, a.people == b.people
-  require a.earlier_years == b.earlier_years, a.newest_repeat == b.newest_repeat
-  require a.has_bought == b.has_bought
-
-  claim summary(a) == summary(b)
 }
 
 pub fn buyers(draw: Draw) -> Text {
@@ -73,7 +87,7 @@ fn year_list(years: [Year]) -> Text {
 
 // This doesn't say whose recipient changed, since that's who gives to a newcomer, or gave to
 // someone who withdrew. Nor does it say how many did, which can give that away too.
-pub fn changes(was: [Person], now: [Person]) -> Text {
+fn changes(was: [Person], now: [Person]) -> Text {
   var text = ""
   for (heading, names) in [("Joined", only_in(now, was)), ("Withdrew", only_in(was, now))] {
     if not names.is_empty() { text += "{heading}:\n{name_list(names)}" }
@@ -88,7 +102,7 @@ fn only_in(people: [Person], others: [Person]) -> List<Text> {
 }
 
 // A name that's spelled differently this year would lose its history without a word.
-pub fn absent(names: [Text]) -> Text {
+fn absent(names: [Text]) -> Text {
   if names.is_empty() { return "" }
   "In earlier years but not in people.csv (check the spelling):\n{name_list(names)}"
 }

@@ -68,13 +68,22 @@ fn season(seed: Int) -> List<Text> {
   var rng = random.new(seed)
   past = ["A", "C", "D"].map(recipient => Gift { year: 2026, giver: "G", recipient })
   var first = draws.draw(2027, none, households("AB C D"), past, edit rng)
-  first.set_bought(0, true)
+  first = first.with_purchases(["A"], true)
   second = first.mended(households("A C D GH"), past, edit rng)
-  [summary(first), changes(first.people, second.people), summary(second)]
+  [drawn(first, past), mended(first, second, past)]
 }
 
 test "a mend is reported in the same words however it falls" (seed: Int) {
   expect season(seed) == season(0)
+}
+
+test "the names of those who have left don't show how last year's draw fell" (seed: Int) {
+  var rng = random.new(seed)
+  past = draws.draw(2026, none, households("A B C D E F G"), [], edit rng).gifts()
+  report = drawn(draws.draw(2027, none, households("A C E G"), past, edit rng), past)
+  expect report.starts_with(
+    "In earlier years but not in people.csv (check the spelling):\n  B, D, F\nGift"
+  )
 }
 
 expect year_list([2019, 2021, 2022, 2023, 2026]) == "2019, 2021-2023, 2026"

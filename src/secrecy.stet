@@ -1,0 +1,95 @@
+// Proves that the reports give away no pairing. Nothing calls these functions. Each takes one step
+// of a season in two worlds, which differ only in how the draw fell, and finds that they still look
+// alike to the organizer.
+part of reports
+
+// The summary is the same whoever gives to whom.
+pub proof fn summary_ignores_pairings(a: Draw, b: Draw) {
+  require a.year == b.year, a.edition == b.edition, a.people == b.people
+  require a.earlier_years == b.earlier_years, a.newest_repeat == b.newest_repeat
+  require a.has_bought == b.has_bought
+
+  claim summary(a) == summary(b)
+}
+
+// So is what's said when `draw` or `mend` has nothing to do, and whether a mend has.
+pub proof fn running_again_ignores_pairings(a: Draw, b: Draw, people: [Person]) {
+  require a.looks_like(b)
+
+  claim already_drawn(a) == already_drawn(b) and nothing_to_mend(a) == nothing_to_mend(b)
+  claim a.needs_mending(people) == b.needs_mending(people)
+
+  summary_ignores_pairings(a, b)
+}
+
+// Whatever the luck, a draw is refused in the same words, or is made and reported in the same
+// words.
+pub fn draw_ignores_pairings(
+  year: Year,
+  currency: Text?,
+  people: [Person],
+  past: [Gift],
+  edit luck: random.Rng,
+  edit other_luck: random.Rng,
+) -> ProofOnly<Bool> fails nothing {
+  proved require family.is_unambiguous(people)
+  claim result
+
+  a = draws.draw(year, currency, people, past, edit luck) catch problem {
+    _ = draws.draw(year, currency, people, past, edit other_luck) catch other_problem {
+      return proof_only(problem == other_problem)
+    }
+
+    return proof_only(false)
+  }
+
+  b = draws.draw(year, currency, people, past, edit other_luck) catch _ { return proof_only(false) }
+  proof draws.first_editions_look_alike(a, b, past)
+  proof summary_ignores_pairings(a, b)
+  is_told_the_same = drawn(a, past) == drawn(b, past)
+  proof_only(is_told_the_same and a.looks_like(b))
+}
+
+// The same goes for a purchase.
+pub fn purchase_ignores_pairings(
+  a: Draw,
+  b: Draw,
+  names: [Text],
+  has_bought: Bool,
+) -> ProofOnly<Bool> fails nothing {
+  proved require a.looks_like(b)
+  claim result
+
+  next_a = a.with_purchases(names, has_bought) catch unknown {
+    _ = b.with_purchases(names, has_bought) catch other_unknown {
+      return proof_only(unknown == other_unknown)
+    }
+
+    return proof_only(false)
+  }
+
+  next_b = b.with_purchases(names, has_bought) catch _ { return proof_only(false) }
+  is_told_the_same = buyers(next_a) == buyers(next_b)
+  proof_only(is_told_the_same and next_a.looks_like(next_b))
+}
+
+// A mend that's made is reported in the same words. This leaves out one that's refused, since that
+// does depend on whom the buyers have (NOTES.md).
+pub fn mend_ignores_pairings(
+  a: Draw,
+  b: Draw,
+  people: [Person],
+  past: [Gift],
+  edit luck: random.Rng,
+  edit other_luck: random.Rng,
+) -> ProofOnly<Bool> {
+  proved require a.looks_like(b), family.is_unambiguous(people)
+  claim if succeeds { result }
+
+  next_a = a.mended(people, past, edit luck)
+  next_b = b.mended(people, past, edit other_luck)
+  prove next_a.looks_like(next_b)
+  proof summary_ignores_pairings(next_a, next_b)
+  is_told_the_same = mended(a, next_a, past) == mended(b, next_b, past)
+  proof_only(is_told_the_same and next_a.looks_like(next_b))
+}

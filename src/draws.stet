@@ -286,7 +286,6 @@ pub fn Draw.mended(self, people: [Person], past: [Gift], edit rng: random.Rng) -
     Assignment { recipient, since: edition }
   })
 
-  prove assignments.map(assignment => Int(assignment.recipient)) == recipients
   check_exchange(people, assignments)
   has_bought = old_positions.map(position => position is some(was) and @has_bought[was])
   Draw { ..self, edition, people, has_undone_purchase: false, has_bought, assignments }

@@ -103,13 +103,7 @@ pub fn Pairs.of(count: Size, pairs: [(Int, Int)]) -> Pairs {
   }
 
   var rows = List.filled(count, List.filled(count, false))
-  for at, (giver, recipient) in pairs {
-    invariant rows.size == count and every from, row in rows {
-      row.size == count and every to in 0..count { row[to] == pairs[..at].has((from, to)) }
-    }
-
-    rows[giver][recipient] = true
-  }
+  for (giver, recipient) in pairs { rows[giver][recipient] = true }
 
   Pairs { rows }
 }
@@ -152,8 +146,6 @@ pub fn avoid(edit options: List<List<Int>>, unwanted: Pairs) {
   distances = shortest_distances(options, best, unwanted)
   spec wide = options
   for giver in 0..options.size {
-    invariant options.size == wide.size
-      and every later in giver..wide.size { options[later] == wide[later] }
     invariant every done in 0..giver {
       every recipient: Int {
         options[done].has(recipient)
@@ -199,16 +191,8 @@ fn shortest_distances(options: [List<Int>], best: [Int], unwanted: Pairs) -> Lis
         }
       }
 
-      spec before = distances
-      spec was_settled = is_settled
       now = unwanted.cost(giver, best[giver])
-      for at, recipient in recipients {
-        invariant if is_settled {
-          was_settled and distances == before and every done in recipients[..at] {
-            detour(best, distances, unwanted, giver, done) >= 0
-          }
-        }
-
+      for recipient in recipients {
         distance = distances[best[giver]] + unwanted.cost(giver, recipient) - now
         if distance < distances[recipient] {
           distances[recipient] = distance

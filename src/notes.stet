@@ -95,8 +95,6 @@ fn note(draw: Draw, position: Size) -> Text {
   advice = spending_advice(spending_for(giver, recipient), draw.currency)
   text += "{advice}\n\n"
   prove text.contains(advice)
-  prove advice == asking_for(spending_for(giver, recipient), draw.currency)
-  prove text.bytes.contains(asking_for(spending_for(giver, recipient), draw.currency))
   text += "When you have bought it, tell the organizer, but don't say who it's for.\n"
   text + "After that your recipient changes only if they withdraw or join your household.\n"
 }

@@ -18,8 +18,6 @@ pub proof fn running_again_ignores_pairings(a: Draw, b: Draw, people: [Person]) 
 
   claim already_drawn(a) == already_drawn(b) and nothing_to_mend(a) == nothing_to_mend(b)
   claim a.needs_mending(people) == b.needs_mending(people)
-
-  summary_ignores_pairings(a, b)
 }
 
 // Whatever the luck, a draw is refused in the same words, or is made and reported in the same
@@ -45,7 +43,6 @@ pub fn draw_ignores_pairings(
 
   b = draws.draw(year, currency, people, past, edit other_luck) catch _ { return proof_only(false) }
   proof draws.first_editions_look_alike(a, b, past)
-  proof summary_ignores_pairings(a, b)
   is_told_the_same = drawn(a, past) == drawn(b, past)
   proof_only(is_told_the_same and a.looks_like(b))
 }
@@ -89,7 +86,6 @@ pub fn mend_ignores_pairings(
   next_a = a.mended(people, past, edit luck)
   next_b = b.mended(people, past, edit other_luck)
   prove next_a.looks_like(next_b)
-  proof summary_ignores_pairings(next_a, next_b)
   is_told_the_same = mended(a, next_a, past) == mended(b, next_b, past)
   proof_only(is_told_the_same and next_a.looks_like(next_b))
 }

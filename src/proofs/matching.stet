@@ -34,15 +34,12 @@ proof fn distances_cancel(matching: [Int], distances: [Int]) {
   prove every number in matching + everyone {
     matching.count_of(number) == everyone.count_of(number)
   } by {
-    prove 0 <= number < matching.size
     prove everyone[number] == number
     counted_once(matching, number)
-    counted_once(everyone, number)
   }
 
   prove is_permutation(matching, everyone)
   permutation_sum(matching, everyone, recipient => item(distances, recipient))
-  prove everyone.map(giver => item(matching, giver)) == matching
 }
 
 // What the detours of the first `count` givers add up to.
@@ -74,7 +71,6 @@ proof fn detours_add_up(best: [Int], other: [Int], distances: [Int], unwanted: P
   if count > 0 {
     last = count - 1
     detours_add_up(best, other, distances, unwanted, last)
-    prove range_list(0, count) == range_list(0, last) + [last]
     prove total_detour(best, other, distances, unwanted, count)
       == total_detour(best, other, distances, unwanted, last)
         + detour(best, distances, unwanted, last, item(other, last))

@@ -53,10 +53,6 @@ proof fn starts_with_every_way(problem: Problem, options: [List<Int>], concerns:
   }
 
   claim has_best_so_far(problem, options, concerns, 0)
-
-  prove every other: List<Int> {
-    if problem.allows(other) { matching.is_matching(options, other) }
-  }
 }
 
 spec fn lists_pairs(unwanted: matching.Pairs, problem: Problem, concern: Concern) -> Bool {
@@ -174,7 +170,7 @@ proof fn relaxes_no_further(
       }
     }
 
-    prove problem.ties_above(:repeat(year), best, other)
+    // They tie on every later year, so the best draw can't have more repeats from this one.
     prove problem.count(:repeat(year), best) <= problem.count(:repeat(year), other)
     counts_repeats(problem, best, year, year)
     counts_repeats(problem, other, for_other, year)

@@ -315,10 +315,8 @@ pub fn Draw.with_purchases(self, names: [Text], has_bought: Bool) -> Draw {
   }
 
   is_named = who_is_named(@people, names)
-  marks = List.filled_by(@people.size, giver => if is_named[giver] {
-    has_bought
-  } else {
-    @has_bought[giver]
+  marks = List.filled_by(@people.size, giver => {
+    if is_named[giver] { has_bought } else { @has_bought[giver] }
   })
 
   is_undone = not has_bought and marks != @has_bought

@@ -62,6 +62,7 @@ fn draw_year(home: Folder, year: Year, currency: Text?) -> Text {
       } else {
         last Folder.past returned gifts
           and last draws.draw returned now
+          and Folder.write_notes(_, now) returned _
           and result == reports.drawn(now, gifts)
       }
   }
@@ -111,6 +112,7 @@ fn mend(home: Folder) -> Text {
       and if found.needs_mending(listed) {
         last Folder.past returned gifts
           and last Draw.mended returned saved
+          and Folder.write_notes(_, saved) returned _
           and result == reports.mended(found, saved, gifts)
       } else {
         result == reports.nothing_to_mend(found)
@@ -186,6 +188,15 @@ fn run(command: Command) -> Text {
       and if latest is some(was) {
         was.year < now.year or was.is_honored_by(now, undone_by(command))
       }
+  }
+
+  // `bought` saves the purchases that the command line gave it.
+  claim if succeeds and command is :bought(_, names, options) {
+    last Draw.with_purchases(_, named, has_bought) returned now
+      and named == names
+      and has_bought == not options.undo
+      and last Folder.save(_, saved) returned _
+      and saved == now
   }
 
   // A command prints nothing by itself, and nothing is added to its report.

@@ -39,3 +39,13 @@ test "a buyer keeps a recipient who has moved abroad, and isn't blamed for it" {
   expect search(people[..2], [:keeps(1), :keeps(0)]) == [1, 0]
   expect search(people, [:keeps(1), :keeps(0), :newcomer]) fails :by_purchases(["C"], 0)
 }
+
+test "a giver who can reach nobody is reported in the same words, whomever a buyer has" {
+  var people = households("A B C D Z")
+  (people[0].spending.most, people[1].spending.least) = (20, 30)
+  (people[3].ships_abroad, people[4].country) = (true, "Sweden")
+  for kept in 1..=3 {
+    starts: List<Start> = [:keeps(kept), :has(0), :lost_recipient, :lost_recipient, :newcomer]
+    expect search(people, starts) fails :by_rules(["Z"], [])
+  }
+}

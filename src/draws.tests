@@ -199,6 +199,23 @@ fn check_shortage(no_draw: search.NoDraw, kept: [(Text, Text)], people: [Person]
   })
 }
 
+// A fresh draw for the same people knows no secret, so its report can't give one away.
+test "a mend is refused as a fresh draw would be, if that names no buyer" (seed: Int) {
+  var rng = random.new(seed)
+  for _ in 0..20 {
+    buyers = rng.sample(["A", "B", "C", "D", "E"], rng.below(4)).map(name => "{name}")
+    was = draw(2027, none, households("AB C D E"), [], edit rng).with_purchases(buyers, true)
+    people = samples.random_family("ABCDEF", edit rng)
+    _ = draw(2027, none, people, [], edit rng) catch afresh {
+      if afresh is :by_rules(givers, _) and not givers.any(giver => buyers.has(giver)) {
+        expect was.mended(people, [], edit rng) fails no_draw and no_draw == afresh
+      }
+
+      continue
+    }
+  }
+}
+
 // Four to a household, in three countries. One in three can ship abroad.
 fn relative(number: Int) -> Person {
   house = number / 4

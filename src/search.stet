@@ -275,13 +275,9 @@ fn explain(shortage: matching.Shortage, people: [Person], starts: [Start]) -> No
   proved require family.has_distinct_names(people), shortage.is_real(options_for(people, starts))
   claim result.is_true(people, starts)
 
-  // A buyer may keep a recipient whom the rules would no longer allow. That's not the obstacle.
-  keeps_only_allowed = every giver, start in starts {
-    if start is :keeps(kept) { family.can_give(people[giver], people[kept]) } else { true }
-  }
-
+  // A buyer may keep a recipient whom the rules would no longer allow, and so relieve a shortage.
   afresh = options_for(people, List.filled(people.size, Start.newcomer))
-  if keeps_only_allowed and matching.find_shortage(afresh) is some(found) {
+  if matching.find_shortage(afresh) is some(found) and found.is_real(options_for(people, starts)) {
     return :by_rules(names(found.givers, people), names(found.recipients, people))
   }
 

@@ -29,7 +29,7 @@ pub type NoDraw =
   | by_purchases(givers: List<Text>, recipient_count: Size)
 
 // Whether the givers that it names outnumber all whom any of them could be given, and its list or
-// count of those recipients leaves nobody out.
+// count of those recipients leaves nobody out, even one whom only a purchase allows.
 pub spec fn NoDraw.is_true(self, people: [Person], starts: [Start]) -> Bool {
   match self {
     :by_rules(givers, reached) => is_group(givers, people)
@@ -38,6 +38,13 @@ pub spec fn NoDraw.is_true(self, people: [Person], starts: [Start]) -> Bool {
         every recipient in people {
           if givers.has(giver.name) and family.can_give(giver, recipient) {
             reached.has(recipient.name)
+          }
+        }
+      }
+      and every giver, person in people {
+        every recipient, other in people {
+          if givers.has(person.name) and is_open(people, starts, giver, recipient) {
+            reached.has(other.name)
           }
         }
       }
@@ -278,6 +285,12 @@ fn explain(shortage: matching.Shortage, people: [Person], starts: [Start]) -> No
   // A buyer may keep a recipient whom the rules would no longer allow, and so relieve a shortage.
   afresh = options_for(people, List.filled(people.size, Start.newcomer))
   if matching.find_shortage(afresh) is some(found) and found.is_real(options_for(people, starts)) {
+    prove every giver in found.givers {
+      every recipient, other in people {
+        if family.can_give(people[giver], other) { afresh[giver].has(recipient) }
+      }
+    }
+
     return :by_rules(names(found.givers, people), names(found.recipients, people))
   }
 

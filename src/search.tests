@@ -49,3 +49,17 @@ test "a giver who can reach nobody is reported in the same words, whomever a buy
     expect search(people, starts) fails :by_rules(["Z"], [])
   }
 }
+
+test "a family of twenty that has two possible draws left gets both" {
+  people = households("A B C D E F G H I J K L M N O P Q R S T")
+  var past = List<Gift>()
+  for giver, person in people {
+    for ahead in 3..20 {
+      recipient = people[(giver + ahead) % 20].name
+      past.push(Gift { year: 2027 - ahead, giver: person.name, recipient })
+    }
+  }
+
+  starts = people.map(_ => Start.newcomer)
+  expect Set.of(List.filled_by(20, seed => search(people, starts, past, seed)[0])) == Set.of([1, 2])
+}

@@ -76,3 +76,44 @@ test "every matching is about as likely as any other" {
   expect counts.size == matchings.size
   expect counts.all((_, count) => 150 <= count <= 250)
 }
+
+// Two options each and a few more, as a long history leaves. The matchings then differ only by long
+// circles of givers.
+fn sparse_options(count: Int, edit rng: random.Rng) -> List<List<Int>> {
+  var options = List.filled(count, List<Int>()), order = List.filled_by(count, at => at)
+  for _ in 0..2 {
+    rng.shuffle(edit order)
+    for giver, recipient in order { options[giver].push_unique(recipient) }
+  }
+
+  for _ in 0..rng.below(5) { options[rng.below(count)].push_unique(rng.below(count)) }
+  options
+}
+
+// As `all_matchings`, for more givers with fewer options.
+fn sparse_matchings(options: [List<Int>]) -> List<List<Int>> {
+  var begun: List<List<Int>> = [[]]
+  for open in options {
+    begun =
+      begun.flat_map(start => open.filter(next => not start.has(next)).map(next => start + [next]))
+  }
+
+  begun
+}
+
+test "with few options, a giver gets each about as often as the possible matchings give it" {
+  var rng = random.new(each(0..12))
+  options = sparse_options(24, edit rng)
+  possible = sparse_matchings(options)
+  picks = List.filled_by(200, _ => pick(options, edit rng))
+  for giver, open in options {
+    for recipient in open {
+      percent = percent_pairing(picks, giver, recipient)
+      expect (percent - percent_pairing(possible, giver, recipient)).abs() <= 20
+    }
+  }
+}
+
+fn percent_pairing(matchings: [List<Int>], giver: Int, recipient: Int) -> Int {
+  100 * matchings.count(matching => matching[giver] == recipient) / matchings.size
+}

@@ -17,6 +17,9 @@ pub type Pairs { rows: List<List<Bool>> }
 // times.
 const steps_per_giver = 100
 
+// The most that a pair can cost in `cheapest`. It's high enough that random costs seldom tie.
+const max_cost = 1000
+
 pub spec fn is_matching(options: [List<Int>], matching: [Int]) -> Bool {
   matching.size == options.size
     and matching.all_distinct(recipient => recipient)
@@ -222,12 +225,13 @@ fn Pairs.cost(self, giver: Int, recipient: Int) -> Int {
 
 // Returns a random matching. There has to be one.
 //
-// It starts from any matching and keeps passing recipients around random circles of givers. Each
-// such step is as likely as the one that undoes it, so every matching tends to the same chance.
+// It keeps passing recipients around random circles of givers. Each such step is as likely as the
+// one that undoes it, so every matching tends to the same chance. But the steps hardly ever find a
+// long circle, so it starts from the matching that's cheapest at random costs, which can be any.
 pub fn pick(options: [List<Int>], edit rng: random.Rng) -> List<Int> {
   claim is_matching(options, result)
 
-  var matching = cheapest(options, (_, _) => 0)
+  var matching = cheapest(options, (_, _) => rng.below(max_cost + 1))
   var giver_of = inverse(matching)
   for _ in 0..steps_per_giver * options.size {
     for (giver, recipient) in random_circle(options, giver_of, edit rng) {
@@ -256,10 +260,10 @@ fn random_circle(options: [List<Int>], giver_of: [Int], edit rng: random.Rng) ->
 }
 
 // Gives everyone their own recipient, with as few pairs from outside the options as possible, and
-// then at the least cost. A pair costs 0 or 1.
+// then at the least cost. A pair costs from 0 to `max_cost`.
 fn cheapest(options: [List<Int>], cost: fn(Int, Int) -> Int) -> List<Int> {
   count = options.size
-  var costs = List.filled(count * count, u32(count + 1))
+  var costs = List.filled(count * count, u32(count * max_cost + 1))
   for giver, recipients in options {
     for recipient in recipients {
       costs[giver * count + recipient] = u32(cost(giver, recipient))

@@ -84,6 +84,14 @@ test "a household counts as one, however it's typed" with scenarios {
   })
 }
 
+test "an invisible character or a curly apostrophe doesn't split a household" with scenarios {
+  with_family("", () => {
+    retyped = each("O'Brien\u{200b}", "O\u{2019}Brien")
+    write_file("f/people.csv", "{sheet("")}A,O'Brien,Peru,no\nB,{retyped},Peru,no\n")
+    expect run_command("draw f 2027").stderr.contains("2 givers have no possible recipient")
+  })
+}
+
 test "bad input and a damaged draw exit with 2" with scenarios {
   with_family("A B", () => {
     expect run_command("draw f 20270").exit_code == 2

@@ -1,3 +1,5 @@
+import unicode
+
 const headings = "name,household,country,ships_abroad,spend_min,spend_max\n"
 
 fn mistake_in(text: Str) -> Text {
@@ -68,4 +70,42 @@ test "history has to be from earlier years" {
     expect read_history("year,giver,recipient\n{row}", 2027) fails e
       and e == Mistake { line: 2, message }
   }
+}
+
+// Whether these two are read as different households or countries. A refusal does no harm.
+fn splits_a_place(label: Str, retyped: Str) -> Bool {
+  people = read_people("{headings}A,{label},{label},no,,\nB,{retyped},{retyped},no,,\n") catch _ {
+    return false
+  }
+
+  people[0].household != people[1].household or people[0].country != people[1].country
+}
+
+fn characters_in(property: Str) -> List<Char> {
+  ranges = unicode.property_ranges(property) else panic("that's a Unicode property")
+  var characters = List<Char>()
+  for at in 0..ranges.size by 2 {
+    for code in ranges[at]..=ranges[at + 1] {
+      characters.push(Char.of(u32(code)) else panic("it has no surrogates"))
+    }
+  }
+
+  characters
+}
+
+test "no invisible character splits a place, wherever it is" {
+  for unseen in characters_in("Default_Ignorable_Code_Point") {
+    for retyped in ["* Los Ríos", "Los * Ríos", "Los Ri*\u{301}os", "Los Ríos*"] {
+      expect not splits_a_place("Los Ríos", retyped.replace("*", "{unseen}"))
+    }
+  }
+}
+
+test "nor does the kind of dash or apostrophe, but an accent or a letter does" {
+  for dash in characters_in("Pd") { expect not splits_a_place("Berg-Lund", "Berg{dash}Lund") }
+  for mark in "\u{2018}\u{2019}\u{2bc}\u{b4}`".chars {
+    expect not splits_a_place("O'Brien", "O{mark}Brien")
+  }
+
+  expect splits_a_place("Los Ríos", "Los Rios") and splits_a_place("Berg", "Borg")
 }

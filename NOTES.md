@@ -34,7 +34,8 @@
 - A mend never undoes a pairing because of history, and doesn't say whether it added a repeat.
 - A buyer keeps their recipient even if shipping or spending would now rule the pair out. After
   `bought --undo`, the next mend makes a new edition, and changes such a pair.
-- Names, households and countries match whatever their case and spacing. Accents count.
+- Names, households and countries match whatever their case and spacing. Accents count. Households
+  and countries also match whatever invisible characters, or kind of dash or apostrophe, they have.
 - A respelled name is a withdrawal and a newcomer, so respell one name for each mend. A draw or a mend
   lists the names from earlier years that match nobody.
 - A name is its note's file name, so it can't start with a dot, have any of `/\:*?"<>|` in it, or be

@@ -19,6 +19,24 @@ pub data Person {
 // Two spellings of a name mean the same thing if they have the same key.
 pub fn key(name: Str) -> Text { unicode.name_key(tidy(name)) }
 
+// A looser key for households and countries, which also ignores what's hard or impossible to see.
+// Saved draws are checked by `key`, so loosening that one could make them unreadable.
+pub inline fn place_key(label: Str) -> Text { loosened(key(label)) }
+
+fn loosened(strict_key: Text) -> Text {
+  var plain = ""
+  for character in strict_key.chars {
+    if unicode.is_default_ignorable(character) { continue }
+    plain.push_char(match character {
+      '\u{2018}' | '\u{2019}' | '\u{2bc}' | '\u{b4}' | '`' => '\''
+      _ if unicode.category(character) is :dash_punctuation => '-'
+      else => character
+    })
+  }
+
+  key(plain)
+}
+
 pub spec fn is_same(a: Person, b: Person) -> Bool { key(a.name) == key(b.name) }
 
 pub spec fn Person.is_called(self, name: Text) -> Bool { key(@name) == key(name) }
@@ -37,6 +55,16 @@ pub spec fn has_one_spelling(people: [Person]) -> Bool {
     every b in people {
       (a.household == b.household) == (key(a.household) == key(b.household))
         and (a.country == b.country) == (key(a.country) == key(b.country))
+    }
+  }
+}
+
+// The same, by the looser key.
+pub spec fn has_no_lookalike_places(people: [Person]) -> Bool {
+  every a in people {
+    every b in people {
+      (a.household == b.household) == (place_key(a.household) == place_key(b.household))
+        and (a.country == b.country) == (place_key(a.country) == place_key(b.country))
     }
   }
 }

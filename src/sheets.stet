@@ -13,12 +13,15 @@ type Row { line: Int, cells: Map<Text, Text> }
 const max_name_bytes = 251
 const not_in_file_names = `/\:*?"<>|`
 
-// Returns the people in order of their names, so the order of the rows doesn't matter.
+// Returns the people in order of their names. Each place is spelled as it is in its first row.
 pub fn read_people(text: Str) -> List<Person> {
   // Nobody is listed twice, and each household and country has one spelling.
   claim if succeeds {
     family.has_distinct_names(result) and family.has_one_spelling(result)
   }
+
+  // That includes spellings that only look the same.
+  claim if succeeds { family.has_no_lookalike_places(result) }
 
   required = ["name", "household", "country", "ships_abroad"]
   var people = List<Person>(), lines = Map<Text, Int>()
@@ -27,12 +30,18 @@ pub fn read_people(text: Str) -> List<Person> {
     invariant family.has_distinct_names(people)
     invariant every person in people {
       lines.has(family.key(person.name))
-        and households.get(family.key(person.household)) == person.household
-        and countries.get(family.key(person.country)) == person.country
+        and households.get(family.place_key(person.household)) == person.household
+        and countries.get(family.place_key(person.country)) == person.country
     }
 
-    invariant every key, spelling in households { family.key(spelling) == key }
-    invariant every key, spelling in countries { family.key(spelling) == key }
+    invariant every person in people {
+      family.key(person.household) returns _ and family.key(person.country) returns _
+    }
+
+    invariant every _, spelling in households { family.key(spelling) returns _ }
+    invariant every _, spelling in countries { family.key(spelling) returns _ }
+    invariant every key, spelling in households { family.place_key(spelling) == key }
+    invariant every key, spelling in countries { family.place_key(spelling) == key }
 
     name = row.name()
     if lines.get(family.key(name)) is some(first) {
@@ -72,7 +81,7 @@ pub fn read_history(text: Str, drawing: Year) -> List<Gift> {
 }
 
 fn first_spelling(edit spellings: Map<Text, Text>, label: Str) -> Text {
-  spellings.get_or_insert(family.key(label), label)
+  spellings.get_or_insert(family.place_key(label), label)
 }
 
 // An unknown column is refused, since a misspelled one would silently drop a rule.

@@ -1,6 +1,7 @@
 // These tests run the real main on a simulated machine, whose family folder is f.
 import server/scenarios {
-  CommandResult, check_all_or_nothing, check_concurrent, read_file, run_command, write_file,
+  CommandResult, check_all_or_nothing, check_concurrent, read_file, remove_file, run_command,
+  write_file,
 }
 
 // Each letter is a person, and each word is a household.
@@ -101,6 +102,20 @@ test "bad input and a damaged draw exit with 2" with scenarios {
       == refusal("2027/draw.sealed is damaged; put back a copy of it")
     write_file("f/people.csv", "{sheet("A B")}C,,Peru,no\n")
     expect run_command("draw f 2027") == refusal("people.csv, line 4: household is blank")
+  })
+}
+
+test "a year whose draw.sealed is lost isn't drawn again, and a mend doesn't change the year before"
+    with scenarios {
+  with_family("A B C", () => {
+    _ = succeed("draw f 2026")
+    _ = succeed("draw f 2027")
+    sent = (recipients_of("ABC", 2026), recipients_of("ABC"))
+    remove_file("f/2027/draw.sealed")
+    write_file("f/people.csv", sheet("A B"))
+    expect run_command(each("draw f 2027", "mend f"))
+      == refusal("2027/draw.sealed is missing; put back a copy of it, or delete the folder 2027")
+    expect (recipients_of("ABC", 2026), recipients_of("ABC")) == sent
   })
 }
 

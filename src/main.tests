@@ -119,6 +119,36 @@ test "a year whose draw.sealed is lost isn't drawn again, and a mend doesn't cha
   })
 }
 
+// Three people have two possible draws, so each year's is the opposite of the last.
+test "whichever file is lost or emptied, a command is refused or acts as if it weren't"
+    with scenarios {
+  with_family("A B C", () => {
+    _ = succeed("draw f 2026")
+    _ = succeed("draw f 2027")
+    _ = succeed("bought f A")
+    (sent, summary) = (recipients_of("ABC"), succeed("status f"))
+    file = "f/{each(2026, 2027)}/{each("draw.sealed", "notes/A.txt")}"
+    saved = scenarios.read_file_bytes(file) else panic("the draw wrote it")
+    if each(true, false) { remove_file(file) } else { write_file(file, "") }
+
+    command = each("draw f 2027", "draw f 2028", "mend f", "bought f A", "status f")
+    ran = run_command(command)
+    if ran.exit_code != 0 {
+      expect ran.exit_code == 2 and ran.stderr.contains(file.trim_prefix("f/"))
+    } else if command == "draw f 2028" {
+      expect ran.stdout.contains("nothing from 2027.\nThe first draw had to relax 2026.\n")
+      return
+    } else if command == "bought f A" {
+      expect succeed("status f") == summary
+    } else {
+      expect ran.stdout.contains(summary)
+    }
+
+    write_file(file, saved)
+    expect recipients_of("ABC") == sent and succeed("status f") == summary
+  })
+}
+
 // Two people have only one possible draw, so runs can be compared.
 test "whatever fails, a draw is made whole or not at all" with scenarios {
   with_family("A B", () => check_all_or_nothing("draw f 2027", reads: ["status f"]))

@@ -43,6 +43,7 @@
 - A sheet is refused if it has an unknown column or a control character, if people.csv repeats a name
   or lists nobody, or if history.csv has a year that isn't before the draw's. Years have four digits.
 - A year can't be drawn if a later one has been.
+- If a year has a notes folder but no draw.sealed, a command that needs that year is refused.
 - All of an edition's notes are padded to one size, which doesn't depend on the pairings. Only their
   owner can read the files.
 - A mend removes the old notes before it saves, so the folder never has notes from two editions.

@@ -50,13 +50,13 @@ pub fn Folder.past(self, year: Year) -> List<Gift> {
   gifts
 }
 
-// The years that have been drawn here, oldest first.
+// The years that have been drawn here, oldest first. Notes show that even if the draw is lost.
 fn Folder.years(self) -> List<Year> {
   var years = List<Year>()
   for name in io.list_names(@path) {
     year = Year.of(name.parse_digits(10) else continue) else continue
     if name != "{year}" or io.stat("{@path}/{year}")?.kind != :folder { continue }
-    if io.exists(@draw_file(year)) { years.push(year) }
+    if io.exists(@draw_file(year)) or io.exists(@notes_folder(year)) { years.push(year) }
   }
 
   years.sorted()
@@ -65,7 +65,13 @@ fn Folder.years(self) -> List<Year> {
 pub fn Folder.latest_draw(self) -> Draw? { @load(try @years().last()) }
 
 fn Folder.load(self, year: Year) -> Draw {
-  draw = bytes.try_decode<Draw>(io.read(@draw_file(year)))
+  saved = io.read(@draw_file(year)) catch io.Error { reason: :missing, .. } {
+    fail BadFile {
+      message: "{year}/draw.sealed is missing; put back a copy of it, or delete the folder {year}",
+    }
+  }
+
+  draw = bytes.try_decode<Draw>(saved)
     else fail BadFile { message: "{year}/draw.sealed is damaged; put back a copy of it" }
   if draw.year != year {
     fail BadFile { message: "{year}/draw.sealed is the draw of {draw.year}" }
@@ -94,7 +100,7 @@ pub fn Folder.write_notes(self, draw: Draw) {
     }
   }
 
-  io.make_private_folders("{@path}/{draw.year}/notes")
+  io.make_private_folders(@notes_folder(draw.year))
   for giver, text in notes.all(draw) {
     io.save_private(@note_file(draw.year, draw.people[giver]), text)
   }
@@ -108,6 +114,8 @@ pub fn Folder.remove_notes(self, draw: Draw) {
 
 fn Folder.draw_file(self, year: Year) -> Path { "{@path}/{year}/draw.sealed" }
 
+fn Folder.notes_folder(self, year: Year) -> Path { "{@path}/{year}/notes" }
+
 fn Folder.note_file(self, year: Year, giver: Person) -> Path {
-  "{@path}/{year}/notes/{giver.name}.txt"
+  "{@notes_folder(year)}/{giver.name}.txt"
 }

@@ -357,3 +357,18 @@ test "a full disk says to run the command again, which finishes the work" with s
     expect recipients_of("AB") == "BA"
   })
 }
+
+test "after an older copy of the draw is put back, no note from a later edition is left"
+    with scenarios {
+  with_family("A B", () => {
+    _ = succeed("draw f 2027")
+    backup = scenarios.read_file_bytes("f/2027/draw.sealed") else panic("the draw wrote it")
+    write_file("f/people.csv", sheet("A B C"))
+    _ = succeed("mend f")
+
+    write_file("f/2027/draw.sealed", backup)
+    write_file("f/people.csv", sheet("A B"))
+    _ = succeed("mend f")
+    expect recipients_of("AB") == "BA" and note_of('C') is none
+  })
+}

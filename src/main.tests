@@ -362,7 +362,7 @@ test "after an older copy of the draw is put back, no note from a later edition 
     with scenarios {
   with_family("A B", () => {
     _ = succeed("draw f 2027")
-    backup = scenarios.read_file_bytes("f/2027/draw.sealed") else panic("the draw wrote it")
+    backup = saved_draw()
     write_file("f/people.csv", sheet("A B C"))
     _ = succeed("mend f")
 
@@ -370,5 +370,45 @@ test "after an older copy of the draw is put back, no note from a later edition 
     write_file("f/people.csv", sheet("A B"))
     _ = succeed("mend f")
     expect recipients_of("AB") == "BA" and note_of('C') is none
+  })
+}
+
+// What the organizer does with draw.sealed, and then who joins or withdraws.
+type Upkeep = nothing | backs_up | restores
+type Rounds = List<(Upkeep, List<Relative>)> where it.size <= 6
+
+fn saved_draw() -> List<u8> {
+  scenarios.read_file_bytes("f/2027/draw.sealed") else panic("2027 has been drawn")
+}
+
+test "a mend always leaves one whole set of notes, and other files alone" (rounds: Rounds)
+    with scenarios {
+  with_family("X Y", () => {
+    _ = succeed("draw f 2027")
+    var members: List<Text> = ["X", "Y"], backup = saved_draw()
+    others = ["f/2027/notes/to do.txt", "f/2027/notes/sent.txt/list.txt"]
+    for file in others { write_file(file, "Post them on Friday.") }
+
+    for (upkeep, changed) in rounds {
+      if upkeep is :backs_up { backup = saved_draw() }
+      if upkeep is :restores { write_file("f/2027/draw.sealed", backup) }
+      for who in changed {
+        if not members.has(who.letter()) {
+          members.push(who.letter())
+        } else {
+          members.retain(member => member != who.letter())
+        }
+      }
+
+      write_file("f/people.csv", sheet(members.join(" ")))
+      _ = succeed("mend f")
+      everyone = members.sorted().join("")
+      for letter in "ABCDEFXY".chars {
+        expect (note_of(letter) is not none) == everyone.contains("{letter}")
+      }
+
+      expect recipients_of(everyone).char_list().sorted() == everyone.char_list()
+      expect others.all(file => read_file(file) == "Post them on Friday.")
+    }
   })
 }

@@ -46,4 +46,5 @@
 - If a year has a notes folder but no draw.sealed, a command that needs that year is refused.
 - All of an edition's notes are padded to one size, which doesn't depend on the pairings. Only their
   owner can read the files.
-- A mend removes the old notes before it saves, so the folder never has notes from two editions.
+- Before it saves, a draw or a mend removes any other edition's notes from the notes folder, so that
+  never has a mix. It leaves other files alone.

@@ -106,10 +106,22 @@ pub fn Folder.write_notes(self, draw: Draw) {
   }
 }
 
-// Do this before saving the next edition. If that's cut short, some notes are missing, but a mix of
-// two editions could have two people giving to the same person.
-pub fn Folder.remove_notes(self, draw: Draw) {
-  for giver in draw.people { io.remove(@note_file(draw.year, giver)) }
+// Removes every note that isn't one of this draw's, since a mix of two editions could have two
+// people giving to the same person. Do this before saving, so that a crash can't leave a mix.
+pub fn Folder.remove_other_notes(self, draw: Draw) {
+  // The organizer's own files stay.
+  claim before io.remove(file, _) { last io.read(file) returned text and notes.is_a_note(text) }
+
+  folder = @notes_folder(draw.year)
+  if not io.exists(folder) { return }
+
+  current = notes.all(draw)
+  for entry in io.list(folder) {
+    if entry.stat.kind != :file or not entry.name.ends_with(".txt") { continue }
+    file: Path = "{folder}/{entry.name}"
+    text = io.read(file)
+    if notes.is_a_note(text) and not current.any(note => note.bytes == text) { io.remove(file) }
+  }
 }
 
 fn Folder.draw_file(self, year: Year) -> Path { "{@path}/{year}/draw.sealed" }

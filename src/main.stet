@@ -40,7 +40,7 @@ claim never uses files except [
   folder.open,
   Folder.save,
   Folder.write_notes,
-  Folder.remove_notes,
+  Folder.remove_other_notes,
 ]
 
 // Each holds the words for the organizer.
@@ -148,7 +148,6 @@ fn mend(home: Folder) -> Text {
     fail Failure.no_draw("{reports.no_draw(e, people)}Edition {was.edition} still stands.")
   }
 
-  home.remove_notes(was)
   publish(home, now)
   reports.mended(was, now, past)
 }
@@ -169,6 +168,7 @@ fn record_purchases(home: Folder, names: [Text], has_bought: Bool) -> Text {
 
 fn publish(home: Folder, draw: Draw) {
   {
+    home.remove_other_notes(draw)
     home.save(draw)
     home.write_notes(draw)
   } catch e {

@@ -5,6 +5,13 @@ import ./family { Person, Spending }
 // A note's own words and its numbers fit in this.
 const wording_bytes = 512
 
+const title = "Family gift draw"
+
+// Whether a file holds a note, from any draw.
+pub fn is_a_note(text: [u8]) -> Bool {
+  text.starts_with(title) and text.contains("This note is for ")
+}
+
 // Whether `text` is addressed to this giver, names their own recipient and has the pair's amounts.
 pub spec fn is_note_for(draw: Draw, position: Int, text: [u8]) -> Bool {
   if not 0 <= position < draw.people.size { return false }
@@ -79,7 +86,7 @@ fn note(draw: Draw, position: Size) -> Text {
   assignment = draw.assignment_of(position)
   recipient = draw.people[assignment.recipient]
 
-  var text = "Family gift draw {draw.year}, edition {draw.edition}\n"
+  var text = "{title} {draw.year}, edition {draw.edition}\n"
   text += "This note is for {giver.name} only.\n\n"
   if assignment.since < draw.edition {
     text += "Your recipient is the same as in edition {assignment.since}.\n"

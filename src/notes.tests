@@ -69,3 +69,15 @@ expect spending_advice(Spending {}, "EUR") == "Spend what you like."
 expect spending_advice(Spending { least: 5 }, "EUR") == "Spend at least 5 EUR."
 expect spending_advice(Spending { most: 5 }, none) == "Spend up to 5."
 expect spending_advice(Spending { least: 5, most: 5 }, none) == "Spend 5."
+
+test "after two mends in a row, a giver whom the first one moved is still warned" {
+  var rng = random.new(1)
+  first = draws.draw(2027, none, samples.households("A B"), [], edit rng)
+  second = first.mended(samples.households("A C"), [], edit rng)
+  third = second.mended(
+    samples.households("A C").map(person => Person { ..person, ships_abroad: true }),
+    [],
+    edit rng,
+  )
+  expect all(third)[0].contains("YOUR RECIPIENT IS NEW")
+}

@@ -22,6 +22,11 @@ pub spec fn is_note_for(draw: Draw, position: Int, text: [u8]) -> Bool {
     and text.contains(asking_for(spending_for(giver, recipient), draw.currency))
 }
 
+spec fn warns_if_moved(draw: Draw, position: Int, text: [u8]) -> Bool {
+  0 <= position < draw.people.size
+    and (draw.assignment_of(position).since == 1 or text.contains("YOUR RECIPIENT IS NEW"))
+}
+
 // The sentence that allows these amounts and no others.
 spec fn asking_for(asked: Spending, currency: Text?) -> [u8] {
   unit: [u8] = if currency is some(name) { " {name}" } else { "" }
@@ -40,6 +45,9 @@ spec fn asking_for(asked: Spending, currency: Text?) -> [u8] {
 pub fn all(draw: Draw) -> List<Text> {
   claim result.size == draw.people.size
   claim every giver, text in result { is_note_for(draw, giver, text) }
+
+  // A giver who has ever been moved is warned, since they may have missed an edition.
+  claim every giver, text in result { warns_if_moved(draw, giver, text) }
 
   // That size doesn't depend on how the draw fell.
   claim every text in result { text.size == room_for(draw.people, draw.currency) + 1 }
@@ -75,6 +83,7 @@ spec fn label_bytes(giver: Person, recipient: Person, currency: Text?) -> Int {
 fn note(draw: Draw, position: Size) -> Text {
   require position < draw.people.size
   claim is_note_for(draw, position, result)
+  claim warns_if_moved(draw, position, result)
   claim result.size
     <= wording_bytes + label_bytes(
       draw.people[position],

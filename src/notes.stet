@@ -99,6 +99,9 @@ fn note(draw: Draw, position: Size) -> Text {
   text += "This note is for {giver.name} only.\n\n"
   if assignment.since < draw.edition {
     text += "Your recipient is the same as in edition {assignment.since}.\n"
+    if assignment.since > 1 {
+      text += "If your last note was older, YOUR RECIPIENT IS NEW.\n"
+    }
   } else if draw.edition > 1 {
     text += "YOUR RECIPIENT IS NEW. This replaces any earlier note.\n"
   }

@@ -79,5 +79,6 @@ test "after two mends in a row, a giver whom the first one moved is still warned
     [],
     edit rng,
   )
-  expect all(third)[0].contains("YOUR RECIPIENT IS NEW")
+  expect all(third)[0]
+    .contains("in edition 2.\nIf your last note was older, YOUR RECIPIENT IS NEW.\n")
 }

@@ -81,6 +81,12 @@ fn Folder.load(self, year: Year) -> Draw {
 }
 
 pub fn Folder.save(self, draw: Draw) {
+  claim if succeeds {
+    last io.save_private(file, saved) returned _
+      and file == @draw_file(draw.year)
+      and saved == bytes.encode(draw)
+  }
+
   io.make_private_folders("{@path}/{draw.year}")
   io.save_private(@draw_file(draw.year), bytes.encode(draw))
 }

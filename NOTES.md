@@ -1,20 +1,30 @@
 # Notes
 
 ## Open questions
+- **Should there be a way to correct a name?** Here a respelled name is a withdrawal and a newcomer.
+  So that person's purchase is forgotten, and they and their giver can be moved though both have
+  bought. With forty people and ten years of history under the corrected name, that happened about
+  seven times in ten. A `rename` command would prevent it.
+- **How much may a refused mend say?** If purchases are the obstacle, it names the givers, as SPEC.md
+  asks, but only counts their recipients. A buyer is named only if they've lost their recipient, so
+  after one withdrawal, that shows who was giving to that person. With forty people who had all bought,
+  one withdrawal in four was refused in this way. With few buyers, the refusal itself, and whether
+  it blames them, can show whom they have. Naming nobody would hide the first, but not the second.
 - **Do spending ranges limit who draws whom?** SPEC.md doesn't say. Here they do: two people can be
   paired only if their ranges overlap, and the note gives the overlap. Blank ranges limit nothing.
 - **May two people draw each other?** Here they may. SPEC.md doesn't forbid it, and its report of
   "too few possible recipients" couldn't explain a draw that failed for that reason.
 - **What if a present was bought for someone who withdraws, or who moves into the giver's
   household?** Everyone has to give, and never at home, so here that giver gets a new recipient.
-  Only their own note says so. They still count as a buyer, and so keep the new one.
+  Only their own note says so. They still count as a buyer, and so keep the new one, even if the
+  first one comes back.
 - **In a mend, which matters more: history or few changes?** Here history does, so a mend will move
-  more givers who haven't bought to avoid a new repeat.
+  more givers who haven't bought to avoid a new repeat. With forty people, one withdrawal moved up to
+  3 with no history, and up to 8 with ten years of it.
 - **May the summary say which years were relaxed?** Here it does, for the first draw. That follows
   from the organizer's own sheets, but if a year has very few rows, it points to the forced repeat.
-- **How much may a refused mend say?** If purchases are the obstacle, it names the givers, as SPEC.md
-  asks, but only counts their recipients. That can still hint at whom a buyer has, or at who gave to
-  someone who's withdrawing, most of all when few have bought or few haven't.
+- **Should a mend ask which year?** Here it takes the latest. So a mend that's run in place of the
+  new season's draw rewrites last year's pairings, which are the new draw's history.
 
 ## Rules that must always hold
 1. Everyone gives exactly one gift and receives exactly one.
@@ -36,8 +46,8 @@
   `bought --undo`, the next mend makes a new edition, and changes such a pair.
 - Names, households and countries match whatever their case and spacing. Accents count. Households
   and countries also match whatever invisible characters, or kind of dash or apostrophe, they have.
-- A respelled name is a withdrawal and a newcomer, so respell one name for each mend. A draw or a mend
-  lists the names from earlier years that match nobody.
+- A draw or a mend lists the names from earlier years that match nobody.
+- A refused mend gives the report that a fresh draw would, unless a purchase relieves that shortage.
 - A name is its note's file name, so it can't start with a dot, have any of `/\:*?"<>|` in it, or be
   over 251 bytes.
 - A sheet is refused if it has an unknown column or a control character, if people.csv repeats a name

@@ -17,13 +17,6 @@ spec fn uses_each_once(matching: [Int]) -> Bool {
     and every recipient in matching { 0 <= recipient < matching.size }
 }
 
-proof fn counted_once(numbers: [Int], number: Int) {
-  require numbers.all_distinct(each => each)
-  claim numbers.count_of(number) == if numbers.has(number) { 1 } else { 0 }
-
-  if numbers.size > 0 { counted_once(numbers[..numbers.size - 1], number) }
-}
-
 proof fn distances_cancel(matching: [Int], distances: [Int]) {
   require uses_each_once(matching)
   claim range_list(0, matching.size).sum(giver => item(distances, item(matching, giver)))
@@ -35,7 +28,6 @@ proof fn distances_cancel(matching: [Int], distances: [Int]) {
     matching.count_of(number) == everyone.count_of(number)
   } by {
     prove everyone[number] == number
-    counted_once(matching, number)
   }
 
   prove is_permutation(matching, everyone)

@@ -285,12 +285,8 @@ fn explain(shortage: matching.Shortage, people: [Person], starts: [Start]) -> No
   // A buyer may keep a recipient whom the rules would no longer allow, and so relieve a shortage.
   afresh = options_for(people, List.filled(people.size, Start.newcomer))
   if matching.find_shortage(afresh) is some(found) and found.is_real(options_for(people, starts)) {
-    prove every giver in found.givers {
-      every recipient, other in people {
-        if family.can_give(people[giver], other) { afresh[giver].has(recipient) }
-      }
-    }
-
+    proof shortage_covers(found, people, List.filled(people.size, Start.newcomer))
+    proof shortage_covers(found, people, starts)
     return :by_rules(names(found.givers, people), names(found.recipients, people))
   }
 

@@ -176,3 +176,16 @@ proof fn relaxes_no_further(
     counts_repeats(problem, other, for_other, year)
   }
 }
+
+// A shortage that's real is so for every pair that's open.
+proof fn shortage_covers(found: matching.Shortage, people: [Person], starts: [Start]) {
+  require starts.size == people.size
+  require found.is_real(options_for(people, starts))
+  claim every giver in 0..people.size {
+    every recipient in 0..people.size {
+      if found.givers.has(giver) and is_open(people, starts, giver, recipient) {
+        found.recipients.has(recipient)
+      }
+    }
+  }
+}

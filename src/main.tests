@@ -412,3 +412,14 @@ test "a mend always leaves one whole set of notes, and other files alone" (round
     }
   })
 }
+
+test "a mend that's run in place of the new season's draw leaves last year alone" with scenarios {
+  with_family("A B", () => {
+    _ = succeed("draw f 2027")
+    sealed = saved_draw()
+    write_file("f/people.csv", sheet("A B C"))
+    expect run_command("mend f").exit_code == 2
+    expect run_command("mend f 2028") == refusal("2028 hasn't been drawn; use draw to draw it")
+    expect saved_draw() == sealed and recipients_of("AB") == "BA" and note_of('C') is none
+  })
+}

@@ -12,7 +12,7 @@ import ./reports
 // also hold history.csv, whose columns are year, giver and recipient.
 type Command =
   | draw(folder: cli.File, year: Year, DrawOptions)  // draw a year, and write a note for each giver
-  | mend(folder: cli.File)  // follow changes to people.csv, moving as few givers as it can
+  | mend(folder: cli.File, year: Year)  // follow changes to people.csv, moving few givers
   | bought(folder: cli.File, names: Names, BoughtOptions)  // record who has bought their present
   | status(folder: cli.File)  // show the summary of the latest draw
 
@@ -180,7 +180,16 @@ spec fn undone_by(command: Command) -> [Text] {
   if command is :bought(_, names, options) and options.undo { names } else { [] }
 }
 
+spec fn may_change(command: Command, draw: Draw) -> Bool {
+  if command is :mend(_, year) { draw.year == year } else { true }
+}
+
 fn run(command: Command) -> Text {
+  // A mend changes only the year that it was given. These three calls are all that write.
+  claim before Folder.save(_, draw) { may_change(command, draw) }
+  claim before Folder.write_notes(_, draw) { may_change(command, draw) }
+  claim before Folder.remove_other_notes(_, draw) { may_change(command, draw) }
+
   // Whatever a command saves either begins a new year, or honors the purchases in the draw that it
   // read. Only `bought --undo` takes one back.
   claim before Folder.save(_, now) {
@@ -205,7 +214,7 @@ fn run(command: Command) -> Text {
   claim if succeeds {
     match command {
       :draw(_, _, _) => last draw_year returned report and result == report
-      :mend(_) => last mend returned report and result == report
+      :mend(_, _) => last mend returned report and result == report
       :bought(_, _, _) => last record_purchases returned report and result == report
       :status(_) =>
         last Folder.latest_draw returned some(found) and result == reports.summary(found)
@@ -214,7 +223,7 @@ fn run(command: Command) -> Text {
 
   match command {
     :draw(path, year, options) => draw_year(folder.open(path.path()), year, options.currency)
-    :mend(path) => mend(folder.open(path.path()))
+    :mend(path, _) => mend(folder.open(path.path()))
     :bought(path, names, options) =>
       record_purchases(folder.open(path.path()), names, not options.undo)
     :status(path) => reports.summary(latest_draw(folder.open(path.path())))

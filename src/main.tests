@@ -113,7 +113,7 @@ test "a year whose draw.sealed is lost isn't drawn again, and a mend doesn't cha
     sent = (recipients_of("ABC", 2026), recipients_of("ABC"))
     remove_file("f/2027/draw.sealed")
     write_file("f/people.csv", sheet("A B"))
-    expect run_command(each("draw f 2027", "mend f"))
+    expect run_command(each("draw f 2027", "mend f 2027"))
       == refusal("2027/draw.sealed is missing; put back a copy of it, or delete the folder 2027")
     expect (recipients_of("ABC", 2026), recipients_of("ABC")) == sent
   })
@@ -131,7 +131,7 @@ test "whichever file is lost or emptied, a command is refused or acts as if it w
     saved = scenarios.read_file_bytes(file) else panic("the draw wrote it")
     if each(true, false) { remove_file(file) } else { write_file(file, "") }
 
-    command = each("draw f 2027", "draw f 2028", "mend f", "bought f A", "status f")
+    command = each("draw f 2027", "draw f 2028", "mend f 2027", "bought f A", "status f")
     ran = run_command(command)
     if ran.exit_code != 0 {
       expect ran.exit_code == 2 and ran.stderr.contains(file.trim_prefix("f/"))
@@ -217,14 +217,15 @@ test "a newcomer changes one assignment, which only its giver is told" with scen
     draw_circle()
     _ = succeed("bought f A B D")
     write_file("f/people.csv", sheet("E D C B A"))
-    expect succeed("mend f").starts_with("Joined:\n  E\nMended. Every note is new")
+    expect succeed("mend f 2027").starts_with("Joined:\n  E\nMended. Every note is new")
     expect recipients_of("ABCDE") == "BCEAD"
     expect note_of('C')?.contains("edition 2\nThis note is for C only.\n\nYOUR RECIPIENT IS NEW")
       == true
     expect note_of('A')?.contains("Your recipient is the same as in edition 1.") == true
 
     write_file("f/people.csv", sheet("A B C D E"))
-    expect succeed("mend f").starts_with("There is nothing to mend.\nGift draw 2027, edition 2:")
+    expect succeed("mend f 2027")
+      .starts_with("There is nothing to mend.\nGift draw 2027, edition 2:")
     expect recipients_of("ABCDE") == "BCEAD"
   })
 }
@@ -234,7 +235,7 @@ test "a withdrawal moves only the giver who lost their recipient, even a buyer" 
     draw_circle()
     _ = succeed("bought f A C D")
     write_file("f/people.csv", sheet("A C D"))
-    output = succeed("mend f")
+    output = succeed("mend f 2027")
     expect output.contains("Withdrew:\n  B\n") and output.contains("3 of 3:\n  A, C, D\n")
     expect recipients_of("ACD") == "CDA"
     expect note_of('B') is none
@@ -246,13 +247,13 @@ test "a mend that would move a buyer is refused, until one of them is willing" w
     draw_circle()
     _ = succeed("bought f A B C D")
     write_file("f/people.csv", sheet("A B C D E"))
-    ran = run_command("mend f")
+    ran = run_command("mend f 2027")
     expect ran.exit_code == 1 and ran.stderr.ends_with("Edition 1 still stands.\n")
     expect ran.stderr.contains("This giver has no possible recipient:\n  E\n")
     expect recipients_of("ABCD") == "BCDA" and note_of('E') is none
 
     _ = succeed("bought f --undo B")
-    _ = succeed("mend f")
+    _ = succeed("mend f 2027")
     expect recipients_of("ABCDE") == "BEDAC"
   })
 }
@@ -294,7 +295,7 @@ test "over a season, a buyer stays a buyer and their note keeps its recipient" (
             })
           })
 
-          expect run_command("mend f").exit_code == if is_blocked { 1 } else { 0 }
+          expect run_command("mend f 2027").exit_code == if is_blocked { 1 } else { 0 }
           if not is_blocked { members = next }
           presents.retain((giver, _) => members.has(giver))
           for giver in presents.keys() {
@@ -318,7 +319,7 @@ fn draw_and_replace_b() {
 test "whatever fails, a mend is made whole or not at all" with scenarios {
   with_family("A B", () => {
     draw_and_replace_b()
-    check_all_or_nothing("mend f", reads: ["status f"])
+    check_all_or_nothing("mend f 2027", reads: ["status f"])
   })
 }
 
@@ -327,7 +328,7 @@ test "a mend that's cut short never leaves notes from two editions" with scenari
     with_family("A B", () => {
       draw_and_replace_b()
       scenarios.set_disk_fault(:error_after(operations), optional: true)
-      _ = run_command("mend f")
+      _ = run_command("mend f 2027")
       scenarios.set_disk_fault(:ok)
       edition = if succeed("status f").contains("edition 1") { "edition 1" } else { "edition 2" }
       for giver in "ABC".chars {
@@ -342,7 +343,7 @@ test "a mend that's cut short never leaves notes from two editions" with scenari
 test "a mend and a purchase at once act as if one ran after the other" with scenarios {
   with_family("A B", () => {
     draw_and_replace_b()
-    check_concurrent("mend f", "bought f A", reads: ["status f"])
+    check_concurrent("mend f 2027", "bought f A", reads: ["status f"])
   })
 }
 
@@ -364,11 +365,11 @@ test "after an older copy of the draw is put back, no note from a later edition 
     _ = succeed("draw f 2027")
     backup = saved_draw()
     write_file("f/people.csv", sheet("A B C"))
-    _ = succeed("mend f")
+    _ = succeed("mend f 2027")
 
     write_file("f/2027/draw.sealed", backup)
     write_file("f/people.csv", sheet("A B"))
-    _ = succeed("mend f")
+    _ = succeed("mend f 2027")
     expect recipients_of("AB") == "BA" and note_of('C') is none
   })
 }
@@ -401,7 +402,7 @@ test "a mend always leaves one whole set of notes, and other files alone" (round
       }
 
       write_file("f/people.csv", sheet(members.join(" ")))
-      _ = succeed("mend f")
+      _ = succeed("mend f 2027")
       everyone = members.sorted().join("")
       for letter in "ABCDEFXY".chars {
         expect (note_of(letter) is not none) == everyone.contains("{letter}")
@@ -421,5 +422,36 @@ test "a mend that's run in place of the new season's draw leaves last year alone
     expect run_command("mend f").exit_code == 2
     expect run_command("mend f 2028") == refusal("2028 hasn't been drawn; use draw to draw it")
     expect saved_draw() == sealed and recipients_of("AB") == "BA" and note_of('C') is none
+  })
+}
+
+// What the files of this year hold.
+fn files_of(year: Int) -> List<List<u8>?> {
+  ["draw.sealed", "notes/A.txt", "notes/B.txt", "notes/C.txt", "notes/D.txt"].map(name => {
+    scenarios.read_file_bytes("f/{year}/{name}")
+  })
+}
+
+test "a mend changes the year that it's given if that's the latest, and otherwise nothing"
+    with scenarios {
+  with_family("A B C", () => {
+    drawn = [2025, 2027][..each(0..=2)]
+    for year in drawn { _ = succeed("draw f {year}") }
+    write_file("f/people.csv", sheet(each("A B C", "A B D")))
+    years = [2024, 2025, 2026, 2027, 2028]
+    (named, before) = (each(years), years.map(year => files_of(year)))
+
+    ran = run_command("mend f {named}")
+    is_latest = drawn.last() == named
+    if is_latest {
+      expect ran.exit_code == 0 and ran.stdout.contains("Gift draw {named}, edition")
+    } else {
+      expect (ran.exit_code, ran.stdout) == (2, "") and ran.stderr.contains("{named}")
+      expect ran.stderr.contains("use draw") == drawn.all(year => year < named)
+    }
+
+    for at, year in years {
+      if not (is_latest and year == named) { expect files_of(year) == before[at] }
+    }
   })
 }

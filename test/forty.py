@@ -65,7 +65,7 @@ def season(size, years):
     run("bought", folder, *buyers)
     people[0] = dict(people[0], name="Newcomer")
     write_people(folder, people)
-    run("mend", folder)
+    run("mend", folder, "2027")
     second = read_draw(folder, people, past)
     moved = [name for name in names[1:] if second[name] != first[name]]
     assert [first[name] for name in moved] == ["P0"]

@@ -23,8 +23,6 @@
   3 with no history, and up to 8 with ten years of it.
 - **May the summary say which years were relaxed?** Here it does, for the first draw. That follows
   from the organizer's own sheets, but if a year has very few rows, it points to the forced repeat.
-- **Should a mend ask which year?** Here it takes the latest. So a mend that's run in place of the
-  new season's draw rewrites last year's pairings, which are the new draw's history.
 
 ## Rules that must always hold
 1. Everyone gives exactly one gift and receives exactly one.
@@ -35,6 +33,7 @@
 6. The organizer's summary never says who gives to whom.
 7. If the program says that there's no draw, there is none, and the givers that it names really have
    too few possible recipients among them.
+8. A mend changes only the year that I named.
 
 ## Other rules
 - A draw has the fewest repeats from the newest year, then from the year before, and so on. A repeat
@@ -53,6 +52,8 @@
 - A sheet is refused if it has an unknown column or a control character, if people.csv repeats a name
   or lists nobody, or if history.csv has a year that isn't before the draw's. Years have four digits.
 - A year can't be drawn if a later one has been.
+- A mend of any year but the latest is refused, and names the year that it was given. If that's a
+  later year, or nothing has been drawn, it says to use `draw`.
 - If a year has a notes folder but no draw.sealed, a command that needs that year is refused.
 - All of an edition's notes are padded to one size, which doesn't depend on the pairings. Only their
   owner can read the files.

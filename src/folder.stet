@@ -62,9 +62,11 @@ fn Folder.years(self) -> List<Year> {
   years.sorted()
 }
 
-pub fn Folder.latest_draw(self) -> Draw? { @load(try @years().last()) }
+pub fn Folder.latest_year(self) -> Year? { @years().last() }
 
-fn Folder.load(self, year: Year) -> Draw {
+pub fn Folder.latest_draw(self) -> Draw? { @load(try @latest_year()) }
+
+pub fn Folder.load(self, year: Year) -> Draw {
   saved = io.read(@draw_file(year)) catch io.Error { reason: :missing, .. } {
     fail BadFile {
       message: "{year}/draw.sealed is missing; put back a copy of it, or delete the folder {year}",

@@ -104,10 +104,20 @@ fn draw_year(home: Folder, year: Year, currency: Text?) -> Text {
   reports.drawn(drawn, past)
 }
 
-fn mend(home: Folder) -> Text {
+// Only the latest year can be mended, since the earlier ones are its history.
+fn draw_to_mend(home: Folder, year: Year) -> Draw {
+  match home.latest_year() {
+    some(latest) if latest == year => home.load(year)
+    some(latest) if latest > year =>
+      fail Failure.refused("{year} can't be mended, since the latest year drawn is {latest}")
+    else => fail Failure.refused("{year} hasn't been drawn; use draw to draw it")
+  }
+}
+
+fn mend(home: Folder, year: Year) -> Text {
   // It says nothing but one of these reports, which secrecy.stet proves to give nothing away.
   claim if succeeds {
-    last Folder.latest_draw returned some(found)
+    last draw_to_mend returned found
       and last Folder.people returned listed
       and if found.needs_mending(listed) {
         last Folder.past returned gifts
@@ -134,7 +144,7 @@ fn mend(home: Folder) -> Text {
     }
   }
 
-  was = latest_draw(home)
+  was = draw_to_mend(home, year)
   people = home.people()
   if not was.needs_mending(people) {
     proof draws.honors_itself(was)
@@ -193,9 +203,11 @@ fn run(command: Command) -> Text {
   // Whatever a command saves either begins a new year, or honors the purchases in the draw that it
   // read. Only `bought --undo` takes one back.
   claim before Folder.save(_, now) {
-    last Folder.latest_draw returned latest
-      and if latest is some(was) {
-        was.year < now.year or was.is_honored_by(now, undone_by(command))
+    last Folder.latest_year returned latest
+      and if latest is some(year) and year >= now.year {
+        any Folder.load(_, loaded) returned was {
+          loaded == year and was.is_honored_by(now, undone_by(command))
+        }
       }
   }
 
@@ -223,7 +235,7 @@ fn run(command: Command) -> Text {
 
   match command {
     :draw(path, year, options) => draw_year(folder.open(path.path()), year, options.currency)
-    :mend(path, _) => mend(folder.open(path.path()))
+    :mend(path, year) => mend(folder.open(path.path()), year)
     :bought(path, names, options) =>
       record_purchases(folder.open(path.path()), names, not options.undo)
     :status(path) => reports.summary(latest_draw(folder.open(path.path())))

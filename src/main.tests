@@ -455,3 +455,12 @@ test "a mend changes the year that it's given if that's the latest, and otherwis
     }
   })
 }
+
+test "a mend of the wrong year says so, even if the latest draw can't be read" with scenarios {
+  with_family("A B", () => {
+    _ = succeed("draw f 2027")
+    write_file("f/2027/draw.sealed", "junk")
+    expect run_command("mend f 2026")
+      == refusal("2026 can't be mended, since the latest year drawn is 2027")
+  })
+}

@@ -109,3 +109,10 @@ test "nor does the kind of dash or apostrophe, but an accent or a letter does" {
 
   expect splits_a_place("Los Ríos", "Los Rios") and splits_a_place("Berg", "Borg")
 }
+
+test "the empty columns that a spreadsheet saves are ignored" {
+  expect read_people("name,household,country,ships_abroad,,\nAda,Okafor,Peru,no,,\n,,,,,\n")
+    == [Person { name: "Ada", household: "Okafor", country: "Peru" }]
+  expect read_history("year,giver,recipient,\n2026,Ada,Bo,\n", 2027)
+    == [Gift { year: 2026, giver: "Ada", recipient: "Bo" }]
+}

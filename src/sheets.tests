@@ -1,3 +1,4 @@
+import random
 import unicode
 
 const headings = "name,household,country,ships_abroad,spend_min,spend_max\n"
@@ -115,4 +116,52 @@ test "the empty columns that a spreadsheet saves are ignored" {
     == [Person { name: "Ada", household: "Okafor", country: "Peru" }]
   expect read_history("year,giver,recipient,\n2026,Ada,Bo,\n", 2027)
     == [Gift { year: 2026, giver: "Ada", recipient: "Bo" }]
+}
+
+// The cells of a small people.csv, or else of a history.csv.
+fn plain_sheet(is_people: Bool) -> List<List<Text>> {
+  lines = if is_people {
+    ["name,household,country,ships_abroad", "Ada,A,Peru,no", "Bo,B,Peru,yes"]
+  } else {
+    ["year,giver,recipient", "2025,Ada,Bo", "2026,Bo,Ada"]
+  }
+
+  lines.map(line => line.split(',').map(cell => "{cell}"))
+}
+
+// What's read from these rows, or the line on which they're refused.
+fn reading(is_people: Bool, rows: [List<Text>], separator: Str) -> Text {
+  text = rows.map(row => "{row.join(separator)}\r\n").join("")
+  (if is_people { "{read_people(text)}" } else { "{read_history(text, 2027)}" }) catch e {
+    "refused on line {e.line}"
+  }
+}
+
+test "blank columns change nothing wherever they are, and text in any of them is refused" (
+  seed: Int,
+) {
+  var rng = random.new(seed)
+  (is_people, separator) = (rng.chance(0.5), [",", ";", "\t"][rng.below(3)])
+  var rows = plain_sheet(is_people)
+  plain = reading(is_people, rows, separator)
+  expect plain.contains("Ada")
+
+  blanks = ["", " ", "\u{a0}", "\"\""]
+  for _ in 0..=rng.below(4) {
+    column = rng.below(rows[0].size + 1)
+    for edit row in rows { row.insert(column, blanks[rng.below(blanks.size)]) }
+    expect reading(is_people, rows, separator) == plain
+
+    var marked = copy rows
+    row = 1 + rng.below(2)
+    marked[row][column] = "x"
+    expect reading(is_people, marked, separator) == "refused on line {row + 1}"
+  }
+}
+
+test "a repeated column is refused, and so is a row with too few or too many cells" {
+  expect mistake_in("name,household,country,ships_abroad,{each("name", "Name ")}\n")
+    == "1: {csv.ErrorKind.duplicate_column.message()}"
+  expect mistake_in("{headings}Ada,A,Peru,no,,\n{each("Bo,B,Peru,no,", "Bo,B,Peru,no,,,")}\n")
+    == "3: {csv.ErrorKind.wrong_cell_count.message()}"
 }

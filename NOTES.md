@@ -51,6 +51,8 @@
   over 251 bytes.
 - A sheet is refused if it has an unknown column or a control character, if people.csv repeats a name
   or lists nobody, or if history.csv has a year that isn't before the draw's. Years have four digits.
+- A column whose heading and cells are all blank is ignored. Text under a blank heading is refused,
+  and so is a row with more or fewer cells than the row of headings, counting the blank ones.
 - A year can't be drawn if a later one has been.
 - A mend of any year but the latest is refused, and names the year that it was given. If that's a
   later year, or nothing has been drawn, it says to use `draw`.

@@ -84,17 +84,37 @@ fn first_spelling(edit spellings: Map<Text, Text>, label: Str) -> Text {
   spellings.get_or_insert(family.place_key(label), label)
 }
 
-// An unknown column is refused, since a misspelled one would silently drop a rule.
+// An unknown column is refused, since a misspelled one would silently drop a rule. One that's
+// wholly blank is ignored.
 fn read_rows(text: Str, required: [Str], optional: [Str]) -> List<Row> {
   {
-    var reader = csv.named_reader(text, csv.guess_separator(text))
-    reader.rename_columns(heading => family.key(heading).replace(" ", "_"))
-    check_headings(reader.names, required, optional)
+    // `named_reader` would take two headings that are each a space for a repeat.
+    var reader = csv.reader(text, csv.guess_separator(text))
+    _ = reader.next()
+    columns = reader.row.map(heading => family.key(heading).replace(" ", "_"))
+    headings = columns.filter(column => not column.is_empty())
+    if Set.of(headings).size < headings.size {
+      fail csv.ParseError { line: reader.line, kind: :duplicate_column }
+    }
+
+    check_headings(headings, required, optional)
 
     var rows = List<Row>()
     while reader.next() {
+      if reader.row.size != columns.size {
+        fail csv.ParseError { line: reader.line, kind: :wrong_cell_count }
+      }
+
       var row = Row { line: reader.line, cells: Map() }
-      for at, column in reader.names { row.cells[column] = family.tidy(reader.row[at]) }
+      for at, column in columns {
+        cell = family.tidy(reader.row[at])
+        if not column.is_empty() {
+          row.cells[column] = cell
+        } else if not cell.is_empty() {
+          fail row.mistake("column {at + 1} has text in it, but no heading")
+        }
+      }
+
       if row.cells.any((_, cell) => cell.chars.any(c => c.is_unsafe_to_print())) {
         fail row.mistake("a cell has a control character in it")
       }

@@ -464,3 +464,11 @@ test "a mend of the wrong year says so, even if the latest draw can't be read" w
       == refusal("2026 can't be mended, since the latest year drawn is 2027")
   })
 }
+
+test "a currency with a line break in it is refused" with scenarios {
+  with_family("A B", () => {
+    ran = run_command("draw f 2027 --currency 'EU\nR'")
+    expect (ran.exit_code, ran.stdout) == (2, "") and ran.stderr.contains("currency")
+    expect files_of(2027).all(file => file is none)
+  })
+}

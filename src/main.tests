@@ -1,8 +1,12 @@
 // These tests run the real main on a simulated machine, whose family folder is f.
+import bytes
 import server/scenarios {
   CommandResult, check_all_or_nothing, check_concurrent, read_file, remove_file, run_command,
   write_file,
 }
+import shlex
+import ./samples
+import ./sheets
 
 // Each letter is a person, and each word is a household.
 fn sheet(words: Str) -> Text {
@@ -470,5 +474,42 @@ test "a currency with a line break in it is refused" with scenarios {
     ran = run_command("draw f 2027 --currency 'EU\nR'")
     expect (ran.exit_code, ran.stdout) == (2, "") and ran.stderr.contains("currency")
     expect files_of(2027).all(file => file is none)
+  })
+}
+
+// This has every control character but 0, which no argument can hold, and every kind of line break.
+const odd_codes: List<Int> = List.filled_by(0xa0, at => 1 + at)
+  + List.filled_by(0x70, at => 0x2000 + at)
+  + [0x61c, 0x20ac, 0xfeff]
+
+test "a currency is refused just if it has a line break, a tab or what a sheet can't have"
+    with scenarios {
+  with_family("A B", () => {
+    for at, code in odd_codes {
+      currency = "E{Char.of(u32(code)) else panic("it's no surrogate")}R"
+      is_allowed = {
+        _ = sheets.read_people("{sheet("")}A,\"{currency.replace("\"", "\"\"")}\",Peru,no\n")
+        code is not 0x9..=0xd | 0x85 | 0x2028 | 0x2029
+      } catch _ {
+        false
+      }
+
+      write_file("{at}/people.csv", sheet("A B"))
+      ran = run_command(shlex.join(["draw", "{at}", "2027", "--currency", currency]))
+      expect ran.exit_code == if is_allowed { 0 } else { 2 }
+      expect ran.stderr.contains("currency") == not is_allowed
+      expect (scenarios.read_file_bytes("{at}/2027/draw.sealed") is not none) == is_allowed
+      expect (read_file("{at}/2027/notes/A.txt") is not none) == is_allowed
+    }
+  })
+}
+
+test "a year that was drawn with such a currency still opens" with scenarios {
+  with_family("A B", () => {
+    var rng = random.new(1)
+    drawn = draws.draw(2027, "EU\nR", samples.households("A B"), [], edit rng)
+    write_file("f/2027/draw.sealed", bytes.encode(drawn))
+    write_file("f/people.csv", sheet("A B C"))
+    for command in ["status f", "mend f 2027", "bought f A", "draw f 2028"] { _ = succeed(command) }
   })
 }

@@ -53,6 +53,8 @@
   or lists nobody, or if history.csv has a year that isn't before the draw's. Years have four digits.
 - A column whose heading and cells are all blank is ignored. Text under a blank heading is refused,
   and so is a row with more or fewer cells than the row of headings, counting the blank ones.
+- `--currency` is refused if it has a line break, a tab or any character that a sheet can't have. A
+  year that was already drawn with such a currency keeps it.
 - A year can't be drawn if a later one has been.
 - A mend of any year but the latest is refused, and names the year that it was given. If that's a
   later year, or nothing has been drawn, it says to use `draw`.

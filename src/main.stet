@@ -17,12 +17,17 @@ type Command =
   | status(folder: cli.File)  // show the summary of the latest draw
 
 data DrawOptions {
-  currency: Text?,  // what the spending ranges are in, such as EUR
+  currency: Currency?,  // what the spending ranges are in, such as EUR
 }
 
 data BoughtOptions {
   undo: Bool,  // record that they haven't after all
 }
+
+// A saved draw's currency is any text, since earlier releases didn't have this rule.
+type Currency = Text
+  where not it.chars.any(character => character.is_unsafe_to_print()),
+    "can't have a line break, a tab or a control character in it"
 
 type Names = List<Text> where it.size > 0
 

@@ -513,3 +513,93 @@ test "a year that was drawn with such a currency still opens" with scenarios {
     for command in ["status f", "mend f 2027", "bought f A", "draw f 2028"] { _ = succeed(command) }
   })
 }
+
+// Each row is a name, a household and the former names.
+fn write_people(rows: [(Text, Text, Text)]) {
+  lines = rows.map(((name, household, former)) => "{name},{household},Peru,no,{former}\n")
+  write_file("f/people.csv", "name,household,country,ships_abroad,former_names\n{lines.join("")}")
+}
+
+fn note_for(name: Str, year: Int = 2027) -> Text {
+  read_file("f/{year}/notes/{name}.txt") else panic("{name} has no note")
+}
+
+test "a corrected name keeps its pairings, its purchase and its history" with scenarios {
+  with_family("", () => {
+    write_file(
+      "f/people.csv",
+      "name,household,country,ships_abroad,,\nAda,Okafor,Peru,no,,\nBo,Berg,Peru,no,,\n"
+        + "Jon,Lund,Peru,no,,\n,,,,,\n",
+    )
+    write_file("f/history.csv", "year,giver,recipient,\n2026,Ada,Bo,\n")
+    expect succeed("draw f 2027") == """
+      Gift draw 2027, edition 1: 3 people, 3 households, 1 country.
+        Berg: Bo
+        Lund: Jon
+        Okafor: Ada
+      The first draw repeated nothing from 2026.
+      Nobody has bought a present yet.
+      Send everyone their own note from 2027/notes, unopened.
+
+      """
+    expect succeed("bought f Ada Jon") == "Presents bought, 2 of 3:\n  Ada, Jon\n"
+
+    write_people([("Ada", "Okafor", ""), ("Bo", "Berg", ""), ("John", "Lund", "jon")])
+    expect run_command("mend f 2028") == refusal("2028 hasn't been drawn; use draw to draw it")
+    expect succeed("mend f 2027") == """
+      Renamed:
+        Jon is now John
+      Mended. Every note is new, so that you can't tell whose recipient changed.
+      Gift draw 2027, edition 2: 3 people, 3 households, 1 country.
+        Berg: Bo
+        Lund: John
+        Okafor: Ada
+      The first draw repeated nothing from 2026.
+      Presents bought, 2 of 3:
+        Ada, John
+      Send everyone their own note from 2027/notes, unopened.
+
+      """
+    expect read_file("f/2027/notes/Jon.txt") is none
+    for (giver, recipient) in [("Ada", "John"), ("Bo", "Ada"), ("John", "Bo")] {
+      expect note_for(giver)
+        .contains("same as in edition 1.\nYou are giving a present to {recipient} (")
+    }
+
+    expect run_command("bought f Jon") == refusal("nobody called Jon is in the 2027 draw")
+    expect succeed("bought f John") == "Presents bought, 2 of 3:\n  Ada, John\n"
+
+    write_people([("Adaeze", "Okafor", "Ada"), ("Bo", "Berg", ""), ("John", "Lund", "jon")])
+    expect succeed("draw f 2028") == """
+      Gift draw 2028, edition 1: 3 people, 3 households, 1 country.
+        Berg: Bo
+        Lund: John
+        Okafor: Adaeze
+      The first draw repeated nothing from 2027.
+      The first draw had to relax 2026.
+      Nobody has bought a present yet.
+      Send everyone their own note from 2028/notes, unopened.
+
+      """
+  })
+}
+
+test "history.csv can use any of someone's former names" with scenarios {
+  with_family("", () => {
+    write_people([("Ada", "Okafor", ""), ("Bo", "Berg", ""), ("John", "Lund", "Jon / Jonny/")])
+    write_file("f/history.csv", "year,giver,recipient\n2026,Ada,Jon\n2025,JONNY,Ada\n2025,Zed,Bo\n")
+    expect succeed("draw f 2027") == """
+      In earlier years but not in people.csv (check the spelling):
+        Zed
+      Gift draw 2027, edition 1: 3 people, 3 households, 1 country.
+        Berg: Bo
+        Lund: John
+        Okafor: Ada
+      The first draw repeated nothing from 2026.
+      The first draw had to relax 2025.
+      Nobody has bought a present yet.
+      Send everyone their own note from 2027/notes, unopened.
+
+      """
+  })
+}

@@ -603,3 +603,77 @@ test "history.csv can use any of someone's former names" with scenarios {
       """
   })
 }
+
+// What the organizer does after renaming some people. Only F comes and goes.
+type Sequel = mends | buys_and_mends | f_joins_or_withdraws | draws_next_year
+type Renamings = List<(List<Relative>, Sequel)> where it.size <= 6
+
+// Who gives to whom, by their households, which never change. `names` has each one's names so far.
+fn pairs_by_household(names: Map<Text, List<Text>>, homes: [Text], year: Int) -> Map<Text, Text> {
+  Map.of(homes, home => {
+    note = note_for(names[home][0], year)
+    recipient = homes.first_where(other => note.contains("present to {names[other][0]} ({other})"))
+    (home, recipient else panic("the note doesn't have its recipient's latest name"))
+  })
+}
+
+test "however people are renamed, no pairing changes, and no purchase or history is lost" (
+  rounds: Renamings,
+) with scenarios {
+  with_family("A B C D E", () => {
+    var homes: List<Text> = ["A", "B", "C", "D", "E"], buyers = List<Text>(), year = 2027
+    var names = Map.of(Relative.all, who => (who.letter(), copy [who.letter()][..]))
+    _ = succeed("draw f 2027")
+    for round, (renamed, sequel) in rounds {
+      was = pairs_by_household(names, homes, year)
+      old_names = Map.of(homes, home => (home, names[home][0]))
+      if sequel is :buys_and_mends and buyers.size < 3 {
+        buyers.push(homes[buyers.size])
+        _ = succeed("bought f {names[homes[buyers.size - 1]][0]}")
+      }
+
+      if sequel is :f_joins_or_withdraws {
+        if homes.has("F") { homes.truncate(5) } else { homes.push("F") }
+      }
+
+      // The new names change the order of the people, too.
+      for at, who in renamed { names[who.letter()].insert(0, "{9 - round}-{at}") }
+      write_people(
+        homes.map(home => (names[home][0], home, names[home][1..].join("/").lower_ascii()))
+      )
+      if sequel is :draws_next_year {
+        (year, buyers) = (year + 1, [])
+        output = succeed("draw f {year}")
+        expect output.starts_with("Gift draw") or not homes.has("F")  // Only F can be absent.
+        for giver, recipient in pairs_by_household(names, homes, year) {
+          expect recipient != was[giver]
+        }
+
+        continue
+      }
+
+      output = succeed("mend f {year}")
+      changed = homes
+        .filter(home => old_names.get(home) is some(name) and name != names[home][0])
+        .sorted_by(home => names[home][0])
+      lines = changed.map(home => "  {old_names[home]} is now {names[home][0]}\n").join("")
+      heading = if changed.is_empty() { "" } else { "Renamed:\n{lines}" }
+      now = pairs_by_household(names, homes, year)
+      if sequel is :f_joins_or_withdraws {
+        expect output.contains(heading + if homes.has("F") { "Joined:" } else { "Withdrew:" })
+        for buyer in buyers { expect now[buyer] == was[buyer] or not homes.has(was[buyer]) }
+      } else {
+        expect output.contains(if heading == "" { "nothing to mend" } else { "{heading}Mended." })
+        expect now == was
+      }
+
+      expect output.contains("Renamed") == not changed.is_empty()
+      for home in changed {
+        expect read_file("f/{year}/notes/{old_names[home]}.txt") is none
+      }
+
+      bought = buyers.map(home => names[home][0]).sorted().join(", ")
+      expect succeed("status f").ends_with(if bought == "" { "yet.\n" } else { ":\n  {bought}\n" })
+    }
+  })
+}

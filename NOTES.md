@@ -1,10 +1,6 @@
 # Notes
 
 ## Open questions
-- **Should there be a way to correct a name?** Here a respelled name is a withdrawal and a newcomer.
-  So that person's purchase is forgotten, and they and their giver can be moved though both have
-  bought. With forty people and ten years of history under the corrected name, that happened about
-  seven times in ten. A `rename` command would prevent it.
 - **How much may a refused mend say?** If purchases are the obstacle, it names the givers, as SPEC.md
   asks, but only counts their recipients. A buyer is named only if they've lost their recipient, so
   after one withdrawal, that shows who was giving to that person. With forty people who had all bought,
@@ -34,6 +30,7 @@
 7. If the program says that there's no draw, there is none, and the givers that it names really have
    too few possible recipients among them.
 8. A mend changes only the year that I named.
+9. Renaming someone changes no pairing, and loses no purchase and no history.
 
 ## Other rules
 - A draw has the fewest repeats from the newest year, then from the year before, and so on. A repeat
@@ -45,7 +42,14 @@
   `bought --undo`, the next mend makes a new edition, and changes such a pair.
 - Names, households and countries match whatever their case and spacing. Accents count. Households
   and countries also match whatever invisible characters, or kind of dash or apostrophe, they have.
-- A draw or a mend lists the names from earlier years that match nobody.
+- A draw or a mend lists the names from earlier years that match nobody's name or former name.
+- Blank pieces of `former_names` are ignored, and so is one that repeats its own row's name or former
+  name. Filling in that column, and nothing else, leaves nothing to mend.
+- Just before "Joined:", a mend lists under "Renamed:" each person of the standing draw whom a former
+  name matched, in order of the new names. A change of case or spacing isn't listed.
+- A former name that's another row's name or former name is refused, with the line. So is a mend in
+  which one row matches two people of the standing draw. If it matches two from an earlier year, it
+  gets the history of both.
 - A refused mend gives the report that a fresh draw would, unless a purchase relieves that shortage.
 - A name is its note's file name, so it can't start with a dot, have any of `/\:*?"<>|` in it, or be
   over 251 bytes.

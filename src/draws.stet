@@ -1,7 +1,7 @@
 // One year's draw. This is the only module that holds who gives to whom.
 import bytes { Bytes }
 import random
-import ./family { Person }
+import ./family { Person, Roster }
 import ./history { Gift, Year }
 import ./search { Problem, Start }
 
@@ -35,6 +35,9 @@ pub type Draw {
 pub Draw is Bytes { is_saved = true }
 
 pub data UnknownName { name: Text }
+
+// Two people of a draw whom the roster takes for one.
+pub data Merged { first: Text, second: Text }
 
 // Everyone gives one gift, outside their household, and everyone receives one.
 fn is_exchange(people: [Person], assignments: [Assignment]) -> Bool {
@@ -194,6 +197,20 @@ pub spec fn Draw.is_honored_by(self, next: Draw, undone: [Text]) -> Bool {
 }
 
 pub proof fn honors_itself(draw: Draw) { claim draw.is_honored_by(draw, []) }
+
+// The same draw, with each former name brought up to date. A mend starts from this.
+pub fn Draw.renamed(self, roster: Roster) -> Draw {
+  people = @people.map(person => Person { ..person, name: roster.name_today(person.name) })
+  positions = family.positions(people)
+  for at, person in people {
+    last = positions[family.key(person.name)]
+    if last != at {
+      fail Merged { first: @people[at].name, second: @people[last].name }
+    }
+  }
+
+  Draw { ..self, people }
+}
 
 // What each of `people` comes into a mend of this draw with.
 fn Draw.starts_for(self, people: [Person]) -> List<Start> {

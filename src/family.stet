@@ -16,6 +16,16 @@ pub data Person {
   spending: Spending = Spending {},
 }
 
+// What people.csv says. Both maps are by a name's key.
+pub data Roster {
+  people: List<Person>,
+  new_names: Map<Text, Text> = Map(),  // What each former name has become.
+  lines: Map<Text, Int> = Map(),       // The row that each name or former name is on.
+}
+
+// A name that isn't a former one stays as it is.
+pub fn Roster.name_today(self, name: Text) -> Text { @new_names.get(key(name)) else name }
+
 // Two spellings of a name mean the same thing if they have the same key.
 pub fn key(name: Str) -> Text { unicode.name_key(tidy(name)) }
 

@@ -7,7 +7,7 @@
 import bytes
 import io
 import ./draws { Draw }
-import ./family { Person }
+import ./family { Person, Roster }
 import ./history { Gift, Year }
 import ./notes
 import ./sheets
@@ -22,16 +22,16 @@ pub fn open(take path: Path) -> Folder {
   Folder { path, _lock: lock }
 }
 
-pub fn Folder.people(self) -> List<Person> {
-  claim if succeeds { family.is_unambiguous(result) }
+pub fn Folder.roster(self) -> Roster {
+  claim if succeeds { family.is_unambiguous(result.people) }
 
-  people = sheets.read_people(io.read_text("{@path}/people.csv")) catch sheets.Mistake(e) {
+  roster = sheets.read_people(io.read_text("{@path}/people.csv")) catch sheets.Mistake(e) {
     fail BadFile { message: "people.csv, line {e.line}: {e.message}" }
   }
 
   // `read_people` is proved to pass this, but a Draw's claim needs the check to have returned.
-  if not family.is_unambiguous(people) { panic("the list of people is ambiguous") }
-  people
+  if not family.is_unambiguous(roster.people) { panic("the list of people is ambiguous") }
+  roster
 }
 
 // The pairings from before `year`, both those in history.csv and those that were drawn here.

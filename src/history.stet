@@ -1,5 +1,5 @@
 // Who gave to whom in earlier years.
-import ./family { Person }
+import ./family { Person, Roster }
 
 // A year has four digits, so that 26 can't be taken for one that's older than 2025.
 pub type Year = Int where 1000 <= it <= 9999
@@ -7,6 +7,15 @@ pub data Gift { year: Year, giver: Text, recipient: Text }
 
 spec fn Gift.is_between(self, giver: Person, recipient: Person) -> Bool {
   giver.is_called(@giver) and recipient.is_called(@recipient)
+}
+
+// The same gifts, with each former name brought up to date.
+pub fn renamed(gifts: [Gift], roster: Roster) -> List<Gift> {
+  gifts.map(gift => Gift {
+    ..gift,
+    giver: roster.name_today(gift.giver),
+    recipient: roster.name_today(gift.recipient),
+  })
 }
 
 // Whether the people at these two positions were paired in `year`, and haven't been since.

@@ -3,13 +3,15 @@ import io
 import random
 import system
 import ./draws { Draw }
+import ./family
 import ./folder { Folder }
 import ./history { Year }
 import ./reports
 
 // Draws secret gift assignments for a family. FOLDER holds people.csv, whose columns are name,
-// household, country, ships_abroad (yes or no) and, if you like, spend_min and spend_max. It may
-// also hold history.csv, whose columns are year, giver and recipient.
+// household, country, ships_abroad (yes or no) and, if you like, spend_min, spend_max and
+// former_names (separated by /). It may also hold history.csv, whose columns are year, giver and
+// recipient.
 type Command =
   | draw(folder: cli.File, year: Year, DrawOptions)  // draw a year, and write a note for each giver
   | mend(folder: cli.File, year: Year)  // follow changes to people.csv, moving few givers
@@ -65,7 +67,7 @@ fn draw_year(home: Folder, year: Year, currency: Text?) -> Text {
       and if found is some(was) and was.year >= year {
         result == reports.already_drawn(was)
       } else {
-        last Folder.past returned gifts
+        last history.renamed returned gifts
           and last draws.draw returned now
           and Folder.write_notes(_, now) returned _
           and result == reports.drawn(now, gifts)
@@ -75,18 +77,19 @@ fn draw_year(home: Folder, year: Year, currency: Text?) -> Text {
   // It draws for the people and the history that it read, and a refusal is the search's own.
   claim before draws.draw(drawing, _, listed, gifts, _) {
     drawing == year
-      and last Folder.people returned sheet
-      and listed == sheet
+      and last Folder.roster returned sheet
+      and listed == sheet.people
       and last Folder.past(_, until) returned earlier
       and until == year
-      and gifts == earlier
+      and gifts == history.renamed(earlier, sheet)
   }
 
   claim if fails Failure(:no_draw(report)) {
     any draws.draw(_, _, listed, _, _) failed problem { report == reports.no_draw(problem, listed) }
   }
 
-  people = home.people()
+  roster = home.roster()
+  people = roster.people
   if home.latest_draw() is some(latest) and latest.year >= year {
     if latest.year != year or latest.people != people or latest.currency != currency {
       fail Failure.refused(
@@ -99,7 +102,7 @@ fn draw_year(home: Folder, year: Year, currency: Text?) -> Text {
     return reports.already_drawn(latest)
   }
 
-  past = home.past(year)
+  past = history.renamed(home.past(year), roster)
   var rng = new_rng()
   drawn = draws.draw(year, currency, people, past, edit rng) catch e {
     fail Failure.no_draw(reports.no_draw(e, people))
@@ -123,12 +126,13 @@ fn mend(home: Folder, year: Year) -> Text {
   // It says nothing but one of these reports, which secrecy.stet proves to give nothing away.
   claim if succeeds {
     last draw_to_mend returned found
-      and last Folder.people returned listed
-      and if found.needs_mending(listed) {
-        last Folder.past returned gifts
+      and last Folder.roster returned sheet
+      and if found.needs_mending(sheet.people) {
+        last history.renamed returned gifts
+          and last Draw.renamed returned standing
           and last Draw.mended returned saved
           and Folder.write_notes(_, saved) returned _
-          and result == reports.mended(found, saved, gifts)
+          and result == reports.mended(found, standing, saved, gifts)
       } else {
         result == reports.nothing_to_mend(found)
       }
@@ -136,11 +140,11 @@ fn mend(home: Folder, year: Year) -> Text {
 
   // It mends for the people and the history that it read, and a refusal is the search's own.
   claim before Draw.mended(standing, listed, gifts, _) {
-    last Folder.people returned sheet
-      and listed == sheet
+    last Folder.roster returned sheet
+      and listed == sheet.people
       and last Folder.past(_, until) returned earlier
       and until == standing.year
-      and gifts == earlier
+      and gifts == history.renamed(earlier, sheet)
   }
 
   claim if fails Failure(:no_draw(report)) {
@@ -150,21 +154,29 @@ fn mend(home: Folder, year: Year) -> Text {
   }
 
   was = draw_to_mend(home, year)
-  people = home.people()
+  roster = home.roster()
+  people = roster.people
   if not was.needs_mending(people) {
     proof draws.honors_itself(was)
     publish(home, was)
     return reports.nothing_to_mend(was)
   }
 
-  past = home.past(was.year)
+  renamed = was.renamed(roster) catch e {
+    fail Failure.refused(
+      "people.csv, line {roster.lines[family.key(e.first)]}: this row matches both {e.first} and "
+        + "{e.second}, who are two people in the {year} draw"
+    )
+  }
+
+  past = history.renamed(home.past(year), roster)
   var rng = new_rng()
-  now = was.mended(people, past, edit rng) catch e {
+  now = renamed.mended(people, past, edit rng) catch e {
     fail Failure.no_draw("{reports.no_draw(e, people)}Edition {was.edition} still stands.")
   }
 
   publish(home, now)
-  reports.mended(was, now, past)
+  reports.mended(was, renamed, now, past)
 }
 
 fn record_purchases(home: Folder, names: [Text], has_bought: Bool) -> Text {

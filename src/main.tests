@@ -677,3 +677,61 @@ test "however people are renamed, no pairing changes, and no purchase or history
     }
   })
 }
+
+test "filling in former names leaves nothing to mend, and nothing to draw" with scenarios {
+  with_family("A B", () => {
+    _ = succeed("draw f 2027")
+    before = files_of(2027)
+    write_people([("A", "A", "Al/a"), ("B", "B", "Bo")])
+    expect succeed("mend f 2027").starts_with("There is nothing to mend.\n")
+    expect succeed("draw f 2027").starts_with("2027 is already drawn, and stays as it is.\n")
+    expect files_of(2027) == before
+  })
+}
+
+test "a row that matches two people is refused with its line, and changes nothing" with scenarios {
+  with_family("A B C", () => {
+    _ = succeed("draw f 2027")
+    before = files_of(2027)
+    write_people([("A", "A", ""), each(("B", "B", "c"), ("C", "B", "b"), ("D", "B", "C/B"))])
+    expect run_command("mend f 2027") == refusal(
+      "people.csv, line 3: this row matches both B and C, who are two people in the 2027 draw"
+    )
+
+    write_people([("A", "A", "b"), ("B", "B", ""), ("C", "C", "")])
+    expect run_command(each("mend f 2027", "draw f 2028"))
+      == refusal("people.csv, line 2: b is on line 3 too; a name can only mean one person")
+    expect files_of(2027) == before and files_of(2028).all(file => file is none)
+  })
+}
+
+test "a mend avoids the pairings that someone had under a former name" with scenarios {
+  with_family("A B C D", () => {
+    draw_circle()
+    write_file("f/history.csv", "year,giver,recipient\n2026,A,C\n")
+    write_people([("Z", "A", "a"), ("Y", "C", "c"), ("D", "D", "")])
+    expect succeed("mend f 2027").starts_with("Renamed:\n  C is now Y\n  A is now Z\nWithdrew:")
+    expect recipients_of("ZDY") == "DYZ"
+  })
+}
+
+test "a mend lists those who were renamed just before those who joined" with scenarios {
+  with_family("A B C D", () => {
+    draw_circle()
+    write_people([("Z", "A", "a"), ("C", "C", ""), ("D", "D", ""), ("E", "E", "")])
+    expect succeed("mend f 2027").starts_with(
+      "In earlier years but not in people.csv (check the spelling):\n  B\n"
+        + "Renamed:\n  A is now Z\nJoined:\n  E\nWithdrew:\n  B\nMended."
+    )
+    expect recipients_of("ZECD") == "ECDZ"
+  })
+}
+
+test "whatever fails, a renaming is made whole or not at all" with scenarios {
+  with_family("A B", () => {
+    _ = succeed("draw f 2027")
+    _ = succeed("bought f B")
+    write_people([("A", "A", ""), ("C", "B", "B")])
+    check_all_or_nothing("mend f 2027", reads: ["status f"])
+  })
+}

@@ -19,9 +19,12 @@ pub fn already_drawn(draw: Draw) -> Text {
   "{draw.year} is already drawn, and stays as it is.\n{ready_to_send(draw)}"
 }
 
-// All that `mend` prints, when it has made a new edition.
-pub fn mended(was: Draw, now: Draw, past: [Gift]) -> Text {
-  absent(history.absent(past, now.people)) + changes(was.people, now.people) + ready_to_send(now)
+// All that `mend` prints, when it has made a new edition. `renamed` is `was` with today's names.
+pub fn mended(was: Draw, renamed: Draw, now: Draw, past: [Gift]) -> Text {
+  absent(history.absent(past, now.people))
+    + renamings(was.people, renamed.people)
+    + changes(renamed.people, now.people)
+    + ready_to_send(now)
 }
 
 pub fn nothing_to_mend(draw: Draw) -> Text { "There is nothing to mend.\n{ready_to_send(draw)}" }
@@ -83,6 +86,15 @@ fn year_list(years: [Year]) -> Text {
   }
 
   runs.map(((first, last)) => if first == last { "{first}" } else { "{first}-{last}" }).join(", ")
+}
+
+// The two lists have the same people, in the same order.
+fn renamings(was: [Person], now: [Person]) -> Text {
+  var names = List.filled_by(was.size, at => (was[at].name, now[at].name))
+  names.retain(((former, today)) => former != today)
+  if names.is_empty() { return "" }
+  names.sort_by(((_, today)) => family.key(today))
+  "Renamed:\n" + names.map(((former, today)) => "  {former} is now {today}\n").join("")
 }
 
 // This doesn't say whose recipient changed, since that's who gives to a newcomer, or gave to

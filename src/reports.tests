@@ -70,7 +70,7 @@ fn season(seed: Int) -> List<Text> {
   var first = draws.draw(2027, none, households("AB C D"), past, edit rng)
   first = first.with_purchases(["A"], true)
   second = first.mended(households("A C D GH"), past, edit rng)
-  [drawn(first, past), mended(first, second, past)]
+  [drawn(first, past), mended(first, first, second, past)]
 }
 
 test "a mend is reported in the same words however it falls" (seed: Int) {

@@ -75,17 +75,18 @@ pub fn purchase_ignores_pairings(
 pub fn mend_ignores_pairings(
   a: Draw,
   b: Draw,
-  people: [Person],
+  roster: family.Roster,
   past: [Gift],
   edit luck: random.Rng,
   edit other_luck: random.Rng,
 ) -> ProofOnly<Bool> {
-  proved require a.looks_like(b), family.is_unambiguous(people)
+  proved require a.looks_like(b), family.is_unambiguous(roster.people)
   claim if succeeds { result }
 
-  next_a = a.mended(people, past, edit luck)
-  next_b = b.mended(people, past, edit other_luck)
+  (renamed_a, renamed_b) = (a.renamed(roster), b.renamed(roster))
+  next_a = renamed_a.mended(roster.people, past, edit luck)
+  next_b = renamed_b.mended(roster.people, past, edit other_luck)
   prove next_a.looks_like(next_b)
-  is_told_the_same = mended(a, next_a, past) == mended(b, next_b, past)
+  is_told_the_same = mended(a, renamed_a, next_a, past) == mended(b, renamed_b, next_b, past)
   proof_only(is_told_the_same and next_a.looks_like(next_b))
 }

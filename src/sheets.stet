@@ -1,6 +1,6 @@
 // Reads the spreadsheets that the organizer writes.
 import csv
-import ./family { Amount, Person, Spending }
+import ./family { Amount, Person, Roster, Spending }
 import ./history { Gift, Year }
 
 // `line` counts from 1.
@@ -13,20 +13,21 @@ type Row { line: Int, cells: Map<Text, Text> }
 const max_name_bytes = 251
 const not_in_file_names = `/\:*?"<>|`
 
-// Returns the people in order of their names. Each place is spelled as it is in its first row.
-pub fn read_people(text: Str) -> List<Person> {
+// The people come in order of their names. Each place is spelled as it is in its first row.
+pub fn read_people(text: Str) -> Roster {
   // Nobody is listed twice, and each household and country has one spelling.
   claim if succeeds {
-    family.has_distinct_names(result) and family.has_one_spelling(result)
+    family.has_distinct_names(result.people) and family.has_one_spelling(result.people)
   }
 
   // That includes spellings that only look the same.
-  claim if succeeds { family.has_no_lookalike_places(result) }
+  claim if succeeds { family.has_no_lookalike_places(result.people) }
 
   required = ["name", "household", "country", "ships_abroad"]
+  rows = read_rows(text, required, ["spend_min", "spend_max", "former_names"])
   var people = List<Person>(), lines = Map<Text, Int>()
   var households = Map<Text, Text>(), countries = Map<Text, Text>()
-  for row in read_rows(text, required, ["spend_min", "spend_max"]) {
+  for row in rows {
     invariant family.has_distinct_names(people)
     invariant every person in people {
       lines.has(family.key(person.name))
@@ -62,7 +63,29 @@ pub fn read_people(text: Str) -> List<Person> {
     fail Mistake { line: 1, message: "nobody is listed below the headings" }
   }
 
-  people.sorted_by(person => family.key(person.name))
+  new_names = read_former_names(rows, edit lines)
+  Roster { people: people.sorted_by(person => family.key(person.name)), new_names, lines }
+}
+
+// `lines` comes with every row's name, and is given the former names too.
+fn read_former_names(rows: [Row], edit lines: Map<Text, Int>) -> Map<Text, Text> {
+  var new_names = Map<Text, Text>()
+  for row in rows {
+    cell = row.cell("former_names") else continue
+    for piece in cell.split('/') {
+      former = family.key(piece)
+      if former.is_empty() { continue }
+      if lines.get(former) is some(line) {
+        if line == row.line { continue }
+        fail row.mistake("{piece.trim()} is on line {line} too; a name can only mean one person")
+      }
+
+      lines[former] = row.line
+      new_names[former] = row.name()
+    }
+  }
+
+  new_names
 }
 
 // `drawing` is the year that this is the history of.

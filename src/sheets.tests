@@ -9,8 +9,8 @@ fn mistake_in(text: Str) -> Text {
 }
 
 test "people are read in order of their names, with one spelling for each place" {
-  people = read_people("{headings}bo, The  Bergs ,Sweden,YES,10,25\nAda,the bergs,SWEDEN,no,,\n")
-  expect people == [
+  roster = read_people("{headings}bo, The  Bergs ,Sweden,YES,10,25\nAda,the bergs,SWEDEN,no,,\n")
+  expect roster.people == [
     Person { name: "Ada", household: "The Bergs", country: "Sweden" },
     Person {
       name: "bo",
@@ -24,7 +24,7 @@ test "people are read in order of their names, with one spelling for each place"
 
 test "a spreadsheet's export is read, with its semicolons and empty rows" {
   text = "\u{feff}Country;Name;Ships abroad;Household\r\nPeru;Berg, Bo;no;B\r\n;;;\r\n"
-  expect read_people(text) == [Person { name: "Berg, Bo", household: "B", country: "Peru" }]
+  expect read_people(text).people == [Person { name: "Berg, Bo", household: "B", country: "Peru" }]
 }
 
 test "a mistake in a row is reported with its line" {
@@ -75,10 +75,11 @@ test "history has to be from earlier years" {
 
 // Whether these two are read as different households or countries. A refusal does no harm.
 fn splits_a_place(label: Str, retyped: Str) -> Bool {
-  people = read_people("{headings}A,{label},{label},no,,\nB,{retyped},{retyped},no,,\n") catch _ {
+  roster = read_people("{headings}A,{label},{label},no,,\nB,{retyped},{retyped},no,,\n") catch _ {
     return false
   }
 
+  people = roster.people
   people[0].household != people[1].household or people[0].country != people[1].country
 }
 
@@ -112,7 +113,7 @@ test "nor does the kind of dash or apostrophe, but an accent or a letter does" {
 }
 
 test "the empty columns that a spreadsheet saves are ignored" {
-  expect read_people("name,household,country,ships_abroad,,\nAda,Okafor,Peru,no,,\n,,,,,\n")
+  expect read_people("name,household,country,ships_abroad,,\nAda,Okafor,Peru,no,,\n,,,,,\n").people
     == [Person { name: "Ada", household: "Okafor", country: "Peru" }]
   expect read_history("year,giver,recipient,\n2026,Ada,Bo,\n", 2027)
     == [Gift { year: 2026, giver: "Ada", recipient: "Bo" }]
@@ -132,7 +133,7 @@ fn plain_sheet(is_people: Bool) -> List<List<Text>> {
 // What's read from these rows, or the line on which they're refused.
 fn reading(is_people: Bool, rows: [List<Text>], separator: Str) -> Text {
   text = rows.map(row => "{row.join(separator)}\r\n").join("")
-  (if is_people { "{read_people(text)}" } else { "{read_history(text, 2027)}" }) catch e {
+  (if is_people { "{read_people(text).people}" } else { "{read_history(text, 2027)}" }) catch e {
     "refused on line {e.line}"
   }
 }
@@ -164,4 +165,26 @@ test "a repeated column is refused, and so is a row with too few or too many cel
     == "1: {csv.ErrorKind.duplicate_column.message()}"
   expect mistake_in("{headings}Ada,A,Peru,no,,\n{each("Bo,B,Peru,no,", "Bo,B,Peru,no,,,")}\n")
     == "3: {csv.ErrorKind.wrong_cell_count.message()}"
+}
+
+fn with_former_names(ada: Str, bo: Str) -> Text {
+  "name,household,country,ships_abroad,Former names\nAda,A,Peru,no,{ada}\nBo,B,Peru,no,{bo}\n"
+}
+
+test "former names match as names do, and blank or repeated pieces add nothing" {
+  roster = read_people(with_former_names("/ Zoë  Ann /\u{a0}/ADA/ Addy/addy", " / "))
+  expect roster.new_names.size == 2
+  expect roster.name_today(each("ZOE\u{308} ann", "Addy")) == "Ada"
+  for name in ["Zoe Ann", "ada", "Bo", ""] { expect roster.name_today(name) == name }
+}
+
+test "a former name that's another row's name or former name is refused, with its line" {
+  for (ada, bo, start) in [
+    ("bo", "", "2: bo is on line 3"),
+    ("", "Bob / ADA", "3: ADA is on line 2"),
+    ("Al/Ed", "ed", "3: ed is on line 2"),
+    ("Bo", "Ada", "2: Bo is on line 3"),
+  ] {
+    expect mistake_in(with_former_names(ada, bo)) == "{start} too; a name can only mean one person"
+  }
 }

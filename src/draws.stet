@@ -198,8 +198,53 @@ pub spec fn Draw.is_honored_by(self, next: Draw, undone: [Text]) -> Bool {
 
 pub proof fn honors_itself(draw: Draw) { claim draw.is_honored_by(draw, []) }
 
+// Whether `next` has today's names, and differs from this draw in nothing else.
+pub spec fn Draw.is_renamed_as(self, next: Draw, roster: Roster) -> Bool {
+  next.year == @year
+    and next.currency == @currency
+    and next.edition == @edition
+    and next.earlier_years == @earlier_years
+    and next.newest_repeat == @newest_repeat
+    and next.has_undone_purchase == @has_undone_purchase
+    and next.has_bought == @has_bought
+    and next.assignments == @assignments
+    and next.people.size == @people.size
+    and every at, person in @people {
+      next.people[at] == Person { ..person, name: roster.name_today(person.name) }
+    }
+}
+
+// Whether `next` may be saved in place of this draw, once its people have the roster's names.
+pub spec fn Draw.is_honored_under(self, roster: Roster, next: Draw) -> Bool {
+  any renamed: Draw {
+    @is_renamed_as(renamed, roster) and renamed.is_honored_by(next, [])
+  }
+}
+
 // The same draw, with each former name brought up to date. A mend starts from this.
 pub fn Draw.renamed(self, roster: Roster) -> Draw {
+  claim if succeeds { @is_renamed_as(result, roster) }
+
+  // It's refused just if two people would become one.
+  claim succeeds == @people.all_distinct(person => family.key(roster.name_today(person.name)))
+
+  // Whoever has bought a present is still its buyer, and it's for the same person, under any of
+  // their names.
+  claim if succeeds and roster.reuses_no_name() {
+    every giver, assignment in @assignments {
+      every from in roster.people {
+        every to in roster.people {
+          if @has_bought[giver]
+              and roster.knows_as(from, @people[giver].name)
+              and roster.knows_as(to, @people[assignment.recipient].name) {
+            result.is_buyer(from)
+              and (from.household == to.household or result.has_present(from, to))
+          }
+        }
+      }
+    }
+  }
+
   people = @people.map(person => Person { ..person, name: roster.name_today(person.name) })
   positions = family.positions(people)
   for at, person in people {
@@ -209,6 +254,8 @@ pub fn Draw.renamed(self, roster: Roster) -> Draw {
     }
   }
 
+  // The loop has made sure of this, but a Draw's claim needs the check to have returned.
+  if not family.is_unambiguous(people) { panic("the list of people is ambiguous") }
   Draw { ..self, people }
 }
 

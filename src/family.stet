@@ -23,6 +23,16 @@ pub data Roster {
   lines: Map<Text, Int> = Map(),       // The row that each name or former name is on.
 }
 
+// Whether `name` is this person's name, or one of their former names.
+pub spec fn Roster.knows_as(self, person: Person, name: Text) -> Bool {
+  person.is_called(name) or (@new_names.get(key(name)) is some(today) and person.is_called(today))
+}
+
+// Whether no name is both in use and a former one.
+pub spec fn Roster.reuses_no_name(self) -> Bool {
+  every person in @people { not @new_names.has(key(person.name)) }
+}
+
 // A name that isn't a former one stays as it is.
 pub fn Roster.name_today(self, name: Text) -> Text { @new_names.get(key(name)) else name }
 

@@ -23,7 +23,9 @@ pub fn open(take path: Path) -> Folder {
 }
 
 pub fn Folder.roster(self) -> Roster {
-  claim if succeeds { family.is_unambiguous(result.people) }
+  claim if succeeds {
+    family.is_unambiguous(result.people) and result.reuses_no_name()
+  }
 
   roster = sheets.read_people(io.read_text("{@path}/people.csv")) catch sheets.Mistake(e) {
     fail BadFile { message: "people.csv, line {e.line}: {e.message}" }

@@ -11,6 +11,19 @@ spec fn Gift.is_between(self, giver: Person, recipient: Person) -> Bool {
 
 // The same gifts, with each former name brought up to date.
 pub fn renamed(gifts: [Gift], roster: Roster) -> List<Gift> {
+  proved require roster.reuses_no_name()
+
+  // Each gift counts in its own year for just the two whom it names, under any of their names.
+  claim result.size == gifts.size
+  claim every at, gift in gifts {
+    result[at].year == gift.year and every from in roster.people {
+      every to in roster.people {
+        result[at].is_between(from, to)
+          == (roster.knows_as(from, gift.giver) and roster.knows_as(to, gift.recipient))
+      }
+    }
+  }
+
   gifts.map(gift => Gift {
     ..gift,
     giver: roster.name_today(gift.giver),

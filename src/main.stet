@@ -114,6 +114,15 @@ fn draw_year(home: Folder, year: Year, currency: Text?) -> Text {
 
 // Only the latest year can be mended, since the earlier ones are its history.
 fn draw_to_mend(home: Folder, year: Year) -> Draw {
+  claim if succeeds {
+    last Folder.latest_year returned latest
+      and latest == year
+      and last Folder.load(_, loaded) returned found
+      and loaded == year
+      and result == found
+      and result.year == year
+  }
+
   match home.latest_year() {
     some(latest) if latest == year => home.load(year)
     some(latest) if latest > year =>
@@ -157,7 +166,6 @@ fn mend(home: Folder, year: Year) -> Text {
   roster = home.roster()
   people = roster.people
   if not was.needs_mending(people) {
-    proof draws.honors_itself(was)
     publish(home, was)
     return reports.nothing_to_mend(was)
   }
@@ -175,6 +183,7 @@ fn mend(home: Folder, year: Year) -> Text {
     fail Failure.no_draw("{reports.no_draw(e, people)}Edition {was.edition} still stands.")
   }
 
+  prove was.is_honored_under(roster, now)
   publish(home, now)
   reports.mended(was, renamed, now, past)
 }
@@ -218,14 +227,18 @@ fn run(command: Command) -> Text {
   claim before Folder.remove_other_notes(_, draw) { may_change(command, draw) }
 
   // Whatever a command saves either begins a new year, or honors the purchases in the draw that it
-  // read. Only `bought --undo` takes one back.
+  // read. Only `bought --undo` takes one back, and a mend follows people to their new names.
   claim before Folder.save(_, now) {
-    last Folder.latest_year returned latest
-      and if latest is some(year) and year >= now.year {
-        any Folder.load(_, loaded) returned was {
-          loaded == year and was.is_honored_by(now, undone_by(command))
+    if command is :mend(_, _) {
+      last draw_to_mend returned was
+        and last Folder.roster returned roster
+        and (now == was or was.is_honored_under(roster, now))
+    } else {
+      last Folder.latest_draw returned latest
+        and if latest is some(was) {
+          was.year < now.year or was.is_honored_by(now, undone_by(command))
         }
-      }
+    }
   }
 
   // `bought` saves the purchases that the command line gave it.

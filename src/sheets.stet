@@ -23,6 +23,9 @@ pub fn read_people(text: Str) -> Roster {
   // That includes spellings that only look the same.
   claim if succeeds { family.has_no_lookalike_places(result.people) }
 
+  // No former name can take over someone who is listed under it.
+  claim if succeeds { result.reuses_no_name() }
+
   required = ["name", "household", "country", "ships_abroad"]
   rows = read_rows(text, required, ["spend_min", "spend_max", "former_names"])
   var people = List<Person>(), lines = Map<Text, Int>()
@@ -69,10 +72,18 @@ pub fn read_people(text: Str) -> Roster {
 
 // `lines` comes with every row's name, and is given the former names too.
 fn read_former_names(rows: [Row], edit lines: Map<Text, Int>) -> Map<Text, Text> {
+  claim if succeeds {
+    every name, _ in old lines { not result.has(name) }
+  }
+
   var new_names = Map<Text, Text>()
   for row in rows {
+    invariant every name, _ in old lines { lines.has(name) and not new_names.has(name) }
+
     cell = row.cell("former_names") else continue
     for piece in cell.split('/') {
+      invariant every name, _ in old lines { lines.has(name) and not new_names.has(name) }
+
       former = family.key(piece)
       if former.is_empty() { continue }
       if lines.get(former) is some(line) {

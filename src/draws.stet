@@ -1,4 +1,6 @@
 // One year's draw. This is the only module that holds who gives to whom.
+part proofs/draws
+
 import bytes { Bytes }
 import random
 import ./family { Person, Roster }
@@ -293,6 +295,17 @@ fn Draw.starts_for(self, people: [Person]) -> List<Start> {
   })
 }
 
+// Whether each of `people` has a recipient from this draw whom they may keep, as they do when
+// nothing has changed but names.
+spec fn Draw.can_stand_for(self, people: [Person]) -> Bool {
+  every giver in people {
+    any recipient in people {
+      @has_present(giver, recipient)
+        or (@has_pair(giver, recipient) and family.can_give(giver, recipient))
+    }
+  }
+}
+
 // Returns the next edition, for a new list of people. They're matched with the old ones by name.
 pub fn Draw.mended(self, people: [Person], past: [Gift], edit rng: random.Rng) -> Draw {
   proved require family.is_unambiguous(people)
@@ -330,6 +343,13 @@ pub fn Draw.mended(self, people: [Person], past: [Gift], edit rng: random.Rng) -
     }
   }
 
+  // If every pairing can stand, the mend is made and moves nobody, whatever the history.
+  claim if @can_stand_for(people) {
+    succeeds and every giver, assignment in result.assignments {
+      @has_pair(people[giver], people[assignment.recipient])
+    }
+  }
+
   // It has the fewest new repeats, then the fewest pairs of newcomers, then the fewest changes.
   claim if succeeds {
     Problem { people, starts: @starts_for(people), past }.is_best(result.chosen())
@@ -340,7 +360,11 @@ pub fn Draw.mended(self, people: [Person], past: [Gift], edit rng: random.Rng) -
   old_positions = family.positions_in(@people, people)
   starts = @starts_for(people)
   edition = @edition + 1
+  spec problem = Problem { people, starts, past }
+  spec held = held_in(starts)
+  proof if @can_stand_for(people) { standing_is_allowed(self, problem) }
   recipients = search.recipients(people, starts, past, edit rng)
+  proof if @can_stand_for(people) { search.best_moves_nobody(problem, held, recipients) }
   assignments = List.filled_by(people.size, giver => {
     recipient = recipients[giver]
     if old_positions[giver] is some(was) and starts[giver].holds(recipient) {

@@ -120,6 +120,39 @@ proof fn ends_with_the_best(
   }
 }
 
+// If everyone may keep the recipient that they have, the best way is for them all to do so.
+pub proof fn best_moves_nobody(problem: Problem, held: List<Int>, best: List<Int>) {
+  require problem.allows(held), problem.is_best(best), problem.starts.size == held.size
+  require every giver, recipient in held { problem.starts[giver].holds(recipient) }
+  claim best == held
+
+  prove every concern: Concern { problem.count(concern, held) == 0 } by {
+    count_range(
+      range_list(0, held.size),
+      giver => problem.raises(concern, giver, held.get(giver) else 0),
+    )
+  }
+
+  raises_nothing(problem, held, best, 0)
+  prove problem.count(:change, best) == 0
+  everyone = range_list(0, best.size)
+  count_range(everyone, giver => problem.raises(:change, giver, best.get(giver) else 0))
+  prove every giver, recipient in best { everyone[giver] == giver and recipient == held[giver] }
+}
+
+// If some way raises no concern, nor does the best. This works down from the newest possible year.
+proof fn raises_nothing(problem: Problem, flawless: List<Int>, best: List<Int>, rank: Int) {
+  require problem.allows(flawless), problem.is_best(best)
+  require every concern: Concern { problem.count(concern, flawless) == 0 }
+  claim every concern: Concern {
+    if concern.rank() >= rank { problem.count(concern, best) == 0 }
+  }
+
+  decreases 10000 - rank
+
+  if rank < 10000 { raises_nothing(problem, flawless, best, rank + 1) }
+}
+
 proof fn counts_repeats(problem: Problem, chosen: [Int], newest: Year?, year: Year) {
   require problem.starts.size == chosen.size, problem.starts.all(start => start is :newcomer)
   require history.is_newest_repeat(newest, problem.past, problem.people, chosen)

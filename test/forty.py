@@ -15,7 +15,7 @@ def person(number):
     house = number // 4
     return dict(name=f"P{number}", household=f"H{house}", country=COUNTRIES[house % 3],
                 ships_abroad="yes" if number % 3 == 0 else "no",
-                spend_min=10 + number % 3 * 10, spend_max=30 + number % 4 * 10)
+                spend_min=10 + number % 3 * 10, spend_max=30 + number % 4 * 10, former_names="")
 
 
 def run(*arguments):
@@ -69,6 +69,13 @@ def season(size, years):
     second = read_draw(folder, people, past)
     moved = [name for name in names[1:] if second[name] != first[name]]
     assert [first[name] for name in moved] == ["P0"]
+
+    # Everyone's name is corrected, in a way that reorders them.
+    new = {each["name"]: each["name"][::-1] for each in people}
+    people = [dict(each, name=new[each["name"]], former_names=each["name"]) for each in people]
+    write_people(folder, people)
+    run("mend", folder, "2027")
+    assert read_draw(folder, people, set()) == {new[a]: new[b] for a, b in second.items()}
 
 
 season(40, years=10)

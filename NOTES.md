@@ -1,24 +1,7 @@
 # Notes
 
 ## Open questions
-- **How much may a refused mend say?** If purchases are the obstacle, it names the givers, as SPEC.md
-  asks, but only counts their recipients. A buyer is named only if they've lost their recipient, so
-  after one withdrawal, that shows who was giving to that person. With forty people who had all bought,
-  one withdrawal in four was refused in this way. With few buyers, the refusal itself, and whether
-  it blames them, can show whom they have. Naming nobody would hide the first, but not the second.
-- **Do spending ranges limit who draws whom?** SPEC.md doesn't say. Here they do: two people can be
-  paired only if their ranges overlap, and the note gives the overlap. Blank ranges limit nothing.
-- **May two people draw each other?** Here they may. SPEC.md doesn't forbid it, and its report of
-  "too few possible recipients" couldn't explain a draw that failed for that reason.
-- **What if a present was bought for someone who withdraws, or who moves into the giver's
-  household?** Everyone has to give, and never at home, so here that giver gets a new recipient.
-  Only their own note says so. They still count as a buyer, and so keep the new one, even if the
-  first one comes back.
-- **In a mend, which matters more: history or few changes?** Here history does, so a mend will move
-  more givers who haven't bought to avoid a new repeat. With forty people, one withdrawal moved up to
-  3 with no history, and up to 8 with ten years of it.
-- **May the summary say which years were relaxed?** Here it does, for the first draw. That follows
-  from the organizer's own sheets, but if a year has very few rows, it points to the forced repeat.
+None.
 
 ## Rules that must always hold
 1. Everyone gives exactly one gift and receives exactly one.
@@ -33,11 +16,20 @@
 9. Renaming someone changes no pairing, and loses no purchase and no history.
 
 ## Other rules
+- Two people can be paired only if their spending ranges overlap, and the note gives the overlap.
+  Blank ranges limit nothing.
+- Two people may draw each other.
 - A draw has the fewest repeats from the newest year, then from the year before, and so on. A repeat
   is the same giver with the same recipient, and counts for the last year that it happened.
 - A mend has the fewest new repeats, in that order; then the fewest newcomers giving to newcomers, or
   two who join together would know that they have each other; and then the fewest changes.
+- So in a mend, history outranks few changes: it moves more givers who haven't bought, if that avoids
+  a new repeat.
 - A mend never undoes a pairing because of history, and doesn't say whether it added a repeat.
+- The summary says which years the first draw relaxed, though if a year has very few rows, that points
+  to the forced repeat.
+- A buyer whose recipient withdraws, or moves into their household, gets a new one, which only their
+  own note says. They still count as a buyer, and so keep the new one, even if the first comes back.
 - A buyer keeps their recipient even if shipping or spending would now rule the pair out. After
   `bought --undo`, the next mend makes a new edition, and changes such a pair.
 - Names, households and countries match whatever their case and spacing. Accents count. Households
@@ -51,6 +43,9 @@
   which one row matches two people of the standing draw. If it matches two from an earlier year, it
   gets the history of both.
 - A refused mend gives the report that a fresh draw would, unless a purchase relieves that shortage.
+  Then it names the givers, but only counts their recipients. That can give away a pairing: a buyer is
+  named only if they've lost their recipient, and with few buyers, the refusal itself can show whom
+  they have.
 - A name is its note's file name, so it can't start with a dot, have any of `/\:*?"<>|` in it, or be
   over 251 bytes.
 - A sheet is refused if it has an unknown column or a control character, if people.csv repeats a name

@@ -298,6 +298,7 @@ fn Draw.starts_for(self, people: [Person]) -> List<Start> {
 // Whether each of `people` has a recipient from this draw whom they may keep, as they do when
 // nothing has changed but names.
 spec fn Draw.can_stand_for(self, people: [Person]) -> Bool {
+  opaque
   every giver in people {
     any recipient in people {
       @has_present(giver, recipient)
@@ -358,6 +359,11 @@ pub fn Draw.mended(self, people: [Person], past: [Gift], edit rng: random.Rng) -
   claim if fails no_draw { no_draw.is_true(people, @starts_for(people)) }
 
   old_positions = family.positions_in(@people, people)
+  has_bought = old_positions.map(position => position is some(was) and @has_bought[was])
+
+  // This is much easier to prove here than after the search.
+  prove every giver, person in people { has_bought[giver] == @is_buyer(person) }
+
   starts = @starts_for(people)
   edition = @edition + 1
   spec problem = Problem { people, starts, past }
@@ -375,7 +381,6 @@ pub fn Draw.mended(self, people: [Person], past: [Gift], edit rng: random.Rng) -
   })
 
   check_exchange(people, assignments)
-  has_bought = old_positions.map(position => position is some(was) and @has_bought[was])
   Draw { ..self, edition, people, has_undone_purchase: false, has_bought, assignments }
 }
 

@@ -162,6 +162,16 @@ fn mend(home: Folder, year: Year) -> Text {
     }
   }
 
+  // These are the mend's share of the claims on `run`.
+  claim before Folder.write_notes(_, draw) { draw.year == year }
+  claim before Folder.remove_other_notes(_, draw) { draw.year == year }
+  claim before Folder.save(_, draw) {
+    draw.year == year
+      and last draw_to_mend returned found
+      and last Folder.roster returned sheet
+      and (draw == found or found.is_honored_under(sheet, draw))
+  }
+
   was = draw_to_mend(home, year)
   roster = home.roster()
   people = roster.people

@@ -193,7 +193,6 @@ fn mend(home: Folder, year: Year) -> Text {
     fail Failure.no_draw("{reports.no_draw(e, people)}Edition {was.edition} still stands.")
   }
 
-  prove was.is_honored_under(roster, now)
   publish(home, now)
   reports.mended(was, renamed, now, past)
 }

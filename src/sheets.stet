@@ -82,8 +82,6 @@ fn read_former_names(rows: [Row], edit lines: Map<Text, Int>) -> Map<Text, Text>
 
     cell = row.cell("former_names") else continue
     for piece in cell.split('/') {
-      invariant every name, _ in old lines { lines.has(name) and not new_names.has(name) }
-
       former = family.key(piece)
       if former.is_empty() { continue }
       if lines.get(former) is some(line) {

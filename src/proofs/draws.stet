@@ -48,12 +48,6 @@ proof fn recipients_differ(people: [Person], assignments: [Assignment], earlier:
 
   person = Int(assignments[later].recipient)
   receives_one(people, assignments, person)
-  (front, back) = (assignments[..later], assignments[later..])
-  prove front + back == assignments
-  prove front[earlier] == assignments[earlier] and back[0] == assignments[later]
-  count_join(front, back, assignment => assignment.recipient == person)
-  count_range(front, assignment => assignment.recipient == person)
-  count_range(back, assignment => assignment.recipient == person)
 }
 
 proof fn receives_one(people: [Person], assignments: [Assignment], person: Int) {

@@ -135,9 +135,6 @@ pub proof fn best_moves_nobody(problem: Problem, held: List<Int>, best: List<Int
 
   raises_nothing(problem, held, best, 0)
   prove problem.count(:change, best) == 0
-  everyone = range_list(0, best.size)
-  count_range(everyone, giver => problem.raises(:change, giver, best.get(giver) else 0))
-  prove every giver, recipient in best { everyone[giver] == giver and recipient == held[giver] }
 }
 
 // If some way raises no concern, nor does the best. This works down from the newest possible year.

@@ -186,6 +186,34 @@ test "each mend is the best that leaves the buyers alone, or there is none" (see
   }
 }
 
+// The model never hears of the new names, since a renamed person is treated like anyone else.
+test "a mend in which some are renamed is the best that it could be if they weren't" (seed: Int) {
+  var rng = random.new(seed)
+  past = random_past(edit rng)
+  buyers = rng.sample(["A", "B", "C", "D", "E"], rng.below(4)).map(name => "{name}")
+  was = draw(2027, none, households("AB C D E"), past, edit rng).with_purchases(buyers, true)
+  people = random_changes(was.people, edit rng)
+  if people.is_empty() { return }
+
+  var roster = Roster { people }
+  for edit person in roster.people {
+    if rng.chance(0.5) { continue }
+    roster.new_names[family.key(person.name)] = "New {person.name}"
+    person.name = "New {person.name}"
+  }
+
+  possible = model_mends(model_kept(was, buyers, people), people)
+  now = was.renamed(roster).mended(roster.people, history.renamed(past, roster), edit rng) catch _ {
+    expect possible.is_empty()
+    return
+  }
+
+  pairs = named_pairs(people, now.order())
+  expect possible.has(pairs)
+  expect model_cost(was, pairs, past) == possible.map(other => model_cost(was, other, past)).min()
+  expect now.has_bought == people.map(person => buyers.has(person.name))
+}
+
 fn check_shortage(no_draw: search.NoDraw, kept: [(Text, Text)], people: [Person]) {
   (names, count, taken) = match no_draw {
     :by_rules(givers, recipients) => (givers, Int(recipients.size), List<Text>())

@@ -147,9 +147,11 @@ fn mend(home: Folder, year: Year) -> Text {
       }
   }
 
-  // It mends for the people and the history that it read, and a refusal is the search's own.
+  // It mends from the draw, the people and the history that it read. A refusal is the search's own.
   claim before Draw.mended(standing, listed, gifts, _) {
-    last Folder.roster returned sheet
+    last draw_to_mend returned found
+      and last Folder.roster returned sheet
+      and found.is_renamed_as(standing, sheet)
       and listed == sheet.people
       and last Folder.past(_, until) returned earlier
       and until == standing.year

@@ -9,11 +9,14 @@ None.
 3. Nobody is given a recipient that they can't ship to, or asked to spend outside their range.
 4. An earlier pairing is repeated only if there's no other way, and the oldest years give way first.
 5. If I've bought my present, a mend leaves me alone, and it changes few of the others.
-6. The organizer's summary never says who gives to whom.
+6. Neither the organizer's summary nor `details` ever says who gives to whom.
 7. If the program says that there's no draw, there is none, and the givers that it names really have
    too few possible recipients among them.
 8. A mend changes only the year that I named.
 9. Renaming someone changes no pairing, and loses no purchase and no history.
+10. A note has its own recipient's address and wishes, and nobody else's.
+11. Changing an address or a wish changes no pairing, and a giver is always told that their
+    recipient's address changed.
 
 ## Other rules
 - Two people can be paired only if their spending ranges overlap, and the note gives the overlap.
@@ -34,7 +37,8 @@ None.
   `bought --undo`, the next mend makes a new edition, and changes such a pair.
 - Names, households and countries match whatever their case and spacing. Accents count. Households
   and countries also match whatever invisible characters, or kind of dash or apostrophe, they have.
-- A draw or a mend lists the names from earlier years that match nobody's name or former name.
+- A draw or a mend lists the names from earlier years that match nobody's name or former name. Next it
+  lists those in that year's rows of wishes.csv, which it does even if it has nothing to do.
 - Blank pieces of `former_names` are ignored, and so is one that repeats its own row's name or former
   name. Filling in that column, and nothing else, leaves nothing to mend.
 - Just before "Joined:", a mend lists under "Renamed:" each person of the standing draw whom a former
@@ -46,6 +50,21 @@ None.
   Then it names the givers, but only counts their recipients. That can give away a pairing: a buyer is
   named only if they've lost their recipient, and with few buyers, the refusal itself can show whom
   they have.
+- Each line of an address is tidied like any cell, and blank lines are dropped. Any kind of line break
+  ends a line. In a wish, as in every other cell, a line break counts as a space.
+- Addresses are identical only if their tidied lines are, so case and punctuation count.
+- A mistake in wishes.csv is refused whichever year its row is for. A wish can't be blank, and one
+  that's listed twice is shown twice.
+- A note leaves out a heading with nothing under it. A line about a change comes just before where its
+  heading would, even for a buyer, and even if what changed was removed or is priced out of the note.
+- That line gives the latest change since the giver got this recipient, and stays in later editions.
+  Adding, removing or reordering is a change, and so is going back to what it was. So is a change to
+  the household's address for someone who shares it. A rename isn't.
+- A year that was drawn before there were addresses and wishes has none, so the mend that adds them
+  says that they changed.
+- "No address yet:" and then "No wishes yet:" come just before the summary's lines on presents bought.
+  Each appears only if some people in the saved draw have that and some don't.
+- `details`, like `bought`, reads only the saved draw, so it doesn't know former names.
 - A name is its note's file name, so it can't start with a dot, have any of `/\:*?"<>|` in it, or be
   over 251 bytes.
 - A sheet is refused if it has an unknown column or a control character, if people.csv repeats a name

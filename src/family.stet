@@ -14,6 +14,7 @@ pub data Person {
   country: Text,
   ships_abroad: Bool = false,
   spending: Spending = Spending {},
+  address: List<Text> = [],  // Its lines, of which there are none if it isn't known.
 }
 
 // What people.csv says. Both maps are by a name's key.

@@ -6,6 +6,7 @@
 //     2027/notes/Ada.txt    a note for each giver
 import bytes
 import io
+import ./addresses
 import ./draws { Draw }
 import ./family { Person, Roster }
 import ./history { Gift, Year }
@@ -27,9 +28,11 @@ pub fn Folder.roster(self) -> Roster {
     family.is_unambiguous(result.people) and result.reuses_no_name()
   }
 
-  roster = sheets.read_people(io.read_text("{@path}/people.csv")) catch sheets.Mistake(e) {
+  var roster = sheets.read_people(io.read_text("{@path}/people.csv")) catch sheets.Mistake(e) {
     fail BadFile { message: "people.csv, line {e.line}: {e.message}" }
   }
+
+  roster.people = addresses.shared(roster.people)
 
   // `read_people` is proved to pass this, but a Draw's claim needs the check to have returned.
   if not family.is_unambiguous(roster.people) { panic("the list of people is ambiguous") }

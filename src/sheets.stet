@@ -6,8 +6,8 @@ import ./history { Gift, Year }
 // `line` counts from 1.
 pub data Mistake { line: Int, message: Text }
 
-// A row's cells, tidied, by the name of their column.
-type Row { line: Int, cells: Map<Text, Text> }
+// A row's cells, tidied, by the name of their column. Only an address keeps its lines.
+type Row { line: Int, cells: Map<Text, Text>, address: List<Text> = [] }
 
 // A note's file is named after its giver, and most disks allow 255 bytes for that.
 const max_name_bytes = 251
@@ -27,7 +27,7 @@ pub fn read_people(text: Str) -> Roster {
   claim if succeeds { result.reuses_no_name() }
 
   required = ["name", "household", "country", "ships_abroad"]
-  rows = read_rows(text, required, ["spend_min", "spend_max", "former_names"])
+  rows = read_rows(text, required, ["spend_min", "spend_max", "former_names", "address"])
   var people = List<Person>(), lines = Map<Text, Int>()
   var households = Map<Text, Text>(), countries = Map<Text, Text>()
   for row in rows {
@@ -59,6 +59,7 @@ pub fn read_people(text: Str) -> Roster {
       country: first_spelling(edit countries, row.filled("country")),
       ships_abroad: row.yes_or_no("ships_abroad"),
       spending: row.spending(),
+      address: row.address,
     })
   }
 
@@ -140,6 +141,7 @@ fn read_rows(text: Str, required: [Str], optional: [Str]) -> List<Row> {
       var row = Row { line: reader.line, cells: Map() }
       for at, column in columns {
         cell = family.tidy(reader.row[at])
+        if column == "address" { row.address = tidy_lines(reader.row[at]) }
         if not column.is_empty() {
           row.cells[column] = cell
         } else if not cell.is_empty() {
@@ -158,6 +160,17 @@ fn read_rows(text: Str, required: [Str], optional: [Str]) -> List<Row> {
   } catch csv.ParseError(e) {
     fail Mistake { line: e.line, message: "{e.kind.message()}" }
   }
+}
+
+// Spreadsheets and pasted text break lines in all of these ways.
+fn tidy_lines(cell: Str) -> List<Text> {
+  var text = ""
+  for character in cell.chars {
+    is_break = character is '\n'..='\r' | '\u{85}' | '\u{2028}' | '\u{2029}'
+    text.push_char(if is_break { '\n' } else { character })
+  }
+
+  text.split('\n').map(line => family.tidy(line)).filter(line => not line.is_empty())
 }
 
 fn check_headings(headings: [Text], required: [Str], optional: [Str]) {

@@ -188,3 +188,23 @@ test "a former name that's another row's name or former name is refused, with it
     expect mistake_in(with_former_names(ada, bo)) == "{start} too; a name can only mean one person"
   }
 }
+
+fn with_address(cell: Str, separator: Str = ",") -> Text {
+  "name,household,country,ships_abroad,Address\nAda,A,Peru,no,*\n"
+    .replace(",", separator)
+    .replace("*", "\"{cell}\"")
+}
+
+test "an address keeps its lines, however they end, and each is tidied" {
+  end = each("\n", "\r\n", "\r", "\u{b}", "\u{c}", "\u{85}", "\u{2028}", "\u{2029}")
+  cell = "{end} 4,\t Marina\u{a0}Road {end} \u{a0}{end}Lagos; Nigeria{end}"
+  expect read_people(with_address(cell, each(",", ";", "\t"))).people[0].address
+    == ["4, Marina Road", "Lagos; Nigeria"]
+  expect read_people(with_address(" {end} ")).people[0].address.is_empty()
+}
+
+test "an address can't have a control character, and its lines count toward a later row's" {
+  expect mistake_in(with_address("Lagos\n\u{1b}")) == "2: a cell has a control character in it"
+  expect mistake_in(with_address("Marina Road\nLagos") + "Bo,,Peru,no,\n")
+    == "4: household is blank"
+}

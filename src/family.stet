@@ -7,6 +7,9 @@ pub type Amount = Int where it >= 0
 // What someone is happy to spend, and to have spent on them. `most` is none if there's no limit.
 pub data Spending { least: Amount = 0, most: Amount? = none } where least <= (most else least)
 
+// Something that a person would like, and about what it costs.
+pub data Wish { text: Text, price: Amount? = none }
+
 // Within one list of people, each household and each country has one spelling.
 pub data Person {
   name: Text,
@@ -15,13 +18,15 @@ pub data Person {
   ships_abroad: Bool = false,
   spending: Spending = Spending {},
   address: List<Text> = [],  // Its lines, of which there are none if it isn't known.
+  wishes: List<Wish> = [],   // Those for the year of the draw.
 }
 
-// What people.csv says. Both maps are by a name's key.
+// What people.csv and wishes.csv say. Both maps are by a name's key.
 pub data Roster {
   people: List<Person>,
   new_names: Map<Text, Text> = Map(),  // What each former name has become.
   lines: Map<Text, Int> = Map(),       // The row that each name or former name is on.
+  unknown_wishers: List<Text> = [],    // The names on this year's wishes that match nobody.
 }
 
 // Whether `name` is this person's name, or one of their former names.
@@ -138,6 +143,15 @@ pub fn positions_in(people: [Person], wanted: [Person]) -> List<Size?> {
 
   by_key = positions(people)
   wanted.map(person => by_key.get(key(person.name)))
+}
+
+// Those of `names` that aren't among `people`, sorted, and in one spelling each.
+pub fn unknown(take names: List<Text>, people: [Person]) -> List<Text> {
+  known = positions(people)
+  names.retain(name => not known.has(key(name)))
+  names.sort_by(name => (key(name), name))
+  names.dedup_by(name => key(name))
+  names
 }
 
 // Removes the spaces around a text, and leaves one between its words.

@@ -2,6 +2,7 @@
 //
 //     people.csv            written by the organizer
 //     history.csv           written by the organizer, if there were draws before this program
+//     wishes.csv            written by the organizer, if anyone has wishes
 //     2027/draw.sealed      the draw, in a form that can't be read at a glance
 //     2027/notes/Ada.txt    a note for each giver
 import bytes
@@ -12,6 +13,7 @@ import ./family { Person, Roster }
 import ./history { Gift, Year }
 import ./notes
 import ./sheets
+import ./wishes
 
 pub data BadFile { message: Text }
 
@@ -23,7 +25,8 @@ pub fn open(take path: Path) -> Folder {
   Folder { path, _lock: lock }
 }
 
-pub fn Folder.roster(self) -> Roster {
+// Everyone who takes part, with their address and their wishes for `year`.
+pub fn Folder.roster(self, year: Year) -> Roster {
   claim if succeeds {
     family.is_unambiguous(result.people) and result.reuses_no_name()
   }
@@ -33,10 +36,18 @@ pub fn Folder.roster(self) -> Roster {
   }
 
   roster.people = addresses.shared(roster.people)
+  roster = wishes.added_to(roster, @wishes(), year)
 
   // `read_people` is proved to pass this, but a Draw's claim needs the check to have returned.
   if not family.is_unambiguous(roster.people) { panic("the list of people is ambiguous") }
   roster
+}
+
+fn Folder.wishes(self) -> List<wishes.Entry> {
+  if not io.exists("{@path}/wishes.csv") { return [] }
+  sheets.read_wishes(io.read_text("{@path}/wishes.csv")) catch sheets.Mistake(e) {
+    fail BadFile { message: "wishes.csv, line {e.line}: {e.message}" }
+  }
 }
 
 // The pairings from before `year`, both those in history.csv and those that were drawn here.

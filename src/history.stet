@@ -132,12 +132,7 @@ pub fn years(gifts: [Gift]) -> List<Year> {
 
 // The names from earlier years that aren't among `people`. They're sorted, which hides the pairs.
 pub fn absent(gifts: [Gift], people: [Person]) -> List<Text> {
-  positions = family.positions(people)
-  var names = gifts.map(gift => gift.giver) + gifts.map(gift => gift.recipient)
-  names.retain(name => not positions.has(family.key(name)))
-  names.sort_by(name => (family.key(name), name))
-  names.dedup_by(name => family.key(name))
-  names
+  family.unknown(gifts.map(gift => gift.giver) + gifts.map(gift => gift.recipient), people)
 }
 
 test "history is matched to people by name, and a pair counts for its latest year" {

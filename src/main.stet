@@ -9,12 +9,12 @@ import ./history { Year }
 import ./reports
 
 // Draws secret gift assignments for a family. FOLDER holds people.csv, whose columns are name,
-// household, country, ships_abroad (yes or no) and, if you like, spend_min, spend_max and
+// household, country, ships_abroad (yes or no) and, if you like, spend_min, spend_max, address and
 // former_names (separated by /). It may also hold history.csv, whose columns are year, giver and
-// recipient.
+// recipient, and wishes.csv, whose columns are year, name, wish and, if you like, price.
 type Command =
   | draw(folder: cli.File, year: Year, DrawOptions)  // draw a year, and write a note for each giver
-  | mend(folder: cli.File, year: Year)  // follow changes to people.csv, moving few givers
+  | mend(folder: cli.File, year: Year)  // follow changes to people and wishes, moving few givers
   | bought(folder: cli.File, names: Names, BoughtOptions)  // record who has bought their present
   | status(folder: cli.File)  // show the summary of the latest draw
 
@@ -64,20 +64,22 @@ fn draw_year(home: Folder, year: Year, currency: Text?) -> Text {
   // It says nothing but one of these reports, which secrecy.stet proves to give nothing away.
   claim if succeeds {
     last Folder.latest_draw returned found
+      and last Folder.roster returned sheet
       and if found is some(was) and was.year >= year {
-        result == reports.already_drawn(was)
+        result == reports.already_drawn(was, sheet.unknown_wishers)
       } else {
         last history.renamed returned gifts
           and last draws.draw returned now
           and Folder.write_notes(_, now) returned _
-          and result == reports.drawn(now, gifts)
+          and result == reports.drawn(now, gifts, sheet.unknown_wishers)
       }
   }
 
   // It draws for the people and the history that it read, and a refusal is the search's own.
   claim before draws.draw(drawing, _, listed, gifts, _) {
     drawing == year
-      and last Folder.roster returned sheet
+      and last Folder.roster(_, wished_in) returned sheet
+      and wished_in == year
       and listed == sheet.people
       and last Folder.past(_, until) returned earlier
       and until == year
@@ -88,7 +90,7 @@ fn draw_year(home: Folder, year: Year, currency: Text?) -> Text {
     any draws.draw(_, _, listed, _, _) failed problem { report == reports.no_draw(problem, listed) }
   }
 
-  roster = home.roster()
+  roster = home.roster(year)
   people = roster.people
   if home.latest_draw() is some(latest) and latest.year >= year {
     if latest.year != year or latest.people != people or latest.currency != currency {
@@ -99,7 +101,7 @@ fn draw_year(home: Folder, year: Year, currency: Text?) -> Text {
 
     proof draws.honors_itself(latest)
     publish(home, latest)
-    return reports.already_drawn(latest)
+    return reports.already_drawn(latest, roster.unknown_wishers)
   }
 
   past = history.renamed(home.past(year), roster)
@@ -109,7 +111,7 @@ fn draw_year(home: Folder, year: Year, currency: Text?) -> Text {
   }
 
   publish(home, drawn)
-  reports.drawn(drawn, past)
+  reports.drawn(drawn, past, roster.unknown_wishers)
 }
 
 // Only the latest year can be mended, since the earlier ones are its history.
@@ -141,16 +143,17 @@ fn mend(home: Folder, year: Year) -> Text {
           and last Draw.renamed returned standing
           and last Draw.mended returned saved
           and Folder.write_notes(_, saved) returned _
-          and result == reports.mended(found, standing, saved, gifts)
+          and result == reports.mended(found, standing, saved, gifts, sheet.unknown_wishers)
       } else {
-        result == reports.nothing_to_mend(found)
+        result == reports.nothing_to_mend(found, sheet.unknown_wishers)
       }
   }
 
   // It mends from the draw, the people and the history that it read. A refusal is the search's own.
   claim before Draw.mended(standing, listed, gifts, _) {
     last draw_to_mend returned found
-      and last Folder.roster returned sheet
+      and last Folder.roster(_, wished_in) returned sheet
+      and wished_in == year
       and found.is_renamed_as(standing, sheet)
       and listed == sheet.people
       and last Folder.past(_, until) returned earlier
@@ -175,11 +178,11 @@ fn mend(home: Folder, year: Year) -> Text {
   }
 
   was = draw_to_mend(home, year)
-  roster = home.roster()
+  roster = home.roster(year)
   people = roster.people
   if not was.needs_mending(people) {
     publish(home, was)
-    return reports.nothing_to_mend(was)
+    return reports.nothing_to_mend(was, roster.unknown_wishers)
   }
 
   renamed = was.renamed(roster) catch e {
@@ -196,7 +199,7 @@ fn mend(home: Folder, year: Year) -> Text {
   }
 
   publish(home, now)
-  reports.mended(was, renamed, now, past)
+  reports.mended(was, renamed, now, past, roster.unknown_wishers)
 }
 
 fn record_purchases(home: Folder, names: [Text], has_bought: Bool) -> Text {

@@ -735,3 +735,32 @@ test "whatever fails, a renaming is made whole or not at all" with scenarios {
     check_all_or_nothing("mend f 2027", reads: ["status f"])
   })
 }
+
+fn write_wishes(rows: Str) { write_file("f/wishes.csv", "year,name,wish,price\n{rows}") }
+
+test "every draw and mend lists this year's wishers who match nobody" with scenarios {
+  with_family("A B", () => {
+    write_file("f/history.csv", "year,giver,recipient\n2026,A,Old\n")
+    write_wishes("2027,Zed,A hat,\n2026,Yan,A cap,\n2027,a,Tea,5\n")
+    earlier = "In earlier years but not in people.csv (check the spelling):\n  Old\n"
+    listed = "In wishes.csv but not in people.csv (check the spelling):\n  Zed\n"
+    expect succeed("draw f 2027").starts_with("{earlier}{listed}Gift draw")
+    expect succeed("draw f 2027").starts_with("{listed}2027 is already drawn")
+    expect succeed("mend f 2027").starts_with("{listed}There is nothing to mend.")
+    write_people([("Al", "A", "A"), ("B", "B", "")])
+    expect succeed("mend f 2027").starts_with("{earlier}{listed}Renamed:")
+    expect succeed("status f").starts_with("Gift draw")
+  })
+}
+
+test "a mistake in wishes.csv stops a draw or a mend, and nothing else" with scenarios {
+  with_family("A B", () => {
+    _ = succeed("draw f 2027")
+    before = files_of(2027)
+    write_wishes("2020,Zed,A scarf,9.50\n")
+    expect run_command(each("draw f 2027", "mend f 2027", "draw f 2028"))
+      == refusal("wishes.csv, line 2: price has to be a whole number, or blank")
+    expect files_of(2027) == before and files_of(2028).all(file => file is none)
+    for command in ["status f", "bought f A"] { _ = succeed(command) }
+  })
+}

@@ -11,23 +11,27 @@ import ./search { NoDraw }
 const width = 96.0
 
 // All that `draw` prints, when it has made one.
-pub fn drawn(draw: Draw, past: [Gift]) -> Text {
-  absent(history.absent(past, draw.people)) + ready_to_send(draw)
+pub fn drawn(draw: Draw, past: [Gift], unknown_wishers: [Text]) -> Text {
+  absent(history.absent(past, draw.people)) + unmatched(unknown_wishers) + ready_to_send(draw)
 }
 
-pub fn already_drawn(draw: Draw) -> Text {
-  "{draw.year} is already drawn, and stays as it is.\n{ready_to_send(draw)}"
+pub fn already_drawn(draw: Draw, unknown_wishers: [Text]) -> Text {
+  unmatched(unknown_wishers)
+    + "{draw.year} is already drawn, and stays as it is.\n{ready_to_send(draw)}"
 }
 
 // All that `mend` prints, when it has made a new edition. `renamed` is `was` with today's names.
-pub fn mended(was: Draw, renamed: Draw, now: Draw, past: [Gift]) -> Text {
+pub fn mended(was: Draw, renamed: Draw, now: Draw, past: [Gift], unknown_wishers: [Text]) -> Text {
   absent(history.absent(past, now.people))
+    + unmatched(unknown_wishers)
     + renamings(was.people, renamed.people)
     + changes(renamed.people, now.people)
     + ready_to_send(now)
 }
 
-pub fn nothing_to_mend(draw: Draw) -> Text { "There is nothing to mend.\n{ready_to_send(draw)}" }
+pub fn nothing_to_mend(draw: Draw, unknown_wishers: [Text]) -> Text {
+  unmatched(unknown_wishers) + "There is nothing to mend.\n{ready_to_send(draw)}"
+}
 
 fn ready_to_send(draw: Draw) -> Text {
   "{summary(draw)}Send everyone their own note from {draw.year}/notes, unopened.\n"
@@ -117,6 +121,12 @@ fn only_in(people: [Person], others: [Person]) -> List<Text> {
 fn absent(names: [Text]) -> Text {
   if names.is_empty() { return "" }
   "In earlier years but not in people.csv (check the spelling):\n{name_list(names)}"
+}
+
+// The same goes for its wishes.
+fn unmatched(names: [Text]) -> Text {
+  if names.is_empty() { return "" }
+  "In wishes.csv but not in people.csv (check the spelling):\n{name_list(names)}"
 }
 
 pub fn no_draw(problem: NoDraw, people: [Person]) -> Text {

@@ -13,10 +13,16 @@ pub proof fn summary_ignores_pairings(a: Draw, b: Draw) {
 }
 
 // So is what's said when `draw` or `mend` has nothing to do, and whether a mend has.
-pub proof fn running_again_ignores_pairings(a: Draw, b: Draw, people: [Person]) {
+pub proof fn running_again_ignores_pairings(
+  a: Draw,
+  b: Draw,
+  people: [Person],
+  unknown_wishers: [Text],
+) {
   require a.looks_like(b)
 
-  claim already_drawn(a) == already_drawn(b) and nothing_to_mend(a) == nothing_to_mend(b)
+  claim already_drawn(a, unknown_wishers) == already_drawn(b, unknown_wishers)
+  claim nothing_to_mend(a, unknown_wishers) == nothing_to_mend(b, unknown_wishers)
   claim a.needs_mending(people) == b.needs_mending(people)
 }
 
@@ -27,6 +33,7 @@ pub fn draw_ignores_pairings(
   currency: Text?,
   people: [Person],
   past: [Gift],
+  unknown_wishers: [Text],
   edit luck: random.Rng,
   edit other_luck: random.Rng,
 ) -> ProofOnly<Bool> fails nothing {
@@ -43,7 +50,7 @@ pub fn draw_ignores_pairings(
 
   b = draws.draw(year, currency, people, past, edit other_luck) catch _ { return proof_only(false) }
   proof draws.first_editions_look_alike(a, b, past)
-  is_told_the_same = drawn(a, past) == drawn(b, past)
+  is_told_the_same = drawn(a, past, unknown_wishers) == drawn(b, past, unknown_wishers)
   proof_only(is_told_the_same and a.looks_like(b))
 }
 
@@ -87,6 +94,7 @@ pub fn mend_ignores_pairings(
   next_a = renamed_a.mended(roster.people, past, edit luck)
   next_b = renamed_b.mended(roster.people, past, edit other_luck)
   prove next_a.looks_like(next_b)
-  is_told_the_same = mended(a, renamed_a, next_a, past) == mended(b, renamed_b, next_b, past)
+  is_told_the_same = mended(a, renamed_a, next_a, past, roster.unknown_wishers)
+    == mended(b, renamed_b, next_b, past, roster.unknown_wishers)
   proof_only(is_told_the_same and next_a.looks_like(next_b))
 }

@@ -1,7 +1,8 @@
 // Reads the spreadsheets that the organizer writes.
 import csv
-import ./family { Amount, Person, Roster, Spending }
+import ./family { Amount, Person, Roster, Spending, Wish }
 import ./history { Gift, Year }
+import ./wishes
 
 // `line` counts from 1.
 pub data Mistake { line: Int, message: Text }
@@ -111,6 +112,14 @@ pub fn read_history(text: Str, drawing: Year) -> List<Gift> {
   }
 
   gifts
+}
+
+pub fn read_wishes(text: Str) -> List<wishes.Entry> {
+  read_rows(text, ["year", "name", "wish"], ["price"]).map(row => wishes.Entry {
+    year: row.year(),
+    name: row.filled("name"),
+    wish: Wish { text: row.filled("wish"), price: row.amount("price") },
+  })
 }
 
 fn first_spelling(edit spellings: Map<Text, Text>, label: Str) -> Text {

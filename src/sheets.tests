@@ -208,3 +208,27 @@ test "an address can't have a control character, and its lines count toward a la
   expect mistake_in(with_address("Marina Road\nLagos") + "Bo,,Peru,no,\n")
     == "4: household is blank"
 }
+
+test "a wish may have a price, and that column can be left out" {
+  expect read_wishes("year,name,wish,price\n2027, Bo ,\"Wool\n socks\",15\n2030,Zed,Tea,\n") == [
+    wishes.Entry { year: 2027, name: "Bo", wish: Wish { text: "Wool socks", price: 15 } },
+    wishes.Entry { year: 2030, name: "Zed", wish: Wish { text: "Tea" } },
+  ]
+  expect read_wishes("Wish;Name;Year;\nTea;Bo;2027;\n")[0].wish == Wish { text: "Tea" }
+  expect read_wishes("year,name,wish\n").is_empty()
+}
+
+test "a mistake in a wish is refused with its line, whatever its year" {
+  for (row, message) in [
+    ("27,Bo,Tea,", "year has to be a year, such as 2026"),
+    ("2020,,Tea,", "name is blank"),
+    ("2020,Bo,,5", "wish is blank"),
+    ("2020,Bo,Tea,9.50", "price has to be a whole number, or blank"),
+    ("2020,Bo,Tea,-1", "price has to be a whole number, or blank"),
+    ("2020,Bo,Tea\u{1b},", "a cell has a control character in it"),
+  ] {
+    expect read_wishes("year,name,wish,price\n{row}") fails e and e == Mistake { line: 2, message }
+  }
+
+  expect read_wishes(each("year,name\n", "year,name,wish,address\n")) fails Mistake { line: 1, .. }
+}

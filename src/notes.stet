@@ -1,4 +1,5 @@
 // The note that tells each giver whom they've drawn.
+import ./details
 import ./draws { Draw }
 import ./family { Person, Spending }
 
@@ -41,7 +42,7 @@ spec fn asking_for(asked: Spending, currency: Text?) -> [u8] {
 }
 
 // Returns a note for each person, in order. They're padded with spaces to one size, or a listing of
-// their folder would show whose recipient has a long name.
+// their folder would show whose recipient has a long name, or many wishes.
 pub fn all(draw: Draw) -> List<Text> {
   claim result.size == draw.people.size
   claim every giver, text in result { is_note_for(draw, giver, text) }
@@ -69,7 +70,8 @@ fn room_for(people: [Person], currency: Text?) -> Int {
 
   name = people.map(person => person.name.size).max() else 0
   place = people.map(person => person.household.size + person.country.size).max() else 0
-  wording_bytes + 2 * name + place + (currency?.size else 0)
+  detail = people.map(person => details.in_full(person, currency).size).max() else 0
+  wording_bytes + 2 * name + place + detail + (currency?.size else 0)
 }
 
 spec fn label_bytes(giver: Person, recipient: Person, currency: Text?) -> Int {
@@ -77,6 +79,7 @@ spec fn label_bytes(giver: Person, recipient: Person, currency: Text?) -> Int {
     + recipient.name.size
     + recipient.household.size
     + recipient.country.size
+    + details.in_full(recipient, currency).size
     + (currency?.size else 0)
 }
 
@@ -111,10 +114,13 @@ fn note(draw: Draw, position: Size) -> Text {
     text += "It has to be shipped abroad, to {recipient.country}.\n"
   }
 
-  advice = spending_advice(spending_for(giver, recipient), draw.currency)
-  text += "{advice}\n\n"
+  spending = spending_for(giver, recipient)
+  advice = spending_advice(spending, draw.currency)
+  text += "{advice}\n"
   prove text.contains(advice)
-  text += "When you have bought it, tell the organizer, but don't say who it's for.\n"
+  text += details.address(recipient)
+  text += details.wishes(recipient, spending.most, draw.currency)
+  text += "\nWhen you have bought it, tell the organizer, but don't say who it's for.\n"
   text + "After that your recipient changes only if they withdraw or join your household.\n"
 }
 

@@ -1,5 +1,5 @@
 import random
-import ./family { Person }
+import ./family { Person, Wish }
 import ./samples
 
 test "a note says who, where and how much" {
@@ -81,4 +81,42 @@ test "after two mends in a row, a giver whom the first one moved is still warned
   )
   expect all(third)[0]
     .contains("in edition 2.\nIf your last note was older, YOUR RECIPIENT IS NEW.\n")
+}
+
+test "a note has its recipient's address, and the wishes that its spending allows" {
+  var people = samples.households("A B"), rng = random.new(1)
+  people[each(0, 1)].spending = Spending { most: 15 }
+  people[1].address = ["Storgatan 1", "Lund"]
+  people[1].wishes = [
+    Wish { text: "Wool socks", price: 15 },
+    Wish { text: "A tent", price: 16 },
+    Wish { text: "A novel" },
+  ]
+  texts = all(draws.draw(2027, "EUR", people, [], edit rng))
+  expect texts[0].contains("""
+    Spend up to 15 EUR.
+    Their address:
+      Storgatan 1
+      Lund
+    Their wishes:
+      Wool socks (about 15 EUR)
+      A novel
+
+    When you
+    """)
+  expect texts[1].contains("Spend up to 15 EUR.\n\nWhen you")
+}
+
+test "long addresses and wishes change no pairing, and leave the notes one size" (seed: Int) {
+  plain = samples.households("AB C D E")
+  var people = copy plain, rng = random.new(seed), same_luck = random.new(seed)
+  people[0].spending = Spending { most: 5 }
+  people[2].address = List.filled(30, "Långa gatan".repeat(5))
+  people[3].wishes = List.filled(40, Wish { text: "A tent", price: Int.max_value() })
+  draw = draws.draw(2027, "kronor".repeat(20), people, [], edit rng)
+  bare = draws.draw(2027, none, plain, [], edit same_luck)
+  size = all(draws.draw(2027, draw.currency, people, [], edit rng))[0].size
+  for giver, text in all(draw) {
+    expect text.size == size and draw.assignment_of(giver) == bare.assignment_of(giver)
+  }
 }

@@ -11,7 +11,13 @@ import ./search { Problem, Start }
 pub type Edition = Int where it >= 1
 
 // `recipient` is a position in the draw's list of people, and `since` is when the giver got them.
-pub data Assignment { recipient: Size, since: Edition = 1 }
+pub data Assignment {
+  recipient: Size,
+  since: Edition = 1,
+  // The latest editions after that one in which the recipient's address and wishes changed.
+  address_changed: Edition? = none,
+  wishes_changed: Edition? = none,
+}
 
 // The public fields follow from what the organizer has entered, however the draw fell.
 pub type Draw {
@@ -374,7 +380,14 @@ pub fn Draw.mended(self, people: [Person], past: [Gift], edit rng: random.Rng) -
   assignments = List.filled_by(people.size, giver => {
     recipient = recipients[giver]
     if old_positions[giver] is some(was) and starts[giver].holds(recipient) {
-      return Assignment { recipient, since: @assignments[was].since }
+      kept = @assignments[was]
+      (before, now) = (@people[kept.recipient], people[recipient])
+      return Assignment {
+        recipient,
+        since: kept.since,
+        address_changed: if now.address == before.address { kept.address_changed } else { edition },
+        wishes_changed: if now.wishes == before.wishes { kept.wishes_changed } else { edition },
+      }
     }
 
     Assignment { recipient, since: edition }

@@ -1,5 +1,6 @@
 // These tests run the real main on a simulated machine, whose family folder is f.
 import bytes
+import codec
 import server/scenarios {
   CommandResult, check_all_or_nothing, check_concurrent, read_file, remove_file, run_command,
   write_file,
@@ -762,5 +763,30 @@ test "a mistake in wishes.csv stops a draw or a mend, and nothing else" with sce
       == refusal("wishes.csv, line 2: price has to be a whole number, or blank")
     expect files_of(2027) == before and files_of(2028).all(file => file is none)
     for command in ["status f", "bought f A"] { _ = succeed(command) }
+  })
+}
+
+// The last release without addresses saved this for "A B C", after A had bought a present.
+const earlier_draw: Text =
+  "8919050e23c45b8b6ddda39baa90d563e356e80100e0e0a305df3040b090c389e6e5f64141445065"
+    + "727582d17561da00e00041414142445065727582d17561da00e00041424143445065727582d17561"
+    + "da00e0004143430100004019eb07a302b805ab1c010102010001"
+
+test "a year that was drawn before there were addresses opens, and gets them by a mend"
+    with scenarios {
+  with_family("A B C", () => {
+    write_file("f/2027/draw.sealed", codec.from_hex(earlier_draw) else panic("that's hex"))
+    expect succeed("mend f 2027").starts_with("There is nothing to mend.\n")
+    expect recipients_of("ABC") == "BCA" and not note_for("A").contains("Their")
+
+    write_file(
+      "f/people.csv",
+      "name,household,country,ships_abroad,address\nA,A,Peru,no,\nB,B,Peru,no,Lima\nC,C,Peru,no,Lima\n",
+    )
+    expect run_command("draw f 2027")
+      == refusal("2027 is already drawn; use mend, or delete the folder 2027 to start over")
+    expect succeed("mend f 2027").contains("Presents bought, 1 of 3:\n  A\n")
+    expect recipients_of("ABC") == "BCA"
+    expect note_for("A").contains("\nTHE ADDRESS CHANGED IN EDITION 2.\nTheir address:\n  Lima\n\n")
   })
 }

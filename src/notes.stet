@@ -4,7 +4,7 @@ import ./draws { Draw }
 import ./family { Person, Spending }
 
 // A note's own words and its numbers fit in this.
-const wording_bytes = 512
+const wording_bytes = 640
 
 const title = "Family gift draw"
 
@@ -118,7 +118,15 @@ fn note(draw: Draw, position: Size) -> Text {
   advice = spending_advice(spending, draw.currency)
   text += "{advice}\n"
   prove text.contains(advice)
+  if assignment.address_changed is some(edition) {
+    text += "THE ADDRESS CHANGED IN EDITION {edition}.\n"
+  }
+
   text += details.address(recipient)
+  if assignment.wishes_changed is some(edition) {
+    text += "Their wishes changed in edition {edition}.\n"
+  }
+
   text += details.wishes(recipient, spending.most, draw.currency)
   text += "\nWhen you have bought it, tell the organizer, but don't say who it's for.\n"
   text + "After that your recipient changes only if they withdraw or join your household.\n"

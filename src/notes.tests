@@ -120,3 +120,33 @@ test "long addresses and wishes change no pairing, and leave the notes one size"
     expect text.size == size and draw.assignment_of(giver) == bare.assignment_of(giver)
   }
 }
+
+// What A's note says between its spending line and its closing words.
+fn details_for_a(draw: Draw) -> Text {
+  rest = all(draw)[0].cut_text("Spend up to 9.\n").1 else panic("that's A's range")
+  rest.cut_text("\nWhen you").0
+}
+
+test "a note gives the latest changes since its giver got the recipient, even to a buyer" {
+  var people = samples.households("A B"), rng = random.new(1)
+  (people[0].spending, people[1].address) = (Spending { most: 9 }, ["Lund"])
+  var draw = draws.draw(2027, none, people, [], edit rng).with_purchases(["A"], each(true, false))
+  expect details_for_a(draw) == "Their address:\n  Lund\n"
+
+  people[1].address = ["Bergen"]
+  draw = draw.mended(people, [], edit rng)
+  moved = "THE ADDRESS CHANGED IN EDITION 2.\nTheir address:\n  Bergen\n"
+  expect details_for_a(draw) == moved
+
+  people[1].wishes = [Wish { text: "Tea" }]
+  draw = draw.mended(people, [], edit rng)
+  expect details_for_a(draw) == "{moved}Their wishes changed in edition 3.\nTheir wishes:\n  Tea\n"
+
+  (people[1].address, people[1].wishes) = ([], [Wish { text: "Tea", price: 10 }])
+  draw = draw.mended(people, [], edit rng)
+  expect details_for_a(draw)
+    == "THE ADDRESS CHANGED IN EDITION 4.\nTheir wishes changed in edition 4.\n"
+
+  people[1] = Person { ..people[1], name: "C", address: ["Lima"] }
+  expect details_for_a(draw.mended(people, [], edit rng)) == "Their address:\n  Lima\n"
+}

@@ -790,3 +790,30 @@ test "a year that was drawn before there were addresses opens, and gets them by 
     expect note_for("A").contains("\nTHE ADDRESS CHANGED IN EDITION 2.\nTheir address:\n  Lima\n\n")
   })
 }
+
+test "a blank address is the household's only if those that are given agree" with scenarios {
+  with_family("", () => {
+    write_file(
+      "f/people.csv",
+      """
+        name,household,country,ships_abroad,address
+        Ada,Okafor,Peru,no,Calle Sol 1
+        Chidi,Okafor,Peru,no,Calle Luna 2
+        Obi,Okafor,Peru,no,
+        Bo,Berg,Peru,no,Calle Mar 3
+        Elin,Berg,Peru,no,Calle  Mar 3
+        Nils,Berg,Peru,no,
+        """,
+    )
+    expect succeed("draw f 2027") == """
+      Gift draw 2027, edition 1: 6 people, 2 households, 1 country.
+        Berg: Bo, Elin, Nils
+        Okafor: Ada, Chidi, Obi
+      No address yet:
+        Obi
+      Nobody has bought a present yet.
+      Send everyone their own note from 2027/notes, unopened.
+
+      """
+  })
+}

@@ -49,7 +49,18 @@ pub fn summary(draw: Draw) -> Text {
     text += "  {household}: {members.map(person => person.name).join(", ")}\n"
   }
 
-  text + history_lines(draw) + buyers(draw)
+  text
+    + history_lines(draw)
+    + to_chase("No address yet", draw.people, person => person.address.is_empty())
+    + to_chase("No wishes yet", draw.people, person => person.wishes.is_empty())
+    + buyers(draw)
+}
+
+// A family in which everyone lacks it doesn't use it, and has nobody to chase.
+fn to_chase(heading: Str, people: [Person], lacks: fn(Person) -> Bool) -> Text {
+  names = people.filter(lacks).map(person => person.name)
+  if names.is_empty() or names.size == people.size { return "" }
+  "{heading}:\n{name_list(names)}"
 }
 
 pub fn buyers(draw: Draw) -> Text {

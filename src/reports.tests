@@ -87,3 +87,16 @@ test "the names of those who have left don't show how last year's draw fell" (se
 }
 
 expect year_list([2019, 2021, 2022, 2023, 2026]) == "2019, 2021-2023, 2026"
+
+test "the summary lists who has no address or wishes, only if others have" {
+  var people = households("A B C")
+  (addresses, wishers) = (each(0..=3), each(0..=3))
+  for at in 0..addresses { people[at].address = ["Lima"] }
+  for at in 0..wishers { people[2 - at].wishes = [family.Wish { text: "Tea" }] }
+  expect report_for(people).ends_with(
+    "  C: C\n"
+      + ["", "No address yet:\n  B, C\n", "No address yet:\n  C\n", ""][addresses]
+      + ["", "No wishes yet:\n  A, B\n", "No wishes yet:\n  A\n", ""][wishers]
+      + "Nobody has bought a present yet.\n"
+  )
+}

@@ -17,6 +17,7 @@ type Command =
   | mend(folder: cli.File, year: Year)  // follow changes to people and wishes, moving few givers
   | bought(folder: cli.File, names: Names, BoughtOptions)  // record who has bought their present
   | status(folder: cli.File)  // show the summary of the latest draw
+  | details(folder: cli.File, name: Text)  // show someone's address and wishes in the latest draw
 
 data DrawOptions {
   currency: Currency?,  // what the spending ranges are in, such as EUR
@@ -208,12 +209,17 @@ fn record_purchases(home: Folder, names: [Text], has_bought: Bool) -> Text {
   }
 
   was = latest_draw(home)
-  now = was.with_purchases(names, has_bought) catch e {
-    fail Failure.refused("nobody called {e.name} is in the {was.year} draw")
-  }
-
+  now = was.with_purchases(names, has_bought) catch e { fail nobody_called(e.name, was) }
   home.save(now)
   reports.buyers(now)
+}
+
+fn show_details(draw: Draw, name: Text) -> Text {
+  reports.details_of(draw, name) else fail nobody_called(name, draw)
+}
+
+fn nobody_called(name: Str, draw: Draw) -> Failure {
+  :refused("nobody called {name} is in the {draw.year} draw")
 }
 
 fn publish(home: Folder, draw: Draw) {
@@ -274,6 +280,8 @@ fn run(command: Command) -> Text {
       :bought(_, _, _) => last record_purchases returned report and result == report
       :status(_) =>
         last Folder.latest_draw returned some(found) and result == reports.summary(found)
+      :details(_, name) =>
+        last Folder.latest_draw returned some(found) and result == reports.details_of(found, name)
     }
   }
 
@@ -283,6 +291,7 @@ fn run(command: Command) -> Text {
     :bought(path, names, options) =>
       record_purchases(folder.open(path.path()), names, not options.undo)
     :status(path) => reports.summary(latest_draw(folder.open(path.path())))
+    :details(path, name) => show_details(latest_draw(folder.open(path.path())), name)
   }
 }
 

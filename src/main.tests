@@ -817,3 +817,97 @@ test "a blank address is the household's only if those that are given agree" wit
       """
   })
 }
+
+test "details reads only the latest saved draw, and changes nothing" with scenarios {
+  with_family("A B", () => {
+    expect run_command("details f A") == refusal("nothing has been drawn in this folder yet")
+    write_wishes("2026,A,A kite,\n2027,A,Tea,5\n")
+    for year in [2026, 2027] { _ = succeed("draw f {year}") }
+    before = files_of(2027)
+    write_people([("Al", "A", "A"), ("C", "C", "")])
+    write_wishes("junk")
+    expect succeed("details f ' a'") == "A, 2027, edition 1\nTheir wishes:\n  Tea (about 5)\n"
+    expect succeed("details f B") == "B, 2027, edition 1\n"
+    name = each("Al", "C")
+    expect run_command("details f {name}") == refusal("nobody called {name} is in the 2027 draw")
+    expect files_of(2027) == before
+  })
+}
+
+test "a season with addresses and wishes, in which someone is renamed and moves" with scenarios {
+  with_family("", () => {
+    others = "name,household,country,ships_abroad,spend_max,address,former_names\n"
+      + "Ada,Okafor,Nigeria,yes,20,\"4  Marina Road\n\n  Lagos \",\nChidi,Okafor,Nigeria,yes,,,\n"
+      + "Bo,Berg,Sweden,yes,,\"Storgatan 1, Lund\",\n"
+    wished = "2026,Ada,A kite,\n2027,elin,Wool socks,20\n2027,Chidi,Tea,5\n2027,Elin,A tent,90\n"
+      + "2027,Elin,A novel,\n2027,Zed,A hat,\n2026,Yan,A cap,\n"
+    write_file("f/people.csv", "{others}Elin,Berg,Norway,yes,,,\n")
+    write_file("f/history.csv", "year,giver,recipient\n2026,Ada,Bo\n2026,Bo,Ada\n")
+    write_wishes(wished)
+    expect succeed("draw f 2027 --currency EUR") == """
+      In wishes.csv but not in people.csv (check the spelling):
+        Zed
+      Gift draw 2027, edition 1: 4 people, 2 households, 3 countries.
+        Berg: Bo, Elin
+        Okafor: Ada, Chidi
+      The first draw repeated nothing from 2026.
+      No address yet:
+        Elin
+      No wishes yet:
+        Ada, Bo
+      Nobody has bought a present yet.
+      Send everyone their own note from 2027/notes, unopened.
+
+      """
+    affordable = "Their wishes:\n  Wool socks (about 20 EUR)\n  A novel\n\n"
+    expect note_for("Ada").contains("to Elin (Berg).\n")
+    expect note_for("Ada").contains("Spend up to 20 EUR.\n{affordable}")
+    expect succeed("details f chidi") == """
+      Chidi, 2027, edition 1
+      Their address:
+        4 Marina Road
+        Lagos
+      Their wishes:
+        Tea (about 5 EUR)
+
+      """
+    expect succeed("bought f Ada") == "Presents bought, 1 of 4:\n  Ada\n"
+
+    write_file(
+      "f/people.csv",
+      "{others}Elina,Berg,Norway,yes,,\"c/o Dahl\nBryggen 2, Bergen\",Elin\n",
+    )
+    misspelled = "In wishes.csv but not in people.csv (check the spelling):\n"
+    summary = """
+      Gift draw 2027, edition 2: 4 people, 2 households, 3 countries.
+        Berg: Bo, Elina
+        Okafor: Ada, Chidi
+      The first draw repeated nothing from 2026.
+      No wishes yet:
+        Ada, Bo
+      Presents bought, 1 of 4:
+        Ada
+      Send everyone their own note from 2027/notes, unopened.
+
+      """
+    expect succeed("mend f 2027")
+      == "{misspelled}  Zed\nRenamed:\n  Elin is now Elina\n"
+        + "Mended. Every note is new, so that you can't tell whose recipient changed.\n{summary}"
+    address = "Their address:\n  c/o Dahl\n  Bryggen 2, Bergen\n"
+    expect note_for("Ada")
+      .contains("EUR.\nTHE ADDRESS CHANGED IN EDITION 2.\n{address}{affordable}")
+    for name in ["Bo", "Chidi", "Elina"] {
+      expect not note_for(name).lower_ascii().contains("changed in")
+    }
+
+    write_wishes("{wished}2028,Bo,A sled,40\n2027,Boo,A scarf,10\n")
+    expect succeed("mend f 2027") == "{misspelled}  Boo, Zed\nThere is nothing to mend.\n{summary}"
+    expect succeed("details f Elina")
+      == "Elina, 2027, edition 2\n{address}"
+        + "Their wishes:\n  Wool socks (about 20 EUR)\n  A tent (about 90 EUR)\n  A novel\n"
+
+    write_wishes("2027,Bo,A scarf,9.50\n")
+    expect run_command("mend f 2027")
+      == refusal("wishes.csv, line 2: price has to be a whole number, or blank")
+  })
+}

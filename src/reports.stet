@@ -3,6 +3,7 @@ part secrecy
 
 import random
 import unicode/wrapping
+import ./details
 import ./draws { Draw }
 import ./family { Person }
 import ./history { Gift, Year }
@@ -71,6 +72,13 @@ pub fn buyers(draw: Draw) -> Text {
 
   if names.is_empty() { return "Nobody has bought a present yet.\n" }
   "Presents bought, {names.size} of {draw.people.size}:\n{name_list(names)}"
+}
+
+// All that `details` prints. It has every wish and no changes, since which of those a note shows
+// depends on the giver.
+pub fn details_of(draw: Draw, name: Text) -> Text? {
+  person = try draw.people.first_where(person => family.key(person.name) == family.key(name))
+  "{person.name}, {draw.year}, edition {draw.edition}\n{details.in_full(person, draw.currency)}"
 }
 
 // This doesn't count the repeats, which would help to tell which they are.

@@ -911,3 +911,154 @@ test "a season with addresses and wishes, in which someone is renamed and moves"
       == refusal("wishes.csv, line 2: price has to be a whole number, or blank")
   })
 }
+
+// A and B share a household, and so do C and D. Only A has a budget, and only F comes and goes.
+type Street = unknown | high | low
+type Update = moves(Street) | wishes_for(is_costly: Bool) | drops_a_wish | is_renamed
+type Updates = List<(Relative, Update)> where it.size <= 4
+type Occasion = nothing | a_and_c_buy | f_joins_or_withdraws
+type Mends = List<(Updates, Occasion)> where it.size <= 6
+
+// What the organizer has typed for someone.
+type Member {
+  home: Text,
+  names: List<Text>,  // The latest comes first.
+  street: Street = :unknown,
+  wishes: List<Bool> = [],  // Whether each is costly.
+}
+
+// What an edition should say of someone. `recipient` is a position among the members.
+type Told { name: Text, street: Street, wishes: List<Bool>, recipient: Int }
+
+fn Member.apply(edit self, update: Update) {
+  match update {
+    :moves(street) => @street = street
+    :wishes_for(is_costly) => @wishes.insert(0, is_costly)
+    :drops_a_wish => _ = @wishes.pop()
+    :is_renamed => @names.insert(0, "{99 - @names.size}{@names[@names.size - 1]}")
+  }
+}
+
+fn write_sheets(members: [Member]) {
+  var people = "name,household,country,ships_abroad,spend_max,former_names,address\n", wished = ""
+  for at, member in members {
+    budget = if at == 0 { "20" } else { "" }
+    address = if member.street == :unknown {
+      ""
+    } else {
+      "{member.street.name} street\n{member.home}"
+    }
+
+    people += "{member.names[0]},{member.home},Peru,no,{budget},{member.names[1..].join("/")},"
+    people += "\"{address}\"\n"
+    for row, is_costly in member.wishes {
+      name = member.names[row % member.names.size]
+      wished += "2027,{name},Gift {at},{if is_costly { 21 } else { 20 }}\n"
+    }
+  }
+
+  write_file("f/people.csv", people)
+  write_wishes(wished)
+}
+
+fn told_of(members: [Member]) -> List<Told> {
+  members.map(member => {
+    housemates = members.filter(other => other.home == member.home and other.street != :unknown)
+    note = note_for(member.names[0])
+    Told {
+      name: member.names[0],
+      street: if housemates.size == 1 { housemates[0].street } else { member.street },
+      wishes: member.wishes,
+      recipient: members.find_where(other => note.contains("present to {other.names[0]} ("))
+        else panic("the note names nobody"),
+    }
+  })
+}
+
+// Looks back through every edition in which the giver has had their recipient.
+fn model_details(editions: [List<Told>], giver: Int, members: [Member]) -> Text {
+  at = editions[editions.size - 1][giver].recipient
+  var moved = "", wished = ""
+  for edition in reverse 2..=editions.size {
+    if editions[edition - 2].get(giver)?.recipient != at { break }
+    (was, now) = (editions[edition - 2][at], editions[edition - 1][at])
+    if moved == "" and was.street != now.street {
+      moved = "THE ADDRESS CHANGED IN EDITION {edition}.\n"
+    }
+
+    if wished == "" and was.wishes != now.wishes {
+      wished = "Their wishes changed in edition {edition}.\n"
+    }
+  }
+
+  told = editions[editions.size - 1][at]
+  address = "Their address:\n  {told.street.name} street\n  {members[at].home}\n"
+  lines = told.wishes
+    .filter(is_costly => not (is_costly and (giver == 0 or at == 0)))
+    .map(is_costly => "  Gift {at} (about {if is_costly { 21 } else { 20 }})\n")
+  moved
+    + (if told.street == :unknown { "" } else { address })
+    + wished
+    + (if lines.is_empty() { "" } else { "Their wishes:\n{lines.join("")}" })
+}
+
+test "all season, each note has just its own recipient's details and changes, which move nobody" (
+  mends: Mends,
+) with scenarios {
+  with_family("", () => {
+    homes = ["AB", "AB", "CD", "CD", "E", "F"]
+    var everyone = Relative.all.map(who => Member { home: homes[Int(who)], names: [who.letter()] })
+    var size = 5
+    everyone[0].street = :high
+    everyone[2].wishes = [true, false]
+    write_sheets(everyone[..size])
+    _ = succeed("draw f 2027")
+    var editions: List<List<Told>> = [told_of(everyone[..size])]
+    for (updates, occasion) in mends {
+      was = copy editions[editions.size - 1]
+      if occasion is :a_and_c_buy { _ = succeed("bought f {was[0].name} {was[2].name}") }
+      if occasion is :f_joins_or_withdraws { size = 11 - size }
+      for (who, update) in updates { everyone[Int(who)].apply(update) }
+      members = everyone[..size]
+      write_sheets(members)
+      summary = succeed("status f")
+      redrawn = run_command("draw f 2027")
+
+      output = succeed("mend f 2027")
+      now = told_of(members)
+      expect output.starts_with("There is nothing to mend.") == (now == was)
+      expect redrawn.exit_code == if now == was { 0 } else { 2 }
+      if now != was { editions.push(now) }
+      if now.size == was.size {
+        expect now.map(told => told.recipient) == was.map(told => told.recipient)
+      }
+
+      expect output.contains("Presents bought, 2 of") == summary.contains("Presents bought, 2 of")
+      for giver, told in now {
+        note = note_for(told.name)
+        rest = note.cut_text("\nSpend ").1?.cut('\n').1 else panic("it has a spending line")
+        expect rest.cut_text("\nWhen you").0 == model_details(editions, giver, members)
+        expect note.size == note_for(now[0].name).size
+      }
+    }
+  })
+}
+
+test "whatever fails, a change of address is made whole or not at all" with scenarios {
+  with_family("A B", () => {
+    _ = succeed("draw f 2027")
+    write_file(
+      "f/people.csv",
+      "name,household,country,ships_abroad,address\nA,A,Peru,no,\nB,B,Peru,no,Lima\n",
+    )
+    check_all_or_nothing("mend f 2027", reads: ["status f", "details f B"])
+  })
+}
+
+test "a mend and details at once act as if one ran after the other" with scenarios {
+  with_family("A B", () => {
+    _ = succeed("draw f 2027")
+    write_wishes("2027,B,Tea,5\n")
+    check_concurrent("mend f 2027", "details f B")
+  })
+}

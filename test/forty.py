@@ -77,6 +77,27 @@ def season(size, years):
     run("mend", folder, "2027")
     assert read_draw(folder, people, set()) == {new[a]: new[b] for a, b in second.items()}
 
+    # Each household sends in one address, and everyone twenty wishes, under their former name.
+    people = [dict(each, address=f'"{each["household"]} Road\r\nTown"' if at % 4 == 0 else "")
+              for at, each in enumerate(people)]
+    write_people(folder, people)
+    (folder / "wishes.csv").write_text("year,name,wish,price\n" + "".join(
+        f"2027,{name},For {name},{price}\n" for price in range(0, 100, 5) for name in new))
+    run("mend", folder, "2027")
+    third = read_draw(folder, people, set())
+    assert third == {new[a]: new[b] for a, b in second.items()}
+    by_name = {each["name"]: each for each in people}
+    for giver, name in third.items():
+        recipient = by_name[name]
+        most = min(by_name[giver]["spend_max"], recipient["spend_max"])
+        wishes = "".join(f"  For {recipient['former_names']} (about {price} EUR)\n"
+                         for price in range(0, most + 1, 5))
+        assert (" EUR.\nTHE ADDRESS CHANGED IN EDITION 4.\n"
+                f"Their address:\n  {recipient['household']} Road\n  Town\n"
+                f"Their wishes changed in edition 4.\nTheir wishes:\n{wishes}\nWhen you"
+                ) in (folder / f"2027/notes/{giver}.txt").read_text()
+    run("details", folder, people[-1]["name"])
+
 
 season(40, years=10)
 season(1000, years=20)

@@ -65,6 +65,10 @@ fn loosened(strict_key: Text) -> Text {
 
 pub spec fn is_same(a: Person, b: Person) -> Bool { key(a.name) == key(b.name) }
 
+pub spec fn differ_only_in_details(a: Person, b: Person) -> Bool {
+  a == Person { ..b, address: a.address, wishes: a.wishes }
+}
+
 pub spec fn Person.is_called(self, name: Text) -> Bool { key(@name) == key(name) }
 
 pub spec fn Person.is_among(self, names: [Text]) -> Bool {

@@ -1,6 +1,6 @@
 // The note that tells each giver whom they've drawn.
 import ./details
-import ./draws { Draw }
+import ./draws { Assignment, Draw }
 import ./family { Person, Spending }
 
 // A note's own words and its numbers fit in this.
@@ -28,6 +28,45 @@ spec fn warns_if_moved(draw: Draw, position: Int, text: [u8]) -> Bool {
     and (draw.assignment_of(position).since == 1 or text.contains("YOUR RECIPIENT IS NEW"))
 }
 
+// Whether all that `text` has between its spending line and its closing words is the address and
+// the affordable wishes of this giver's own recipient, and when they changed.
+spec fn has_details_for(draw: Draw, position: Int, text: [u8]) -> Bool {
+  if not 0 <= position < draw.people.size { return false }
+  assignment = draw.assignment_of(position)
+  recipient = draw.people[assignment.recipient]
+  asked = spending_for(draw.people[position], recipient)
+  text.contains(
+    asking_for(asked, draw.currency)
+      + "\n"
+      + telling_of(recipient, assignment, asked, draw.currency)
+      + "\nWhen you have bought it"
+  )
+}
+
+spec fn telling_of(
+  recipient: Person,
+  assignment: Assignment,
+  asked: Spending,
+  currency: Text?,
+) -> [u8] {
+  moved: [u8] = if assignment.address_changed is some(edition) {
+    "THE ADDRESS CHANGED IN EDITION {edition}.\n"
+  } else {
+    ""
+  }
+
+  wished: [u8] = if assignment.wishes_changed is some(edition) {
+    "Their wishes changed in edition {edition}.\n"
+  } else {
+    ""
+  }
+
+  moved
+    + details.showing_address(recipient.address)
+    + wished
+    + details.showing_wishes(recipient.wishes, asked.most, currency)
+}
+
 // The sentence that allows these amounts and no others.
 spec fn asking_for(asked: Spending, currency: Text?) -> [u8] {
   unit: [u8] = if currency is some(name) { " {name}" } else { "" }
@@ -46,9 +85,16 @@ spec fn asking_for(asked: Spending, currency: Text?) -> [u8] {
 pub fn all(draw: Draw) -> List<Text> {
   claim result.size == draw.people.size
   claim every giver, text in result { is_note_for(draw, giver, text) }
+  claim every giver, text in result { has_details_for(draw, giver, text) }
 
   // A giver who has ever been moved is warned, since they may have missed an edition.
   claim every giver, text in result { warns_if_moved(draw, giver, text) }
+
+  // Nothing is added to a note but its padding.
+  claim every giver, text in result {
+    text
+      == note(draw, giver).bytes + " ".repeat(text.size - note(draw, giver).size - 1).bytes + "\n"
+  }
 
   // That size doesn't depend on how the draw fell.
   claim every text in result { text.size == room_for(draw.people, draw.currency) + 1 }
@@ -79,13 +125,15 @@ spec fn label_bytes(giver: Person, recipient: Person, currency: Text?) -> Int {
     + recipient.name.size
     + recipient.household.size
     + recipient.country.size
-    + details.in_full(recipient, currency).size
+    + details.showing_address(recipient.address).size
+    + details.showing_wishes(recipient.wishes, none, currency).size
     + (currency?.size else 0)
 }
 
 fn note(draw: Draw, position: Size) -> Text {
   require position < draw.people.size
   claim is_note_for(draw, position, result)
+  claim has_details_for(draw, position, result)
   claim warns_if_moved(draw, position, result)
   claim result.size
     <= wording_bytes + label_bytes(
@@ -116,8 +164,20 @@ fn note(draw: Draw, position: Size) -> Text {
 
   spending = spending_for(giver, recipient)
   advice = spending_advice(spending, draw.currency)
-  text += "{advice}\n"
+  text += "{advice}\n{about(recipient, assignment, spending, draw.currency)}"
   prove text.contains(advice)
+  text += "\nWhen you have bought it, tell the organizer, but don't say who it's for.\n"
+  text + "After that your recipient changes only if they withdraw or join your household.\n"
+}
+
+fn about(recipient: Person, assignment: Assignment, spending: Spending, currency: Text?) -> Text {
+  claim result == telling_of(recipient, assignment, spending, currency)
+  claim result.size
+    <= 112
+      + details.showing_address(recipient.address).size
+      + details.showing_wishes(recipient.wishes, none, currency).size
+
+  var text = ""
   if assignment.address_changed is some(edition) {
     text += "THE ADDRESS CHANGED IN EDITION {edition}.\n"
   }
@@ -127,9 +187,7 @@ fn note(draw: Draw, position: Size) -> Text {
     text += "Their wishes changed in edition {edition}.\n"
   }
 
-  text += details.wishes(recipient, spending.most, draw.currency)
-  text += "\nWhen you have bought it, tell the organizer, but don't say who it's for.\n"
-  text + "After that your recipient changes only if they withdraw or join your household.\n"
+  text + details.wishes(recipient, spending.most, currency)
 }
 
 // A note says nothing of anyone else's assignment.
@@ -138,6 +196,19 @@ pub proof fn note_ignores_other_pairings(a: Draw, b: Draw, giver: Size) {
   require giver < a.people.size, a.assignment_of(giver) == b.assignment_of(giver)
 
   claim all(a)[giver] == all(b)[giver]
+}
+
+// Nor does it say anything of anyone's address or wishes but its recipient's, apart from its
+// padding.
+pub proof fn note_ignores_other_details(a: Draw, b: Draw, giver: Size) {
+  require a.year == b.year, a.edition == b.edition, a.currency == b.currency
+  require giver < a.people.size,
+    giver < b.people.size,
+    a.assignment_of(giver) == b.assignment_of(giver)
+  require family.differ_only_in_details(a.people[giver], b.people[giver])
+  require a.people[a.assignment_of(giver).recipient] == b.people[b.assignment_of(giver).recipient]
+
+  claim note(a, giver) == note(b, giver)
 }
 
 fn spending_for(giver: Person, recipient: Person) -> Spending {

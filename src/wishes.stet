@@ -5,15 +5,44 @@ import ./history { Year }
 // A row of wishes.csv.
 pub data Entry { year: Year, name: Text, wish: Wish }
 
-// Gives each person their wishes for `year`, in the sheet's order, under any of their names.
+// This person's wishes for `year`, in the sheet's order, under any of their names.
+spec fn wishes_of(person: Person, roster: Roster, entries: [Entry], year: Year) -> [Wish] {
+  entry = entries.last() else return []
+  earlier = wishes_of(person, roster, entries[..entries.size - 1], year)
+  if entry.year == year and roster.knows_as(person, entry.name) {
+    earlier + [entry.wish]
+  } else {
+    earlier
+  }
+}
+
+// Gives each person their wishes for `year`, and lists the names on those that are nobody's.
 pub fn added_to(roster: Roster, entries: [Entry], year: Year) -> Roster {
-  current = entries.filter(entry => entry.year == year)
-  by_person = current.group_by(entry => family.key(roster.name_today(entry.name)))
+  proved require roster.reuses_no_name()
+
+  // They get just their own, and nothing else about them changes.
+  claim result.people.size == roster.people.size and result.new_names == roster.new_names
+  claim every at, person in roster.people {
+    result.people[at] == Person { ..person, wishes: result.people[at].wishes }
+      and result.people[at].wishes == wishes_of(person, roster, entries, year)
+  }
+
+  var by_owner = Map<Text, List<Wish>>(), names = List<Text>()
+  for at, entry in entries {
+    invariant every person in roster.people {
+      (by_owner.get(family.key(person.name)) else [])
+        == wishes_of(person, roster, entries[..at], year)
+    }
+
+    if entry.year != year { continue }
+    name = roster.name_today(entry.name)
+    by_owner.get_or_insert(family.key(name), []).push(entry.wish)
+    names.push(name)
+  }
+
   people = roster.people.map(person => {
-    own = by_person.get(family.key(person.name)) else []
-    Person { ..person, wishes: own.map(entry => entry.wish) }
+    Person { ..person, wishes: by_owner.get(family.key(person.name)) else [] }
   })
 
-  names = current.map(entry => roster.name_today(entry.name))
   Roster { ..roster, people, unknown_wishers: family.unknown(names, people) }
 }

@@ -169,6 +169,13 @@ pub fn draw(
 
 // Undoing a purchase counts, as it may have been all that kept a pairing that the rules now forbid.
 pub fn Draw.needs_mending(self, people: [Person]) -> Bool {
+  claim every at, person in people {
+    if @people.get(at) is some(saved)
+        and (saved.address != person.address or saved.wishes != person.wishes) {
+      result
+    }
+  }
+
   @people != people or @has_undone_purchase
 }
 
@@ -313,6 +320,44 @@ spec fn Draw.can_stand_for(self, people: [Person]) -> Bool {
   }
 }
 
+// So they can when nothing has changed but addresses and wishes. Each draw and mend leaves only
+// pairs that are allowed or bought, and only an undone purchase can change that.
+pub proof fn details_move_nobody(draw: Draw, people: [Person]) {
+  require people.size == draw.people.size
+  require every at, person in people { family.differ_only_in_details(person, draw.people[at]) }
+  require every giver, assignment in draw.assignments {
+    draw.has_bought[giver] or family.can_give(draw.people[giver], draw.people[assignment.recipient])
+  }
+
+  claim draw.can_stand_for(people)
+
+  prove every giver, assignment in draw.assignments {
+    draw.has_present(people[giver], people[assignment.recipient])
+      or (draw.has_pair(people[giver], people[assignment.recipient])
+        and family.can_give(people[giver], people[assignment.recipient]))
+  }
+}
+
+// Whether this has the latest changes to a recipient who was `before`, and is `now` in `edition`.
+spec fn Assignment.tells_of_changes(
+  self,
+  held: Assignment,
+  before: Person,
+  now: Person,
+  edition: Int,
+) -> Bool {
+  (if before.address != now.address {
+    @address_changed == edition
+  } else {
+    @address_changed == held.address_changed
+  })
+    and if before.wishes != now.wishes {
+      @wishes_changed == edition
+    } else {
+      @wishes_changed == held.wishes_changed
+    }
+}
+
 // Returns the next edition, for a new list of people. They're matched with the old ones by name.
 pub fn Draw.mended(self, people: [Person], past: [Gift], edit rng: random.Rng) -> Draw {
   proved require family.is_unambiguous(people)
@@ -350,6 +395,32 @@ pub fn Draw.mended(self, people: [Person], past: [Gift], edit rng: random.Rng) -
     }
   }
 
+  // Whoever keeps their recipient is told of any change, in this edition and in later ones.
+  claim if succeeds {
+    every giver, assignment in result.assignments {
+      every was, held in @assignments {
+        if family.is_same(@people[was], people[giver])
+            and family.is_same(@people[held.recipient], people[assignment.recipient]) {
+          assignment.tells_of_changes(
+            held,
+            @people[held.recipient],
+            people[assignment.recipient],
+            result.edition,
+          )
+        }
+      }
+    }
+  }
+
+  // A new recipient comes with no changes.
+  claim if succeeds {
+    every assignment in result.assignments {
+      if assignment.since == result.edition {
+        assignment.address_changed is none and assignment.wishes_changed is none
+      }
+    }
+  }
+
   // If every pairing can stand, the mend is made and moves nobody, whatever the history.
   claim if @can_stand_for(people) {
     succeeds and every giver, assignment in result.assignments {
@@ -370,6 +441,12 @@ pub fn Draw.mended(self, people: [Person], past: [Gift], edit rng: random.Rng) -
   // This is much easier to prove here than after the search.
   prove every giver, person in people { has_bought[giver] == @is_buyer(person) }
 
+  prove every giver, person in people {
+    every was, other in @people {
+      if family.is_same(other, person) { old_positions[giver] == was }
+    }
+  }
+
   starts = @starts_for(people)
   edition = @edition + 1
   spec problem = Problem { people, starts, past }
@@ -377,11 +454,16 @@ pub fn Draw.mended(self, people: [Person], past: [Gift], edit rng: random.Rng) -
   proof if @can_stand_for(people) { standing_is_allowed(self, problem) }
   recipients = search.recipients(people, starts, past, edit rng)
   proof if @can_stand_for(people) { search.best_moves_nobody(problem, held, recipients) }
+  prove every giver, recipient in recipients {
+    people[giver].household != people[recipient].household
+  }
+
   assignments = List.filled_by(people.size, giver => {
     recipient = recipients[giver]
     if old_positions[giver] is some(was) and starts[giver].holds(recipient) {
       kept = @assignments[was]
       (before, now) = (@people[kept.recipient], people[recipient])
+      prove family.is_same(before, now)
       return Assignment {
         recipient,
         since: kept.since,
@@ -392,6 +474,17 @@ pub fn Draw.mended(self, people: [Person], past: [Gift], edit rng: random.Rng) -
 
     Assignment { recipient, since: edition }
   })
+
+  prove every giver, assignment in assignments {
+    if old_positions[giver] is some(was) and starts[giver].holds(assignment.recipient) {
+      assignment.tells_of_changes(
+        @assignments[was],
+        @people[@assignments[was].recipient],
+        people[assignment.recipient],
+        edition,
+      )
+    }
+  }
 
   check_exchange(people, assignments)
   Draw { ..self, edition, people, has_undone_purchase: false, has_bought, assignments }

@@ -246,6 +246,13 @@ fn run(command: Command) -> Text {
   claim before Folder.write_notes(_, draw) { may_change(command, draw) }
   claim before Folder.remove_other_notes(_, draw) { may_change(command, draw) }
 
+  // `details` changes nothing.
+  claim if command is :details(_, _) {
+    Folder.save never called
+      and Folder.write_notes never called
+      and Folder.remove_other_notes never called
+  }
+
   // Whatever a command saves either begins a new year, or honors the purchases in the draw that it
   // read. Only `bought --undo` takes one back, and a mend follows people to their new names.
   claim before Folder.save(_, now) {

@@ -146,6 +146,26 @@ spec fn Problem.ties_above(self, concern: Concern, a: [Int], b: [Int]) -> Bool {
   }
 }
 
+// Addresses and wishes have no bearing on which ways are the best.
+pub proof fn best_ignores_details(a: Problem, b: Problem, chosen: [Int]) {
+  require a.starts == b.starts, a.past == b.past, a.people.size == b.people.size
+  require every at, person in a.people { family.differ_only_in_details(person, b.people[at]) }
+  claim a.is_best(chosen) == b.is_best(chosen)
+
+  prove every other: List<Int> { a.allows(other) == b.allows(other) }
+  prove every concern: Concern {
+    every giver: Int {
+      every recipient: Int {
+        a.raises(concern, giver, recipient) == b.raises(concern, giver, recipient)
+      }
+    }
+  }
+
+  prove every other: List<Int> {
+    every concern: Concern { a.count(concern, other) == b.count(concern, other) }
+  }
+}
+
 // Returns each giver's recipient. Among the ways that the rules allow, it takes those with:
 // 1. the fewest new repeats from the newest year in `past`, then from the year before, and so on
 // 2. the fewest newcomers who give to newcomers

@@ -12,6 +12,13 @@ pub proof fn summary_ignores_pairings(a: Draw, b: Draw) {
   claim summary(a) == summary(b)
 }
 
+// So is what `details` says, and whether it's refused.
+pub proof fn details_ignore_pairings(a: Draw, b: Draw, name: Text) {
+  require a.looks_like(b)
+
+  claim details_of(a, name) == details_of(b, name)
+}
+
 // So is what's said when `draw` or `mend` has nothing to do, and whether a mend has.
 pub proof fn running_again_ignores_pairings(
   a: Draw,

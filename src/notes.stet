@@ -164,8 +164,9 @@ fn note(draw: Draw, position: Size) -> Text {
 
   spending = spending_for(giver, recipient)
   advice = spending_advice(spending, draw.currency)
-  text += "{advice}\n{about(recipient, assignment, spending, draw.currency)}"
+  text += advice
   prove text.contains(advice)
+  text += "\n{about(recipient, assignment, spending, draw.currency)}"
   text += "\nWhen you have bought it, tell the organizer, but don't say who it's for.\n"
   text + "After that your recipient changes only if they withdraw or join your household.\n"
 }

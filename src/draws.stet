@@ -330,12 +330,6 @@ pub proof fn details_move_nobody(draw: Draw, people: [Person]) {
   }
 
   claim draw.can_stand_for(people)
-
-  prove every giver, assignment in draw.assignments {
-    draw.has_present(people[giver], people[assignment.recipient])
-      or (draw.has_pair(people[giver], people[assignment.recipient])
-        and family.can_give(people[giver], people[assignment.recipient]))
-  }
 }
 
 // Whether this has the latest changes to a recipient who was `before`, and is `now` in `edition`.

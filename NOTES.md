@@ -34,7 +34,8 @@ None.
 - A buyer whose recipient withdraws, or moves into their household, gets a new one, which only their
   own note says. They still count as a buyer, and so keep the new one, even if the first comes back.
 - A buyer keeps their recipient even if shipping or spending would now rule the pair out. After
-  `bought --undo`, the next mend makes a new edition, and changes such a pair.
+  `bought --undo`, the next mend makes a new edition, and changes such a pair, even if the only
+  edit to the sheets is a name, an address or a wish.
 - Names, households and countries match whatever their case and spacing. Accents count. Households
   and countries also match whatever invisible characters, or kind of dash or apostrophe, they have.
 - A draw or a mend lists the names from earlier years that match nobody's name or former name. Next it

@@ -1,7 +1,9 @@
 # Notes
 
 ## Open questions
-None.
+- Should a buyer be moved if they're later kept apart from their recipient? For now they aren't, since
+  rule 5 and their own note promise it, and the mend chooses nothing for them. The organizer isn't
+  told, as that would give away the pairing (rule 6).
 
 ## Rules that must always hold
 1. Everyone gives exactly one gift and receives exactly one.
@@ -17,6 +19,8 @@ None.
 10. A note has its own recipient's address and wishes, and nobody else's.
 11. Changing an address or a wish changes no pairing, and a giver is always told that their
     recipient's address changed.
+12. The program never chooses a recipient for someone who is kept apart from them, in either direction.
+13. The notes, the summary and `details` say nothing of who is kept apart.
 
 ## Other rules
 - Two people can be paired only if their spending ranges overlap, and the note gives the overlap.
@@ -33,13 +37,20 @@ None.
   to the forced repeat.
 - A buyer whose recipient withdraws, or moves into their household, gets a new one, which only their
   own note says. They still count as a buyer, and so keep the new one, even if the first comes back.
-- A buyer keeps their recipient even if shipping or spending would now rule the pair out. After
-  `bought --undo`, the next mend makes a new edition, and changes such a pair, even if the only
+- A buyer keeps their recipient even if shipping, spending or `keep_apart` would now rule the pair out.
+  After `bought --undo`, the next mend makes a new edition, and changes such a pair, even if the only
   edit to the sheets is a name, an address or a wish.
 - Names, households and countries match whatever their case and spacing. Accents count. Households
   and countries also match whatever invisible characters, or kind of dash or apostrophe, they have.
 - A draw or a mend lists the names from earlier years that match nobody's name or former name. Next it
-  lists those in that year's rows of wishes.csv, which it does even if it has nothing to do.
+  lists those in that year's rows of wishes.csv, and then those in `keep_apart`. It gives those two
+  lists even if it has nothing to do.
+- Blank pieces and repeats in `keep_apart` are ignored. A row that has its own name or former name
+  there is refused, with the line.
+- A change to which of those taking part are kept apart makes a new edition, even if nobody has to
+  move, or the two share a household. Another way to write the same pairs doesn't.
+- If any two who take part are kept apart, the advice after "No draw is possible." mentions that, even
+  if they aren't the cause. A mend that purchases block keeps its own advice, about `bought --undo`.
 - Blank pieces of `former_names` are ignored, and so is one that repeats its own row's name or former
   name. Filling in that column, and nothing else, leaves nothing to mend.
 - Just before "Joined:", a mend lists under "Renamed:" each person of the standing draw whom a former

@@ -5,6 +5,10 @@ import ./samples { households }
 fn model_allows(giver: Person, recipient: Person) -> Bool {
   if giver.household == recipient.household { return false }
   if giver.country != recipient.country and not giver.ships_abroad { return false }
+  for (one, other) in [(giver, recipient), (recipient, giver)] {
+    if one.kept_apart.any(name => name == other.name) { return false }
+  }
+
   any amount in 0..=50 {
     [giver.spending, recipient.spending].all(range => range.least <= amount <= (range.most else 50))
   }
@@ -202,6 +206,10 @@ test "a mend in which some are renamed is the best that it could be if they were
     person.name = "New {person.name}"
   }
 
+  for at, person in people {
+    roster.people[at].kept_apart = person.kept_apart.map(name => roster.name_today(name))
+  }
+
   possible = model_mends(model_kept(was, buyers, people), people)
   now = was.renamed(roster).mended(roster.people, history.renamed(past, roster), edit rng) catch _ {
     expect possible.is_empty()
@@ -359,4 +367,19 @@ test "a purchase marks just those who are named, however often and in whatever c
   expect not first.with_purchases(["B"], false).has_undone_purchase
   expect first.with_purchases(["B", "C"], false).has_bought == [true, false, false]
   expect first.with_purchases(["B", ""], true) fails UnknownName { name: "" }
+}
+
+test "a buyer keeps a recipient from whom they're later kept apart, until the purchase is undone" {
+  var rng = random.new(1), people = households("A B C D")
+  first = draw(2027, none, people, [], edit rng).with_purchases(["A"], true)
+  recipient = first.order()[0]
+  (asker, other) = each((0, recipient), (recipient, 0))
+  people[asker].kept_apart = [people[other].name]
+  expect first.needs_mending(people)
+
+  second = first.mended(people, [], edit rng)
+  expect second.order()[0] == recipient and second.order()[recipient] != 0
+  expect not second.needs_mending(people)
+  third = second.with_purchases(["A"], false).mended(people, [], edit rng)
+  expect third.order()[0] != recipient and third.order()[recipient] != 0
 }

@@ -19,6 +19,8 @@ pub data Person {
   spending: Spending = Spending {},
   address: List<Text> = [],  // Its lines, of which there are none if it isn't known.
   wishes: List<Wish> = [],   // Those for the year of the draw.
+  // The names of those whom they're kept apart from.
+  kept_apart: List<Text> = [],
 }
 
 // What people.csv and wishes.csv say. Both maps are by a name's key.
@@ -189,13 +191,20 @@ pub fn Spending.shared_with(self, other: Spending) -> Spending? {
   Spending { least, most }
 }
 
+// It's enough for either to name the other.
+pub fn are_kept_apart(a: Person, b: Person) -> Bool {
+  a.kept_apart.has(b.name) or b.kept_apart.has(a.name)
+}
+
 // The rules that are never relaxed. Nobody can draw themselves, as they're in their own household.
 pub fn can_give(giver: Person, recipient: Person) -> Bool {
   claim if giver.household == recipient.household { not result }
+  claim if are_kept_apart(giver, recipient) or are_kept_apart(recipient, giver) { not result }
   claim every amount: Int {
     if giver.spending.has(amount)
         and recipient.spending.has(amount)
         and giver.household != recipient.household
+        and not are_kept_apart(giver, recipient)
         and (giver.country == recipient.country or giver.ships_abroad) {
       result
     }
@@ -216,4 +225,5 @@ pub fn can_give(giver: Person, recipient: Person) -> Bool {
   giver.household != recipient.household
     and (giver.ships_abroad or giver.country == recipient.country)
     and giver.spending.shared_with(recipient.spending) is not none
+    and not are_kept_apart(giver, recipient)
 }

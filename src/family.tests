@@ -16,6 +16,12 @@ test "it's the giver who has to be able to ship abroad" {
   expect not can_give(ada(), abroad)
 }
 
+test "two who are kept apart can't give to each other, whichever of them says so" {
+  estranged = Person { ..ada(), kept_apart: ["Al", "Bo"] }
+  expect not can_give(estranged, bo()) and not can_give(bo(), estranged)
+  expect can_give(estranged, Person { ..bo(), name: "Elin" })
+}
+
 test "spending ranges have to overlap, if only at one amount" {
   modest = Person { ..ada(), spending: Spending { least: 10, most: 20 } }
   expect can_give(modest, Person { ..bo(), spending: Spending { least: 20 } })

@@ -218,8 +218,8 @@ fn spending_for(giver: Person, recipient: Person) -> Spending {
     if result.has(amount) { giver.spending.has(amount) }
   }
 
-  // If the rules allow the pair, the amounts are those that suit both.
-  claim if family.can_give(giver, recipient) {
+  // If the ranges overlap, as they do if the rules allow the pair, the amounts suit both.
+  claim if giver.spending.shared_with(recipient.spending) is not none {
     every amount: Int {
       result.has(amount) == (giver.spending.has(amount) and recipient.spending.has(amount))
     }

@@ -159,11 +159,19 @@ pub fn no_draw(problem: NoDraw, people: [Person]) -> Text {
     :by_rules(givers, recipients) => "No draw is possible.\n"
       + short_givers(givers, recipients.size)
       + few_recipients(recipients, people)
-      + "Look at their households, their spending ranges and who can ship abroad.\n"
+      + what_to_look_at(people)
     :by_purchases(givers, count) => "No draw is possible that leaves the buyers alone.\n"
       + short_givers(givers, count)
       + "Loosen their limits, or find a buyer who is willing to change and use bought --undo.\n"
   }
+}
+
+fn what_to_look_at(people: [Person]) -> Text {
+  if people.all(person => person.kept_apart.is_empty()) {
+    return "Look at their households, their spending ranges and who can ship abroad.\n"
+  }
+
+  "Look at their households, their spending ranges, who can ship abroad and who is kept apart.\n"
 }
 
 fn short_givers(givers: [Text], recipient_count: Int) -> Text {

@@ -33,6 +33,16 @@ test "a report names the givers and their few recipients" {
   expect report_for(households("AB")).contains("These 2 givers have no possible recipient among")
 }
 
+test "if anyone is kept apart, the advice says so, and nothing else in the report changes" {
+  var people = households("ABC D E")
+  plain = report_for(people)
+  people[3].kept_apart = ["E"]
+  expect report_for(people)
+    == plain.cut_text("Look at").0
+      + "Look at their households, their spending ranges, who can ship abroad and who is kept apart.\n"
+  expect no_draw(:by_purchases(["A"], 0), people).ends_with("use bought --undo.\n")
+}
+
 test "a report points out someone whom nobody can reach" {
   var people = households("A B C D")
   people[3] = Person { ..people[3], country: "Sweden", ships_abroad: true }

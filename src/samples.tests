@@ -14,7 +14,7 @@ pub fn households(words: Str) -> List<Person> {
   people
 }
 
-// Someone whose household, country and limits often clash with other people's.
+// Someone whose household, country, limits and quarrels often clash with other people's.
 pub fn random_person(name: Str, edit rng: random.Rng) -> Person {
   least = rng.below(4) * 10
   Person {
@@ -23,6 +23,7 @@ pub fn random_person(name: Str, edit rng: random.Rng) -> Person {
     country: if rng.chance(0.75) { "Peru" } else { "Sweden" },
     ships_abroad: rng.chance(0.6),
     spending: if rng.chance(0.3) { Spending { least, most: least + 10 } } else { Spending {} },
+    kept_apart: if rng.chance(0.25) { ["{Char(u8('A' + rng.below(8)))}"] } else { [] },
   }
 }
 

@@ -8,6 +8,7 @@
 import bytes
 import io
 import ./addresses
+import ./apart
 import ./draws { Draw }
 import ./family { Person, Roster }
 import ./history { Gift, Year }
@@ -25,18 +26,18 @@ pub fn open(take path: Path) -> Folder {
   Folder { path, _lock: lock }
 }
 
-// Everyone who takes part, with their address and their wishes for `year`.
+// Everyone who takes part, with their address, their wishes for `year` and whom they're kept from.
 pub fn Folder.roster(self, year: Year) -> Roster {
   claim if succeeds {
     family.is_unambiguous(result.people) and result.reuses_no_name()
   }
 
-  var roster = sheets.read_people(io.read_text("{@path}/people.csv")) catch sheets.Mistake(e) {
+  var typed = sheets.read_people(io.read_text("{@path}/people.csv")) catch sheets.Mistake(e) {
     fail BadFile { message: "people.csv, line {e.line}: {e.message}" }
   }
 
-  roster.people = addresses.shared(roster.people)
-  roster = wishes.added_to(roster, @wishes(), year)
+  typed.people = addresses.shared(typed.people)
+  roster = apart.matched(wishes.added_to(typed, @wishes(), year))
 
   // `read_people` is proved to pass this, but a Draw's claim needs the check to have returned.
   if not family.is_unambiguous(roster.people) { panic("the list of people is ambiguous") }

@@ -9,9 +9,10 @@ import ./history { Year }
 import ./reports
 
 // Draws secret gift assignments for a family. FOLDER holds people.csv, whose columns are name,
-// household, country, ships_abroad (yes or no) and, if you like, spend_min, spend_max, address and
-// former_names (separated by /). It may also hold history.csv, whose columns are year, giver and
-// recipient, and wishes.csv, whose columns are year, name, wish and, if you like, price.
+// household, country, ships_abroad (yes or no) and, if you like, spend_min, spend_max, address,
+// former_names and keep_apart (both with / between names). It may also hold history.csv, whose
+// columns are year, giver and recipient, and wishes.csv, whose columns are year, name, wish and, if
+// you like, price.
 type Command =
   | draw(folder: cli.File, year: Year, DrawOptions)  // draw a year, and write a note for each giver
   | mend(folder: cli.File, year: Year)  // follow changes to people and wishes, moving few givers

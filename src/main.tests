@@ -1062,3 +1062,77 @@ test "a mend and details at once act as if one ran after the other" with scenari
     check_concurrent("mend f 2027", "details f B")
   })
 }
+
+// The cells are Ada's, Chidi's, Bo's and Elin's.
+fn write_keep_apart(cells: [Str; 4]) {
+  write_file(
+    "f/people.csv",
+    "name,household,country,ships_abroad,keep_apart\nAda,Okafor,Peru,no,{cells[0]}\n"
+      + "Chidi,Okafor,Peru,no,{cells[1]}\nBo,Berg,Peru,no,{cells[2]}\nElin,Berg,Peru,no,{cells[3]}\n",
+  )
+}
+
+fn two_households(edition: Int, history_line: Str) -> Text {
+  "Gift draw 2027, edition {edition}: 4 people, 2 households, 1 country.\n"
+    + "  Berg: Bo, Elin\n  Okafor: Ada, Chidi\nThe first draw {history_line} 2026.\n"
+    + "Nobody has bought a present yet.\nSend everyone their own note from 2027/notes, unopened.\n"
+}
+
+const apart_advice: Text =
+  "Look at their households, their spending ranges, who can ship abroad and who is kept apart.\n"
+
+test "two are kept apart whichever row says it, even if they share a household" with scenarios {
+  with_family("", () => {
+    write_keep_apart(["Chidi", "", "Ada", ""])
+    write_file("f/history.csv", "year,giver,recipient\n2026,Ada,Bo\n")
+    expect succeed("draw f 2027") == two_households(1, "repeated nothing from")
+    expect note_for("Ada").contains("to Elin (") and note_for("Bo").contains("to Chidi (")
+  })
+}
+
+test "keeping apart is never relaxed, and follows a former name" with scenarios {
+  with_family("", () => {
+    write_file(
+      "f/people.csv",
+      "name,household,country,ships_abroad,former_names,keep_apart\nAda,Okafor,Peru,no,,Bo\n"
+        + "Bosse,Berg,Peru,no,Bo,\nNils,Lund,Peru,no,,\n",
+    )
+    expect run_command("draw f 2027") == CommandResult {
+      exit_code: 1,
+      stderr: "No draw is possible.\nThese 2 givers have only 1 possible recipient among them:\n"
+        + "  Ada, Bosse\nThey can only give to:\n  Nils\n{apart_advice}",
+    }
+  })
+}
+
+test "a row that keeps its own person apart is refused" with scenarios {
+  with_family("", () => {
+    write_keep_apart(["", "Bo / chidi", "", ""])
+    expect run_command("draw f 2027") == refusal(
+      "people.csv, line 3: chidi is this row's own person; keep_apart can only name others"
+    )
+  })
+}
+
+// The last release without keep_apart saved this for "A B C D", in which A's address is Lima.
+const draw_before_keep_apart: Text =
+  "8919050e23c45b8b6ddda39baa90d563e356e80100e0e0a4073905df3040b08ab890c389e6e5f661"
+    + "444c696d61414144506572756082d17561da00e000414160414244506572756082d17561da00e000"
+    + "414260414344506572756082d17561da00e000414360414444506572756082d17561da00e0004144"
+    + "44000000004019eb07a404b805ab1cbd45afdf0101e0e00301e0e00001e0e00201e0e0"
+
+test "a year that was drawn before there was keep_apart opens, with nobody kept apart"
+    with scenarios {
+  with_family("", () => {
+    write_file("f/2027/draw.sealed", codec.from_hex(draw_before_keep_apart) else panic("it's hex"))
+    people = "name,household,country,ships_abroad,address,keep_apart\nA,A,Peru,no,Lima,\n"
+      + "B,B,Peru,no,,*\nC,C,Peru,no,,\nD,D,Peru,no,,\n"
+    write_file("f/people.csv", people.replace("*", ""))
+    expect succeed("mend f 2027").starts_with("There is nothing to mend.\n")
+    expect recipients_of("ABCD") == "BDAC"
+
+    write_file("f/people.csv", people.replace("*", "A"))
+    _ = succeed("mend f 2027")
+    expect recipients_of("ABCD") == "CDAB"
+  })
+}

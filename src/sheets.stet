@@ -28,7 +28,8 @@ pub fn read_people(text: Str) -> Roster {
   claim if succeeds { result.reuses_no_name() }
 
   required = ["name", "household", "country", "ships_abroad"]
-  rows = read_rows(text, required, ["spend_min", "spend_max", "former_names", "address"])
+  optional = ["spend_min", "spend_max", "former_names", "address", "keep_apart"]
+  rows = read_rows(text, required, optional)
   var people = List<Person>(), lines = Map<Text, Int>()
   var households = Map<Text, Text>(), countries = Map<Text, Text>()
   for row in rows {
@@ -61,6 +62,7 @@ pub fn read_people(text: Str) -> Roster {
       ships_abroad: row.yes_or_no("ships_abroad"),
       spending: row.spending(),
       address: row.address,
+      kept_apart: row.names("keep_apart"),
     })
   }
 
@@ -69,6 +71,7 @@ pub fn read_people(text: Str) -> Roster {
   }
 
   new_names = read_former_names(rows, edit lines)
+  check_keep_apart(rows, lines)
   Roster { people: people.sorted_by(person => family.key(person.name)), new_names, lines }
 }
 
@@ -82,13 +85,11 @@ fn read_former_names(rows: [Row], edit lines: Map<Text, Int>) -> Map<Text, Text>
   for row in rows {
     invariant every name, _ in old lines { lines.has(name) and not new_names.has(name) }
 
-    cell = row.cell("former_names") else continue
-    for piece in cell.split('/') {
+    for piece in row.names("former_names") {
       former = family.key(piece)
-      if former.is_empty() { continue }
       if lines.get(former) is some(line) {
         if line == row.line { continue }
-        fail row.mistake("{piece.trim()} is on line {line} too; a name can only mean one person")
+        fail row.mistake("{piece} is on line {line} too; a name can only mean one person")
       }
 
       lines[former] = row.line
@@ -97,6 +98,17 @@ fn read_former_names(rows: [Row], edit lines: Map<Text, Int>) -> Map<Text, Text>
   }
 
   new_names
+}
+
+// `lines` has the row of every name and former name.
+fn check_keep_apart(rows: [Row], lines: Map<Text, Int>) {
+  for row in rows {
+    for name in row.names("keep_apart") {
+      if lines.get(family.key(name)) == row.line {
+        fail row.mistake("{name} is this row's own person; keep_apart can only name others")
+      }
+    }
+  }
 }
 
 // `drawing` is the year that this is the history of.
@@ -215,6 +227,12 @@ fn Row.name(self) -> Text {
 
   if name.size > max_name_bytes { fail @mistake("the name is too long to name a note's file") }
   name
+}
+
+// The names in a cell that has `/` between them, without the blank pieces.
+fn Row.names(self, column: Str) -> List<Text> {
+  cell = @cell(column) else return []
+  cell.split('/').map(piece => family.tidy(piece)).filter(name => not family.key(name).is_empty())
 }
 
 fn Row.yes_or_no(self, column: Str) -> Bool {

@@ -189,6 +189,22 @@ test "a former name that's another row's name or former name is refused, with it
   }
 }
 
+fn with_keep_apart(cell: Str) -> Text {
+  "name,household,country,ships_abroad,Keep apart,former_names\nAda,A,Peru,no,,Addy\n"
+    + "Bo,B,Peru,no,{cell},Bob\n"
+}
+
+test "the names in keep_apart are tidied, and blank pieces are dropped" {
+  people = read_people(with_keep_apart("/ addy /\u{a0}/Zoë  Ann/")).people
+  expect people[0].kept_apart.is_empty() and people[1].kept_apart == ["addy", "Zoë Ann"]
+}
+
+test "a row that keeps its own person apart is refused with its line, under any of their names" {
+  name = each("Bo", "bo", "BOB")
+  expect mistake_in(with_keep_apart("Ada / {name}"))
+    == "3: {name} is this row's own person; keep_apart can only name others"
+}
+
 fn with_address(cell: Str, separator: Str = ",") -> Text {
   "name,household,country,ships_abroad,Address\nAda,A,Peru,no,*\n"
     .replace(",", separator)

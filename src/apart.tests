@@ -1,0 +1,20 @@
+import ./samples
+
+// Each letter in a cell is a name. A was once called X.
+fn matching(cells: [Str]) -> Roster {
+  var people = samples.households("AB C D")
+  for at, cell in cells {
+    people[at].kept_apart = cell.char_list().map(letter => "{letter}")
+  }
+
+  matched(Roster { people, new_names: Map.of_pairs([("x", "A")]) })
+}
+
+test "the same pairs come out the same, whichever row has them and under whatever name" {
+  cells = each(["BD", "", "", ""], ["", "A", "", "x"], ["dZbD", "Xa", "Y", "A"])
+  expect matching(cells).people.map(person => person.kept_apart.join("")) == ["BD", "A", "", "A"]
+}
+
+test "a name that matches nobody keeps nobody apart" {
+  expect matching(["Z", "", "Z", ""]).people == samples.households("AB C D")
+}

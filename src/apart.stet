@@ -1,8 +1,9 @@
 // Who mustn't be drawn for each other, such as former spouses.
-import ./family { Person, Roster }
+import ./family { Person, Roster, Unknown }
 
 // Puts each pair that a row asks for on both people's lists, under today's names. The lists are
 // sorted and have no repeats, so the same pairs come out the same however they were written.
+// A name that's nobody's is only listed, since that person may be sitting this year out.
 pub fn matched(roster: Roster) -> Roster {
   positions = family.positions(roster.people)
   var others = List.filled(roster.people.size, Set<Text>())
@@ -18,5 +19,7 @@ pub fn matched(roster: Roster) -> Roster {
     Person { ..roster.people[at], kept_apart: others[at].keys().sorted() }
   })
 
-  Roster { ..roster, people }
+  names = roster.people.flat_map(person => person.kept_apart.map(name => roster.name_today(name)))
+  unknown = Unknown { ..roster.unknown, kept_apart: family.unknown(names, people) }
+  Roster { ..roster, people, unknown }
 }

@@ -15,6 +15,8 @@ test "the same pairs come out the same, whichever row has them and under whateve
   expect matching(cells).people.map(person => person.kept_apart.join("")) == ["BD", "A", "", "A"]
 }
 
-test "a name that matches nobody keeps nobody apart" {
-  expect matching(["Z", "", "Z", ""]).people == samples.households("AB C D")
+test "a name that matches nobody keeps nobody apart, and is listed once" {
+  roster = matching(["z", "", "Zy", ""])
+  expect roster.people == samples.households("AB C D") and roster.unknown.kept_apart == ["y", "Z"]
+  expect matching(["b", "", "x", ""]).unknown == Unknown {}
 }

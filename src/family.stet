@@ -23,12 +23,15 @@ pub data Person {
   kept_apart: List<Text> = [],
 }
 
+// The names that match nobody, on this year's wishes and in the column keep_apart.
+pub data Unknown { wishers: List<Text> = [], kept_apart: List<Text> = [] }
+
 // What people.csv and wishes.csv say. Both maps are by a name's key.
 pub data Roster {
   people: List<Person>,
   new_names: Map<Text, Text> = Map(),  // What each former name has become.
   lines: Map<Text, Int> = Map(),       // The row that each name or former name is on.
-  unknown_wishers: List<Text> = [],    // The names on this year's wishes that match nobody.
+  unknown: Unknown = Unknown {},
 }
 
 // Whether `name` is this person's name, or one of their former names.

@@ -68,12 +68,12 @@ fn draw_year(home: Folder, year: Year, currency: Text?) -> Text {
     last Folder.latest_draw returned found
       and last Folder.roster returned sheet
       and if found is some(was) and was.year >= year {
-        result == reports.already_drawn(was, sheet.unknown_wishers)
+        result == reports.already_drawn(was, sheet.unknown)
       } else {
         last history.renamed returned gifts
           and last draws.draw returned now
           and Folder.write_notes(_, now) returned _
-          and result == reports.drawn(now, gifts, sheet.unknown_wishers)
+          and result == reports.drawn(now, gifts, sheet.unknown)
       }
   }
 
@@ -103,7 +103,7 @@ fn draw_year(home: Folder, year: Year, currency: Text?) -> Text {
 
     proof draws.honors_itself(latest)
     publish(home, latest)
-    return reports.already_drawn(latest, roster.unknown_wishers)
+    return reports.already_drawn(latest, roster.unknown)
   }
 
   past = history.renamed(home.past(year), roster)
@@ -113,7 +113,7 @@ fn draw_year(home: Folder, year: Year, currency: Text?) -> Text {
   }
 
   publish(home, drawn)
-  reports.drawn(drawn, past, roster.unknown_wishers)
+  reports.drawn(drawn, past, roster.unknown)
 }
 
 // Only the latest year can be mended, since the earlier ones are its history.
@@ -145,9 +145,9 @@ fn mend(home: Folder, year: Year) -> Text {
           and last Draw.renamed returned standing
           and last Draw.mended returned saved
           and Folder.write_notes(_, saved) returned _
-          and result == reports.mended(found, standing, saved, gifts, sheet.unknown_wishers)
+          and result == reports.mended(found, standing, saved, gifts, sheet.unknown)
       } else {
-        result == reports.nothing_to_mend(found, sheet.unknown_wishers)
+        result == reports.nothing_to_mend(found, sheet.unknown)
       }
   }
 
@@ -184,7 +184,7 @@ fn mend(home: Folder, year: Year) -> Text {
   people = roster.people
   if not was.needs_mending(people) {
     publish(home, was)
-    return reports.nothing_to_mend(was, roster.unknown_wishers)
+    return reports.nothing_to_mend(was, roster.unknown)
   }
 
   renamed = was.renamed(roster) catch e {
@@ -201,7 +201,7 @@ fn mend(home: Folder, year: Year) -> Text {
   }
 
   publish(home, now)
-  reports.mended(was, renamed, now, past, roster.unknown_wishers)
+  reports.mended(was, renamed, now, past, roster.unknown)
 }
 
 fn record_purchases(home: Folder, names: [Text], has_bought: Bool) -> Text {

@@ -1081,6 +1081,52 @@ fn two_households(edition: Int, history_line: Str) -> Text {
 const apart_advice: Text =
   "Look at their households, their spending ranges, who can ship abroad and who is kept apart.\n"
 
+test "a season in which a quarrel is rewritten, changed and then leaves no draw" with scenarios {
+  with_family("", () => {
+    write_keep_apart(["elin / Zed", "", "", ""])
+    write_file("f/history.csv", "year,giver,recipient\n2026,Ada,Bo\n")
+    not_taking_part = "In keep_apart but not taking part (check the spelling):\n"
+    first = two_households(1, "had to relax")
+    expect succeed("draw f 2027") == "{not_taking_part}  Zed\n{first}"
+    expect note_for("Ada").contains("present to Bo (")
+
+    write_keep_apart(["", "Zed / Yan", "", "Ada / / ADA"])
+    write_file("f/wishes.csv", "year,name,wish\n2027,Xan,A hat\n")
+    wisher = "In wishes.csv but not in people.csv (check the spelling):\n  Xan\n"
+    lists = "{wisher}{not_taking_part}  Yan, Zed\n"
+    expect succeed("mend f 2027") == "{lists}There is nothing to mend.\n{first}"
+    expect succeed("draw f 2027") == "{lists}2027 is already drawn, and stays as it is.\n{first}"
+
+    write_keep_apart(["", "", "Ada", ""])
+    expect run_command("draw f 2027")
+      == refusal("2027 is already drawn; use mend, or delete the folder 2027 to start over")
+    expect succeed("mend f 2027")
+      == "{wisher}Mended. Every note is new, so that you can't tell whose recipient changed.\n"
+        + two_households(2, "had to relax")
+    expect note_for("Ada")
+      .contains("IS NEW. This replaces any earlier note.\nYou are giving a present to Elin (")
+
+    write_keep_apart(["Elin", "", "Ada", ""])
+    ran = run_command("mend f 2027")
+    expect (ran.exit_code, ran.stdout) == (1, "")
+    expect ran.stderr.ends_with("{apart_advice}Edition 2 still stands.\n")
+  })
+}
+
+test "a name that matches nobody is listed before a mend's changes, and alters no advice"
+    with scenarios {
+  with_family("", () => {
+    write_keep_apart(["Elin", "", "", ""])
+    _ = succeed("draw f 2027")
+    people = "name,household,country,ships_abroad,keep_apart\nAda,Okafor,Peru,no,Elin\n"
+    write_file("f/people.csv", people)
+    expect run_command("mend f 2027").stderr.contains("ranges and who can ship abroad.\n")
+    write_file("f/people.csv", "{people}Bo,Berg,Peru,no,\n")
+    expect succeed("mend f 2027")
+      .starts_with("In keep_apart but not taking part (check the spelling):\n  Elin\nWithdrew:")
+  })
+}
+
 test "two are kept apart whichever row says it, even if they share a household" with scenarios {
   with_family("", () => {
     write_keep_apart(["Chidi", "", "Ada", ""])

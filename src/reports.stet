@@ -5,33 +5,32 @@ import random
 import unicode/wrapping
 import ./details
 import ./draws { Draw }
-import ./family { Person }
+import ./family { Person, Unknown }
 import ./history { Gift, Year }
 import ./search { NoDraw }
 
 const width = 96.0
 
 // All that `draw` prints, when it has made one.
-pub fn drawn(draw: Draw, past: [Gift], unknown_wishers: [Text]) -> Text {
-  absent(history.absent(past, draw.people)) + unmatched(unknown_wishers) + ready_to_send(draw)
+pub fn drawn(draw: Draw, past: [Gift], unknown: Unknown) -> Text {
+  absent(history.absent(past, draw.people)) + unmatched(unknown) + ready_to_send(draw)
 }
 
-pub fn already_drawn(draw: Draw, unknown_wishers: [Text]) -> Text {
-  unmatched(unknown_wishers)
-    + "{draw.year} is already drawn, and stays as it is.\n{ready_to_send(draw)}"
+pub fn already_drawn(draw: Draw, unknown: Unknown) -> Text {
+  unmatched(unknown) + "{draw.year} is already drawn, and stays as it is.\n{ready_to_send(draw)}"
 }
 
 // All that `mend` prints, when it has made a new edition. `renamed` is `was` with today's names.
-pub fn mended(was: Draw, renamed: Draw, now: Draw, past: [Gift], unknown_wishers: [Text]) -> Text {
+pub fn mended(was: Draw, renamed: Draw, now: Draw, past: [Gift], unknown: Unknown) -> Text {
   absent(history.absent(past, now.people))
-    + unmatched(unknown_wishers)
+    + unmatched(unknown)
     + renamings(was.people, renamed.people)
     + changes(renamed.people, now.people)
     + ready_to_send(now)
 }
 
-pub fn nothing_to_mend(draw: Draw, unknown_wishers: [Text]) -> Text {
-  unmatched(unknown_wishers) + "There is nothing to mend.\n{ready_to_send(draw)}"
+pub fn nothing_to_mend(draw: Draw, unknown: Unknown) -> Text {
+  unmatched(unknown) + "There is nothing to mend.\n{ready_to_send(draw)}"
 }
 
 fn ready_to_send(draw: Draw) -> Text {
@@ -137,15 +136,17 @@ fn only_in(people: [Person], others: [Person]) -> List<Text> {
 }
 
 // A name that's spelled differently this year would lose its history without a word.
-fn absent(names: [Text]) -> Text {
-  if names.is_empty() { return "" }
-  "In earlier years but not in people.csv (check the spelling):\n{name_list(names)}"
+fn absent(names: [Text]) -> Text { to_check("In earlier years but not in people.csv", names) }
+
+// The same goes for its wishes, and for being kept apart.
+fn unmatched(unknown: Unknown) -> Text {
+  to_check("In wishes.csv but not in people.csv", unknown.wishers)
+    + to_check("In keep_apart but not taking part", unknown.kept_apart)
 }
 
-// The same goes for its wishes.
-fn unmatched(names: [Text]) -> Text {
+fn to_check(heading: Str, names: [Text]) -> Text {
   if names.is_empty() { return "" }
-  "In wishes.csv but not in people.csv (check the spelling):\n{name_list(names)}"
+  "{heading} (check the spelling):\n{name_list(names)}"
 }
 
 pub fn no_draw(problem: NoDraw, people: [Person]) -> Text {

@@ -20,16 +20,11 @@ pub proof fn details_ignore_pairings(a: Draw, b: Draw, name: Text) {
 }
 
 // So is what's said when `draw` or `mend` has nothing to do, and whether a mend has.
-pub proof fn running_again_ignores_pairings(
-  a: Draw,
-  b: Draw,
-  people: [Person],
-  unknown_wishers: [Text],
-) {
+pub proof fn running_again_ignores_pairings(a: Draw, b: Draw, people: [Person], unknown: Unknown) {
   require a.looks_like(b)
 
-  claim already_drawn(a, unknown_wishers) == already_drawn(b, unknown_wishers)
-  claim nothing_to_mend(a, unknown_wishers) == nothing_to_mend(b, unknown_wishers)
+  claim already_drawn(a, unknown) == already_drawn(b, unknown)
+  claim nothing_to_mend(a, unknown) == nothing_to_mend(b, unknown)
   claim a.needs_mending(people) == b.needs_mending(people)
 }
 
@@ -40,7 +35,7 @@ pub fn draw_ignores_pairings(
   currency: Text?,
   people: [Person],
   past: [Gift],
-  unknown_wishers: [Text],
+  unknown: Unknown,
   edit luck: random.Rng,
   edit other_luck: random.Rng,
 ) -> ProofOnly<Bool> fails nothing {
@@ -57,7 +52,7 @@ pub fn draw_ignores_pairings(
 
   b = draws.draw(year, currency, people, past, edit other_luck) catch _ { return proof_only(false) }
   proof draws.first_editions_look_alike(a, b, past)
-  is_told_the_same = drawn(a, past, unknown_wishers) == drawn(b, past, unknown_wishers)
+  is_told_the_same = drawn(a, past, unknown) == drawn(b, past, unknown)
   proof_only(is_told_the_same and a.looks_like(b))
 }
 
@@ -101,7 +96,7 @@ pub fn mend_ignores_pairings(
   next_a = renamed_a.mended(roster.people, past, edit luck)
   next_b = renamed_b.mended(roster.people, past, edit other_luck)
   prove next_a.looks_like(next_b)
-  is_told_the_same = mended(a, renamed_a, next_a, past, roster.unknown_wishers)
-    == mended(b, renamed_b, next_b, past, roster.unknown_wishers)
+  is_told_the_same = mended(a, renamed_a, next_a, past, roster.unknown)
+    == mended(b, renamed_b, next_b, past, roster.unknown)
   proof_only(is_told_the_same and next_a.looks_like(next_b))
 }

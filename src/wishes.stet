@@ -1,5 +1,5 @@
 // What each person would like.
-import ./family { Person, Roster, Wish }
+import ./family { Person, Roster, Unknown, Wish }
 import ./history { Year }
 
 // A row of wishes.csv.
@@ -44,5 +44,6 @@ pub fn added_to(roster: Roster, entries: [Entry], year: Year) -> Roster {
     Person { ..person, wishes: by_owner.get(family.key(person.name)) else [] }
   })
 
-  Roster { ..roster, people, unknown_wishers: family.unknown(names, people) }
+  unknown = Unknown { ..roster.unknown, wishers: family.unknown(names, people) }
+  Roster { ..roster, people, unknown }
 }

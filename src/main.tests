@@ -6,6 +6,7 @@ import server/scenarios {
   write_file,
 }
 import shlex
+import ./brute_force
 import ./samples
 import ./sheets
 
@@ -1180,5 +1181,147 @@ test "a year that was drawn before there was keep_apart opens, with nobody kept 
     write_file("f/people.csv", people.replace("*", "A"))
     _ = succeed("mend f 2027")
     expect recipients_of("ABCD") == "CDAB"
+  })
+}
+
+// What happens before a mend. Everyone lives alone, and their household is their first name.
+type Turn =
+  | names(Relative, Relative)  // The first one's row names the second, or stops doing so.
+  | buys(Relative)
+  | undoes(Relative)
+  | joins_or_withdraws(Relative)
+  | is_renamed(Relative)
+
+type Turns = List<Turn> where it.size <= 12
+
+type Clan {
+  members: Set<Relative> = Set.of([:a, :b, :c, :d, :e]),
+  renamed: Set<Relative> = Set(),
+  named: Set<(Relative, Relative)> = Set.of([(:a, :b), (:c, :a), (:d, :f)]),
+}
+
+fn toggle<T: Key + Copy>(edit set: Set<T>, take item: T) {
+  if set.has(item) { _ = set.swap_remove(item) } else { set.add(item) }
+}
+
+fn Clan.name(self, who: Relative) -> Text {
+  if @renamed.has(who) { "{9 - Int(who)}{who.letter()}" } else { who.letter() }
+}
+
+fn Clan.write(self) {
+  var text = "name,household,country,ships_abroad,former_names,keep_apart\n"
+  for who in @members {
+    cell = @named.keys().filter(pair => pair.0 == who).map(pair => pair.1.name).join(" / ")
+    text += "{@name(who)},{who.letter()},Peru,no,{who.letter()},{cell}\n"
+  }
+
+  write_file("f/people.csv", text)
+}
+
+// Every pair of those taking part who are kept apart, both ways round.
+fn Clan.apart(self) -> Set<(Relative, Relative)> {
+  pairs = @named.keys().filter(pair => @members.has(pair.0) and @members.has(pair.1))
+  Set.of(pairs + pairs.map(pair => (pair.1, pair.0)))
+}
+
+fn Clan.pairs_in_notes(self) -> Map<Relative, Relative> {
+  Map.of(@members.keys(), who => {
+    note = note_for(@name(who))
+    recipient = Relative.all.first_where(other => note.contains(" ({other.letter()}).\n"))
+    (who, recipient else panic("the note names nobody"))
+  })
+}
+
+// Every way to hand out the names that leaves the buyers alone, and pairs no others who are apart.
+fn Clan.ways(self, presents: Map<Relative, Relative>) -> List<Map<Relative, Relative>> {
+  (everyone, apart) = (@members.keys(), @apart())
+  brute_force.permutations(everyone.size)
+    .map(
+      order => Map.of_pairs(List.filled_by(order.size, at => (everyone[at], everyone[order[at]])))
+    )
+    .filter(way => way.all((giver, recipient) => {
+      if presents.get(giver) is some(kept) and @members.has(kept) { return recipient == kept }
+      giver != recipient and not apart.has((giver, recipient))
+    }))
+}
+
+test "all season, a mend parts those who are kept apart, but for buyers, and moves the fewest" (
+  turns: Turns,
+) with scenarios {
+  with_family("", () => {
+    var clan = Clan {}, saved = Clan {}, buyers = Set<Relative>(), is_undone = false
+    clan.write()
+    _ = succeed("draw f 2027")
+    expect clan.ways(Map()).has(clan.pairs_in_notes())
+    for turn in turns {
+      was = saved.pairs_in_notes()
+      match turn {
+        :names(who, other) => if who != other { toggle(edit clan.named, (who, other)) }
+        :joins_or_withdraws(who) => toggle(edit clan.members, who)
+        :is_renamed(who) => clan.renamed.add(who)
+        :buys(who) => if saved.members.has(who) {
+          _ = succeed("bought f {saved.name(who)}")
+          buyers.add(who)
+        }
+        :undoes(who) => if buyers.has(who) {
+          _ = succeed("bought f --undo {saved.name(who)}")
+          _ = buyers.swap_remove(who)
+          is_undone = true
+        }
+      }
+
+      if clan.members.is_empty() { return }
+      clan.write()
+      ways = clan.ways(Map.of(buyers.keys(), who => (who, was[who])))
+      ran = run_command("mend f 2027")
+      expect ran.exit_code == if ways.is_empty() { 1 } else { 0 }
+      if ways.is_empty() {
+        expect ran.stderr.contains("kept apart")
+          == (ran.stderr.contains("Look at") and not clan.apart().is_empty())
+        expect saved.pairs_in_notes() == was
+        continue
+      }
+
+      now = clan.pairs_in_notes()
+      moves = ways.map(way => way.count((giver, recipient) => was.get(giver) != recipient))
+      expect ways.find(now) is some(at)
+        and (moves[at] == moves.min() or clan.members.count(who => not was.has(who)) > 1)
+      is_same = clan.members == saved.members
+        and clan.members.all(who => clan.name(who) == saved.name(who))
+        and clan.apart() == saved.apart()
+      expect ran.stdout.contains("nothing to mend") == (is_same and not is_undone)
+      buyers.retain(who => clan.members.has(who))
+      (saved, is_undone) = (clan, false)
+    }
+  })
+}
+
+// Each buyer keeps their recipient, so both mends have the same pairings.
+test "the notes, the summary and details are the same whether or not anyone is kept apart"
+    with scenarios {
+  with_family("", () => {
+    write_keep_apart(["", "", "", ""])
+    _ = succeed("draw f 2027")
+    everyone = ["Ada", "Chidi", "Bo", "Elin"]
+    _ = succeed("bought f {everyone.join(" ")}")
+    write_wishes("2027,Bo,Tea,5\n")
+    backup = saved_draw()
+    shown = [["", "", "", ""], ["Bo / Elin / Zed", "Ada", "", "Chidi"]].map(cells => {
+      write_file("f/2027/draw.sealed", backup)
+      write_keep_apart(cells)
+      _ = succeed("mend f 2027")
+      everyone.map(name => note_for(name) + succeed("details f {name}")) + [succeed("status f")]
+    })
+
+    expect shown[0] == shown[1]
+  })
+}
+
+test "whatever fails, a quarrel is mended whole or not at all" with scenarios {
+  with_family("", () => {
+    write_keep_apart(["Elin", "", "", ""])
+    _ = succeed("draw f 2027")
+    write_keep_apart(["Bo", "", "", ""])
+    check_all_or_nothing("mend f 2027", reads: ["status f"])
   })
 }

@@ -98,6 +98,19 @@ def season(size, years):
                 ) in (folder / f"2027/notes/{giver}.txt").read_text()
     run("details", folder, people[-1]["name"])
 
+    # Everyone falls out with their recipient and with ten others, and writes their former names.
+    # Only the buyers stay as they are.
+    apart = {name: [third[name], *rng.sample(sorted(set(third) - {name}), 10)] for name in third}
+    people = [dict(each, keep_apart=" / ".join(other[::-1] for other in apart[each["name"]]),
+                   ships_abroad="yes") for each in people]
+    write_people(folder, people)
+    run("mend", folder, "2027")
+    for giver, name in read_draw(folder, people, set()).items():
+        if giver[::-1] in buyers:
+            assert name == third[giver]
+        else:
+            assert name not in apart[giver] and giver not in apart[name]
+
 
 season(40, years=10)
 season(1000, years=20)

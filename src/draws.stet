@@ -139,6 +139,14 @@ pub fn draw(
     }
   }
 
+  // Nobody is drawn for someone from whom they're kept apart.
+  claim if succeeds {
+    every giver, assignment in result.assignments {
+      not people[giver].kept_apart.has(people[assignment.recipient].name)
+        and not people[assignment.recipient].kept_apart.has(people[giver].name)
+    }
+  }
+
   // No other draw has fewer repeats from some year, unless it has more from a later one.
   claim if succeeds { first_problem(people, past).is_best(result.chosen()) }
 
@@ -174,6 +182,10 @@ pub fn Draw.needs_mending(self, people: [Person]) -> Bool {
         and (saved.address != person.address or saved.wishes != person.wishes) {
       result
     }
+  }
+
+  claim every at, person in people {
+    if @people.get(at) is some(saved) and saved.kept_apart != person.kept_apart { result }
   }
 
   @people != people or @has_undone_purchase
@@ -379,6 +391,15 @@ pub fn Draw.mended(self, people: [Person], past: [Gift], edit rng: random.Rng) -
     result.people == people and every giver, assignment in result.assignments {
       family.can_give(people[giver], people[assignment.recipient])
         or (result.has_bought[giver] and assignment.since <= @edition)
+    }
+  }
+
+  // Two who are kept apart are paired only if one had already bought a present for the other.
+  claim if succeeds {
+    every giver, assignment in result.assignments {
+      if family.are_kept_apart(people[giver], people[assignment.recipient]) {
+        @has_present(people[giver], people[assignment.recipient])
+      }
     }
   }
 

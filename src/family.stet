@@ -74,6 +74,11 @@ pub spec fn differ_only_in_details(a: Person, b: Person) -> Bool {
   a == Person { ..b, address: a.address, wishes: a.wishes }
 }
 
+pub spec fn differ_only_in_quarrels(a: [Person], b: [Person]) -> Bool {
+  a.size == b.size
+    and every at, person in a { person == Person { ..b[at], kept_apart: person.kept_apart } }
+}
+
 pub spec fn Person.is_called(self, name: Text) -> Bool { key(@name) == key(name) }
 
 pub spec fn Person.is_among(self, names: [Text]) -> Bool {

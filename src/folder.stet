@@ -32,6 +32,11 @@ pub fn Folder.roster(self, year: Year) -> Roster {
     family.is_unambiguous(result.people) and result.reuses_no_name()
   }
 
+  // Those who are kept apart are just those whom people.csv asked to be.
+  claim if succeeds {
+    last sheets.read_people returned sheet and apart.is_as_asked(sheet, result.people)
+  }
+
   var typed = sheets.read_people(io.read_text("{@path}/people.csv")) catch sheets.Mistake(e) {
     fail BadFile { message: "people.csv, line {e.line}: {e.message}" }
   }

@@ -212,6 +212,15 @@ pub proof fn note_ignores_other_details(a: Draw, b: Draw, giver: Size) {
   claim note(a, giver) == note(b, giver)
 }
 
+// Nor of who is kept apart.
+pub proof fn note_ignores_quarrels(a: Draw, b: Draw, giver: Size) {
+  require a.year == b.year, a.edition == b.edition, a.currency == b.currency
+  require family.differ_only_in_quarrels(a.people, b.people)
+  require giver < a.people.size, a.assignment_of(giver) == b.assignment_of(giver)
+
+  claim note(a, giver) == note(b, giver)
+}
+
 fn spending_for(giver: Person, recipient: Person) -> Spending {
   // Nobody is asked to spend outside their own range.
   claim every amount: Int {

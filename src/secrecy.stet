@@ -19,6 +19,14 @@ pub proof fn details_ignore_pairings(a: Draw, b: Draw, name: Text) {
   claim details_of(a, name) == details_of(b, name)
 }
 
+// Nor does `details` say who is kept apart.
+pub proof fn details_ignore_quarrels(a: Draw, b: Draw, name: Text) {
+  require a.year == b.year, a.edition == b.edition, a.currency == b.currency
+  require family.differ_only_in_quarrels(a.people, b.people)
+
+  claim details_of(a, name) == details_of(b, name)
+}
+
 // So is what's said when `draw` or `mend` has nothing to do, and whether a mend has.
 pub proof fn running_again_ignores_pairings(a: Draw, b: Draw, people: [Person], unknown: Unknown) {
   require a.looks_like(b)

@@ -51,18 +51,9 @@ fn named_by(row: Person, roster: Roster, positions: Map<Text, Size>) -> List<Int
 
   claim every at, other in roster.people { result.has(at) == names(roster, row, other) }
 
-  var found = List<Int>()
-  for done, name in row.kept_apart {
-    invariant every at, other in roster.people {
-      found.has(at) == any seen in row.kept_apart[..done] { roster.knows_as(other, seen) }
-    }
-
-    position = positions.get(family.key(roster.name_today(name)))
-    prove every at, other in roster.people { (position == at) == roster.knows_as(other, name) }
-    if position is some(at) { found.push(at) }
-  }
-
-  found
+  row.kept_apart.filter_map(
+    name => positions.get(family.key(roster.name_today(name))).map(at => Int(at))
+  )
 }
 
 fn both_ways(named: [List<Int>]) -> List<Set<Int>> {

@@ -490,7 +490,8 @@ pub fn Draw.mended(self, people: [Person], past: [Gift], edit rng: random.Rng) -
     Assignment { recipient, since: edition }
   })
 
-  // This makes the next step quicker to prove.
+  // These make the next step and the claims quicker to prove.
+  prove assignments.map(assignment => Int(assignment.recipient)) == recipients
   prove every assignment in assignments { assignment.recipient < people.size }
   prove every giver, assignment in assignments {
     if old_positions[giver] is some(was) and starts[giver].holds(assignment.recipient) {

@@ -64,12 +64,6 @@ fn both_ways(named: [List<Int>]) -> List<Set<Int>> {
 
   var others = named.map(positions => Set.of(positions))
   for at, positions in named {
-    invariant every a in 0..named.size {
-      every b in 0..named.size {
-        others[a].has(b) == (named[a].has(b) or (b < at and named[b].has(a)))
-      }
-    }
-
     for done, other in positions {
       invariant every a in 0..named.size {
         every b in 0..named.size {

@@ -112,6 +112,7 @@ proof fn ends_with_the_best(
   } by {
     prove leads_so_far(problem, concerns, concerns.size, picked, other)
     if concerns.find_where(each => each == concern) is some(at) {
+      // The concerns before it in the list are the weightier ones.
       prove ties_so_far(problem, concerns, at, picked, other)
     } else {
       // It's a year with no gifts.

@@ -66,3 +66,79 @@ that these jobs are only tested.
 - A mend records a kept recipient as dating from edition 1, so an earlier move is no longer warned of.
 - The former names are dropped once people.csv and wishes.csv have been put together.
 - Givers and recipients are swapped when an earlier year's draw is read as history.
+
+## 2027-01-09, a second look, at db4bc34
+I looked where the review above didn't, and found two more bugs. One deletes a file of the
+organizer's, and one splits a household. The code hasn't changed, so that review's bug is still open.
+
+Tried on the built program, with nothing wrong:
+- 172 folders that four earlier versions had drawn (7bd8e76, 6cbd105, dfde1f6 and 9ae1e36). Each opened
+  with the same summary and nothing to mend. A quarrel and the next year's draw showed no fault either.
+- Fairness: 3,000 draws each for two families in three countries. Their 4 and 25 possible draws all came
+  up about equally often.
+- 239 withdrawals from families of forty, with up to 19 years drawn before. The mend moved one or two
+  givers in 202 of them, and six at most.
+- 40 and 1,000 people with 40 years of history, and tight spending ranges, few who ship abroad, or half
+  of them in one household. No command took more than about a second.
+- 1,500 wishes.csv files whose one-line cells were full of separators and quotes. Also odd arguments,
+  the largest amount, and a pipe and a name that isn't UTF-8 in the notes folder.
+- A write that fails in draw.sealed or in a note, and then a second run. 150 interrupted mends left no
+  temporary file among the notes.
+
+### Bug: a draw or a mend deletes the organizer's own file, if its words resemble a note's
+Save this as family/people.csv, and run `draw family 2027`:
+
+    name,household,country,ships_abroad
+    Ada,Okafor,Peru,no
+    Bo,Berg,Peru,no
+
+Save this beside the notes, as `family/2027/notes/Cover letter.txt`, and run `mend family 2027`:
+
+    Family gift draw: my letter to everyone
+    Yours is attached. This note is for you alone, so don't show it.
+
+- **Right answer:** the letter stays. It's no edition's note, and NOTES.md says that a draw or a mend
+  "leaves other files alone".
+- **What it did:** it deleted the letter for good, said "There is nothing to mend." and exited with 0,
+  with no word of the file. So does running `draw family 2027` again, which says that the year "stays as
+  it is". With `It is for you alone` in the second line, the letter stays.
+
+An organizer who takes part can lose their own work in the same way. Copy Ada.txt to `Shopping.txt` in
+that folder, and add `Ordered a scarf, order 4417` at its end. Either command deletes it, though the
+edition hasn't changed.
+
+### Bug: a Turkish surname in capitals is another household, so a gift stays at home
+    name,household,country,ships_abroad
+    Ada,Yılmaz,Peru,no
+    Bo,YILMAZ,Peru,no
+
+- **Right answer:** `draw family 2027` says "No draw is possible." and exits with 1, as it does for
+  `Öztürk` and `ÖZTÜRK`. `YILMAZ` is `Yılmaz` in capitals, NOTES.md says that households match "whatever
+  their case", and SPEC.md rules out a gift within a household.
+- **What it did:** it exited with 0, and Ada and Bo drew each other. The only sign is that the summary
+  lists both spellings. `Çelik` and `ÇELİK` do the same.
+
+People's names have it too. `ipek` in `keep_apart` didn't match `İpek`, and the two were paired, though
+the name was listed to check. `bought family ipek` says that nobody is called that.
+
+### For the owner to decide
+Each of these was seen. The numbers go on from the list above.
+
+6. **After an older draw.sealed is put back, a giver can be moved and told "the same".** Draw for two
+   households of two, copy draw.sealed, add Nils and mend. Bo's edition 2 says that he now has Nils. Put
+   the copy back, as the program advises for a lost or damaged one, and mend again. Bo's note is again
+   edition 2, but names Ada, and says "Your recipient is the same as in edition 1." Someone was moved
+   without a warning in 72 of 100 tries, so Nils can get two presents and Ada none. README.md says only
+   that later mends are forgotten. Likewise, once a year is started over, its notes are edition 1 again,
+   and don't say that they replace the ones that were sent.
+7. **A giver isn't told that the amount or the country changed.** Bo lowered `spend_max` from 50 to 10,
+   and later moved to Japan, with no address given. Each time, Ada's note had the new facts under "Your
+   recipient is the same as in edition 1.", with no line about a change, as an address or a wish gets.
+8. **A forgotten `--currency` can't be added without drawing again.** `draw family 2027 --currency EUR`
+   says "use mend, or delete the folder 2027 to start over", but `mend` has no such option. Typing
+   `draw family 2026` by mistake gets the same advice to delete 2027.
+9. **Two stray quotes in a sheet that's typed by hand swallow the rows between them.** With `"` as a ditto
+   mark for the address in Chidi's row and in Obi's below it, the draw left Obi out, and gave Chidi the
+   address `Obi,Okafor,Peru,no,`. That's valid CSV, and only the summary's list of people shows it.
+10. **A folder of the organizer's own called `2019/notes` stops the draw for 2027,** as NOTES.md says. The
+    advice is to "delete the folder 2019", though the program wrote nothing in it.

@@ -1,9 +1,7 @@
 # Notes
 
 ## Open questions
-- Should a buyer be moved if they're later kept apart from their recipient? For now they aren't, since
-  rule 5 and their own note promise it, and the mend chooses nothing for them. The organizer isn't
-  told, as that would give away the pairing (rule 6).
+None.
 
 ## Rules that must always hold
 1. Everyone gives exactly one gift and receives exactly one.

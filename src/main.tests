@@ -1325,3 +1325,40 @@ test "whatever fails, a quarrel is mended whole or not at all" with scenarios {
     check_all_or_nothing("mend f 2027", reads: ["status f"])
   })
 }
+
+// Each sheet has another separator in every line of a cell.
+fn write_punctuated_sheets(separator: Str = ";") {
+  people = "name;household;country;ships_abroad;address\n"
+    + "Ada;Okafor;Nigeria;yes;\"Flat 2, Palm Court\nIkoyi, Lagos\"\n"
+    + "Bo;Berg;Sweden;yes;\"Storgatan 1, lgh 1102\n222 21 Lund, Sweden\"\n"
+  write_file("f/people.csv", people.replace(";", separator))
+  write_file("f/wishes.csv", "year,name,wish\n2027,Bo,\"Socks; red\nA hat; warm\nTea; green\"\n")
+}
+
+const punctuated_summary: Text = """
+  Gift draw 2027, edition 1: 2 people, 2 households, 2 countries.
+    Berg: Bo
+    Okafor: Ada
+  No wishes yet:
+    Ada
+  Nobody has bought a present yet.
+  Send everyone their own note from 2027/notes, unopened.
+
+  """
+
+test "the punctuation in an address or a wish isn't taken for the sheet's separator"
+    with scenarios {
+  with_family("", () => {
+    write_punctuated_sheets(each(";", "\t"))
+    expect succeed("draw f 2027") == punctuated_summary
+    expect succeed("details f Bo") == """
+      Bo, 2027, edition 1
+      Their address:
+        Storgatan 1, lgh 1102
+        222 21 Lund, Sweden
+      Their wishes:
+        Socks; red A hat; warm Tea; green
+
+      """
+  })
+}

@@ -248,3 +248,33 @@ test "a mistake in a wish is refused with its line, whatever its year" {
 
   expect read_wishes(each("year,name\n", "year,name,wish,address\n")) fails Mistake { line: 1, .. }
 }
+
+// A few lines, in which one separator is common and any other can turn up.
+fn punctuated_cell(common: Str, edit rng: random.Rng) -> Text {
+  pieces = [common, common, common, ",", ";", "\t", "|", "\"", " name "]
+  var lines = List<Text>()
+  for _ in 0..=rng.below(4) {
+    var line = "x"
+    for _ in 0..=rng.below(3) { line += "{pieces[rng.below(pieces.size)]}y" }
+    lines.push(line)
+  }
+
+  lines.join("\n")
+}
+
+test "a sheet is read as it was written, whatever its separator and whatever its cells hold" (
+  seed: Int,
+) {
+  var rng = random.new(seed)
+  separator = each(csv.Separator(','), ';', '\t', '|')
+  common = [",", ";", "\t", "|"][rng.below(4)]
+  var written: List<List<Text>> = [["year", "giver", "recipient"]]
+  for _ in 0..rng.below(25) {
+    written.push(["2026", "Ada", punctuated_cell(common, edit rng)])
+  }
+
+  var sheet = csv.Writer.for_programs(separator)
+  for row in written { sheet.write_row(row) }
+  expect read_history(["", "\u{feff}", "\n\r\n"][rng.below(3)] + sheet.take_text(), 2027)
+    == written[1..].map(row => Gift { year: 2026, giver: "Ada", recipient: family.tidy(row[2]) })
+}

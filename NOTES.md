@@ -79,6 +79,8 @@ None.
   over 251 bytes.
 - A sheet is refused if it has an unknown column or a control character, if people.csv repeats a name
   or lists nobody, or if history.csv has a year that isn't before the draw's. Years have four digits.
+- A sheet's separator is the comma, semicolon, tab or `|` in its row of headings, whatever its other
+  cells hold.
 - A column whose heading and cells are all blank is ignored. Text under a blank heading is refused,
   and so is a row with more or fewer cells than the row of headings, counting the blank ones.
 - `--currency` is refused if it has a line break, a tab or any character that a sheet can't have. A

@@ -14,6 +14,8 @@ type Row { line: Int, cells: Map<Text, Text>, address: List<Text> = [] }
 const max_name_bytes = 251
 const not_in_file_names = `/\:*?"<>|`
 
+const separators: List<csv.Separator> = [',', ';', '\t', '|']
+
 // The people come in order of their names. Each place is spelled as it is in its first row.
 pub fn read_people(text: Str) -> Roster {
   // Nobody is listed twice, and each household and country has one spelling.
@@ -143,9 +145,8 @@ fn first_spelling(edit spellings: Map<Text, Text>, label: Str) -> Text {
 fn read_rows(text: Str, required: [Str], optional: [Str]) -> List<Row> {
   {
     // `named_reader` would take two headings that are each a space for a repeat.
-    var reader = csv.reader(text, csv.guess_separator(text))
-    _ = reader.next()
-    columns = reader.row.map(heading => family.key(heading).replace(" ", "_"))
+    var reader = csv.reader(text, separator_of(text, required + optional))
+    columns = read_columns(edit reader)
     headings = columns.filter(column => not column.is_empty())
     if Set.of(headings).size < headings.size {
       fail csv.ParseError { line: reader.line, kind: :duplicate_column }
@@ -181,6 +182,23 @@ fn read_rows(text: Str, required: [Str], optional: [Str]) -> List<Row> {
   } catch csv.ParseError(e) {
     fail Mistake { line: e.line, message: "{e.kind.message()}" }
   }
+}
+
+// The one that splits the row of headings into the most known columns. The other rows have no say,
+// since an address or a wish can be full of any of them.
+fn separator_of(text: Str, known: [Str]) -> csv.Separator {
+  best = separators.max_by(separator => {
+    var reader = csv.reader(text, separator)
+    columns = read_columns(edit reader) catch _ { return -1 }  // Worse than any that can be read.
+    columns.count(column => known.has(column))
+  })
+
+  best else panic("there are separators to choose from")
+}
+
+fn read_columns(edit reader: csv.Reader) -> List<Text> {
+  _ = reader.next()
+  reader.row.map(heading => family.key(heading).replace(" ", "_"))
 }
 
 // Spreadsheets and pasted text break lines in all of these ways.

@@ -278,3 +278,16 @@ test "a sheet is read as it was written, whatever its separator and whatever its
   expect read_history(["", "\u{feff}", "\n\r\n"][rng.below(3)] + sheet.take_text(), 2027)
     == written[1..].map(row => Gift { year: 2026, giver: "Ada", recipient: family.tidy(row[2]) })
 }
+
+test "punctuation in a heading isn't taken for the separator either" {
+  row = "\nAda,A,Peru,no\n"
+  for first in [
+    "name,\thousehold,\tcountry,\tships\tabroad", "name,household,country,\"ships\nabroad\"",
+  ] {
+    expect mistake_in(first + row) == "none"
+  }
+
+  expect mistake_in("name;household;country;ships_abroad;a,b,c,d,e,f\n")
+    .starts_with("1: the column \"a,b,c,d,e,f\" isn't")
+  expect mistake_in("\"namn\";\"land\"\n") == "1: there's no column called name"
+}

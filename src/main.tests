@@ -1362,3 +1362,23 @@ test "the punctuation in an address or a wish isn't taken for the sheet's separa
       """
   })
 }
+
+const cover_letter: Text = "Family gift draw: my letter to everyone\n"
+  + "Yours is attached. This note is for you alone, so don't show it.\n"
+
+test "a cover letter and a copy of a note stay among the notes" with scenarios {
+  with_family("", () => {
+    write_punctuated_sheets()
+    _ = succeed("draw f 2027")
+    shopping = "{note_for("Ada")}Ordered a scarf, order 4417\n"
+    write_file("f/2027/notes/Cover letter.txt", cover_letter)
+    write_file("f/2027/notes/Shopping.txt", shopping)
+    (command, answer) = each(
+      ("mend f 2027", "There is nothing to mend."),
+      ("draw f 2027", "2027 is already drawn, and stays as it is."),
+    )
+    expect succeed(command) == "{answer}\n{punctuated_summary}"
+    expect read_file("f/2027/notes/Cover letter.txt") == cover_letter
+    expect read_file("f/2027/notes/Shopping.txt") == shopping
+  })
+}

@@ -10,7 +10,7 @@ import io
 import ./addresses
 import ./apart
 import ./draws { Draw }
-import ./family { Person, Roster }
+import ./family { Roster }
 import ./history { Gift, Year }
 import ./notes
 import ./sheets
@@ -111,6 +111,8 @@ pub fn Folder.save(self, draw: Draw) {
       and saved == bytes.encode(draw)
   }
 
+  claim never uses files except [io.make_private_folders, io.save_private]
+
   io.make_private_folders("{@path}/{draw.year}")
   io.save_private(@draw_file(draw.year), bytes.encode(draw))
 }
@@ -120,27 +122,35 @@ pub fn Folder.write_notes(self, draw: Draw) {
   // Each note goes in its own giver's file, and everyone gets one.
   claim before io.save_private(file, text) {
     any giver, person in draw.people {
-      file == @note_file(draw.year, person) and text == notes.all(draw)[giver]
+      file == @note_file(draw.year, person.name) and text == notes.all(draw)[giver]
     }
   }
 
   claim if succeeds {
     every person in draw.people {
-      any io.save_private(file, _) returned _ { file == @note_file(draw.year, person) }
+      any io.save_private(file, _) returned _ { file == @note_file(draw.year, person.name) }
     }
   }
 
+  claim never uses files except [io.make_private_folders, io.save_private]
+
   io.make_private_folders(@notes_folder(draw.year))
   for giver, text in notes.all(draw) {
-    io.save_private(@note_file(draw.year, draw.people[giver]), text)
+    io.save_private(@note_file(draw.year, draw.people[giver].name), text)
   }
 }
 
 // Removes every note that isn't one of this draw's, since a mix of two editions could have two
 // people giving to the same person. Do this before saving, so that a crash can't leave a mix.
 pub fn Folder.remove_other_notes(self, draw: Draw) {
-  // The organizer's own files stay.
-  claim before io.remove(file, _) { last io.read(file) returned text and notes.is_a_note(text) }
+  // Only a giver's note is removed, and only under the name that `write_notes` gives it.
+  claim before io.remove(file, _) {
+    last io.read(file) returned text and any giver: Text {
+      file == @note_file(draw.year, giver) and notes.is_headed_for(giver, draw.year, text)
+    }
+  }
+
+  claim never uses files except [files.read, io.remove]
 
   folder = @notes_folder(draw.year)
   if not io.exists(folder) { return }
@@ -158,6 +168,4 @@ fn Folder.draw_file(self, year: Year) -> Path { "{@path}/{year}/draw.sealed" }
 
 fn Folder.notes_folder(self, year: Year) -> Path { "{@path}/{year}/notes" }
 
-fn Folder.note_file(self, year: Year, giver: Person) -> Path {
-  "{@notes_folder(year)}/{giver.name}.txt"
-}
+fn Folder.note_file(self, year: Year, giver: Text) -> Path { "{@notes_folder(year)}/{giver}.txt" }

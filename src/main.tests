@@ -1382,3 +1382,35 @@ test "a cover letter and a copy of a note stay among the notes" with scenarios {
     expect read_file("f/2027/notes/Shopping.txt") == shopping
   })
 }
+
+test "a copy of a note stays, whatever it's called and whatever becomes of its giver"
+    with scenarios {
+  with_family("A B C", () => {
+    _ = succeed("draw f 2026")
+    write_file("f/people.csv", sheet("A B D"))
+    _ = succeed("draw f 2027")
+    names = ["Shopping.txt", "d.txt", "D .txt", "D.txt.txt", "D.TXT", "D", "E.txt", ".txt", "..txt"]
+    var copies = Map.of(names, name => ("f/2027/notes/{name}", note_for("D")))
+    copies["f/2027/notes/C.txt"] = note_for("C", 2026)
+    copies["f/2027/notes/old/D.txt"] = note_for("D")
+    for file, text in copies { write_file(file, text) }
+
+    (name, former) = each(("D", ""), ("F", ""), ("F", "D"))
+    write_people([("A", "A", ""), ("B", "B", ""), (name, "D", former)])
+    for command in ["mend f 2027", "draw f 2027"] {
+      _ = succeed(command)
+      for file, text in copies { expect read_file(file) == text }
+      expect (note_of('D') is not none) == (name == "D")
+    }
+  })
+}
+
+test "a current giver's file is overwritten, whatever it holds" with scenarios {
+  with_family("A B", () => {
+    _ = succeed("draw f 2027")
+    note = note_for("A")
+    write_file("f/2027/notes/A.txt", each("{note}Ordered a scarf", cover_letter, note_for("B")))
+    _ = succeed(each("mend f 2027", "draw f 2027"))
+    expect note_for("A") == note
+  })
+}

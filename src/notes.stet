@@ -2,6 +2,7 @@
 import ./details
 import ./draws { Assignment, Draw }
 import ./family { Person, Spending }
+import ./history { Year }
 
 // A note's own words and its numbers fit in this.
 const wording_bytes = 640
@@ -11,6 +12,12 @@ const title = "Family gift draw"
 // Whether a file holds a note, from any draw.
 pub fn is_a_note(text: [u8]) -> Bool {
   text.starts_with(title) and text.contains("This note is for ")
+}
+
+// Whether `text` has the heading of this giver's note, from any edition of this year's draw.
+pub spec fn is_headed_for(giver: [u8], year: Year, text: [u8]) -> Bool {
+  text.starts_with("Family gift draw {year}, edition ")
+    and text.contains("This note is for " + giver + " only.")
 }
 
 // Whether `text` is addressed to this giver, names their own recipient and has the pair's amounts.

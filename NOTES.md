@@ -19,6 +19,7 @@ None.
     recipient's address changed.
 12. The program never chooses a recipient for someone who is kept apart from them, in either direction.
 13. The notes, the summary and `details` say nothing of who is kept apart.
+14. The program removes no file but a giver's note.
 
 ## Other rules
 - Two people can be paired only if their spending ranges overlap, and the note gives the overlap.
@@ -92,4 +93,6 @@ None.
 - All of an edition's notes are padded to one size, which doesn't depend on the pairings. Only their
   owner can read the files.
 - Before it saves, a draw or a mend removes any other edition's notes from the notes folder, so that
-  never has a mix. It leaves other files alone.
+  never has a mix.
+- A file is a giver's note if its first two lines are a note's for that folder's year, and it's named
+  exactly after the giver in the second. Text that's added further down doesn't change that.

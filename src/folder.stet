@@ -152,16 +152,21 @@ pub fn Folder.remove_other_notes(self, draw: Draw) {
 
   claim never uses files except [files.read, io.remove]
 
-  folder = @notes_folder(draw.year)
-  if not io.exists(folder) { return }
-
   current = notes.all(draw)
-  for entry in io.list(folder) {
-    if entry.stat.kind != :file or not entry.name.ends_with(".txt") { continue }
-    file: Path = "{folder}/{entry.name}"
+  for giver in @possible_givers(draw.year) {
+    file = @note_file(draw.year, giver)
     text = io.read(file)
-    if notes.is_a_note(text) and not current.any(note => note.bytes == text) { io.remove(file) }
+    if notes.edition_of(text, giver, draw.year) is none { continue }
+    if not current.any(note => note.bytes == text) { io.remove(file) }
   }
+}
+
+// The names whose note's file exists, though it may be one of the organizer's own.
+fn Folder.possible_givers(self, year: Year) -> List<Text> {
+  if not io.exists(@notes_folder(year)) { return [] }
+  io.list(@notes_folder(year))
+    .filter(entry => entry.stat.kind == :file)
+    .filter_map(entry => entry.name.strip_suffix(".txt").map(name => "{name}"))
 }
 
 fn Folder.draw_file(self, year: Year) -> Path { "{@path}/{year}/draw.sealed" }

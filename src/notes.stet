@@ -1,6 +1,6 @@
 // The note that tells each giver whom they've drawn.
 import ./details
-import ./draws { Assignment, Draw }
+import ./draws { Assignment, Draw, Edition }
 import ./family { Person, Spending }
 import ./history { Year }
 
@@ -9,9 +9,13 @@ const wording_bytes = 640
 
 const title = "Family gift draw"
 
-// Whether a file holds a note, from any draw.
-pub fn is_a_note(text: [u8]) -> Bool {
-  text.starts_with(title) and text.contains("This note is for ")
+// The edition that `text` is from, if it's headed as this giver's note for this year.
+pub fn edition_of(text: [u8], giver: Str, year: Year) -> Edition? {
+  claim if result is not none { is_headed_for(giver, year, text) }
+
+  (number, rest) = (try text.strip_prefix("{title} {year}, edition ")).cut('\n')
+  if (try rest).cut('\n').0.trim_end() != "This note is for {giver} only." { return none }
+  Edition.of(try number.trim_end().parse_digits(10))
 }
 
 // Whether `text` has the heading of this giver's note, from any edition of this year's draw.

@@ -150,3 +150,18 @@ test "a note gives the latest changes since its giver got the recipient, even to
   people[1] = Person { ..people[1], name: "C", address: ["Lima"] }
   expect details_for_a(draw.mended(people, [], edit rng)) == "Their address:\n  Lima\n"
 }
+
+test "a note's heading gives its edition, but only for its own giver and year" {
+  var people = samples.households("A B"), rng = random.new(1)
+  people[0].name = each("Ada", "Zoë Berg, Jr.", "B only. Or not")
+  var draw = draws.draw(2027, none, people, [], edit rng)
+  for edition in 1..=12 {
+    text = all(draw)[0]
+    for saved in [text, text.replace("\n", "\r\n"), "{text}Ordered a scarf"] {
+      expect edition_of(saved, people[0].name, 2027) == edition
+    }
+
+    expect edition_of(text, "B", 2027) is none and edition_of(text, people[0].name, 2026) is none
+    draw = draw.mended(people, [], edit rng)
+  }
+}

@@ -1414,3 +1414,28 @@ test "a current giver's file is overwritten, whatever it holds" with scenarios {
     expect note_for("A") == note
   })
 }
+
+fn older_than_notes(edition: Int) -> CommandResult {
+  refusal(
+    "2027/draw.sealed is older than the notes; put back a newer copy, or delete 2027/notes and tell "
+      + "everyone to discard any note after edition {edition}"
+  )
+}
+
+test "a draw that's older than its notes is refused, and no file changes" with scenarios {
+  with_family("", () => {
+    write_punctuated_sheets()
+    _ = succeed("draw f 2027")
+    backup = saved_draw()
+    write_file("f/2027/notes/Cover letter.txt", cover_letter)
+    write_file("f/2027/notes/Shopping.txt", "{note_for("Ada")}Ordered a scarf, order 4417\n")
+    write_wishes("2027,Ada,A novel,\n")
+    _ = succeed("mend f 2027")
+
+    write_file("f/2027/draw.sealed", backup)
+    names = ["Ada", "Bo", "Cover letter", "Shopping"]
+    before = names.map(name => note_for(name))
+    expect run_command(each("mend f 2027", "draw f 2027")) == older_than_notes(1)
+    expect saved_draw() == backup and names.map(name => note_for(name)) == before
+  })
+}

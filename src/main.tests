@@ -1439,3 +1439,41 @@ test "a draw that's older than its notes is refused, and no file changes" with s
     expect saved_draw() == backup and names.map(name => note_for(name)) == before
   })
 }
+
+// The first two are followed by a mend. The copy that's put back is any that was ever saved.
+type Step = joins_or_withdraws(Relative) | puts_back(u8) | draws
+type Steps = List<Step> where it.size <= 16
+
+fn edition_in(text: Str) -> Int {
+  rest = text.cut_text("edition ").1 else panic("it gives an edition")
+  rest[..rest.skip(0, ascii_set("0123456789"))].to_int() else panic("that's a number")
+}
+
+// Each note is sent as soon as it's written.
+test "whichever copy of the draw is put back, a giver who is moved is warned" (steps: Steps)
+    with scenarios {
+  with_family("WX YZ", () => {
+    _ = succeed("draw f 2027")
+    var joined = Set<Relative>(), copies: List<List<u8>> = [saved_draw()]
+    var sent = Map.of("WXYZ".char_list(), giver => (giver, note_for("{giver}")))
+    for step in steps {
+      match step {
+        :joins_or_withdraws(who) => toggle(edit joined, who)
+        :puts_back(at) => write_file("f/2027/draw.sealed", copies[Int(at) % copies.size])
+        :draws => {}
+      }
+
+      write_file("f/people.csv", sheet("WX YZ {joined.map(who => who.letter()).join(" ")}"))
+      ran = run_command(if step is :draws { "draw f 2027" } else { "mend f 2027" })
+      if ran.exit_code == 0 { copies.push_unique(saved_draw()) }
+      for giver, edit last in sent {
+        note = note_for("{giver}")
+        if note == last { continue }
+        expect edition_in(note) > edition_in(last)
+        is_moved = not last.contains("present to {recipients_of("{giver}")} (")
+        if is_moved { expect note.contains("YOUR RECIPIENT IS NEW. This replaces") }
+        last = note
+      }
+    }
+  })
+}

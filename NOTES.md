@@ -90,6 +90,8 @@ None.
 - A mend of any year but the latest is refused, and names the year that it was given. If that's a
   later year, or nothing has been drawn, it says to use `draw`.
 - If a year has a notes folder but no draw.sealed, a command that needs that year is refused.
+- Later notes are looked for only in the latest year. For an earlier one, `draw` and `mend` give their
+  usual refusals, since deleting its notes wouldn't help.
 - All of an edition's notes are padded to one size, which doesn't depend on the pairings. Only their
   owner can read the files.
 - Before it saves, a draw or a mend removes any other edition's notes from the notes folder, so that

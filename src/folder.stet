@@ -104,6 +104,20 @@ pub fn Folder.load(self, year: Year) -> Draw {
   draw
 }
 
+// Refuses a draw that later notes have replaced. A mend of it would use their edition's number
+// again, and could tell a giver whom it moves that their recipient is the same.
+pub fn Folder.check_is_current(self, draw: Draw) {
+  for giver in @possible_givers(draw.year) {
+    text = io.read(@note_file(draw.year, giver))
+    if notes.edition_of(text, giver, draw.year) is some(edition) and edition > draw.edition {
+      fail BadFile {
+        message: "{draw.year}/draw.sealed is older than the notes; put back a newer copy, or delete "
+          + "{draw.year}/notes and tell everyone to discard any note after edition {draw.edition}",
+      }
+    }
+  }
+}
+
 pub fn Folder.save(self, draw: Draw) {
   claim if succeeds {
     last io.save_private(file, saved) returned _

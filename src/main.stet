@@ -95,6 +95,7 @@ fn draw_year(home: Folder, year: Year, currency: Text?) -> Text {
   roster = home.roster(year)
   people = roster.people
   if home.latest_draw() is some(latest) and latest.year >= year {
+    if latest.year == year { home.check_is_current(latest) }
     if latest.year != year or latest.people != people or latest.currency != currency {
       fail Failure.refused(
         "{latest.year} is already drawn; use mend, or delete the folder {latest.year} to start over"
@@ -180,6 +181,7 @@ fn mend(home: Folder, year: Year) -> Text {
   }
 
   was = draw_to_mend(home, year)
+  home.check_is_current(was)
   roster = home.roster(year)
   people = roster.people
   if not was.needs_mending(people) {

@@ -365,7 +365,7 @@ test "a full disk says to run the command again, which finishes the work" with s
   })
 }
 
-test "after an older copy of the draw is put back, no note from a later edition is left"
+test "after an older copy of the draw is put back, any later note stops a mend until it's deleted"
     with scenarios {
   with_family("A B", () => {
     _ = succeed("draw f 2027")
@@ -375,7 +375,13 @@ test "after an older copy of the draw is put back, no note from a later edition 
 
     write_file("f/2027/draw.sealed", backup)
     write_file("f/people.csv", sheet("A B"))
-    _ = succeed("mend f 2027")
+    write_file("f/2027/notes/Copy.txt", note_for("A"))
+    for giver in ["A", "B", "C"] {
+      expect run_command("mend f 2027") == older_than_notes(1)
+      remove_file("f/2027/notes/{giver}.txt")
+    }
+
+    _ = succeed(each("mend f 2027", "draw f 2027"))
     expect recipients_of("AB") == "BA" and note_of('C') is none
   })
 }
@@ -398,7 +404,15 @@ test "a mend always leaves one whole set of notes, and other files alone" (round
 
     for (upkeep, changed) in rounds {
       if upkeep is :backs_up { backup = saved_draw() }
-      if upkeep is :restores { write_file("f/2027/draw.sealed", backup) }
+      if upkeep is :restores {
+        write_file("f/2027/draw.sealed", backup)
+        edition = edition_in(succeed("status f"))
+        if edition_in(note_for("X")) > edition {
+          expect run_command("mend f 2027") == older_than_notes(edition)
+          for giver in members { remove_file("f/2027/notes/{giver}.txt") }
+        }
+      }
+
       for who in changed {
         if not members.has(who.letter()) {
           members.push(who.letter())
@@ -1308,6 +1322,7 @@ test "the notes, the summary and details are the same whether or not anyone is k
     backup = saved_draw()
     shown = [["", "", "", ""], ["Bo / Elin / Zed", "Ada", "", "Chidi"]].map(cells => {
       write_file("f/2027/draw.sealed", backup)
+      for name in everyone { remove_file("f/2027/notes/{name}.txt") }
       write_keep_apart(cells)
       _ = succeed("mend f 2027")
       everyone.map(name => note_for(name) + succeed("details f {name}")) + [succeed("status f")]
@@ -1474,6 +1489,34 @@ test "whichever copy of the draw is put back, a giver who is moved is warned" (s
         if is_moved { expect note.contains("YOUR RECIPIENT IS NEW. This replaces") }
         last = note
       }
+    }
+  })
+}
+
+test "an older draw is refused whatever people.csv says, and only by its own year's draw and mend"
+    with scenarios {
+  with_family("A B", () => {
+    draw_and_replace_b()
+    _ = succeed("mend f 2027")
+    second = saved_draw()
+    write_file("f/people.csv", sheet("A B C"))
+    _ = succeed("mend f 2027")
+    (third, sent) = (saved_draw(), recipients_of("ABC"))
+
+    write_file("f/2027/draw.sealed", second)
+    write_file("f/people.csv", sheet(each("A C", "A B C", "AB")))
+    before = files_of(2027)
+    for command in ["mend f 2027", "draw f 2027", "draw f 2027 --currency EUR"] {
+      expect run_command(command) == older_than_notes(2) and files_of(2027) == before
+    }
+
+    for command in ["status f", "details f A", "bought f A"] { _ = succeed(command) }
+    write_file("f/people.csv", sheet("A B C"))
+    if each(true, false) {
+      _ = succeed("draw f 2028")
+    } else {
+      write_file("f/2027/draw.sealed", third)
+      expect succeed("mend f 2027").starts_with("There is nothing") and recipients_of("ABC") == sent
     }
   })
 }

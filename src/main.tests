@@ -1520,3 +1520,26 @@ test "an older draw is refused whatever people.csv says, and only by its own yea
     }
   })
 }
+
+test "a Turkish name in capitals is the same household, or the same country" with scenarios {
+  with_family("", () => {
+    (home, capitals) = each(("Yılmaz", "YILMAZ"), ("Çelik", "ÇELİK"))
+    write_people([("Ada", home, ""), ("Bo", capitals, "")])
+    ran = run_command("draw f 2027")
+    expect ran.exit_code == 1 and ran.stderr.contains("2 givers have no possible recipient")
+
+    write_file(
+      "f/people.csv",
+      "{sheet("")}Ada,Yılmaz,Türkiye,no\nBo,YILMAZ,TÜRKİYE,no\nCem,Demir,Türkiye,no\n"
+        + "Elin,DEMİR,TÜRKIYE,no\n",
+    )
+    expect succeed("draw f 2027") == """
+      Gift draw 2027, edition 1: 4 people, 2 households, 1 country.
+        Demir: Cem, Elin
+        Yılmaz: Ada, Bo
+      Nobody has bought a present yet.
+      Send everyone their own note from 2027/notes, unopened.
+
+      """
+  })
+}

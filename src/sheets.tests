@@ -112,6 +112,31 @@ test "nor does the kind of dash or apostrophe, but an accent or a letter does" {
   expect splits_a_place("Los Ríos", "Los Rios") and splits_a_place("Berg", "Borg")
 }
 
+fn in_either_case(label: Str) -> List<Text> {
+  [
+    unicode.upper(label),
+    unicode.lower(label),
+    unicode.upper(label.replace("i", "İ")),  // As Turkish and Azerbaijani do it.
+    unicode.lower(label.replace("I", "ı").replace("İ", "i")),
+  ]
+}
+
+test "no letter's case splits a place, in any language and however its accents are typed" {
+  for letter in characters_in("Lu") + characters_in("Lt") + characters_in("Ll") {
+    label = "x{letter}"
+    for retyped in in_either_case(label) + in_either_case(unicode.nfd(label)) {
+      expect not splits_a_place(label, retyped)
+    }
+  }
+}
+
+test "but every other accent counts, on an i too, and so does a dot on another letter" {
+  labels = ["iz", "íz", "ìz", "îz", "ïz", "īz", "įz", "ịz", "iż", "i ż", "ize", "izė"]
+  for label in labels {
+    for other in labels { expect splits_a_place(label, other) == (label != other) }
+  }
+}
+
 test "the empty columns that a spreadsheet saves are ignored" {
   expect read_people("name,household,country,ships_abroad,,\nAda,Okafor,Peru,no,,\n,,,,,\n").people
     == [Person { name: "Ada", household: "Okafor", country: "Peru" }]

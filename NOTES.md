@@ -5,7 +5,7 @@ None.
 
 ## Rules that must always hold
 1. Everyone gives exactly one gift and receives exactly one.
-2. Nobody gives within their own household.
+2. Nobody gives within their own household, however it's capitalized.
 3. Nobody is given a recipient that they can't ship to, or asked to spend outside their range.
 4. An earlier pairing is repeated only if there's no other way, and the oldest years give way first.
 5. If I've bought my present, a mend leaves me alone, and it changes few of the others.
@@ -20,6 +20,7 @@ None.
 12. The program never chooses a recipient for someone who is kept apart from them, in either direction.
 13. The notes, the summary and `details` say nothing of who is kept apart.
 14. The program removes no file but a giver's note.
+15. Every year that opened before still opens.
 
 ## Other rules
 - Two people can be paired only if their spending ranges overlap, and the note gives the overlap.
@@ -40,7 +41,8 @@ None.
   After `bought --undo`, the next mend makes a new edition, and changes such a pair, even if the only
   edit to the sheets is a name, an address or a wish.
 - Names, households and countries match whatever their case and spacing. Accents count. Households
-  and countries also match whatever invisible characters, or kind of dash or apostrophe, they have.
+  and countries also match whatever invisible characters, or kind of dash or apostrophe, they have, and
+  in them `I`, `i`, `İ` and `ı` are one letter.
 - A draw or a mend lists the names from earlier years that match nobody's name or former name. Next it
   lists those in that year's rows of wishes.csv, and then those in `keep_apart`. It gives those two
   lists even if it has nothing to do.

@@ -50,15 +50,23 @@ pub fn Roster.name_today(self, name: Text) -> Text { @new_names.get(key(name)) e
 // Two spellings of a name mean the same thing if they have the same key.
 pub fn key(name: Str) -> Text { unicode.name_key(tidy(name)) }
 
-// A looser key for households and countries, which also ignores what's hard or impossible to see.
+// A looser key for households and countries, which also ignores what's hard or impossible to see,
+// and the dot of an i, since Turkish pairs I with ı and İ with i.
 // Saved draws are checked by `key`, so loosening that one could make them unreadable.
 pub inline fn place_key(label: Str) -> Text { loosened(key(label)) }
 
+const dot_above: Char = '\u{307}'
+
 fn loosened(strict_key: Text) -> Text {
-  var plain = ""
-  for character in strict_key.chars {
+  var plain = "", is_on_i = false
+  for character in unicode.nfd(strict_key).chars {
     if unicode.is_default_ignorable(character) { continue }
+
+    // By now, İ is an i with a dot among its accents.
+    if is_on_i and character == dot_above { continue }
+    if unicode.category(character) is not :nonspacing_mark { is_on_i = character is 'i' | 'ı' }
     plain.push_char(match character {
+      'ı' => 'i'
       '\u{2018}' | '\u{2019}' | '\u{2bc}' | '\u{b4}' | '`' => '\''
       _ if unicode.category(character) is :dash_punctuation => '-'
       else => character

@@ -790,7 +790,7 @@ const earlier_draw: Text =
 test "a year that was drawn before there were addresses opens, and gets them by a mend"
     with scenarios {
   with_family("A B C", () => {
-    write_file("f/2027/draw.sealed", codec.from_hex(earlier_draw) else panic("that's hex"))
+    put_back(earlier_draw)
     expect succeed("mend f 2027").starts_with("There is nothing to mend.\n")
     expect recipients_of("ABC") == "BCA" and not note_for("A").contains("Their")
 
@@ -1185,7 +1185,7 @@ const draw_before_keep_apart: Text =
 test "a year that was drawn before there was keep_apart opens, with nobody kept apart"
     with scenarios {
   with_family("", () => {
-    write_file("f/2027/draw.sealed", codec.from_hex(draw_before_keep_apart) else panic("it's hex"))
+    put_back(draw_before_keep_apart)
     people = "name,household,country,ships_abroad,address,keep_apart\nA,A,Peru,no,Lima,\n"
       + "B,B,Peru,no,,*\nC,C,Peru,no,,\nD,D,Peru,no,,\n"
     write_file("f/people.csv", people.replace("*", ""))
@@ -1541,5 +1541,28 @@ test "a Turkish name in capitals is the same household, or the same country" wit
       Send everyone their own note from 2027/notes, unopened.
 
       """
+  })
+}
+
+// The last release that told the two apart saved this for Ada of Yılmaz and Bo of YILMAZ.
+const draw_of_split_household: Text =
+  "8919050e23c45b8b6ddda39baa90d563e356e80100e0e0a2083905df3040b08ab890c3d1c489e6e5"
+    + "f6604341646144506572756082d17561da00e060004759c4b16c6d617a6042426f44506572756082"
+    + "d17561da00e060004659494c4d415a4200004019eb07a204b805ab1cbd45afdf0101e0e00001e0e0"
+
+fn put_back(hex: Str) {
+  write_file("f/2027/draw.sealed", codec.from_hex(hex) else panic("that's hex"))
+}
+
+test "a year with a split household opens, and a mend parts its members, even a buyer"
+    with scenarios {
+  with_family("", () => {
+    put_back(draw_of_split_household)
+    expect succeed("status f").contains("2 households, 1 country.\n  YILMAZ: Bo\n  Yılmaz: Ada\n")
+    _ = succeed("bought f Ada")
+    write_people([("Ada", "Yılmaz", ""), ("Bo", "YILMAZ", ""), ("C", "CD", ""), ("D", "CD", "")])
+    expect succeed("mend f 2027").contains("  Yılmaz: Ada, Bo\n")
+    expect recipients_of("CD") is "AB" | "BA"
+    expect succeed("draw f 2028").contains("repeated nothing from 2027.")
   })
 }

@@ -1566,3 +1566,29 @@ test "a year with a split household opens, and a mend parts its members, even a 
     expect succeed("draw f 2028").contains("repeated nothing from 2027.")
   })
 }
+
+test "a name that only looks the same is kept apart, and has its history, wishes and purchase"
+    with scenarios {
+  with_family("", () => {
+    write_file(
+      "f/people.csv",
+      "name,household,country,ships_abroad,keep_apart\nAda,Okafor,Peru,no,D'Arcy\n"
+        + "Chidi,Okafor,Peru,no,\nD’Arcy,Berg,Peru,no,\nİpek,Berg,Peru,no,\n",
+    )
+    write_file("f/history.csv", "year,giver,recipient\n2026,Ada,ipek\n")
+    write_wishes("2027,Chi\u{200b}di,A hat,\n")
+    expect succeed("draw f 2027") == """
+      Gift draw 2027, edition 1: 4 people, 2 households, 1 country.
+        Berg: D’Arcy, İpek
+        Okafor: Ada, Chidi
+      The first draw had to relax 2026.
+      No wishes yet:
+        Ada, D’Arcy, İpek
+      Nobody has bought a present yet.
+      Send everyone their own note from 2027/notes, unopened.
+
+      """
+    expect note_for("Ada").contains("present to İpek (")
+    expect succeed("bought f ipek \"D'Arcy\"") == "Presents bought, 2 of 4:\n  D’Arcy, İpek\n"
+  })
+}

@@ -1592,3 +1592,71 @@ test "a name that only looks the same is kept apart, and has its history, wishes
     expect succeed("bought f ipek \"D'Arcy\"") == "Presents bought, 2 of 4:\n  D’Arcy, İpek\n"
   })
 }
+
+// The same name, with another case, i, dash or apostrophe here and there, and unseen characters.
+fn retyped(name: Str, edit rng: random.Rng) -> Text {
+  var text = ""
+  for character in name.chars {
+    ways = match character {
+      'i' => "iIıİ"
+      '\'' => "'‘’ʼ´`"
+      '-' => "-‐‑–—"
+      else => "{character}{character.upper_ascii()}"
+    }
+
+    text.push_char(ways.char_list()[rng.below(ways.char_count())])
+    if rng.chance(0.2) {
+      text += ["\u{200b}", "\u{ad}", "\u{2060}", "\u{feff}"][rng.below(4)]
+    }
+  }
+
+  text
+}
+
+// Since Ada is kept apart from `name`, there's only one possible draw.
+fn write_quarrel(name: Str, former: Str, kept_apart: Str) {
+  write_file(
+    "f/people.csv",
+    "name,household,country,ships_abroad,former_names,keep_apart\nAda,A,Peru,no,,{kept_apart}\n"
+      + "Al,A,Peru,no,,\nBo,B,Peru,no,,\n{name},B,Peru,no,{former},\n",
+  )
+}
+
+test "a name means the same person wherever it's typed, and however" (seed: Int) with scenarios {
+  with_family("", () => {
+    var rng = random.new(seed)
+    [first, second, typed, wisher, earlier, asked, former] =
+      List.filled_by(7, _ => retyped("li-d'iaz", edit rng))[..] else panic("there are seven")
+    write_quarrel(first, "", typed)
+    write_file("f/history.csv", "year,giver,recipient\n2026,Al,{earlier}\n")
+    write_wishes("2027,{wisher},Tea,\n")
+    drawn = succeed("draw f 2027")
+    expect drawn.starts_with("Gift draw") and drawn.contains("had to relax 2026.")
+    expect note_for("Al").contains("present to {first} (")
+    expect succeed(shlex.join(["details", "f", asked]))
+      == "{first}, 2027, edition 1\nTheir wishes:\n  Tea\n"
+    expect succeed(shlex.join(["bought", "f", asked])).ends_with("1 of 4:\n  {first}\n")
+
+    // Nobody is said to have joined, withdrawn or been renamed.
+    write_quarrel(second, "", typed)
+    mended = succeed("mend f 2027")
+    expect mended.starts_with(if second == first { "There is nothing" } else { "Mended." })
+    expect mended.contains("1 of 4:\n  {second}\n")
+    expect not note_for("Al").contains("IS NEW") and not note_for(second).contains("IS NEW")
+    expect (read_file("f/2027/notes/{first}.txt") is not none) == (second == first)
+
+    write_quarrel("Zed", former, typed)
+    expect succeed("mend f 2027").starts_with("Renamed:\n  {second} is now Zed\nMended.")
+    write_quarrel(retyped("zed", edit rng), former, typed)
+    expect succeed("draw f 2028").starts_with("Gift draw")
+
+    write_people([(first, "A", ""), (second, "B", "")])
+    expect run_command("draw f 2029").stderr.contains("line 3: {second} is on line 2 too; give")
+    write_people([(first, "A", ""), ("Bo", "B", former)])
+    expect run_command("draw f 2029").stderr.contains("line 3: {former} is on line 2 too; a name")
+    write_quarrel("Zed", "", "")
+    write_wishes("2029,{wisher},Tea,\n2029,{typed},Tea,\n")
+    listed = succeed("draw f 2029").cut_text("In wishes.csv").1?.lines()[1]
+    expect listed == "  {wisher}" or listed == "  {typed}"
+  })
+}

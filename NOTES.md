@@ -1,7 +1,10 @@
 # Notes
 
 ## Open questions
-None.
+- How should a year be mended that an earlier release drew with `D'Arcy` and `D’Arcy` as two people? A
+  row with either spelling, as its name or a former one, now matches both, so the mend is refused, as
+  for any such row. It goes through if both get new names and no former ones, but then both withdraw
+  and join, which loses their purchases and can move their givers.
 
 ## Rules that must always hold
 1. Everyone gives exactly one gift and receives exactly one.
@@ -40,9 +43,11 @@ None.
 - A buyer keeps their recipient even if shipping, spending or `keep_apart` would now rule the pair out.
   After `bought --undo`, the next mend makes a new edition, and changes such a pair, even if the only
   edit to the sheets is a name, an address or a wish.
-- Names, households and countries match whatever their case and spacing. Accents count. Households
-  and countries also match whatever invisible characters, or kind of dash or apostrophe, they have, and
-  in them `I`, `i`, `İ` and `ı` are one letter.
+- Spellings match by README.md's rule in every sheet, in earlier years, in a mend and on the command
+  line. So people.csv can't list two such spellings as two people.
+- A year that was drawn with two such spellings as two households shows both until it's mended. If it
+  has them as two people, `bought` and `details` need the spelling of the one who is meant, apart from
+  its case and spacing.
 - A draw or a mend lists the names from earlier years that match nobody's name or former name. Next it
   lists those in that year's rows of wishes.csv, and then those in `keep_apart`. It gives those two
   lists even if it has nothing to do.
@@ -55,7 +60,7 @@ None.
 - Blank pieces of `former_names` are ignored, and so is one that repeats its own row's name or former
   name. Filling in that column, and nothing else, leaves nothing to mend.
 - Just before "Joined:", a mend lists under "Renamed:" each person of the standing draw whom a former
-  name matched, in order of the new names. A change of case or spacing isn't listed.
+  name matched, in order of the new names. Another way to type the same name isn't listed.
 - A former name that's another row's name or former name is refused, with the line. So is a mend in
   which one row matches two people of the standing draw. If it matches two from an earlier year, it
   gets the history of both.

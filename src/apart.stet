@@ -24,7 +24,7 @@ pub fn matched(roster: Roster) -> Roster {
   claim is_as_asked(roster, result.people)
 
   // Nothing else about anyone changes.
-  claim result.new_names == roster.new_names
+  claim result.names_today == roster.names_today
   claim every at, person in roster.people {
     result.people[at] == Person { ..person, kept_apart: result.people[at].kept_apart }
   }

@@ -7,7 +7,7 @@ fn matching(cells: [Str]) -> Roster {
     people[at].kept_apart = cell.char_list().map(letter => "{letter}")
   }
 
-  matched(Roster { people, new_names: Map.of_pairs([("x", "A")]) })
+  matched(samples.roster(people, [("X", "A")]))
 }
 
 test "the same pairs come out the same, whichever row has them and under whatever name" {

@@ -248,7 +248,7 @@ pub spec fn Draw.is_honored_under(self, roster: Roster, next: Draw) -> Bool {
   }
 }
 
-// The same draw, with each former name brought up to date. A mend starts from this.
+// The same draw, with each name as the roster has it today. A mend starts from this.
 pub fn Draw.renamed(self, roster: Roster) -> Draw {
   claim if succeeds { @is_renamed_as(result, roster) }
 
@@ -512,7 +512,7 @@ pub fn Draw.mended(self, people: [Person], past: [Gift], edit rng: random.Rng) -
 pub fn Draw.with_purchases(self, names: [Text], has_bought: Bool) -> Draw {
   // It's refused just if one of the names is nobody's.
   claim succeeds == every name in names {
-    any person in @people { person.is_called(name) }
+    any person in @people { person.is_meant_by(name, @people) }
   }
 
   // It marks those who are named and nobody else, and changes no pairing.
@@ -523,7 +523,11 @@ pub fn Draw.with_purchases(self, names: [Text], has_bought: Bool) -> Draw {
       and result.assignments == @assignments
       and every giver, person in @people {
         result.has_bought[giver]
-          == if person.is_among(names) { has_bought } else { @has_bought[giver] }
+          == if names.any(name => person.is_meant_by(name, @people)) {
+            has_bought
+          } else {
+            @has_bought[giver]
+          }
       }
   }
 
@@ -542,22 +546,20 @@ pub fn Draw.with_purchases(self, names: [Text], has_bought: Bool) -> Draw {
 }
 
 fn who_is_named(people: [Person], names: [Text]) -> List<Bool> {
+  proved require family.has_distinct_names(people)
   claim succeeds == every name in names {
-    any person in people { person.is_called(name) }
+    any person in people { person.is_meant_by(name, people) }
   }
 
   claim if succeeds {
-    result.size == people.size
-      and every at, person in people { result[at] == person.is_among(names) }
+    result.size == people.size and every at, person in people {
+      result[at] == names.any(name => person.is_meant_by(name, people))
+    }
   }
 
-  positions = family.positions(people)
-  for name in names {
-    if not positions.has(family.key(name)) { fail UnknownName { name } }
-  }
-
-  keys = Set.of(names.map(name => family.key(name)))
-  people.map(person => keys.has(family.key(person.name)))
+  meant = family.positions_meant(people, names)
+  if meant.find(none) is some(at) { fail UnknownName { name: names[at] } }
+  List.filled_by(people.size, position => meant.has(position))
 }
 
 // Whether people with these two names take part, and live in different households.
@@ -572,7 +574,13 @@ spec fn Draw.has_apart(self, giver: Person, recipient: Person) -> Bool {
 // A present that's bought is still for the right person after any number of mends and purchases, so
 // long as its purchase isn't undone, and the two take part and live apart throughout.
 pub proof fn present_lasts(season: [Draw], undone: [Text], giver: Person, recipient: Person) {
-  require season.size > 0, season[0].has_present(giver, recipient), not giver.is_among(undone)
+  require season.size > 0, season[0].has_present(giver, recipient)
+  require every draw in season {
+    every person in draw.people {
+      if family.is_same(person, giver) { not person.is_among(undone) }
+    }
+  }
+
   require every at in 1..season.size {
     season[at - 1].is_honored_by(season[at], undone) and season[at].has_apart(giver, recipient)
   }

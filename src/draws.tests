@@ -199,13 +199,14 @@ test "a mend in which some are renamed is the best that it could be if they were
   people = random_changes(was.people, edit rng)
   if people.is_empty() { return }
 
-  var roster = Roster { people }
-  for edit person in roster.people {
+  var today = copy people, renamed = List<(Text, Text)>()
+  for edit person in today {
     if rng.chance(0.5) { continue }
-    roster.new_names[family.key(person.name)] = "New {person.name}"
+    renamed.push((person.name, "New {person.name}"))
     person.name = "New {person.name}"
   }
 
+  var roster = samples.roster(today, renamed)
   for at, person in people {
     roster.people[at].kept_apart = person.kept_apart.map(name => roster.name_today(name))
   }

@@ -26,34 +26,46 @@ pub data Person {
 // The names that match nobody, on this year's wishes and in the column keep_apart.
 pub data Unknown { wishers: List<Text> = [], kept_apart: List<Text> = [] }
 
-// What people.csv and wishes.csv say. Both maps are by a name's key.
+// What people.csv and wishes.csv say. Both maps are by a name's loose key.
 pub data Roster {
   people: List<Person>,
-  new_names: Map<Text, Text> = Map(),  // What each former name has become.
-  lines: Map<Text, Int> = Map(),       // The row that each name or former name is on.
+  names_today: Map<Text, Text> = Map(),  // What each name or former name is in `people`.
+  lines: Map<Text, Int> = Map(),         // The row that each name or former name is on.
   unknown: Unknown = Unknown {},
 }
 
 // Whether `name` is this person's name, or one of their former names.
 pub spec fn Roster.knows_as(self, person: Person, name: Text) -> Bool {
-  person.is_called(name) or (@new_names.get(key(name)) is some(today) and person.is_called(today))
+  person.answers_to(name)
+    or (@names_today.get(loose_key(name)) is some(today) and person.is_called(today))
 }
 
-// Whether no name is both in use and a former one.
+// Whether each person's name means them, and so isn't anyone else's name or former name.
 pub spec fn Roster.reuses_no_name(self) -> Bool {
-  every person in @people { not @new_names.has(key(person.name)) }
+  every person in @people {
+    key(person.name) returns _ and @names_today.get(loose_key(person.name)) == person.name
+  }
 }
 
-// A name that isn't a former one stays as it is.
-pub fn Roster.name_today(self, name: Text) -> Text { @new_names.get(key(name)) else name }
+// Each name from a sheet or an earlier draw goes through this, and can then be compared by `key`.
+// One that's nobody's stays as it is.
+pub fn Roster.name_today(self, name: Text) -> Text {
+  claim if @reuses_no_name() {
+    every person in @people { person.is_called(result) == @knows_as(person, name) }
+  }
 
-// Two spellings of a name mean the same thing if they have the same key.
+  @names_today.get(loose_key(name)) else name
+}
+
+// This tells the people and places of one list apart, and puts them in order. A saved draw is
+// checked and sorted by it, so a change could make an earlier year unreadable, or seem to need
+// mending.
 pub fn key(name: Str) -> Text { unicode.name_key(tidy(name)) }
 
-// A looser key for households and countries, which also ignores what's hard or impossible to see,
-// and the dot of an i, since Turkish pairs I with ı and İ with i.
-// Saved draws are checked by `key`, so loosening that one could make them unreadable.
-pub inline fn place_key(label: Str) -> Text { loosened(key(label)) }
+// Two typed spellings mean the same person or place if they have the same loose key. It also
+// ignores what's hard or impossible to see, and the dot of an i, since Turkish pairs I with ı and İ
+// with i.
+pub inline fn loose_key(label: Str) -> Text { loosened(key(label)) }
 
 const dot_above: Char = '\u{307}'
 
@@ -89,8 +101,18 @@ pub spec fn differ_only_in_quarrels(a: [Person], b: [Person]) -> Bool {
 
 pub spec fn Person.is_called(self, name: Text) -> Bool { key(@name) == key(name) }
 
+pub spec fn Person.answers_to(self, name: Text) -> Bool { loose_key(@name) == loose_key(name) }
+
 pub spec fn Person.is_among(self, names: [Text]) -> Bool {
-  any name in names { @is_called(name) }
+  any name in names { @answers_to(name) }
+}
+
+// Earlier releases let two people of a draw answer to one name. Each then needs their own spelling.
+pub spec fn Person.is_meant_by(self, name: Text, people: [Person]) -> Bool {
+  @is_called(name)
+    or (@answers_to(name) and every other in people {
+      if other.answers_to(name) { is_same(self, other) }
+    })
 }
 
 pub spec fn has_distinct_names(people: [Person]) -> Bool {
@@ -111,8 +133,8 @@ pub spec fn has_one_spelling(people: [Person]) -> Bool {
 pub spec fn has_no_lookalike_places(people: [Person]) -> Bool {
   every a in people {
     every b in people {
-      (a.household == b.household) == (place_key(a.household) == place_key(b.household))
-        and (a.country == b.country) == (place_key(a.country) == place_key(b.country))
+      (a.household == b.household) == (loose_key(a.household) == loose_key(b.household))
+        and (a.country == b.country) == (loose_key(a.country) == loose_key(b.country))
     }
   }
 }
@@ -167,13 +189,34 @@ pub fn positions_in(people: [Person], wanted: [Person]) -> List<Size?> {
   wanted.map(person => by_key.get(key(person.name)))
 }
 
+// For each name that was typed, where the person whom it means is in a draw's `people`.
+pub fn positions_meant(people: [Person], names: [Text]) -> List<Size?> {
+  proved require has_distinct_names(people)
+  claim result.size == names.size
+  claim every at, name in names {
+    (if result[at] is some(position) { position < people.size })
+      and every position, person in people {
+        (result[at] == position) == person.is_meant_by(name, people)
+      }
+  }
+
+  by_key = positions(people)
+  loose_keys = people.map(person => loose_key(person.name))
+  names.map(name => by_key.get(key(name)) else only_position(loose_keys, loose_key(name)))
+}
+
+fn only_position(keys: [Text], wanted: Text) -> Size? {
+  first = try keys.find(wanted)
+  if keys.find_last(wanted) == first { first } else { none }
+}
+
 // Those of `names` that aren't among `people`, sorted, and in one spelling each.
 pub fn unknown(take names: List<Text>, people: [Person]) -> List<Text> {
   known = positions(people)
   names.retain(name => not known.has(key(name)))
   names.sort_by(name => (key(name), name))
-  names.dedup_by(name => key(name))
-  names
+  var seen = Set<Text>()
+  names.filter(name => seen.add(loose_key(name)))
 }
 
 // Removes the spaces around a text, and leaves one between its words.

@@ -9,7 +9,7 @@ spec fn Gift.is_between(self, giver: Person, recipient: Person) -> Bool {
   giver.is_called(@giver) and recipient.is_called(@recipient)
 }
 
-// The same gifts, with each former name brought up to date.
+// The same gifts, with each name as the roster has it today.
 pub fn renamed(gifts: [Gift], roster: Roster) -> List<Gift> {
   proved require roster.reuses_no_name()
 

@@ -191,7 +191,7 @@ fn mend(home: Folder, year: Year) -> Text {
 
   renamed = was.renamed(roster) catch e {
     fail Failure.refused(
-      "people.csv, line {roster.lines[family.key(e.first)]}: this row matches both {e.first} and "
+      "people.csv, line {roster.lines[family.loose_key(e.first)]}: this row matches both {e.first} and "
         + "{e.second}, who are two people in the {year} draw"
     )
   }

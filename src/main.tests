@@ -1660,3 +1660,67 @@ test "a name means the same person wherever it's typed, and however" (seed: Int)
     expect listed == "  {wisher}" or listed == "  {typed}"
   })
 }
+
+// The same release saved this. Bo gives to D'Arcy, who gives to D’Arcy.
+const draw_of_namesakes: Text =
+  "8919050e23c45b8b6ddda39baa90d563e356e80100e0e0a3083905df3040b08ab890c3d1c489e6e5"
+    + "f66042426f44506572756082d17561da00e060004442657267604644274172637944506572756082"
+    + "d17561da00e060004759c4b16c6d617a604844e280994172637944506572756082d17561da00e060"
+    + "004659494c4d415a430000004019eb07a304b805ab1cbd45afdf0101e0e00201e0e00001e0e0"
+
+test "in a year that has two spellings as two people, each still goes by their own" with scenarios {
+  with_family("", () => {
+    put_back(draw_of_namesakes)
+    expect succeed("status f").contains("  YILMAZ: D’Arcy\n  Yılmaz: D'Arcy\n")
+    name = each("D'Arcy", "D’Arcy")
+    expect succeed("details f \"{name.lower_ascii()}\"") == "{name}, 2027, edition 1\n"
+    expect succeed("bought f \"{name}\" B\u{200b}o") == "Presents bought, 2 of 3:\n  Bo, {name}\n"
+    expect run_command("{each("bought", "details")} f D‘Arcy")
+      == refusal("nobody called D‘Arcy is in the 2027 draw")
+  })
+}
+
+test "a row that matches both of them can't be mended, but gets the history of both"
+    with scenarios {
+  with_family("", () => {
+    put_back(draw_of_namesakes)
+    write_people([("Bo", "Berg", ""), ("Al", "A", ""), (each("D'Arcy", "D‘Arcy"), "D", "")])
+    expect run_command("mend f 2027") == refusal(
+      "people.csv, line 4: this row matches both D'Arcy and D’Arcy, who are two people in the 2027 draw"
+    )
+
+    // Bo gave to one of them, and the other gave to Bo, so either circle has a repeat.
+    expect succeed("draw f 2028").contains("had to relax 2027.")
+  })
+}
+
+test "a mend in which no row matches them has both withdraw" with scenarios {
+  with_family("", () => {
+    put_back(draw_of_namesakes)
+    write_people([("Bo", "Berg", ""), ("Al", "A", "")])
+    expect succeed("mend f 2027").starts_with("Joined:\n  Al\nWithdrew:\n  D'Arcy, D’Arcy\n")
+  })
+}
+
+// The same release saved this for four people, whom the loose key would put in another order.
+const draw_in_strict_order: Text =
+  "8919050e23c45b8b6ddda39baa90d563e356e80100e0e0a4083905df3040b08ab890c3d1c489e6e5"
+    + "f660444976616e44506572756082d17561da00e06000464976616e6f766045c4b070656b44506572"
+    + "756082d17561da00e0600045c4b06e616e60434f6c6144506572756082d17561da00e0600045c4b0"
+    + "6e616e60484fe280994e65696c44506572756082d17561da00e06000464976616e6f764400000000"
+    + "4019eb07a404b805ab1cbd45afdf0201e0e00001e0e00301e0e00101e0e0"
+
+test "a year that was drawn with such names has nothing to mend" with scenarios {
+  with_family("", () => {
+    put_back(draw_in_strict_order)
+    write_people([
+      ("İpek", "İnan", ""),
+      ("Ivan", "Ivanov", ""),
+      ("O’Neil", "Ivanov", ""),
+      ("Ola", "İnan", ""),
+    ])
+    output = succeed("mend f 2027")
+    expect output.starts_with("There is nothing to mend.\n")
+    expect output.contains("\n  Ivanov: Ivan, O’Neil\n  İnan: İpek, Ola\n")
+  })
+}

@@ -76,7 +76,7 @@ pub fn buyers(draw: Draw) -> Text {
 // All that `details` prints. It has every wish and no changes, since which of those a note shows
 // depends on the giver.
 pub fn details_of(draw: Draw, name: Text) -> Text? {
-  person = try draw.people.first_where(person => family.key(person.name) == family.key(name))
+  person = draw.people[try family.positions_meant(draw.people, [name])[0]]
   "{person.name}, {draw.year}, edition {draw.edition}\n{details.in_full(person, draw.currency)}"
 }
 
@@ -113,7 +113,7 @@ fn year_list(years: [Year]) -> Text {
 // The two lists have the same people, in the same order.
 fn renamings(was: [Person], now: [Person]) -> Text {
   var names = List.filled_by(was.size, at => (was[at].name, now[at].name))
-  names.retain(((former, today)) => former != today)
+  names.retain(((former, today)) => family.loose_key(former) != family.loose_key(today))
   if names.is_empty() { return "" }
   names.sort_by(((_, today)) => family.key(today))
   "Renamed:\n" + names.map(((former, today)) => "  {former} is now {today}\n").join("")

@@ -1,6 +1,6 @@
 // Families for the tests.
 import random
-import ./family { Person, Spending }
+import ./family { Person, Roster, Spending }
 
 // Each letter is a person, and each word is a household. They all live in Peru.
 pub fn households(words: Str) -> List<Person> {
@@ -12,6 +12,12 @@ pub fn households(words: Str) -> List<Person> {
   }
 
   people
+}
+
+// Each of `renamed` is a former name, and what it has become.
+pub fn roster(people: [Person], renamed: [(Text, Text)]) -> Roster {
+  names = people.map(person => (person.name, person.name)) + renamed
+  Roster { people, names_today: Map.of(names, ((name, today)) => (family.loose_key(name), today)) }
 }
 
 // Someone whose household, country, limits and quarrels often clash with other people's.

@@ -25,6 +25,9 @@ pub fn read_people(text: Str) -> Roster {
 
   // That includes spellings that only look the same.
   claim if succeeds { family.has_no_lookalike_places(result.people) }
+  claim if succeeds {
+    result.people.all_distinct(person => family.loose_key(person.name))
+  }
 
   // No former name can take over someone who is listed under it.
   claim if succeeds { result.reuses_no_name() }
@@ -32,31 +35,42 @@ pub fn read_people(text: Str) -> Roster {
   required = ["name", "household", "country", "ships_abroad"]
   optional = ["spend_min", "spend_max", "former_names", "address", "keep_apart"]
   rows = read_rows(text, required, optional)
-  var people = List<Person>(), lines = Map<Text, Int>()
+  var people = List<Person>(), lines = Map<Text, Int>(), names_today = Map<Text, Text>()
   var households = Map<Text, Text>(), countries = Map<Text, Text>()
   for row in rows {
-    invariant family.has_distinct_names(people)
-    invariant every person in people {
-      lines.has(family.key(person.name))
-        and households.get(family.place_key(person.household)) == person.household
-        and countries.get(family.place_key(person.country)) == person.country
-    }
-
-    invariant every person in people {
-      family.key(person.household) returns _ and family.key(person.country) returns _
-    }
-
     invariant every _, spelling in households { family.key(spelling) returns _ }
     invariant every _, spelling in countries { family.key(spelling) returns _ }
-    invariant every key, spelling in households { family.place_key(spelling) == key }
-    invariant every key, spelling in countries { family.place_key(spelling) == key }
+    invariant every key, spelling in households { family.loose_key(spelling) == key }
+    invariant every key, spelling in countries { family.loose_key(spelling) == key }
+    invariant every person in people {
+      family.key(person.name) returns _
+        and family.key(person.household) returns _
+        and family.key(person.country) returns _
+    }
+
+    invariant every person in people {
+      lines.has(family.loose_key(person.name))
+        and names_today.get(family.loose_key(person.name)) == person.name
+    }
+
+    invariant every person in people {
+      households.get(family.loose_key(person.household)) == person.household
+    }
+
+    invariant every person in people {
+      countries.get(family.loose_key(person.country)) == person.country
+    }
+
+    invariant family.has_distinct_names(people)
+    invariant people.all_distinct(person => family.loose_key(person.name))
 
     name = row.name()
-    if lines.get(family.key(name)) is some(first) {
+    if lines.get(family.loose_key(name)) is some(first) {
       fail row.mistake("{name} is on line {first} too; give each person a name of their own")
     }
 
-    lines[family.key(name)] = row.line
+    lines[family.loose_key(name)] = row.line
+    names_today[family.loose_key(name)] = name
     people.push(Person {
       name,
       household: first_spelling(edit households, row.filled("household")),
@@ -72,41 +86,38 @@ pub fn read_people(text: Str) -> Roster {
     fail Mistake { line: 1, message: "nobody is listed below the headings" }
   }
 
-  new_names = read_former_names(rows, edit lines)
+  read_former_names(rows, edit lines, edit names_today)
   check_keep_apart(rows, lines)
-  Roster { people: people.sorted_by(person => family.key(person.name)), new_names, lines }
+  Roster { people: people.sorted_by(person => family.key(person.name)), names_today, lines }
 }
 
-// `lines` comes with every row's name, and is given the former names too.
-fn read_former_names(rows: [Row], edit lines: Map<Text, Int>) -> Map<Text, Text> {
-  claim if succeeds {
-    every name, _ in old lines { not result.has(name) }
-  }
+// Both maps come with every row's name, and are given the former names too.
+fn read_former_names(rows: [Row], edit lines: Map<Text, Int>, edit names_today: Map<Text, Text>) {
+  claim every name, _ in old lines { names_today.get(name) == (old names_today).get(name) }
 
-  var new_names = Map<Text, Text>()
   for row in rows {
-    invariant every name, _ in old lines { lines.has(name) and not new_names.has(name) }
+    invariant every name, _ in old lines {
+      lines.has(name) and names_today.get(name) == (old names_today).get(name)
+    }
 
     for piece in row.names("former_names") {
-      former = family.key(piece)
+      former = family.loose_key(piece)
       if lines.get(former) is some(line) {
         if line == row.line { continue }
         fail row.mistake("{piece} is on line {line} too; a name can only mean one person")
       }
 
       lines[former] = row.line
-      new_names[former] = row.name()
+      names_today[former] = row.name()
     }
   }
-
-  new_names
 }
 
 // `lines` has the row of every name and former name.
 fn check_keep_apart(rows: [Row], lines: Map<Text, Int>) {
   for row in rows {
     for name in row.names("keep_apart") {
-      if lines.get(family.key(name)) == row.line {
+      if lines.get(family.loose_key(name)) == row.line {
         fail row.mistake("{name} is this row's own person; keep_apart can only name others")
       }
     }
@@ -137,7 +148,7 @@ pub fn read_wishes(text: Str) -> List<wishes.Entry> {
 }
 
 fn first_spelling(edit spellings: Map<Text, Text>, label: Str) -> Text {
-  spellings.get_or_insert(family.place_key(label), label)
+  spellings.get_or_insert(family.loose_key(label), label)
 }
 
 // An unknown column is refused, since a misspelled one would silently drop a rule. One that's
@@ -250,7 +261,9 @@ fn Row.name(self) -> Text {
 // The names in a cell that has `/` between them, without the blank pieces.
 fn Row.names(self, column: Str) -> List<Text> {
   cell = @cell(column) else return []
-  cell.split('/').map(piece => family.tidy(piece)).filter(name => not family.key(name).is_empty())
+  cell.split('/')
+    .map(piece => family.tidy(piece))
+    .filter(name => not family.loose_key(name).is_empty())
 }
 
 fn Row.yes_or_no(self, column: Str) -> Bool {

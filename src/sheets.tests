@@ -197,10 +197,10 @@ fn with_former_names(ada: Str, bo: Str) -> Text {
 }
 
 test "former names match as names do, and blank or repeated pieces add nothing" {
-  roster = read_people(with_former_names("/ Zoë  Ann /\u{a0}/ADA/ Addy/addy", " / "))
-  expect roster.new_names.size == 2
-  expect roster.name_today(each("ZOE\u{308} ann", "Addy")) == "Ada"
-  for name in ["Zoe Ann", "ada", "Bo", ""] { expect roster.name_today(name) == name }
+  roster = read_people(with_former_names("/ Zoë  Ann /\u{a0}/ADA/ Addy/addy", " /\u{200b}"))
+  expect roster.names_today.keys() == ["ada", "bo", "zoë ann", "addy"]
+  expect roster.name_today(each("ZOE\u{308} ann", "Addy", "ada")) == "Ada"
+  for name in ["Zoe Ann", "Bo", ""] { expect roster.name_today(name) == name }
 }
 
 test "a former name that's another row's name or former name is refused, with its line" {
@@ -225,7 +225,7 @@ test "the names in keep_apart are tidied, and blank pieces are dropped" {
 }
 
 test "a row that keeps its own person apart is refused with its line, under any of their names" {
-  name = each("Bo", "bo", "BOB")
+  name = each("Bo", "bo", "BOB", "B\u{200b}o")
   expect mistake_in(with_keep_apart("Ada / {name}"))
     == "3: {name} is this row's own person; keep_apart can only name others"
 }

@@ -21,7 +21,7 @@ pub fn added_to(roster: Roster, entries: [Entry], year: Year) -> Roster {
   proved require roster.reuses_no_name()
 
   // They get just their own, and nothing else about them changes.
-  claim result.people.size == roster.people.size and result.new_names == roster.new_names
+  claim result.people.size == roster.people.size and result.names_today == roster.names_today
   claim every at, person in roster.people {
     result.people[at] == Person { ..person, wishes: result.people[at].wishes }
       and result.people[at].wishes == wishes_of(person, roster, entries, year)

@@ -1,7 +1,7 @@
 import ./samples
 
 test "a year's wishes go to their owners in the sheet's order, and other names are listed" {
-  roster = Roster { people: samples.households("A B C"), new_names: Map.of_pairs([("al", "A")]) }
+  roster = samples.roster(samples.households("A B C"), [("Al", "A")])
   entries = [
     (2027, "a", "socks"),
     (2027, "zed", "a hat"),

@@ -1724,3 +1724,17 @@ test "a year that was drawn with such names has nothing to mend" with scenarios 
     expect output.contains("\n  Ivanov: Ivan, O’Neil\n  İnan: İpek, Ola\n")
   })
 }
+
+test "names in keep_apart with a comma between them are refused, with advice" with scenarios {
+  with_family("", () => {
+    write_file(
+      "f/people.csv",
+      "name,household,country,ships_abroad,keep_apart\nAda,Okafor,Peru,no,\"Bo, Elin\"\n"
+        + "Bo,Berg,Peru,no,\nElin,Eze,Peru,no,\nNils,Lund,Peru,no,\nObi,Obi,Peru,no,\n",
+    )
+    expect run_command("draw f 2027") == refusal(
+      "people.csv, line 2: nobody is called \"Bo, Elin\"; use / between the names in keep_apart"
+    )
+    expect files_of(2027).all(file => file is none)
+  })
+}

@@ -230,6 +230,19 @@ test "a row that keeps its own person apart is refused with its line, under any 
     == "3: {name} is this row's own person; keep_apart can only name others"
 }
 
+test "a comma in keep_apart is part of someone's name or former name, or else it's refused" {
+  known = ["Ada", "Berg, Bo", "berg,  BO\u{200b}", "Lund, Bo"]
+  pieces = known[..] + ["Zed", "Ada, Zed", "Ada,Berg, Bo", "Ada,", ","]
+  cell = [each(pieces), each(pieces)]
+  text = "name;household;country;ships_abroad;former_names;keep_apart\nAda;A;Peru;no;;\n"
+    + "Cy;C;Peru;no;;{cell.join(" / ")}\nBerg, Bo;B;Peru;no;Lund, Bo;\n"
+  if cell.all(piece => known.has(piece) or piece == "Zed") {
+    expect mistake_in(text) == "none"
+  } else {
+    expect mistake_in(text).starts_with("3: ") and mistake_in(text).contains("use /")
+  }
+}
+
 fn with_address(cell: Str, separator: Str = ",") -> Text {
   "name,household,country,ships_abroad,Address\nAda,A,Peru,no,*\n"
     .replace(",", separator)

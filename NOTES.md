@@ -52,7 +52,8 @@
   lists those in that year's rows of wishes.csv, and then those in `keep_apart`. It gives those two
   lists even if it has nothing to do.
 - Blank pieces and repeats in `keep_apart` are ignored. A row that has its own name or former name
-  there is refused, with the line.
+  there is refused, with the line. So is a piece that has a comma and matches nobody, even if it's the
+  name of someone who is sitting this year out.
 - A change to which of those taking part are kept apart makes a new edition, even if nobody has to
   move, or the two share a household. Another way to write the same pairs doesn't.
 - If any two who take part are kept apart, the advice after "No draw is possible." mentions that, even

@@ -117,8 +117,13 @@ fn read_former_names(rows: [Row], edit lines: Map<Text, Int>, edit names_today: 
 fn check_keep_apart(rows: [Row], lines: Map<Text, Int>) {
   for row in rows {
     for name in row.names("keep_apart") {
-      if lines.get(family.loose_key(name)) == row.line {
+      line = lines.get(family.loose_key(name))
+      if line == row.line {
         fail row.mistake("{name} is this row's own person; keep_apart can only name others")
+      }
+
+      if line is none and name.has(',') {
+        fail row.mistake("nobody is called \"{name}\"; use / between the names in keep_apart")
       }
     }
   }

@@ -1,6 +1,7 @@
 // These tests run the real main on a simulated machine, whose family folder is f.
 import bytes
 import codec
+import csv
 import server/scenarios {
   CommandResult, check_all_or_nothing, check_concurrent, read_file, remove_file, run_command,
   write_file,
@@ -10,20 +11,72 @@ import ./brute_force
 import ./samples
 import ./sheets
 
+// A row of people.csv.
+data Row {
+  name: Text,
+  household: Text,
+  country: Text,
+  ships_abroad: Text,
+  spend_max: Text?,
+  former_names: Text?,
+  address: Text?,
+  keep_apart: Text?,
+}
+
+fn Row.new(
+  name: Text,
+  household: Text,
+  country: Text = "Peru",
+  ships_abroad: Text = "no",
+  spend_max: Text? = none,
+  former_names: Text? = none,
+  address: Text? = none,
+  keep_apart: Text? = none,
+) -> Row {
+  Row { name, household, country, ships_abroad, spend_max, former_names, address, keep_apart }
+}
+
 // Each letter is a person, and each word is a household.
-fn sheet(words: Str) -> Text {
-  var text = "name,household,country,ships_abroad\n"
-  for word in words.words() {
-    for letter in word.chars { text += "{letter},{word},Peru,no\n" }
+fn households(words: Str) -> List<Row> {
+  samples.households(words).map(person => Row(person.name, person.household))
+}
+
+// A column is left out unless some row has a cell for it, if only a blank one.
+fn people_csv(rows: [Row]) -> Text {
+  all_columns: List<(Text, List<Text?>)> = [
+    ("name", rows.map(row => some(row.name))),
+    ("household", rows.map(row => some(row.household))),
+    ("country", rows.map(row => some(row.country))),
+    ("ships_abroad", rows.map(row => some(row.ships_abroad))),
+    ("spend_max", rows.map(row => row.spend_max)),
+    ("former_names", rows.map(row => row.former_names)),
+    ("address", rows.map(row => row.address)),
+    ("keep_apart", rows.map(row => row.keep_apart)),
+  ]
+  columns = all_columns.filter(((_, cells)) => cells.any(cell => cell is not none))
+  var sheet = csv.Writer.for_programs(',', :lf)
+  sheet.write_row(columns.map(((heading, _)) => heading))
+  for at in 0..rows.size {
+    sheet.write_row(columns.map(((_, cells)) => cells[at] else ""))
   }
 
-  text
+  sheet.take_text()
 }
 
+fn write_people(rows: [Row]) { write_file("f/people.csv", people_csv(rows)) }
+
+fn write_history(rows: Str) { write_file("f/history.csv", "year,giver,recipient\n{rows}") }
+
+fn write_wishes(rows: Str) { write_file("f/wishes.csv", "year,name,wish,price\n{rows}") }
+
+// Runs `scene` on a machine whose people.csv lists `households(words)`.
 fn with_family(words: Str, scene: fn()) {
-  people = sheet(words)
+  people = people_csv(households(words))
   scenarios.run(main, autostart: false, files: [("f/people.csv", people.bytes)], scene)
 }
+
+// The same, for a scene that writes its own files.
+fn with_empty_disk(scene: fn()) { scenarios.run(main, autostart: false, scene) }
 
 fn succeed(arguments: Str) -> Text {
   ran = run_command(arguments)
@@ -69,7 +122,7 @@ test "a year is never drawn twice" with scenarios {
     refused = refusal("2027 is already drawn; use mend, or delete the folder 2027 to start over")
     expect run_command("draw f 2026") == refused
     expect run_command("draw f 2027 --currency EUR") == refused
-    write_file("f/people.csv", sheet("A B"))
+    write_people(households("A B"))
     expect run_command("draw f 2027") == refused
     expect recipients_of("ABCDEFGH") == first
   })
@@ -85,16 +138,16 @@ test "an impossible draw exits with 1, and saves nothing" with scenarios {
 }
 
 test "a household counts as one, however it's typed" with scenarios {
-  with_family("", () => {
-    write_file("f/people.csv", "{sheet("")}A,The Bergs,Peru,no\nB, the\u{a0}BERGS,Peru,no\n")
+  with_empty_disk(() => {
+    write_people([Row("A", "The Bergs"), Row("B", " the\u{a0}BERGS")])
     expect run_command("draw f 2027").stderr.contains("2 givers have no possible recipient")
   })
 }
 
 test "an invisible character or a curly apostrophe doesn't split a household" with scenarios {
-  with_family("", () => {
+  with_empty_disk(() => {
     retyped = each("O'Brien\u{200b}", "O\u{2019}Brien")
-    write_file("f/people.csv", "{sheet("")}A,O'Brien,Peru,no\nB,{retyped},Peru,no\n")
+    write_people([Row("A", "O'Brien"), Row("B", retyped)])
     expect run_command("draw f 2027").stderr.contains("2 givers have no possible recipient")
   })
 }
@@ -106,7 +159,7 @@ test "bad input and a damaged draw exit with 2" with scenarios {
     write_file("f/2027/draw.sealed", "junk")
     expect run_command("draw f 2027")
       == refusal("2027/draw.sealed is damaged; put back a copy of it")
-    write_file("f/people.csv", "{sheet("A B")}C,,Peru,no\n")
+    write_people(households("A B") + [Row("C", "")])
     expect run_command("draw f 2027") == refusal("people.csv, line 4: household is blank")
   })
 }
@@ -118,7 +171,7 @@ test "a year whose draw.sealed is lost isn't drawn again, and a mend doesn't cha
     _ = succeed("draw f 2027")
     sent = (recipients_of("ABC", 2026), recipients_of("ABC"))
     remove_file("f/2027/draw.sealed")
-    write_file("f/people.csv", sheet("A B"))
+    write_people(households("A B"))
     expect run_command(each("draw f 2027", "mend f 2027"))
       == refusal("2027/draw.sealed is missing; put back a copy of it, or delete the folder 2027")
     expect (recipients_of("ABC", 2026), recipients_of("ABC")) == sent
@@ -167,7 +220,7 @@ test "two draws at once act as if one ran after the other" with scenarios {
 test "history.csv and this program's own draws are avoided, oldest giving way first"
     with scenarios {
   with_family("A B C", () => {
-    write_file("f/history.csv", "year,giver,recipient\n2026,a,b\n2026,Zed,A\n")
+    write_history("2026,a,b\n2026,Zed,A\n")
     first = succeed("draw f 2027")
     expect first.starts_with(
       "In earlier years but not in people.csv (check the spelling):\n  Zed\n"
@@ -179,7 +232,7 @@ test "history.csv and this program's own draws are avoided, oldest giving way fi
       .contains("repeated nothing from 2027.\nThe first draw had to relax 2026.\n")
     expect recipients_of("ABC", 2028) == "BCA"
 
-    write_file("f/history.csv", "year,giver,recipient\n2030,A,B\n")
+    write_history("2030,A,B\n")
     expect run_command("draw f 2029")
       == refusal("history.csv, line 2: 2030 isn't before 2029, the year of this draw")
   })
@@ -213,7 +266,7 @@ test "whatever fails, purchases are recorded whole or not at all" with scenarios
 // Draws A to B, B to C, C to D and D to A, since last year rules out the rest.
 fn draw_circle() {
   pairs = ["A,C", "A,D", "B,A", "B,D", "C,A", "C,B", "D,B", "D,C"]
-  write_file("f/history.csv", "year,giver,recipient\n{pairs.map(pair => "2026,{pair}\n").join("")}")
+  write_history(pairs.map(pair => "2026,{pair}\n").join(""))
   _ = succeed("draw f 2027")
   expect recipients_of("ABCD") == "BCDA"
 }
@@ -222,14 +275,14 @@ test "a newcomer changes one assignment, which only its giver is told" with scen
   with_family("A B C D", () => {
     draw_circle()
     _ = succeed("bought f A B D")
-    write_file("f/people.csv", sheet("E D C B A"))
+    write_people(households("E D C B A"))
     expect succeed("mend f 2027").starts_with("Joined:\n  E\nMended. Every note is new")
     expect recipients_of("ABCDE") == "BCEAD"
     expect note_of('C')?.contains("edition 2\nThis note is for C only.\n\nYOUR RECIPIENT IS NEW")
       == true
     expect note_of('A')?.contains("Your recipient is the same as in edition 1.") == true
 
-    write_file("f/people.csv", sheet("A B C D E"))
+    write_people(households("A B C D E"))
     expect succeed("mend f 2027")
       .starts_with("There is nothing to mend.\nGift draw 2027, edition 2:")
     expect recipients_of("ABCDE") == "BCEAD"
@@ -240,7 +293,7 @@ test "a withdrawal moves only the giver who lost their recipient, even a buyer" 
   with_family("A B C D", () => {
     draw_circle()
     _ = succeed("bought f A C D")
-    write_file("f/people.csv", sheet("A C D"))
+    write_people(households("A C D"))
     output = succeed("mend f 2027")
     expect output.contains("Withdrew:\n  B\n") and output.contains("3 of 3:\n  A, C, D\n")
     expect recipients_of("ACD") == "CDA"
@@ -252,7 +305,7 @@ test "a mend that would move a buyer is refused, until one of them is willing" w
   with_family("A B C D", () => {
     draw_circle()
     _ = succeed("bought f A B C D")
-    write_file("f/people.csv", sheet("A B C D E"))
+    write_people(households("A B C D E"))
     ran = run_command("mend f 2027")
     expect ran.exit_code == 1 and ran.stderr.ends_with("Edition 1 still stands.\n")
     expect ran.stderr.contains("This giver has no possible recipient:\n  E\n")
@@ -291,7 +344,7 @@ test "over a season, a buyer stays a buyer and their note keeps its recipient" (
         :joins_or_withdraws(who) => {
           var next = members.filter(member => member != who.letter())
           if next == members { next.push(who.letter()) }
-          write_file("f/people.csv", sheet(next.join(" ")))
+          write_people(households(next.join(" ")))
           kept = presents.count((giver, recipient) => next.has(giver) and next.has(recipient))
 
           // They all live apart, so the only obstacle is one free giver who's left with themselves.
@@ -319,7 +372,7 @@ test "over a season, a buyer stays a buyer and their note keeps its recipient" (
 
 fn draw_and_replace_b() {
   _ = succeed("draw f 2027")
-  write_file("f/people.csv", sheet("A C"))
+  write_people(households("A C"))
 }
 
 test "whatever fails, a mend is made whole or not at all" with scenarios {
@@ -370,11 +423,11 @@ test "after an older copy of the draw is put back, any later note stops a mend u
   with_family("A B", () => {
     _ = succeed("draw f 2027")
     backup = saved_draw()
-    write_file("f/people.csv", sheet("A B C"))
+    write_people(households("A B C"))
     _ = succeed("mend f 2027")
 
     write_file("f/2027/draw.sealed", backup)
-    write_file("f/people.csv", sheet("A B"))
+    write_people(households("A B"))
     write_file("f/2027/notes/Copy.txt", note_for("A"))
     for giver in ["A", "B", "C"] {
       expect run_command("mend f 2027") == older_than_notes(1)
@@ -421,7 +474,7 @@ test "a mend always leaves one whole set of notes, and other files alone" (round
         }
       }
 
-      write_file("f/people.csv", sheet(members.join(" ")))
+      write_people(households(members.join(" ")))
       _ = succeed("mend f 2027")
       everyone = members.sorted().join("")
       for letter in "ABCDEFXY".chars {
@@ -438,7 +491,7 @@ test "a mend that's run in place of the new season's draw leaves last year alone
   with_family("A B", () => {
     _ = succeed("draw f 2027")
     sealed = saved_draw()
-    write_file("f/people.csv", sheet("A B C"))
+    write_people(households("A B C"))
     expect run_command("mend f").exit_code == 2
     expect run_command("mend f 2028") == refusal("2028 hasn't been drawn; use draw to draw it")
     expect saved_draw() == sealed and recipients_of("AB") == "BA" and note_of('C') is none
@@ -457,7 +510,7 @@ test "a mend changes the year that it's given if that's the latest, and otherwis
   with_family("A B C", () => {
     drawn = [2025, 2027][..each(0..=2)]
     for year in drawn { _ = succeed("draw f {year}") }
-    write_file("f/people.csv", sheet(each("A B C", "A B D")))
+    write_people(households(each("A B C", "A B D")))
     years = [2024, 2025, 2026, 2027, 2028]
     (named, before) = (each(years), years.map(year => files_of(year)))
 
@@ -504,13 +557,13 @@ test "a currency is refused just if it has a line break, a tab or what a sheet c
     for at, code in odd_codes {
       currency = "E{Char.of(u32(code)) else panic("it's no surrogate")}R"
       is_allowed = {
-        _ = sheets.read_people("{sheet("")}A,\"{currency.replace("\"", "\"\"")}\",Peru,no\n")
+        _ = sheets.read_people(people_csv([Row("A", currency)]))
         code is not 0x9..=0xd | 0x85 | 0x2028 | 0x2029
       } catch _ {
         false
       }
 
-      write_file("{at}/people.csv", sheet("A B"))
+      write_file("{at}/people.csv", people_csv(households("A B")))
       ran = run_command(shlex.join(["draw", "{at}", "2027", "--currency", currency]))
       expect ran.exit_code == if is_allowed { 0 } else { 2 }
       expect ran.stderr.contains("currency") == not is_allowed
@@ -525,15 +578,9 @@ test "a year that was drawn with such a currency still opens" with scenarios {
     var rng = random.new(1)
     drawn = draws.draw(2027, "EU\nR", samples.households("A B"), [], edit rng)
     write_file("f/2027/draw.sealed", bytes.encode(drawn))
-    write_file("f/people.csv", sheet("A B C"))
+    write_people(households("A B C"))
     for command in ["status f", "mend f 2027", "bought f A", "draw f 2028"] { _ = succeed(command) }
   })
-}
-
-// Each row is a name, a household and the former names.
-fn write_people(rows: [(Text, Text, Text)]) {
-  lines = rows.map(((name, household, former)) => "{name},{household},Peru,no,{former}\n")
-  write_file("f/people.csv", "name,household,country,ships_abroad,former_names\n{lines.join("")}")
 }
 
 fn note_for(name: Str, year: Int = 2027) -> Text {
@@ -541,7 +588,7 @@ fn note_for(name: Str, year: Int = 2027) -> Text {
 }
 
 test "a corrected name keeps its pairings, its purchase and its history" with scenarios {
-  with_family("", () => {
+  with_empty_disk(() => {
     write_file(
       "f/people.csv",
       "name,household,country,ships_abroad,,\nAda,Okafor,Peru,no,,\nBo,Berg,Peru,no,,\n"
@@ -560,7 +607,11 @@ test "a corrected name keeps its pairings, its purchase and its history" with sc
       """
     expect succeed("bought f Ada Jon") == "Presents bought, 2 of 3:\n  Ada, Jon\n"
 
-    write_people([("Ada", "Okafor", ""), ("Bo", "Berg", ""), ("John", "Lund", "jon")])
+    write_people([
+      Row("Ada", "Okafor"),
+      Row("Bo", "Berg"),
+      Row("John", "Lund", former_names: "jon"),
+    ])
     expect run_command("mend f 2028") == refusal("2028 hasn't been drawn; use draw to draw it")
     expect succeed("mend f 2027") == """
       Renamed:
@@ -585,7 +636,11 @@ test "a corrected name keeps its pairings, its purchase and its history" with sc
     expect run_command("bought f Jon") == refusal("nobody called Jon is in the 2027 draw")
     expect succeed("bought f John") == "Presents bought, 2 of 3:\n  Ada, John\n"
 
-    write_people([("Adaeze", "Okafor", "Ada"), ("Bo", "Berg", ""), ("John", "Lund", "jon")])
+    write_people([
+      Row("Adaeze", "Okafor", former_names: "Ada"),
+      Row("Bo", "Berg"),
+      Row("John", "Lund", former_names: "jon"),
+    ])
     expect succeed("draw f 2028") == """
       Gift draw 2028, edition 1: 3 people, 3 households, 1 country.
         Berg: Bo
@@ -601,9 +656,13 @@ test "a corrected name keeps its pairings, its purchase and its history" with sc
 }
 
 test "history.csv can use any of someone's former names" with scenarios {
-  with_family("", () => {
-    write_people([("Ada", "Okafor", ""), ("Bo", "Berg", ""), ("John", "Lund", "Jon / Jonny/")])
-    write_file("f/history.csv", "year,giver,recipient\n2026,Ada,Jon\n2025,JONNY,Ada\n2025,Zed,Bo\n")
+  with_empty_disk(() => {
+    write_people([
+      Row("Ada", "Okafor"),
+      Row("Bo", "Berg"),
+      Row("John", "Lund", former_names: "Jon / Jonny/"),
+    ])
+    write_history("2026,Ada,Jon\n2025,JONNY,Ada\n2025,Zed,Bo\n")
     expect succeed("draw f 2027") == """
       In earlier years but not in people.csv (check the spelling):
         Zed
@@ -654,9 +713,10 @@ test "however people are renamed, no pairing changes, and no purchase or history
 
       // The new names change the order of the people, too.
       for at, who in renamed { names[who.letter()].insert(0, "{9 - round}-{at}") }
-      write_people(
-        homes.map(home => (names[home][0], home, names[home][1..].join("/").lower_ascii()))
-      )
+      write_people(homes.map(home => {
+        Row(names[home][0], home, former_names: names[home][1..].join("/").lower_ascii())
+      }))
+
       if sequel is :draws_next_year {
         (year, buyers) = (year + 1, [])
         output = succeed("draw f {year}")
@@ -698,7 +758,7 @@ test "filling in former names leaves nothing to mend, and nothing to draw" with 
   with_family("A B", () => {
     _ = succeed("draw f 2027")
     before = files_of(2027)
-    write_people([("A", "A", "Al/a"), ("B", "B", "Bo")])
+    write_people([Row("A", "A", former_names: "Al/a"), Row("B", "B", former_names: "Bo")])
     expect succeed("mend f 2027").starts_with("There is nothing to mend.\n")
     expect succeed("draw f 2027").starts_with("2027 is already drawn, and stays as it is.\n")
     expect files_of(2027) == before
@@ -709,12 +769,19 @@ test "a row that matches two people is refused with its line, and changes nothin
   with_family("A B C", () => {
     _ = succeed("draw f 2027")
     before = files_of(2027)
-    write_people([("A", "A", ""), each(("B", "B", "c"), ("C", "B", "b"), ("D", "B", "C/B"))])
+    write_people([
+      Row("A", "A"),
+      each(
+        Row("B", "B", former_names: "c"),
+        Row("C", "B", former_names: "b"),
+        Row("D", "B", former_names: "C/B"),
+      ),
+    ])
     expect run_command("mend f 2027") == refusal(
       "people.csv, line 3: this row matches both B and C, who are two people in the 2027 draw"
     )
 
-    write_people([("A", "A", "b"), ("B", "B", ""), ("C", "C", "")])
+    write_people([Row("A", "A", former_names: "b"), Row("B", "B"), Row("C", "C")])
     expect run_command(each("mend f 2027", "draw f 2028"))
       == refusal("people.csv, line 2: b is on line 3 too; a name can only mean one person")
     expect files_of(2027) == before and files_of(2028).all(file => file is none)
@@ -724,8 +791,12 @@ test "a row that matches two people is refused with its line, and changes nothin
 test "a mend avoids the pairings that someone had under a former name" with scenarios {
   with_family("A B C D", () => {
     draw_circle()
-    write_file("f/history.csv", "year,giver,recipient\n2026,A,C\n")
-    write_people([("Z", "A", "a"), ("Y", "C", "c"), ("D", "D", "")])
+    write_history("2026,A,C\n")
+    write_people([
+      Row("Z", "A", former_names: "a"),
+      Row("Y", "C", former_names: "c"),
+      Row("D", "D"),
+    ])
     expect succeed("mend f 2027").starts_with("Renamed:\n  C is now Y\n  A is now Z\nWithdrew:")
     expect recipients_of("ZDY") == "DYZ"
   })
@@ -734,7 +805,7 @@ test "a mend avoids the pairings that someone had under a former name" with scen
 test "a mend lists those who were renamed just before those who joined" with scenarios {
   with_family("A B C D", () => {
     draw_circle()
-    write_people([("Z", "A", "a"), ("C", "C", ""), ("D", "D", ""), ("E", "E", "")])
+    write_people([Row("Z", "A", former_names: "a"), Row("C", "C"), Row("D", "D"), Row("E", "E")])
     expect succeed("mend f 2027").starts_with(
       "In earlier years but not in people.csv (check the spelling):\n  B\n"
         + "Renamed:\n  A is now Z\nJoined:\n  E\nWithdrew:\n  B\nMended."
@@ -747,23 +818,21 @@ test "whatever fails, a renaming is made whole or not at all" with scenarios {
   with_family("A B", () => {
     _ = succeed("draw f 2027")
     _ = succeed("bought f B")
-    write_people([("A", "A", ""), ("C", "B", "B")])
+    write_people([Row("A", "A"), Row("C", "B", former_names: "B")])
     check_all_or_nothing("mend f 2027", reads: ["status f"])
   })
 }
 
-fn write_wishes(rows: Str) { write_file("f/wishes.csv", "year,name,wish,price\n{rows}") }
-
 test "every draw and mend lists this year's wishers who match nobody" with scenarios {
   with_family("A B", () => {
-    write_file("f/history.csv", "year,giver,recipient\n2026,A,Old\n")
+    write_history("2026,A,Old\n")
     write_wishes("2027,Zed,A hat,\n2026,Yan,A cap,\n2027,a,Tea,5\n")
     earlier = "In earlier years but not in people.csv (check the spelling):\n  Old\n"
     listed = "In wishes.csv but not in people.csv (check the spelling):\n  Zed\n"
     expect succeed("draw f 2027").starts_with("{earlier}{listed}Gift draw")
     expect succeed("draw f 2027").starts_with("{listed}2027 is already drawn")
     expect succeed("mend f 2027").starts_with("{listed}There is nothing to mend.")
-    write_people([("Al", "A", "A"), ("B", "B", "")])
+    write_people([Row("Al", "A", former_names: "A"), Row("B", "B")])
     expect succeed("mend f 2027").starts_with("{earlier}{listed}Renamed:")
     expect succeed("status f").starts_with("Gift draw")
   })
@@ -794,10 +863,7 @@ test "a year that was drawn before there were addresses opens, and gets them by 
     expect succeed("mend f 2027").starts_with("There is nothing to mend.\n")
     expect recipients_of("ABC") == "BCA" and not note_for("A").contains("Their")
 
-    write_file(
-      "f/people.csv",
-      "name,household,country,ships_abroad,address\nA,A,Peru,no,\nB,B,Peru,no,Lima\nC,C,Peru,no,Lima\n",
-    )
+    write_people([Row("A", "A"), Row("B", "B", address: "Lima"), Row("C", "C", address: "Lima")])
     expect run_command("draw f 2027")
       == refusal("2027 is already drawn; use mend, or delete the folder 2027 to start over")
     expect succeed("mend f 2027").contains("Presents bought, 1 of 3:\n  A\n")
@@ -807,19 +873,15 @@ test "a year that was drawn before there were addresses opens, and gets them by 
 }
 
 test "a blank address is the household's only if those that are given agree" with scenarios {
-  with_family("", () => {
-    write_file(
-      "f/people.csv",
-      """
-        name,household,country,ships_abroad,address
-        Ada,Okafor,Peru,no,Calle Sol 1
-        Chidi,Okafor,Peru,no,Calle Luna 2
-        Obi,Okafor,Peru,no,
-        Bo,Berg,Peru,no,Calle Mar 3
-        Elin,Berg,Peru,no,Calle  Mar 3
-        Nils,Berg,Peru,no,
-        """,
-    )
+  with_empty_disk(() => {
+    write_people([
+      Row("Ada", "Okafor", address: "Calle Sol 1"),
+      Row("Chidi", "Okafor", address: "Calle Luna 2"),
+      Row("Obi", "Okafor"),
+      Row("Bo", "Berg", address: "Calle Mar 3"),
+      Row("Elin", "Berg", address: "Calle  Mar 3"),
+      Row("Nils", "Berg"),
+    ])
     expect succeed("draw f 2027") == """
       Gift draw 2027, edition 1: 6 people, 2 households, 1 country.
         Berg: Bo, Elin, Nils
@@ -839,7 +901,7 @@ test "details reads only the latest saved draw, and changes nothing" with scenar
     write_wishes("2026,A,A kite,\n2027,A,Tea,5\n")
     for year in [2026, 2027] { _ = succeed("draw f {year}") }
     before = files_of(2027)
-    write_people([("Al", "A", "A"), ("C", "C", "")])
+    write_people([Row("Al", "A", former_names: "A"), Row("C", "C")])
     write_wishes("junk")
     expect succeed("details f ' a'") == "A, 2027, edition 1\nTheir wishes:\n  Tea (about 5)\n"
     expect succeed("details f B") == "B, 2027, edition 1\n"
@@ -850,14 +912,23 @@ test "details reads only the latest saved draw, and changes nothing" with scenar
 }
 
 test "a season with addresses and wishes, in which someone is renamed and moves" with scenarios {
-  with_family("", () => {
-    others = "name,household,country,ships_abroad,spend_max,address,former_names\n"
-      + "Ada,Okafor,Nigeria,yes,20,\"4  Marina Road\n\n  Lagos \",\nChidi,Okafor,Nigeria,yes,,,\n"
-      + "Bo,Berg,Sweden,yes,,\"Storgatan 1, Lund\",\n"
+  with_empty_disk(() => {
+    others: List<Row> = [
+      Row(
+        "Ada",
+        "Okafor",
+        "Nigeria",
+        "yes",
+        spend_max: "20",
+        address: "4  Marina Road\n\n  Lagos ",
+      ),
+      Row("Chidi", "Okafor", "Nigeria", "yes"),
+      Row("Bo", "Berg", "Sweden", "yes", address: "Storgatan 1, Lund"),
+    ]
     wished = "2026,Ada,A kite,\n2027,elin,Wool socks,20\n2027,Chidi,Tea,5\n2027,Elin,A tent,90\n"
       + "2027,Elin,A novel,\n2027,Zed,A hat,\n2026,Yan,A cap,\n"
-    write_file("f/people.csv", "{others}Elin,Berg,Norway,yes,,,\n")
-    write_file("f/history.csv", "year,giver,recipient\n2026,Ada,Bo\n2026,Bo,Ada\n")
+    write_people(others + [Row("Elin", "Berg", "Norway", "yes")])
+    write_history("2026,Ada,Bo\n2026,Bo,Ada\n")
     write_wishes(wished)
     expect succeed("draw f 2027 --currency EUR") == """
       In wishes.csv but not in people.csv (check the spelling):
@@ -888,9 +959,9 @@ test "a season with addresses and wishes, in which someone is renamed and moves"
       """
     expect succeed("bought f Ada") == "Presents bought, 1 of 4:\n  Ada\n"
 
-    write_file(
-      "f/people.csv",
-      "{others}Elina,Berg,Norway,yes,,\"c/o Dahl\nBryggen 2, Bergen\",Elin\n",
+    bergen = "c/o Dahl\nBryggen 2, Bergen"
+    write_people(
+      others + [Row("Elina", "Berg", "Norway", "yes", former_names: "Elin", address: bergen)]
     )
     misspelled = "In wishes.csv but not in people.csv (check the spelling):\n"
     summary = """
@@ -954,25 +1025,26 @@ fn Member.apply(edit self, update: Update) {
   }
 }
 
-fn write_sheets(members: [Member]) {
-  var people = "name,household,country,ships_abroad,spend_max,former_names,address\n", wished = ""
+fn enter_members(members: [Member]) {
+  var rows = List<Row>(), wished = ""
   for at, member in members {
-    budget = if at == 0 { "20" } else { "" }
-    address = if member.street == :unknown {
-      ""
-    } else {
-      "{member.street.name} street\n{member.home}"
-    }
-
-    people += "{member.names[0]},{member.home},Peru,no,{budget},{member.names[1..].join("/")},"
-    people += "\"{address}\"\n"
+    address = "{member.street.name} street\n{member.home}"
+    rows.push(
+      Row(
+        member.names[0],
+        member.home,
+        spend_max: if at == 0 { "20" } else { "" },
+        former_names: member.names[1..].join("/"),
+        address: if member.street == :unknown { "" } else { address },
+      )
+    )
     for row, is_costly in member.wishes {
       name = member.names[row % member.names.size]
       wished += "2027,{name},Gift {at},{if is_costly { 21 } else { 20 }}\n"
     }
   }
 
-  write_file("f/people.csv", people)
+  write_people(rows)
   write_wishes(wished)
 }
 
@@ -1020,13 +1092,13 @@ fn model_details(editions: [List<Told>], giver: Int, members: [Member]) -> Text 
 test "all season, each note has just its own recipient's details and changes, which move nobody" (
   mends: Mends,
 ) with scenarios {
-  with_family("", () => {
+  with_empty_disk(() => {
     homes = ["AB", "AB", "CD", "CD", "E", "F"]
     var everyone = Relative.all.map(who => Member { home: homes[Int(who)], names: [who.letter()] })
     var size = 5
     everyone[0].street = :high
     everyone[2].wishes = [true, false]
-    write_sheets(everyone[..size])
+    enter_members(everyone[..size])
     _ = succeed("draw f 2027")
     var editions: List<List<Told>> = [told_of(everyone[..size])]
     for (updates, occasion) in mends {
@@ -1035,7 +1107,7 @@ test "all season, each note has just its own recipient's details and changes, wh
       if occasion is :f_joins_or_withdraws { size = 11 - size }
       for (who, update) in updates { everyone[Int(who)].apply(update) }
       members = everyone[..size]
-      write_sheets(members)
+      enter_members(members)
       summary = succeed("status f")
       redrawn = run_command("draw f 2027")
 
@@ -1062,10 +1134,7 @@ test "all season, each note has just its own recipient's details and changes, wh
 test "whatever fails, a change of address is made whole or not at all" with scenarios {
   with_family("A B", () => {
     _ = succeed("draw f 2027")
-    write_file(
-      "f/people.csv",
-      "name,household,country,ships_abroad,address\nA,A,Peru,no,\nB,B,Peru,no,Lima\n",
-    )
+    write_people([Row("A", "A"), Row("B", "B", address: "Lima")])
     check_all_or_nothing("mend f 2027", reads: ["status f", "details f B"])
   })
 }
@@ -1078,13 +1147,19 @@ test "a mend and details at once act as if one ran after the other" with scenari
   })
 }
 
-// The cells are Ada's, Chidi's, Bo's and Elin's.
-fn write_keep_apart(cells: [Str; 4]) {
-  write_file(
-    "f/people.csv",
-    "name,household,country,ships_abroad,keep_apart\nAda,Okafor,Peru,no,{cells[0]}\n"
-      + "Chidi,Okafor,Peru,no,{cells[1]}\nBo,Berg,Peru,no,{cells[2]}\nElin,Berg,Peru,no,{cells[3]}\n",
-  )
+// Two households of two, with each person's cell of keep_apart.
+fn okafors_and_bergs(
+  ada: Text = "",
+  chidi: Text = "",
+  bo: Text = "",
+  elin: Text = "",
+) -> List<Row> {
+  [
+    Row("Ada", "Okafor", keep_apart: ada),
+    Row("Chidi", "Okafor", keep_apart: chidi),
+    Row("Bo", "Berg", keep_apart: bo),
+    Row("Elin", "Berg", keep_apart: elin),
+  ]
 }
 
 fn two_households(edition: Int, history_line: Str) -> Text {
@@ -1097,22 +1172,22 @@ const apart_advice: Text =
   "Look at their households, their spending ranges, who can ship abroad and who is kept apart.\n"
 
 test "a season in which a quarrel is rewritten, changed and then leaves no draw" with scenarios {
-  with_family("", () => {
-    write_keep_apart(["elin / Zed", "", "", ""])
-    write_file("f/history.csv", "year,giver,recipient\n2026,Ada,Bo\n")
+  with_empty_disk(() => {
+    write_people(okafors_and_bergs(ada: "elin / Zed"))
+    write_history("2026,Ada,Bo\n")
     not_taking_part = "In keep_apart but not taking part (check the spelling):\n"
     first = two_households(1, "had to relax")
     expect succeed("draw f 2027") == "{not_taking_part}  Zed\n{first}"
     expect note_for("Ada").contains("present to Bo (")
 
-    write_keep_apart(["", "Zed / Yan", "", "Ada / / ADA"])
+    write_people(okafors_and_bergs(chidi: "Zed / Yan", elin: "Ada / / ADA"))
     write_file("f/wishes.csv", "year,name,wish\n2027,Xan,A hat\n")
     wisher = "In wishes.csv but not in people.csv (check the spelling):\n  Xan\n"
     lists = "{wisher}{not_taking_part}  Yan, Zed\n"
     expect succeed("mend f 2027") == "{lists}There is nothing to mend.\n{first}"
     expect succeed("draw f 2027") == "{lists}2027 is already drawn, and stays as it is.\n{first}"
 
-    write_keep_apart(["", "", "Ada", ""])
+    write_people(okafors_and_bergs(bo: "Ada"))
     expect run_command("draw f 2027")
       == refusal("2027 is already drawn; use mend, or delete the folder 2027 to start over")
     expect succeed("mend f 2027")
@@ -1121,7 +1196,7 @@ test "a season in which a quarrel is rewritten, changed and then leaves no draw"
     expect note_for("Ada")
       .contains("IS NEW. This replaces any earlier note.\nYou are giving a present to Elin (")
 
-    write_keep_apart(["Elin", "", "Ada", ""])
+    write_people(okafors_and_bergs(ada: "Elin", bo: "Ada"))
     ran = run_command("mend f 2027")
     expect (ran.exit_code, ran.stdout) == (1, "")
     expect ran.stderr.ends_with("{apart_advice}Edition 2 still stands.\n")
@@ -1130,34 +1205,34 @@ test "a season in which a quarrel is rewritten, changed and then leaves no draw"
 
 test "a name that matches nobody is listed before a mend's changes, and alters no advice"
     with scenarios {
-  with_family("", () => {
-    write_keep_apart(["Elin", "", "", ""])
+  with_empty_disk(() => {
+    write_people(okafors_and_bergs(ada: "Elin"))
     _ = succeed("draw f 2027")
-    people = "name,household,country,ships_abroad,keep_apart\nAda,Okafor,Peru,no,Elin\n"
-    write_file("f/people.csv", people)
+    ada = Row("Ada", "Okafor", keep_apart: "Elin")
+    write_people([ada])
     expect run_command("mend f 2027").stderr.contains("ranges and who can ship abroad.\n")
-    write_file("f/people.csv", "{people}Bo,Berg,Peru,no,\n")
+    write_people([ada, Row("Bo", "Berg")])
     expect succeed("mend f 2027")
       .starts_with("In keep_apart but not taking part (check the spelling):\n  Elin\nWithdrew:")
   })
 }
 
 test "two are kept apart whichever row says it, even if they share a household" with scenarios {
-  with_family("", () => {
-    write_keep_apart(["Chidi", "", "Ada", ""])
-    write_file("f/history.csv", "year,giver,recipient\n2026,Ada,Bo\n")
+  with_empty_disk(() => {
+    write_people(okafors_and_bergs(ada: "Chidi", bo: "Ada"))
+    write_history("2026,Ada,Bo\n")
     expect succeed("draw f 2027") == two_households(1, "repeated nothing from")
     expect note_for("Ada").contains("to Elin (") and note_for("Bo").contains("to Chidi (")
   })
 }
 
 test "keeping apart is never relaxed, and follows a former name" with scenarios {
-  with_family("", () => {
-    write_file(
-      "f/people.csv",
-      "name,household,country,ships_abroad,former_names,keep_apart\nAda,Okafor,Peru,no,,Bo\n"
-        + "Bosse,Berg,Peru,no,Bo,\nNils,Lund,Peru,no,,\n",
-    )
+  with_empty_disk(() => {
+    write_people([
+      Row("Ada", "Okafor", keep_apart: "Bo"),
+      Row("Bosse", "Berg", former_names: "Bo"),
+      Row("Nils", "Lund"),
+    ])
     expect run_command("draw f 2027") == CommandResult {
       exit_code: 1,
       stderr: "No draw is possible.\nThese 2 givers have only 1 possible recipient among them:\n"
@@ -1167,8 +1242,8 @@ test "keeping apart is never relaxed, and follows a former name" with scenarios 
 }
 
 test "a row that keeps its own person apart is refused" with scenarios {
-  with_family("", () => {
-    write_keep_apart(["", "Bo / chidi", "", ""])
+  with_empty_disk(() => {
+    write_people(okafors_and_bergs(chidi: "Bo / chidi"))
     expect run_command("draw f 2027") == refusal(
       "people.csv, line 3: chidi is this row's own person; keep_apart can only name others"
     )
@@ -1184,15 +1259,16 @@ const draw_before_keep_apart: Text =
 
 test "a year that was drawn before there was keep_apart opens, with nobody kept apart"
     with scenarios {
-  with_family("", () => {
+  with_empty_disk(() => {
     put_back(draw_before_keep_apart)
-    people = "name,household,country,ships_abroad,address,keep_apart\nA,A,Peru,no,Lima,\n"
-      + "B,B,Peru,no,,*\nC,C,Peru,no,,\nD,D,Peru,no,,\n"
-    write_file("f/people.csv", people.replace("*", ""))
+    var rows = households("A B C D")
+    (rows[0].address, rows[1].keep_apart) = ("Lima", "")
+    write_people(rows)
     expect succeed("mend f 2027").starts_with("There is nothing to mend.\n")
     expect recipients_of("ABCD") == "BDAC"
 
-    write_file("f/people.csv", people.replace("*", "A"))
+    rows[1].keep_apart = "A"
+    write_people(rows)
     _ = succeed("mend f 2027")
     expect recipients_of("ABCD") == "CDAB"
   })
@@ -1222,14 +1298,11 @@ fn Clan.name(self, who: Relative) -> Text {
   if @renamed.has(who) { "{9 - Int(who)}{who.letter()}" } else { who.letter() }
 }
 
-fn Clan.write(self) {
-  var text = "name,household,country,ships_abroad,former_names,keep_apart\n"
-  for who in @members {
+fn Clan.rows(self) -> List<Row> {
+  @members.map(who => {
     cell = @named.keys().filter(pair => pair.0 == who).map(pair => pair.1.name).join(" / ")
-    text += "{@name(who)},{who.letter()},Peru,no,{who.letter()},{cell}\n"
-  }
-
-  write_file("f/people.csv", text)
+    Row(@name(who), who.letter(), former_names: who.letter(), keep_apart: cell)
+  })
 }
 
 // Every pair of those taking part who are kept apart, both ways round.
@@ -1262,9 +1335,9 @@ fn Clan.ways(self, presents: Map<Relative, Relative>) -> List<Map<Relative, Rela
 test "all season, a mend parts those who are kept apart, but for buyers, and moves the fewest" (
   turns: Turns,
 ) with scenarios {
-  with_family("", () => {
+  with_empty_disk(() => {
     var clan = Clan {}, saved = Clan {}, buyers = Set<Relative>(), is_undone = false
-    clan.write()
+    write_people(clan.rows())
     _ = succeed("draw f 2027")
     expect clan.ways(Map()).has(clan.pairs_in_notes())
     for turn in turns {
@@ -1285,7 +1358,7 @@ test "all season, a mend parts those who are kept apart, but for buyers, and mov
       }
 
       if clan.members.is_empty() { return }
-      clan.write()
+      write_people(clan.rows())
       ways = clan.ways(Map.of(buyers.keys(), who => (who, was[who])))
       ran = run_command("mend f 2027")
       expect ran.exit_code == if ways.is_empty() { 1 } else { 0 }
@@ -1313,17 +1386,18 @@ test "all season, a mend parts those who are kept apart, but for buyers, and mov
 // Each buyer keeps their recipient, so both mends have the same pairings.
 test "the notes, the summary and details are the same whether or not anyone is kept apart"
     with scenarios {
-  with_family("", () => {
-    write_keep_apart(["", "", "", ""])
+  with_empty_disk(() => {
+    write_people(okafors_and_bergs())
     _ = succeed("draw f 2027")
     everyone = ["Ada", "Chidi", "Bo", "Elin"]
     _ = succeed("bought f {everyone.join(" ")}")
     write_wishes("2027,Bo,Tea,5\n")
     backup = saved_draw()
-    shown = [["", "", "", ""], ["Bo / Elin / Zed", "Ada", "", "Chidi"]].map(cells => {
+    quarreling = okafors_and_bergs(ada: "Bo / Elin / Zed", chidi: "Ada", elin: "Chidi")
+    shown = [okafors_and_bergs(), quarreling].map(rows => {
       write_file("f/2027/draw.sealed", backup)
       for name in everyone { remove_file("f/2027/notes/{name}.txt") }
-      write_keep_apart(cells)
+      write_people(rows)
       _ = succeed("mend f 2027")
       everyone.map(name => note_for(name) + succeed("details f {name}")) + [succeed("status f")]
     })
@@ -1333,10 +1407,10 @@ test "the notes, the summary and details are the same whether or not anyone is k
 }
 
 test "whatever fails, a quarrel is mended whole or not at all" with scenarios {
-  with_family("", () => {
-    write_keep_apart(["Elin", "", "", ""])
+  with_empty_disk(() => {
+    write_people(okafors_and_bergs(ada: "Elin"))
     _ = succeed("draw f 2027")
-    write_keep_apart(["Bo", "", "", ""])
+    write_people(okafors_and_bergs(ada: "Bo"))
     check_all_or_nothing("mend f 2027", reads: ["status f"])
   })
 }
@@ -1363,7 +1437,7 @@ const punctuated_summary: Text = """
 
 test "the punctuation in an address or a wish isn't taken for the sheet's separator"
     with scenarios {
-  with_family("", () => {
+  with_empty_disk(() => {
     write_punctuated_sheets(each(";", "\t"))
     expect succeed("draw f 2027") == punctuated_summary
     expect succeed("details f Bo") == """
@@ -1382,7 +1456,7 @@ const cover_letter: Text = "Family gift draw: my letter to everyone\n"
   + "Yours is attached. This note is for you alone, so don't show it.\n"
 
 test "a cover letter and a copy of a note stay among the notes" with scenarios {
-  with_family("", () => {
+  with_empty_disk(() => {
     write_punctuated_sheets()
     _ = succeed("draw f 2027")
     shopping = "{note_for("Ada")}Ordered a scarf, order 4417\n"
@@ -1402,7 +1476,7 @@ test "a copy of a note stays, whatever it's called and whatever becomes of its g
     with scenarios {
   with_family("A B C", () => {
     _ = succeed("draw f 2026")
-    write_file("f/people.csv", sheet("A B D"))
+    write_people(households("A B D"))
     _ = succeed("draw f 2027")
     names = ["Shopping.txt", "d.txt", "D .txt", "D.txt.txt", "D.TXT", "D", "E.txt", ".txt", "..txt"]
     var copies = Map.of(names, name => ("f/2027/notes/{name}", note_for("D")))
@@ -1411,7 +1485,7 @@ test "a copy of a note stays, whatever it's called and whatever becomes of its g
     for file, text in copies { write_file(file, text) }
 
     (name, former) = each(("D", ""), ("F", ""), ("F", "D"))
-    write_people([("A", "A", ""), ("B", "B", ""), (name, "D", former)])
+    write_people([Row("A", "A"), Row("B", "B"), Row(name, "D", former_names: former)])
     for command in ["mend f 2027", "draw f 2027"] {
       _ = succeed(command)
       for file, text in copies { expect read_file(file) == text }
@@ -1438,7 +1512,7 @@ fn older_than_notes(edition: Int) -> CommandResult {
 }
 
 test "a draw that's older than its notes is refused, and no file changes" with scenarios {
-  with_family("", () => {
+  with_empty_disk(() => {
     write_punctuated_sheets()
     _ = succeed("draw f 2027")
     backup = saved_draw()
@@ -1478,7 +1552,7 @@ test "whichever copy of the draw is put back, a giver who is moved is warned" (s
         :draws => {}
       }
 
-      write_file("f/people.csv", sheet("WX YZ {joined.map(who => who.letter()).join(" ")}"))
+      write_people(households("WX YZ {joined.map(who => who.letter()).join(" ")}"))
       ran = run_command(if step is :draws { "draw f 2027" } else { "mend f 2027" })
       if ran.exit_code == 0 { copies.push_unique(saved_draw()) }
       for giver, edit last in sent {
@@ -1499,19 +1573,19 @@ test "an older draw is refused whatever people.csv says, and only by its own yea
     draw_and_replace_b()
     _ = succeed("mend f 2027")
     second = saved_draw()
-    write_file("f/people.csv", sheet("A B C"))
+    write_people(households("A B C"))
     _ = succeed("mend f 2027")
     (third, sent) = (saved_draw(), recipients_of("ABC"))
 
     write_file("f/2027/draw.sealed", second)
-    write_file("f/people.csv", sheet(each("A C", "A B C", "AB")))
+    write_people(households(each("A C", "A B C", "AB")))
     before = files_of(2027)
     for command in ["mend f 2027", "draw f 2027", "draw f 2027 --currency EUR"] {
       expect run_command(command) == older_than_notes(2) and files_of(2027) == before
     }
 
     for command in ["status f", "details f A", "bought f A"] { _ = succeed(command) }
-    write_file("f/people.csv", sheet("A B C"))
+    write_people(households("A B C"))
     if each(true, false) {
       _ = succeed("draw f 2028")
     } else {
@@ -1522,17 +1596,18 @@ test "an older draw is refused whatever people.csv says, and only by its own yea
 }
 
 test "a Turkish name in capitals is the same household, or the same country" with scenarios {
-  with_family("", () => {
+  with_empty_disk(() => {
     (home, capitals) = each(("Yılmaz", "YILMAZ"), ("Çelik", "ÇELİK"))
-    write_people([("Ada", home, ""), ("Bo", capitals, "")])
+    write_people([Row("Ada", home), Row("Bo", capitals)])
     ran = run_command("draw f 2027")
     expect ran.exit_code == 1 and ran.stderr.contains("2 givers have no possible recipient")
 
-    write_file(
-      "f/people.csv",
-      "{sheet("")}Ada,Yılmaz,Türkiye,no\nBo,YILMAZ,TÜRKİYE,no\nCem,Demir,Türkiye,no\n"
-        + "Elin,DEMİR,TÜRKIYE,no\n",
-    )
+    write_people([
+      Row("Ada", "Yılmaz", "Türkiye"),
+      Row("Bo", "YILMAZ", "TÜRKİYE"),
+      Row("Cem", "Demir", "Türkiye"),
+      Row("Elin", "DEMİR", "TÜRKIYE"),
+    ])
     expect succeed("draw f 2027") == """
       Gift draw 2027, edition 1: 4 people, 2 households, 1 country.
         Demir: Cem, Elin
@@ -1556,11 +1631,11 @@ fn put_back(hex: Str) {
 
 test "a year with a split household opens, and a mend parts its members, even a buyer"
     with scenarios {
-  with_family("", () => {
+  with_empty_disk(() => {
     put_back(draw_of_split_household)
     expect succeed("status f").contains("2 households, 1 country.\n  YILMAZ: Bo\n  Yılmaz: Ada\n")
     _ = succeed("bought f Ada")
-    write_people([("Ada", "Yılmaz", ""), ("Bo", "YILMAZ", ""), ("C", "CD", ""), ("D", "CD", "")])
+    write_people([Row("Ada", "Yılmaz"), Row("Bo", "YILMAZ"), Row("C", "CD"), Row("D", "CD")])
     expect succeed("mend f 2027").contains("  Yılmaz: Ada, Bo\n")
     expect recipients_of("CD") is "AB" | "BA"
     expect succeed("draw f 2028").contains("repeated nothing from 2027.")
@@ -1569,13 +1644,14 @@ test "a year with a split household opens, and a mend parts its members, even a 
 
 test "a name that only looks the same is kept apart, and has its history, wishes and purchase"
     with scenarios {
-  with_family("", () => {
-    write_file(
-      "f/people.csv",
-      "name,household,country,ships_abroad,keep_apart\nAda,Okafor,Peru,no,D'Arcy\n"
-        + "Chidi,Okafor,Peru,no,\nD’Arcy,Berg,Peru,no,\nİpek,Berg,Peru,no,\n",
-    )
-    write_file("f/history.csv", "year,giver,recipient\n2026,Ada,ipek\n")
+  with_empty_disk(() => {
+    write_people([
+      Row("Ada", "Okafor", keep_apart: "D'Arcy"),
+      Row("Chidi", "Okafor"),
+      Row("D’Arcy", "Berg"),
+      Row("İpek", "Berg"),
+    ])
+    write_history("2026,Ada,ipek\n")
     write_wishes("2027,Chi\u{200b}di,A hat,\n")
     expect succeed("draw f 2027") == """
       Gift draw 2027, edition 1: 4 people, 2 households, 1 country.
@@ -1614,21 +1690,22 @@ fn retyped(name: Str, edit rng: random.Rng) -> Text {
 }
 
 // Since Ada is kept apart from `name`, there's only one possible draw.
-fn write_quarrel(name: Str, former: Str, kept_apart: Str) {
-  write_file(
-    "f/people.csv",
-    "name,household,country,ships_abroad,former_names,keep_apart\nAda,A,Peru,no,,{kept_apart}\n"
-      + "Al,A,Peru,no,,\nBo,B,Peru,no,,\n{name},B,Peru,no,{former},\n",
-  )
+fn quarrel_with(name: Text, former_names: Text, keep_apart: Text) -> List<Row> {
+  [
+    Row("Ada", "A", keep_apart: keep_apart),
+    Row("Al", "A"),
+    Row("Bo", "B"),
+    Row(name, "B", former_names: former_names),
+  ]
 }
 
 test "a name means the same person wherever it's typed, and however" (seed: Int) with scenarios {
-  with_family("", () => {
+  with_empty_disk(() => {
     var rng = random.new(seed)
     [first, second, typed, wisher, earlier, asked, former] =
       List.filled_by(7, _ => retyped("li-d'iaz", edit rng))[..] else panic("there are seven")
-    write_quarrel(first, "", typed)
-    write_file("f/history.csv", "year,giver,recipient\n2026,Al,{earlier}\n")
+    write_people(quarrel_with(first, "", typed))
+    write_history("2026,Al,{earlier}\n")
     write_wishes("2027,{wisher},Tea,\n")
     drawn = succeed("draw f 2027")
     expect drawn.starts_with("Gift draw") and drawn.contains("had to relax 2026.")
@@ -1638,23 +1715,23 @@ test "a name means the same person wherever it's typed, and however" (seed: Int)
     expect succeed(shlex.join(["bought", "f", asked])).ends_with("1 of 4:\n  {first}\n")
 
     // Nobody is said to have joined, withdrawn or been renamed.
-    write_quarrel(second, "", typed)
+    write_people(quarrel_with(second, "", typed))
     mended = succeed("mend f 2027")
     expect mended.starts_with(if second == first { "There is nothing" } else { "Mended." })
     expect mended.contains("1 of 4:\n  {second}\n")
     expect not note_for("Al").contains("IS NEW") and not note_for(second).contains("IS NEW")
     expect (read_file("f/2027/notes/{first}.txt") is not none) == (second == first)
 
-    write_quarrel("Zed", former, typed)
+    write_people(quarrel_with("Zed", former, typed))
     expect succeed("mend f 2027").starts_with("Renamed:\n  {second} is now Zed\nMended.")
-    write_quarrel(retyped("zed", edit rng), former, typed)
+    write_people(quarrel_with(retyped("zed", edit rng), former, typed))
     expect succeed("draw f 2028").starts_with("Gift draw")
 
-    write_people([(first, "A", ""), (second, "B", "")])
+    write_people([Row(first, "A"), Row(second, "B")])
     expect run_command("draw f 2029").stderr.contains("line 3: {second} is on line 2 too; give")
-    write_people([(first, "A", ""), ("Bo", "B", former)])
+    write_people([Row(first, "A"), Row("Bo", "B", former_names: former)])
     expect run_command("draw f 2029").stderr.contains("line 3: {former} is on line 2 too; a name")
-    write_quarrel("Zed", "", "")
+    write_people(quarrel_with("Zed", "", ""))
     write_wishes("2029,{wisher},Tea,\n2029,{typed},Tea,\n")
     listed = succeed("draw f 2029").cut_text("In wishes.csv").1?.lines()[1]
     expect listed == "  {wisher}" or listed == "  {typed}"
@@ -1669,7 +1746,7 @@ const draw_of_namesakes: Text =
     + "004659494c4d415a430000004019eb07a304b805ab1cbd45afdf0101e0e00201e0e00001e0e0"
 
 test "in a year that has two spellings as two people, each still goes by their own" with scenarios {
-  with_family("", () => {
+  with_empty_disk(() => {
     put_back(draw_of_namesakes)
     expect succeed("status f").contains("  YILMAZ: D’Arcy\n  Yılmaz: D'Arcy\n")
     name = each("D'Arcy", "D’Arcy")
@@ -1682,9 +1759,9 @@ test "in a year that has two spellings as two people, each still goes by their o
 
 test "a row that matches both of them can't be mended, but gets the history of both"
     with scenarios {
-  with_family("", () => {
+  with_empty_disk(() => {
     put_back(draw_of_namesakes)
-    write_people([("Bo", "Berg", ""), ("Al", "A", ""), (each("D'Arcy", "D‘Arcy"), "D", "")])
+    write_people([Row("Bo", "Berg"), Row("Al", "A"), Row(each("D'Arcy", "D‘Arcy"), "D")])
     expect run_command("mend f 2027") == refusal(
       "people.csv, line 4: this row matches both D'Arcy and D’Arcy, who are two people in the 2027 draw"
     )
@@ -1695,9 +1772,9 @@ test "a row that matches both of them can't be mended, but gets the history of b
 }
 
 test "a mend in which no row matches them has both withdraw" with scenarios {
-  with_family("", () => {
+  with_empty_disk(() => {
     put_back(draw_of_namesakes)
-    write_people([("Bo", "Berg", ""), ("Al", "A", "")])
+    write_people([Row("Bo", "Berg"), Row("Al", "A")])
     expect succeed("mend f 2027").starts_with("Joined:\n  Al\nWithdrew:\n  D'Arcy, D’Arcy\n")
   })
 }
@@ -1711,13 +1788,13 @@ const draw_in_strict_order: Text =
     + "4019eb07a404b805ab1cbd45afdf0201e0e00001e0e00301e0e00101e0e0"
 
 test "a year that was drawn with such names has nothing to mend" with scenarios {
-  with_family("", () => {
+  with_empty_disk(() => {
     put_back(draw_in_strict_order)
     write_people([
-      ("İpek", "İnan", ""),
-      ("Ivan", "Ivanov", ""),
-      ("O’Neil", "Ivanov", ""),
-      ("Ola", "İnan", ""),
+      Row("İpek", "İnan"),
+      Row("Ivan", "Ivanov"),
+      Row("O’Neil", "Ivanov"),
+      Row("Ola", "İnan"),
     ])
     output = succeed("mend f 2027")
     expect output.starts_with("There is nothing to mend.\n")
@@ -1726,12 +1803,14 @@ test "a year that was drawn with such names has nothing to mend" with scenarios 
 }
 
 test "names in keep_apart with a comma between them are refused, with advice" with scenarios {
-  with_family("", () => {
-    write_file(
-      "f/people.csv",
-      "name,household,country,ships_abroad,keep_apart\nAda,Okafor,Peru,no,\"Bo, Elin\"\n"
-        + "Bo,Berg,Peru,no,\nElin,Eze,Peru,no,\nNils,Lund,Peru,no,\nObi,Obi,Peru,no,\n",
-    )
+  with_empty_disk(() => {
+    write_people([
+      Row("Ada", "Okafor", keep_apart: "Bo, Elin"),
+      Row("Bo", "Berg"),
+      Row("Elin", "Eze"),
+      Row("Nils", "Lund"),
+      Row("Obi", "Obi"),
+    ])
     expect run_command("draw f 2027") == refusal(
       "people.csv, line 2: nobody is called \"Bo, Elin\"; use / between the names in keep_apart"
     )

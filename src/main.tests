@@ -88,17 +88,27 @@ fn refusal(message: Str) -> CommandResult {
   CommandResult { exit_code: 2, stderr: "giftdraw: {message}\n" }
 }
 
-fn note_of(giver: Char, year: Int = 2027) -> Text? { read_file("f/{year}/notes/{giver}.txt") }
+fn note_file(giver: Str, year: Int = 2027) -> Text { "f/{year}/notes/{giver}.txt" }
 
-// The recipient that each of these givers finds in their note.
+fn has_note(giver: Str, year: Int = 2027) -> Bool { read_file(note_file(giver, year)) is not none }
+
+fn note_of(giver: Str, year: Int = 2027) -> Text {
+  read_file(note_file(giver, year)) else panic("{giver} has no note")
+}
+
+data Recipient { name: Text, household: Text }
+
+// Whom this giver finds in their note.
+fn recipient_of(giver: Str, year: Int = 2027) -> Recipient {
+  note = note_of(giver, year)
+  rest = note.cut_text("You are giving a present to ").1 else panic("the note names nobody")
+  (name, household) = rest.cut_text(").\n").0.cut_text(" (")
+  Recipient { name, household: household else panic("the note names no household") }
+}
+
+// The same for several givers, in a family whose names are letters.
 fn recipients_of(givers: Str, year: Int = 2027) -> Text {
-  var letters = ""
-  for giver in givers.chars {
-    note = note_of(giver, year) else panic("{giver} has no note")
-    letters += (note.cut_text("present to ").1 else panic("the note names nobody"))[..1]
-  }
-
-  letters
+  givers.char_list().map(giver => recipient_of("{giver}", year).name).join("")
 }
 
 test "a draw writes a note for each giver, and prints a summary" with scenarios {
@@ -278,9 +288,8 @@ test "a newcomer changes one assignment, which only its giver is told" with scen
     write_people(households("E D C B A"))
     expect succeed("mend f 2027").starts_with("Joined:\n  E\nMended. Every note is new")
     expect recipients_of("ABCDE") == "BCEAD"
-    expect note_of('C')?.contains("edition 2\nThis note is for C only.\n\nYOUR RECIPIENT IS NEW")
-      == true
-    expect note_of('A')?.contains("Your recipient is the same as in edition 1.") == true
+    expect note_of("C").contains("edition 2\nThis note is for C only.\n\nYOUR RECIPIENT IS NEW")
+    expect note_of("A").contains("Your recipient is the same as in edition 1.")
 
     write_people(households("A B C D E"))
     expect succeed("mend f 2027")
@@ -297,7 +306,7 @@ test "a withdrawal moves only the giver who lost their recipient, even a buyer" 
     output = succeed("mend f 2027")
     expect output.contains("Withdrew:\n  B\n") and output.contains("3 of 3:\n  A, C, D\n")
     expect recipients_of("ACD") == "CDA"
-    expect note_of('B') is none
+    expect not has_note("B")
   })
 }
 
@@ -309,7 +318,7 @@ test "a mend that would move a buyer is refused, until one of them is willing" w
     ran = run_command("mend f 2027")
     expect ran.exit_code == 1 and ran.stderr.ends_with("Edition 1 still stands.\n")
     expect ran.stderr.contains("This giver has no possible recipient:\n  E\n")
-    expect recipients_of("ABCD") == "BCDA" and note_of('E') is none
+    expect recipients_of("ABCD") == "BCDA" and not has_note("E")
 
     _ = succeed("bought f --undo B")
     _ = succeed("mend f 2027")
@@ -390,9 +399,9 @@ test "a mend that's cut short never leaves notes from two editions" with scenari
       _ = run_command("mend f 2027")
       scenarios.set_disk_fault(:ok)
       edition = if succeed("status f").contains("edition 1") { "edition 1" } else { "edition 2" }
-      for giver in "ABC".chars {
-        if note_of(giver) is some(note) {
-          expect note.starts_with("Family gift draw 2027, {edition}")
+      for giver in ["A", "B", "C"] {
+        if has_note(giver) {
+          expect note_of(giver).starts_with("Family gift draw 2027, {edition}")
         }
       }
     })
@@ -428,14 +437,14 @@ test "after an older copy of the draw is put back, any later note stops a mend u
 
     write_file("f/2027/draw.sealed", backup)
     write_people(households("A B"))
-    write_file("f/2027/notes/Copy.txt", note_for("A"))
+    write_file("f/2027/notes/Copy.txt", note_of("A"))
     for giver in ["A", "B", "C"] {
       expect run_command("mend f 2027") == older_than_notes(1)
-      remove_file("f/2027/notes/{giver}.txt")
+      remove_file(note_file(giver))
     }
 
     _ = succeed(each("mend f 2027", "draw f 2027"))
-    expect recipients_of("AB") == "BA" and note_of('C') is none
+    expect recipients_of("AB") == "BA" and not has_note("C")
   })
 }
 
@@ -460,9 +469,9 @@ test "a mend always leaves one whole set of notes, and other files alone" (round
       if upkeep is :restores {
         write_file("f/2027/draw.sealed", backup)
         edition = edition_in(succeed("status f"))
-        if edition_in(note_for("X")) > edition {
+        if edition_in(note_of("X")) > edition {
           expect run_command("mend f 2027") == older_than_notes(edition)
-          for giver in members { remove_file("f/2027/notes/{giver}.txt") }
+          for giver in members { remove_file(note_file(giver)) }
         }
       }
 
@@ -478,7 +487,7 @@ test "a mend always leaves one whole set of notes, and other files alone" (round
       _ = succeed("mend f 2027")
       everyone = members.sorted().join("")
       for letter in "ABCDEFXY".chars {
-        expect (note_of(letter) is not none) == everyone.contains("{letter}")
+        expect has_note("{letter}") == everyone.contains("{letter}")
       }
 
       expect recipients_of(everyone).char_list().sorted() == everyone.char_list()
@@ -494,7 +503,7 @@ test "a mend that's run in place of the new season's draw leaves last year alone
     write_people(households("A B C"))
     expect run_command("mend f").exit_code == 2
     expect run_command("mend f 2028") == refusal("2028 hasn't been drawn; use draw to draw it")
-    expect saved_draw() == sealed and recipients_of("AB") == "BA" and note_of('C') is none
+    expect saved_draw() == sealed and recipients_of("AB") == "BA" and not has_note("C")
   })
 }
 
@@ -583,10 +592,6 @@ test "a year that was drawn with such a currency still opens" with scenarios {
   })
 }
 
-fn note_for(name: Str, year: Int = 2027) -> Text {
-  read_file("f/{year}/notes/{name}.txt") else panic("{name} has no note")
-}
-
 test "a corrected name keeps its pairings, its purchase and its history" with scenarios {
   with_empty_disk(() => {
     write_file(
@@ -627,9 +632,9 @@ test "a corrected name keeps its pairings, its purchase and its history" with sc
       Send everyone their own note from 2027/notes, unopened.
 
       """
-    expect read_file("f/2027/notes/Jon.txt") is none
+    expect not has_note("Jon")
     for (giver, recipient) in [("Ada", "John"), ("Bo", "Ada"), ("John", "Bo")] {
-      expect note_for(giver)
+      expect note_of(giver)
         .contains("same as in edition 1.\nYou are giving a present to {recipient} (")
     }
 
@@ -686,9 +691,9 @@ type Renamings = List<(List<Relative>, Sequel)> where it.size <= 6
 // Who gives to whom, by their households, which never change. `names` has each one's names so far.
 fn pairs_by_household(names: Map<Text, List<Text>>, homes: [Text], year: Int) -> Map<Text, Text> {
   Map.of(homes, home => {
-    note = note_for(names[home][0], year)
-    recipient = homes.first_where(other => note.contains("present to {names[other][0]} ({other})"))
-    (home, recipient else panic("the note doesn't have its recipient's latest name"))
+    recipient = recipient_of(names[home][0], year)
+    expect homes.has(recipient.household) and recipient.name == names[recipient.household][0]
+    (home, recipient.household)
   })
 }
 
@@ -744,9 +749,7 @@ test "however people are renamed, no pairing changes, and no purchase or history
       }
 
       expect output.contains("Renamed") == not changed.is_empty()
-      for home in changed {
-        expect read_file("f/{year}/notes/{old_names[home]}.txt") is none
-      }
+      for home in changed { expect not has_note(old_names[home], year) }
 
       bought = buyers.map(home => names[home][0]).sorted().join(", ")
       expect succeed("status f").ends_with(if bought == "" { "yet.\n" } else { ":\n  {bought}\n" })
@@ -861,14 +864,14 @@ test "a year that was drawn before there were addresses opens, and gets them by 
   with_family("A B C", () => {
     put_back(earlier_draw)
     expect succeed("mend f 2027").starts_with("There is nothing to mend.\n")
-    expect recipients_of("ABC") == "BCA" and not note_for("A").contains("Their")
+    expect recipients_of("ABC") == "BCA" and not note_of("A").contains("Their")
 
     write_people([Row("A", "A"), Row("B", "B", address: "Lima"), Row("C", "C", address: "Lima")])
     expect run_command("draw f 2027")
       == refusal("2027 is already drawn; use mend, or delete the folder 2027 to start over")
     expect succeed("mend f 2027").contains("Presents bought, 1 of 3:\n  A\n")
     expect recipients_of("ABC") == "BCA"
-    expect note_for("A").contains("\nTHE ADDRESS CHANGED IN EDITION 2.\nTheir address:\n  Lima\n\n")
+    expect note_of("A").contains("\nTHE ADDRESS CHANGED IN EDITION 2.\nTheir address:\n  Lima\n\n")
   })
 }
 
@@ -946,8 +949,8 @@ test "a season with addresses and wishes, in which someone is renamed and moves"
 
       """
     affordable = "Their wishes:\n  Wool socks (about 20 EUR)\n  A novel\n\n"
-    expect note_for("Ada").contains("to Elin (Berg).\n")
-    expect note_for("Ada").contains("Spend up to 20 EUR.\n{affordable}")
+    expect note_of("Ada").contains("to Elin (Berg).\n")
+    expect note_of("Ada").contains("Spend up to 20 EUR.\n{affordable}")
     expect succeed("details f chidi") == """
       Chidi, 2027, edition 1
       Their address:
@@ -980,10 +983,9 @@ test "a season with addresses and wishes, in which someone is renamed and moves"
       == "{misspelled}  Zed\nRenamed:\n  Elin is now Elina\n"
         + "Mended. Every note is new, so that you can't tell whose recipient changed.\n{summary}"
     address = "Their address:\n  c/o Dahl\n  Bryggen 2, Bergen\n"
-    expect note_for("Ada")
-      .contains("EUR.\nTHE ADDRESS CHANGED IN EDITION 2.\n{address}{affordable}")
+    expect note_of("Ada").contains("EUR.\nTHE ADDRESS CHANGED IN EDITION 2.\n{address}{affordable}")
     for name in ["Bo", "Chidi", "Elina"] {
-      expect not note_for(name).lower_ascii().contains("changed in")
+      expect not note_of(name).lower_ascii().contains("changed in")
     }
 
     write_wishes("{wished}2028,Bo,A sled,40\n2027,Boo,A scarf,10\n")
@@ -1051,13 +1053,13 @@ fn enter_members(members: [Member]) {
 fn told_of(members: [Member]) -> List<Told> {
   members.map(member => {
     housemates = members.filter(other => other.home == member.home and other.street != :unknown)
-    note = note_for(member.names[0])
+    recipient = recipient_of(member.names[0])
     Told {
       name: member.names[0],
       street: if housemates.size == 1 { housemates[0].street } else { member.street },
       wishes: member.wishes,
-      recipient: members.find_where(other => note.contains("present to {other.names[0]} ("))
-        else panic("the note names nobody"),
+      recipient: members.find_where(other => other.names[0] == recipient.name)
+        else panic("the recipient takes part"),
     }
   })
 }
@@ -1122,10 +1124,10 @@ test "all season, each note has just its own recipient's details and changes, wh
 
       expect output.contains("Presents bought, 2 of") == summary.contains("Presents bought, 2 of")
       for giver, told in now {
-        note = note_for(told.name)
+        note = note_of(told.name)
         rest = note.cut_text("\nSpend ").1?.cut('\n').1 else panic("it has a spending line")
         expect rest.cut_text("\nWhen you").0 == model_details(editions, giver, members)
-        expect note.size == note_for(now[0].name).size
+        expect note.size == note_of(now[0].name).size
       }
     }
   })
@@ -1178,7 +1180,7 @@ test "a season in which a quarrel is rewritten, changed and then leaves no draw"
     not_taking_part = "In keep_apart but not taking part (check the spelling):\n"
     first = two_households(1, "had to relax")
     expect succeed("draw f 2027") == "{not_taking_part}  Zed\n{first}"
-    expect note_for("Ada").contains("present to Bo (")
+    expect recipient_of("Ada").name == "Bo"
 
     write_people(okafors_and_bergs(chidi: "Zed / Yan", elin: "Ada / / ADA"))
     write_file("f/wishes.csv", "year,name,wish\n2027,Xan,A hat\n")
@@ -1193,7 +1195,7 @@ test "a season in which a quarrel is rewritten, changed and then leaves no draw"
     expect succeed("mend f 2027")
       == "{wisher}Mended. Every note is new, so that you can't tell whose recipient changed.\n"
         + two_households(2, "had to relax")
-    expect note_for("Ada")
+    expect note_of("Ada")
       .contains("IS NEW. This replaces any earlier note.\nYou are giving a present to Elin (")
 
     write_people(okafors_and_bergs(ada: "Elin", bo: "Ada"))
@@ -1222,7 +1224,7 @@ test "two are kept apart whichever row says it, even if they share a household" 
     write_people(okafors_and_bergs(ada: "Chidi", bo: "Ada"))
     write_history("2026,Ada,Bo\n")
     expect succeed("draw f 2027") == two_households(1, "repeated nothing from")
-    expect note_for("Ada").contains("to Elin (") and note_for("Bo").contains("to Chidi (")
+    expect recipient_of("Ada").name == "Elin" and recipient_of("Bo").name == "Chidi"
   })
 }
 
@@ -1313,9 +1315,8 @@ fn Clan.apart(self) -> Set<(Relative, Relative)> {
 
 fn Clan.pairs_in_notes(self) -> Map<Relative, Relative> {
   Map.of(@members.keys(), who => {
-    note = note_for(@name(who))
-    recipient = Relative.all.first_where(other => note.contains(" ({other.letter()}).\n"))
-    (who, recipient else panic("the note names nobody"))
+    household = recipient_of(@name(who)).household
+    (who, Relative.from_name(household.lower_ascii()) else panic("that's a relative's household"))
   })
 }
 
@@ -1396,10 +1397,10 @@ test "the notes, the summary and details are the same whether or not anyone is k
     quarreling = okafors_and_bergs(ada: "Bo / Elin / Zed", chidi: "Ada", elin: "Chidi")
     shown = [okafors_and_bergs(), quarreling].map(rows => {
       write_file("f/2027/draw.sealed", backup)
-      for name in everyone { remove_file("f/2027/notes/{name}.txt") }
+      for name in everyone { remove_file(note_file(name)) }
       write_people(rows)
       _ = succeed("mend f 2027")
-      everyone.map(name => note_for(name) + succeed("details f {name}")) + [succeed("status f")]
+      everyone.map(name => note_of(name) + succeed("details f {name}")) + [succeed("status f")]
     })
 
     expect shown[0] == shown[1]
@@ -1459,7 +1460,7 @@ test "a cover letter and a copy of a note stay among the notes" with scenarios {
   with_empty_disk(() => {
     write_punctuated_sheets()
     _ = succeed("draw f 2027")
-    shopping = "{note_for("Ada")}Ordered a scarf, order 4417\n"
+    shopping = "{note_of("Ada")}Ordered a scarf, order 4417\n"
     write_file("f/2027/notes/Cover letter.txt", cover_letter)
     write_file("f/2027/notes/Shopping.txt", shopping)
     (command, answer) = each(
@@ -1479,9 +1480,9 @@ test "a copy of a note stays, whatever it's called and whatever becomes of its g
     write_people(households("A B D"))
     _ = succeed("draw f 2027")
     names = ["Shopping.txt", "d.txt", "D .txt", "D.txt.txt", "D.TXT", "D", "E.txt", ".txt", "..txt"]
-    var copies = Map.of(names, name => ("f/2027/notes/{name}", note_for("D")))
-    copies["f/2027/notes/C.txt"] = note_for("C", 2026)
-    copies["f/2027/notes/old/D.txt"] = note_for("D")
+    var copies = Map.of(names, name => ("f/2027/notes/{name}", note_of("D")))
+    copies["f/2027/notes/C.txt"] = note_of("C", 2026)
+    copies["f/2027/notes/old/D.txt"] = note_of("D")
     for file, text in copies { write_file(file, text) }
 
     (name, former) = each(("D", ""), ("F", ""), ("F", "D"))
@@ -1489,7 +1490,7 @@ test "a copy of a note stays, whatever it's called and whatever becomes of its g
     for command in ["mend f 2027", "draw f 2027"] {
       _ = succeed(command)
       for file, text in copies { expect read_file(file) == text }
-      expect (note_of('D') is not none) == (name == "D")
+      expect has_note("D") == (name == "D")
     }
   })
 }
@@ -1497,10 +1498,10 @@ test "a copy of a note stays, whatever it's called and whatever becomes of its g
 test "a current giver's file is overwritten, whatever it holds" with scenarios {
   with_family("A B", () => {
     _ = succeed("draw f 2027")
-    note = note_for("A")
-    write_file("f/2027/notes/A.txt", each("{note}Ordered a scarf", cover_letter, note_for("B")))
+    note = note_of("A")
+    write_file("f/2027/notes/A.txt", each("{note}Ordered a scarf", cover_letter, note_of("B")))
     _ = succeed(each("mend f 2027", "draw f 2027"))
-    expect note_for("A") == note
+    expect note_of("A") == note
   })
 }
 
@@ -1517,15 +1518,15 @@ test "a draw that's older than its notes is refused, and no file changes" with s
     _ = succeed("draw f 2027")
     backup = saved_draw()
     write_file("f/2027/notes/Cover letter.txt", cover_letter)
-    write_file("f/2027/notes/Shopping.txt", "{note_for("Ada")}Ordered a scarf, order 4417\n")
+    write_file("f/2027/notes/Shopping.txt", "{note_of("Ada")}Ordered a scarf, order 4417\n")
     write_wishes("2027,Ada,A novel,\n")
     _ = succeed("mend f 2027")
 
     write_file("f/2027/draw.sealed", backup)
     names = ["Ada", "Bo", "Cover letter", "Shopping"]
-    before = names.map(name => note_for(name))
+    before = names.map(name => note_of(name))
     expect run_command(each("mend f 2027", "draw f 2027")) == older_than_notes(1)
-    expect saved_draw() == backup and names.map(name => note_for(name)) == before
+    expect saved_draw() == backup and names.map(name => note_of(name)) == before
   })
 }
 
@@ -1544,7 +1545,7 @@ test "whichever copy of the draw is put back, a giver who is moved is warned" (s
   with_family("WX YZ", () => {
     _ = succeed("draw f 2027")
     var joined = Set<Relative>(), copies: List<List<u8>> = [saved_draw()]
-    var sent = Map.of("WXYZ".char_list(), giver => (giver, note_for("{giver}")))
+    var sent = Map.of("WXYZ".char_list(), giver => (giver, note_of("{giver}")))
     for step in steps {
       match step {
         :joins_or_withdraws(who) => toggle(edit joined, who)
@@ -1556,10 +1557,10 @@ test "whichever copy of the draw is put back, a giver who is moved is warned" (s
       ran = run_command(if step is :draws { "draw f 2027" } else { "mend f 2027" })
       if ran.exit_code == 0 { copies.push_unique(saved_draw()) }
       for giver, edit last in sent {
-        note = note_for("{giver}")
+        note = note_of("{giver}")
         if note == last { continue }
         expect edition_in(note) > edition_in(last)
-        is_moved = not last.contains("present to {recipients_of("{giver}")} (")
+        is_moved = not last.contains("present to {recipient_of("{giver}").name} (")
         if is_moved { expect note.contains("YOUR RECIPIENT IS NEW. This replaces") }
         last = note
       }
@@ -1637,7 +1638,7 @@ test "a year with a split household opens, and a mend parts its members, even a 
     _ = succeed("bought f Ada")
     write_people([Row("Ada", "Yılmaz"), Row("Bo", "YILMAZ"), Row("C", "CD"), Row("D", "CD")])
     expect succeed("mend f 2027").contains("  Yılmaz: Ada, Bo\n")
-    expect recipients_of("CD") is "AB" | "BA"
+    expect ["C", "D"].map(giver => recipient_of(giver).name).sorted() == ["Ada", "Bo"]
     expect succeed("draw f 2028").contains("repeated nothing from 2027.")
   })
 }
@@ -1664,7 +1665,7 @@ test "a name that only looks the same is kept apart, and has its history, wishes
       Send everyone their own note from 2027/notes, unopened.
 
       """
-    expect note_for("Ada").contains("present to İpek (")
+    expect recipient_of("Ada").name == "İpek"
     expect succeed("bought f ipek \"D'Arcy\"") == "Presents bought, 2 of 4:\n  D’Arcy, İpek\n"
   })
 }
@@ -1709,7 +1710,7 @@ test "a name means the same person wherever it's typed, and however" (seed: Int)
     write_wishes("2027,{wisher},Tea,\n")
     drawn = succeed("draw f 2027")
     expect drawn.starts_with("Gift draw") and drawn.contains("had to relax 2026.")
-    expect note_for("Al").contains("present to {first} (")
+    expect recipient_of("Al").name == first
     expect succeed(shlex.join(["details", "f", asked]))
       == "{first}, 2027, edition 1\nTheir wishes:\n  Tea\n"
     expect succeed(shlex.join(["bought", "f", asked])).ends_with("1 of 4:\n  {first}\n")
@@ -1719,8 +1720,8 @@ test "a name means the same person wherever it's typed, and however" (seed: Int)
     mended = succeed("mend f 2027")
     expect mended.starts_with(if second == first { "There is nothing" } else { "Mended." })
     expect mended.contains("1 of 4:\n  {second}\n")
-    expect not note_for("Al").contains("IS NEW") and not note_for(second).contains("IS NEW")
-    expect (read_file("f/2027/notes/{first}.txt") is not none) == (second == first)
+    expect not note_of("Al").contains("IS NEW") and not note_of(second).contains("IS NEW")
+    expect has_note(first) == (second == first)
 
     write_people(quarrel_with("Zed", former, typed))
     expect succeed("mend f 2027").starts_with("Renamed:\n  {second} is now Zed\nMended.")

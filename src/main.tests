@@ -1,6 +1,4 @@
 // These tests run the real main on a simulated machine, whose family folder is f.
-import bytes
-import codec
 import csv
 import server/scenarios {
   CommandResult, check_all_or_nothing, check_concurrent, read_file, remove_file, run_command,
@@ -12,7 +10,7 @@ import ./samples
 import ./sheets
 
 // A row of people.csv.
-data Row {
+pub data Row {
   name: Text,
   household: Text,
   country: Text,
@@ -23,7 +21,7 @@ data Row {
   keep_apart: Text?,
 }
 
-fn Row.new(
+pub fn Row.new(
   name: Text,
   household: Text,
   country: Text = "Peru",
@@ -37,7 +35,7 @@ fn Row.new(
 }
 
 // Each letter is a person, and each word is a household.
-fn households(words: Str) -> List<Row> {
+pub fn households(words: Str) -> List<Row> {
   samples.households(words).map(person => Row(person.name, person.household))
 }
 
@@ -63,28 +61,28 @@ fn people_csv(rows: [Row]) -> Text {
   sheet.take_text()
 }
 
-fn write_people(rows: [Row]) { write_file("f/people.csv", people_csv(rows)) }
+pub fn write_people(rows: [Row]) { write_file("f/people.csv", people_csv(rows)) }
 
 fn write_history(rows: Str) { write_file("f/history.csv", "year,giver,recipient\n{rows}") }
 
 fn write_wishes(rows: Str) { write_file("f/wishes.csv", "year,name,wish,price\n{rows}") }
 
 // Runs `scene` on a machine whose people.csv lists `households(words)`.
-fn with_family(words: Str, scene: fn()) {
+pub fn with_family(words: Str, scene: fn()) {
   people = people_csv(households(words))
   scenarios.run(main, autostart: false, files: [("f/people.csv", people.bytes)], scene)
 }
 
 // The same, for a scene that writes its own files.
-fn with_empty_disk(scene: fn()) { scenarios.run(main, autostart: false, scene) }
+pub fn with_empty_disk(scene: fn()) { scenarios.run(main, autostart: false, scene) }
 
-fn succeed(arguments: Str) -> Text {
+pub fn succeed(arguments: Str) -> Text {
   ran = run_command(arguments)
   expect (ran.exit_code, ran.stderr) == (0, "")
   ran.stdout
 }
 
-fn refusal(message: Str) -> CommandResult {
+pub fn refusal(message: Str) -> CommandResult {
   CommandResult { exit_code: 2, stderr: "giftdraw: {message}\n" }
 }
 
@@ -92,14 +90,14 @@ fn note_file(giver: Str, year: Int = 2027) -> Text { "f/{year}/notes/{giver}.txt
 
 fn has_note(giver: Str, year: Int = 2027) -> Bool { read_file(note_file(giver, year)) is not none }
 
-fn note_of(giver: Str, year: Int = 2027) -> Text {
+pub fn note_of(giver: Str, year: Int = 2027) -> Text {
   read_file(note_file(giver, year)) else panic("{giver} has no note")
 }
 
-data Recipient { name: Text, household: Text }
+pub data Recipient { name: Text, household: Text }
 
 // Whom this giver finds in their note.
-fn recipient_of(giver: Str, year: Int = 2027) -> Recipient {
+pub fn recipient_of(giver: Str, year: Int = 2027) -> Recipient {
   note = note_of(giver, year)
   rest = note.cut_text("You are giving a present to ").1 else panic("the note names nobody")
   (name, household) = rest.cut_text(").\n").0.cut_text(" (")
@@ -107,7 +105,7 @@ fn recipient_of(giver: Str, year: Int = 2027) -> Recipient {
 }
 
 // The same for several givers, in a family whose names are letters.
-fn recipients_of(givers: Str, year: Int = 2027) -> Text {
+pub fn recipients_of(givers: Str, year: Int = 2027) -> Text {
   givers.char_list().map(giver => recipient_of("{giver}", year).name).join("")
 }
 
@@ -582,16 +580,6 @@ test "a currency is refused just if it has a line break, a tab or what a sheet c
   })
 }
 
-test "a year that was drawn with such a currency still opens" with scenarios {
-  with_family("A B", () => {
-    var rng = random.new(1)
-    drawn = draws.draw(2027, "EU\nR", samples.households("A B"), [], edit rng)
-    write_file("f/2027/draw.sealed", bytes.encode(drawn))
-    write_people(households("A B C"))
-    for command in ["status f", "mend f 2027", "bought f A", "draw f 2028"] { _ = succeed(command) }
-  })
-}
-
 test "a corrected name keeps its pairings, its purchase and its history" with scenarios {
   with_empty_disk(() => {
     write_file(
@@ -850,28 +838,6 @@ test "a mistake in wishes.csv stops a draw or a mend, and nothing else" with sce
       == refusal("wishes.csv, line 2: price has to be a whole number, or blank")
     expect files_of(2027) == before and files_of(2028).all(file => file is none)
     for command in ["status f", "bought f A"] { _ = succeed(command) }
-  })
-}
-
-// The last release without addresses saved this for "A B C", after A had bought a present.
-const earlier_draw: Text =
-  "8919050e23c45b8b6ddda39baa90d563e356e80100e0e0a305df3040b090c389e6e5f64141445065"
-    + "727582d17561da00e00041414142445065727582d17561da00e00041424143445065727582d17561"
-    + "da00e0004143430100004019eb07a302b805ab1c010102010001"
-
-test "a year that was drawn before there were addresses opens, and gets them by a mend"
-    with scenarios {
-  with_family("A B C", () => {
-    put_back(earlier_draw)
-    expect succeed("mend f 2027").starts_with("There is nothing to mend.\n")
-    expect recipients_of("ABC") == "BCA" and not note_of("A").contains("Their")
-
-    write_people([Row("A", "A"), Row("B", "B", address: "Lima"), Row("C", "C", address: "Lima")])
-    expect run_command("draw f 2027")
-      == refusal("2027 is already drawn; use mend, or delete the folder 2027 to start over")
-    expect succeed("mend f 2027").contains("Presents bought, 1 of 3:\n  A\n")
-    expect recipients_of("ABC") == "BCA"
-    expect note_of("A").contains("\nTHE ADDRESS CHANGED IN EDITION 2.\nTheir address:\n  Lima\n\n")
   })
 }
 
@@ -1252,30 +1218,6 @@ test "a row that keeps its own person apart is refused" with scenarios {
   })
 }
 
-// The last release without keep_apart saved this for "A B C D", in which A's address is Lima.
-const draw_before_keep_apart: Text =
-  "8919050e23c45b8b6ddda39baa90d563e356e80100e0e0a4073905df3040b08ab890c389e6e5f661"
-    + "444c696d61414144506572756082d17561da00e000414160414244506572756082d17561da00e000"
-    + "414260414344506572756082d17561da00e000414360414444506572756082d17561da00e0004144"
-    + "44000000004019eb07a404b805ab1cbd45afdf0101e0e00301e0e00001e0e00201e0e0"
-
-test "a year that was drawn before there was keep_apart opens, with nobody kept apart"
-    with scenarios {
-  with_empty_disk(() => {
-    put_back(draw_before_keep_apart)
-    var rows = households("A B C D")
-    (rows[0].address, rows[1].keep_apart) = ("Lima", "")
-    write_people(rows)
-    expect succeed("mend f 2027").starts_with("There is nothing to mend.\n")
-    expect recipients_of("ABCD") == "BDAC"
-
-    rows[1].keep_apart = "A"
-    write_people(rows)
-    _ = succeed("mend f 2027")
-    expect recipients_of("ABCD") == "CDAB"
-  })
-}
-
 // What happens before a mend. Everyone lives alone, and their household is their first name.
 type Turn =
   | names(Relative, Relative)  // The first one's row names the second, or stops doing so.
@@ -1620,29 +1562,6 @@ test "a Turkish name in capitals is the same household, or the same country" wit
   })
 }
 
-// The last release that told the two apart saved this for Ada of Yılmaz and Bo of YILMAZ.
-const draw_of_split_household: Text =
-  "8919050e23c45b8b6ddda39baa90d563e356e80100e0e0a2083905df3040b08ab890c3d1c489e6e5"
-    + "f6604341646144506572756082d17561da00e060004759c4b16c6d617a6042426f44506572756082"
-    + "d17561da00e060004659494c4d415a4200004019eb07a204b805ab1cbd45afdf0101e0e00001e0e0"
-
-fn put_back(hex: Str) {
-  write_file("f/2027/draw.sealed", codec.from_hex(hex) else panic("that's hex"))
-}
-
-test "a year with a split household opens, and a mend parts its members, even a buyer"
-    with scenarios {
-  with_empty_disk(() => {
-    put_back(draw_of_split_household)
-    expect succeed("status f").contains("2 households, 1 country.\n  YILMAZ: Bo\n  Yılmaz: Ada\n")
-    _ = succeed("bought f Ada")
-    write_people([Row("Ada", "Yılmaz"), Row("Bo", "YILMAZ"), Row("C", "CD"), Row("D", "CD")])
-    expect succeed("mend f 2027").contains("  Yılmaz: Ada, Bo\n")
-    expect ["C", "D"].map(giver => recipient_of(giver).name).sorted() == ["Ada", "Bo"]
-    expect succeed("draw f 2028").contains("repeated nothing from 2027.")
-  })
-}
-
 test "a name that only looks the same is kept apart, and has its history, wishes and purchase"
     with scenarios {
   with_empty_disk(() => {
@@ -1736,70 +1655,6 @@ test "a name means the same person wherever it's typed, and however" (seed: Int)
     write_wishes("2029,{wisher},Tea,\n2029,{typed},Tea,\n")
     listed = succeed("draw f 2029").cut_text("In wishes.csv").1?.lines()[1]
     expect listed == "  {wisher}" or listed == "  {typed}"
-  })
-}
-
-// The same release saved this. Bo gives to D'Arcy, who gives to D’Arcy.
-const draw_of_namesakes: Text =
-  "8919050e23c45b8b6ddda39baa90d563e356e80100e0e0a3083905df3040b08ab890c3d1c489e6e5"
-    + "f66042426f44506572756082d17561da00e060004442657267604644274172637944506572756082"
-    + "d17561da00e060004759c4b16c6d617a604844e280994172637944506572756082d17561da00e060"
-    + "004659494c4d415a430000004019eb07a304b805ab1cbd45afdf0101e0e00201e0e00001e0e0"
-
-test "in a year that has two spellings as two people, each still goes by their own" with scenarios {
-  with_empty_disk(() => {
-    put_back(draw_of_namesakes)
-    expect succeed("status f").contains("  YILMAZ: D’Arcy\n  Yılmaz: D'Arcy\n")
-    name = each("D'Arcy", "D’Arcy")
-    expect succeed("details f \"{name.lower_ascii()}\"") == "{name}, 2027, edition 1\n"
-    expect succeed("bought f \"{name}\" B\u{200b}o") == "Presents bought, 2 of 3:\n  Bo, {name}\n"
-    expect run_command("{each("bought", "details")} f D‘Arcy")
-      == refusal("nobody called D‘Arcy is in the 2027 draw")
-  })
-}
-
-test "a row that matches both of them can't be mended, but gets the history of both"
-    with scenarios {
-  with_empty_disk(() => {
-    put_back(draw_of_namesakes)
-    write_people([Row("Bo", "Berg"), Row("Al", "A"), Row(each("D'Arcy", "D‘Arcy"), "D")])
-    expect run_command("mend f 2027") == refusal(
-      "people.csv, line 4: this row matches both D'Arcy and D’Arcy, who are two people in the 2027 draw"
-    )
-
-    // Bo gave to one of them, and the other gave to Bo, so either circle has a repeat.
-    expect succeed("draw f 2028").contains("had to relax 2027.")
-  })
-}
-
-test "a mend in which no row matches them has both withdraw" with scenarios {
-  with_empty_disk(() => {
-    put_back(draw_of_namesakes)
-    write_people([Row("Bo", "Berg"), Row("Al", "A")])
-    expect succeed("mend f 2027").starts_with("Joined:\n  Al\nWithdrew:\n  D'Arcy, D’Arcy\n")
-  })
-}
-
-// The same release saved this for four people, whom the loose key would put in another order.
-const draw_in_strict_order: Text =
-  "8919050e23c45b8b6ddda39baa90d563e356e80100e0e0a4083905df3040b08ab890c3d1c489e6e5"
-    + "f660444976616e44506572756082d17561da00e06000464976616e6f766045c4b070656b44506572"
-    + "756082d17561da00e0600045c4b06e616e60434f6c6144506572756082d17561da00e0600045c4b0"
-    + "6e616e60484fe280994e65696c44506572756082d17561da00e06000464976616e6f764400000000"
-    + "4019eb07a404b805ab1cbd45afdf0201e0e00001e0e00301e0e00101e0e0"
-
-test "a year that was drawn with such names has nothing to mend" with scenarios {
-  with_empty_disk(() => {
-    put_back(draw_in_strict_order)
-    write_people([
-      Row("İpek", "İnan"),
-      Row("Ivan", "Ivanov"),
-      Row("O’Neil", "Ivanov"),
-      Row("Ola", "İnan"),
-    ])
-    output = succeed("mend f 2027")
-    expect output.starts_with("There is nothing to mend.\n")
-    expect output.contains("\n  Ivanov: Ivan, O’Neil\n  İnan: İpek, Ola\n")
   })
 }
 

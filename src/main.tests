@@ -65,7 +65,7 @@ pub fn write_people(rows: [Row]) { write_file("f/people.csv", people_csv(rows)) 
 
 fn write_history(rows: Str) { write_file("f/history.csv", "year,giver,recipient\n{rows}") }
 
-fn write_wishes(rows: Str) { write_file("f/wishes.csv", "year,name,wish,price\n{rows}") }
+pub fn write_wishes(rows: Str) { write_file("f/wishes.csv", "year,name,wish,price\n{rows}") }
 
 // Runs `scene` on a machine whose people.csv lists `households(words)`.
 pub fn with_family(words: Str, scene: fn()) {
@@ -86,9 +86,11 @@ pub fn refusal(message: Str) -> CommandResult {
   CommandResult { exit_code: 2, stderr: "giftdraw: {message}\n" }
 }
 
-fn note_file(giver: Str, year: Int = 2027) -> Text { "f/{year}/notes/{giver}.txt" }
+pub fn note_file(giver: Str, year: Int = 2027) -> Text { "f/{year}/notes/{giver}.txt" }
 
-fn has_note(giver: Str, year: Int = 2027) -> Bool { read_file(note_file(giver, year)) is not none }
+pub fn has_note(giver: Str, year: Int = 2027) -> Bool {
+  read_file(note_file(giver, year)) is not none
+}
 
 pub fn note_of(giver: Str, year: Int = 2027) -> Text {
   read_file(note_file(giver, year)) else panic("{giver} has no note")
@@ -172,59 +174,6 @@ test "bad input and a damaged draw exit with 2" with scenarios {
   })
 }
 
-test "a year whose draw.sealed is lost isn't drawn again, and a mend doesn't change the year before"
-    with scenarios {
-  with_family("A B C", () => {
-    _ = succeed("draw f 2026")
-    _ = succeed("draw f 2027")
-    sent = (recipients_of("ABC", 2026), recipients_of("ABC"))
-    remove_file("f/2027/draw.sealed")
-    write_people(households("A B"))
-    expect run_command(each("draw f 2027", "mend f 2027"))
-      == refusal("2027/draw.sealed is missing; put back a copy of it, or delete the folder 2027")
-    expect (recipients_of("ABC", 2026), recipients_of("ABC")) == sent
-  })
-}
-
-// Three people have two possible draws, so each year's is the opposite of the last.
-test "whichever file is lost or emptied, a command is refused or acts as if it weren't"
-    with scenarios {
-  with_family("A B C", () => {
-    _ = succeed("draw f 2026")
-    _ = succeed("draw f 2027")
-    _ = succeed("bought f A")
-    (sent, summary) = (recipients_of("ABC"), succeed("status f"))
-    file = "f/{each(2026, 2027)}/{each("draw.sealed", "notes/A.txt")}"
-    saved = scenarios.read_file_bytes(file) else panic("the draw wrote it")
-    if each(true, false) { remove_file(file) } else { write_file(file, "") }
-
-    command = each("draw f 2027", "draw f 2028", "mend f 2027", "bought f A", "status f")
-    ran = run_command(command)
-    if ran.exit_code != 0 {
-      expect ran.exit_code == 2 and ran.stderr.contains(file.trim_prefix("f/"))
-    } else if command == "draw f 2028" {
-      expect ran.stdout.contains("nothing from 2027.\nThe first draw had to relax 2026.\n")
-      return
-    } else if command == "bought f A" {
-      expect succeed("status f") == summary
-    } else {
-      expect ran.stdout.contains(summary)
-    }
-
-    write_file(file, saved)
-    expect recipients_of("ABC") == sent and succeed("status f") == summary
-  })
-}
-
-// Two people have only one possible draw, so runs can be compared.
-test "whatever fails, a draw is made whole or not at all" with scenarios {
-  with_family("A B", () => check_all_or_nothing("draw f 2027", reads: ["status f"]))
-}
-
-test "two draws at once act as if one ran after the other" with scenarios {
-  with_family("A B", () => check_concurrent("draw f 2027", "draw f 2027 --currency EUR"))
-}
-
 test "history.csv and this program's own draws are avoided, oldest giving way first"
     with scenarios {
   with_family("A B C", () => {
@@ -254,20 +203,6 @@ test "purchases are recorded by name, all or none, and can be undone" with scena
     _ = succeed("bought f --undo A")
     _ = succeed("draw f 2027")
     expect succeed("status f").ends_with("Presents bought, 1 of 3:\n  C\n")
-  })
-}
-
-test "two purchases that are recorded at once both count" with scenarios {
-  with_family("A B C", () => {
-    _ = succeed("draw f 2027")
-    check_concurrent("bought f A", "bought f B", reads: ["status f"])
-  })
-}
-
-test "whatever fails, purchases are recorded whole or not at all" with scenarios {
-  with_family("A B", () => {
-    _ = succeed("draw f 2027")
-    check_all_or_nothing("bought f A B", reads: ["status f"])
   })
 }
 
@@ -324,11 +259,11 @@ test "a mend that would move a buyer is refused, until one of them is willing" w
   })
 }
 
-type Relative = a | b | c | d | e | f
+pub type Relative = a | b | c | d | e | f
 type Event = buys(Relative) | undoes(Relative) | joins_or_withdraws(Relative)
 type Season = List<Event> where it.size <= 12
 
-fn Relative.letter(self) -> Text { @name.upper_ascii() }
+pub fn Relative.letter(self) -> Text { @name.upper_ascii() }
 
 test "over a season, a buyer stays a buyer and their note keeps its recipient" (season: Season)
     with scenarios {
@@ -377,80 +312,16 @@ test "over a season, a buyer stays a buyer and their note keeps its recipient" (
   })
 }
 
-fn draw_and_replace_b() {
+pub fn draw_and_replace_b() {
   _ = succeed("draw f 2027")
   write_people(households("A C"))
-}
-
-test "whatever fails, a mend is made whole or not at all" with scenarios {
-  with_family("A B", () => {
-    draw_and_replace_b()
-    check_all_or_nothing("mend f 2027", reads: ["status f"])
-  })
-}
-
-test "a mend that's cut short never leaves notes from two editions" with scenarios {
-  for operations in 0..40 {
-    with_family("A B", () => {
-      draw_and_replace_b()
-      scenarios.set_disk_fault(:error_after(operations), optional: true)
-      _ = run_command("mend f 2027")
-      scenarios.set_disk_fault(:ok)
-      edition = if succeed("status f").contains("edition 1") { "edition 1" } else { "edition 2" }
-      for giver in ["A", "B", "C"] {
-        if has_note(giver) {
-          expect note_of(giver).starts_with("Family gift draw 2027, {edition}")
-        }
-      }
-    })
-  }
-}
-
-test "a mend and a purchase at once act as if one ran after the other" with scenarios {
-  with_family("A B", () => {
-    draw_and_replace_b()
-    check_concurrent("mend f 2027", "bought f A", reads: ["status f"])
-  })
-}
-
-test "a full disk says to run the command again, which finishes the work" with scenarios {
-  with_family("A B", () => {
-    scenarios.set_disk_fault(:full)
-    ran = run_command("draw f 2027")
-    expect ran.exit_code == 2
-      and ran.stderr.ends_with("; run this again before you send any notes\n")
-    scenarios.set_disk_fault(:ok)
-    _ = succeed("draw f 2027")
-    expect recipients_of("AB") == "BA"
-  })
-}
-
-test "after an older copy of the draw is put back, any later note stops a mend until it's deleted"
-    with scenarios {
-  with_family("A B", () => {
-    _ = succeed("draw f 2027")
-    backup = saved_draw()
-    write_people(households("A B C"))
-    _ = succeed("mend f 2027")
-
-    write_file("f/2027/draw.sealed", backup)
-    write_people(households("A B"))
-    write_file("f/2027/notes/Copy.txt", note_of("A"))
-    for giver in ["A", "B", "C"] {
-      expect run_command("mend f 2027") == older_than_notes(1)
-      remove_file(note_file(giver))
-    }
-
-    _ = succeed(each("mend f 2027", "draw f 2027"))
-    expect recipients_of("AB") == "BA" and not has_note("C")
-  })
 }
 
 // What the organizer does with draw.sealed, and then who joins or withdraws.
 type Upkeep = nothing | backs_up | restores
 type Rounds = List<(Upkeep, List<Relative>)> where it.size <= 6
 
-fn saved_draw() -> List<u8> {
+pub fn saved_draw() -> List<u8> {
   scenarios.read_file_bytes("f/2027/draw.sealed") else panic("2027 has been drawn")
 }
 
@@ -506,7 +377,7 @@ test "a mend that's run in place of the new season's draw leaves last year alone
 }
 
 // What the files of this year hold.
-fn files_of(year: Int) -> List<List<u8>?> {
+pub fn files_of(year: Int) -> List<List<u8>?> {
   ["draw.sealed", "notes/A.txt", "notes/B.txt", "notes/C.txt", "notes/D.txt"].map(name => {
     scenarios.read_file_bytes("f/{year}/{name}")
   })
@@ -805,15 +676,6 @@ test "a mend lists those who were renamed just before those who joined" with sce
   })
 }
 
-test "whatever fails, a renaming is made whole or not at all" with scenarios {
-  with_family("A B", () => {
-    _ = succeed("draw f 2027")
-    _ = succeed("bought f B")
-    write_people([Row("A", "A"), Row("C", "B", former_names: "B")])
-    check_all_or_nothing("mend f 2027", reads: ["status f"])
-  })
-}
-
 test "every draw and mend lists this year's wishers who match nobody" with scenarios {
   with_family("A B", () => {
     write_history("2026,A,Old\n")
@@ -1099,24 +961,8 @@ test "all season, each note has just its own recipient's details and changes, wh
   })
 }
 
-test "whatever fails, a change of address is made whole or not at all" with scenarios {
-  with_family("A B", () => {
-    _ = succeed("draw f 2027")
-    write_people([Row("A", "A"), Row("B", "B", address: "Lima")])
-    check_all_or_nothing("mend f 2027", reads: ["status f", "details f B"])
-  })
-}
-
-test "a mend and details at once act as if one ran after the other" with scenarios {
-  with_family("A B", () => {
-    _ = succeed("draw f 2027")
-    write_wishes("2027,B,Tea,5\n")
-    check_concurrent("mend f 2027", "details f B")
-  })
-}
-
 // Two households of two, with each person's cell of keep_apart.
-fn okafors_and_bergs(
+pub fn okafors_and_bergs(
   ada: Text = "",
   chidi: Text = "",
   bo: Text = "",
@@ -1234,7 +1080,7 @@ type Clan {
   named: Set<(Relative, Relative)> = Set.of([(:a, :b), (:c, :a), (:d, :f)]),
 }
 
-fn toggle<T: Key + Copy>(edit set: Set<T>, take item: T) {
+pub fn toggle<T: Key + Copy>(edit set: Set<T>, take item: T) {
   if set.has(item) { _ = set.swap_remove(item) } else { set.add(item) }
 }
 
@@ -1349,17 +1195,8 @@ test "the notes, the summary and details are the same whether or not anyone is k
   })
 }
 
-test "whatever fails, a quarrel is mended whole or not at all" with scenarios {
-  with_empty_disk(() => {
-    write_people(okafors_and_bergs(ada: "Elin"))
-    _ = succeed("draw f 2027")
-    write_people(okafors_and_bergs(ada: "Bo"))
-    check_all_or_nothing("mend f 2027", reads: ["status f"])
-  })
-}
-
 // Each sheet has another separator in every line of a cell.
-fn write_punctuated_sheets(separator: Str = ";") {
+pub fn write_punctuated_sheets(separator: Str = ";") {
   people = "name;household;country;ships_abroad;address\n"
     + "Ada;Okafor;Nigeria;yes;\"Flat 2, Palm Court\nIkoyi, Lagos\"\n"
     + "Bo;Berg;Sweden;yes;\"Storgatan 1, lgh 1102\n222 21 Lund, Sweden\"\n"
@@ -1395,7 +1232,7 @@ test "the punctuation in an address or a wish isn't taken for the sheet's separa
   })
 }
 
-const cover_letter: Text = "Family gift draw: my letter to everyone\n"
+pub const cover_letter: Text = "Family gift draw: my letter to everyone\n"
   + "Yours is attached. This note is for you alone, so don't show it.\n"
 
 test "a cover letter and a copy of a note stay among the notes" with scenarios {
@@ -1447,95 +1284,16 @@ test "a current giver's file is overwritten, whatever it holds" with scenarios {
   })
 }
 
-fn older_than_notes(edition: Int) -> CommandResult {
+pub fn older_than_notes(edition: Int) -> CommandResult {
   refusal(
     "2027/draw.sealed is older than the notes; put back a newer copy, or delete 2027/notes and tell "
       + "everyone to discard any note after edition {edition}"
   )
 }
 
-test "a draw that's older than its notes is refused, and no file changes" with scenarios {
-  with_empty_disk(() => {
-    write_punctuated_sheets()
-    _ = succeed("draw f 2027")
-    backup = saved_draw()
-    write_file("f/2027/notes/Cover letter.txt", cover_letter)
-    write_file("f/2027/notes/Shopping.txt", "{note_of("Ada")}Ordered a scarf, order 4417\n")
-    write_wishes("2027,Ada,A novel,\n")
-    _ = succeed("mend f 2027")
-
-    write_file("f/2027/draw.sealed", backup)
-    names = ["Ada", "Bo", "Cover letter", "Shopping"]
-    before = names.map(name => note_of(name))
-    expect run_command(each("mend f 2027", "draw f 2027")) == older_than_notes(1)
-    expect saved_draw() == backup and names.map(name => note_of(name)) == before
-  })
-}
-
-// The first two are followed by a mend. The copy that's put back is any that was ever saved.
-type Step = joins_or_withdraws(Relative) | puts_back(u8) | draws
-type Steps = List<Step> where it.size <= 16
-
-fn edition_in(text: Str) -> Int {
+pub fn edition_in(text: Str) -> Int {
   rest = text.cut_text("edition ").1 else panic("it gives an edition")
   rest[..rest.skip(0, ascii_set("0123456789"))].to_int() else panic("that's a number")
-}
-
-// Each note is sent as soon as it's written.
-test "whichever copy of the draw is put back, a giver who is moved is warned" (steps: Steps)
-    with scenarios {
-  with_family("WX YZ", () => {
-    _ = succeed("draw f 2027")
-    var joined = Set<Relative>(), copies: List<List<u8>> = [saved_draw()]
-    var sent = Map.of("WXYZ".char_list(), giver => (giver, note_of("{giver}")))
-    for step in steps {
-      match step {
-        :joins_or_withdraws(who) => toggle(edit joined, who)
-        :puts_back(at) => write_file("f/2027/draw.sealed", copies[Int(at) % copies.size])
-        :draws => {}
-      }
-
-      write_people(households("WX YZ {joined.map(who => who.letter()).join(" ")}"))
-      ran = run_command(if step is :draws { "draw f 2027" } else { "mend f 2027" })
-      if ran.exit_code == 0 { copies.push_unique(saved_draw()) }
-      for giver, edit last in sent {
-        note = note_of("{giver}")
-        if note == last { continue }
-        expect edition_in(note) > edition_in(last)
-        is_moved = not last.contains("present to {recipient_of("{giver}").name} (")
-        if is_moved { expect note.contains("YOUR RECIPIENT IS NEW. This replaces") }
-        last = note
-      }
-    }
-  })
-}
-
-test "an older draw is refused whatever people.csv says, and only by its own year's draw and mend"
-    with scenarios {
-  with_family("A B", () => {
-    draw_and_replace_b()
-    _ = succeed("mend f 2027")
-    second = saved_draw()
-    write_people(households("A B C"))
-    _ = succeed("mend f 2027")
-    (third, sent) = (saved_draw(), recipients_of("ABC"))
-
-    write_file("f/2027/draw.sealed", second)
-    write_people(households(each("A C", "A B C", "AB")))
-    before = files_of(2027)
-    for command in ["mend f 2027", "draw f 2027", "draw f 2027 --currency EUR"] {
-      expect run_command(command) == older_than_notes(2) and files_of(2027) == before
-    }
-
-    for command in ["status f", "details f A", "bought f A"] { _ = succeed(command) }
-    write_people(households("A B C"))
-    if each(true, false) {
-      _ = succeed("draw f 2028")
-    } else {
-      write_file("f/2027/draw.sealed", third)
-      expect succeed("mend f 2027").starts_with("There is nothing") and recipients_of("ABC") == sent
-    }
-  })
 }
 
 test "a Turkish name in capitals is the same household, or the same country" with scenarios {

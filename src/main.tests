@@ -5,7 +5,6 @@ import server/scenarios {
   write_file,
 }
 import shlex
-import ./brute_force
 import ./samples
 import ./sheets
 
@@ -436,291 +435,6 @@ test "a currency is refused just if it has a line break, a tab or what a sheet c
   })
 }
 
-test "every draw and mend lists this year's wishers who match nobody" with scenarios {
-  with_family("A B", () => {
-    write_history("2026,A,Old\n")
-    write_wishes("2027,Zed,A hat,\n2026,Yan,A cap,\n2027,a,Tea,5\n")
-    earlier = "In earlier years but not in people.csv (check the spelling):\n  Old\n"
-    listed = "In wishes.csv but not in people.csv (check the spelling):\n  Zed\n"
-    expect succeed("draw f 2027").starts_with("{earlier}{listed}Gift draw")
-    expect succeed("draw f 2027").starts_with("{listed}2027 is already drawn")
-    expect succeed("mend f 2027").starts_with("{listed}There is nothing to mend.")
-    write_people([Row("Al", "A", former_names: "A"), Row("B", "B")])
-    expect succeed("mend f 2027").starts_with("{earlier}{listed}Renamed:")
-    expect succeed("status f").starts_with("Gift draw")
-  })
-}
-
-test "a mistake in wishes.csv stops a draw or a mend, and nothing else" with scenarios {
-  with_family("A B", () => {
-    _ = succeed("draw f 2027")
-    before = files_of(2027)
-    write_wishes("2020,Zed,A scarf,9.50\n")
-    expect run_command(each("draw f 2027", "mend f 2027", "draw f 2028"))
-      == refusal("wishes.csv, line 2: price has to be a whole number, or blank")
-    expect files_of(2027) == before and files_of(2028).all(file => file is none)
-    for command in ["status f", "bought f A"] { _ = succeed(command) }
-  })
-}
-
-test "a blank address is the household's only if those that are given agree" with scenarios {
-  with_empty_disk(() => {
-    write_people([
-      Row("Ada", "Okafor", address: "Calle Sol 1"),
-      Row("Chidi", "Okafor", address: "Calle Luna 2"),
-      Row("Obi", "Okafor"),
-      Row("Bo", "Berg", address: "Calle Mar 3"),
-      Row("Elin", "Berg", address: "Calle  Mar 3"),
-      Row("Nils", "Berg"),
-    ])
-    expect succeed("draw f 2027") == """
-      Gift draw 2027, edition 1: 6 people, 2 households, 1 country.
-        Berg: Bo, Elin, Nils
-        Okafor: Ada, Chidi, Obi
-      No address yet:
-        Obi
-      Nobody has bought a present yet.
-      Send everyone their own note from 2027/notes, unopened.
-
-      """
-  })
-}
-
-test "details reads only the latest saved draw, and changes nothing" with scenarios {
-  with_family("A B", () => {
-    expect run_command("details f A") == refusal("nothing has been drawn in this folder yet")
-    write_wishes("2026,A,A kite,\n2027,A,Tea,5\n")
-    for year in [2026, 2027] { _ = succeed("draw f {year}") }
-    before = files_of(2027)
-    write_people([Row("Al", "A", former_names: "A"), Row("C", "C")])
-    write_wishes("junk")
-    expect succeed("details f ' a'") == "A, 2027, edition 1\nTheir wishes:\n  Tea (about 5)\n"
-    expect succeed("details f B") == "B, 2027, edition 1\n"
-    name = each("Al", "C")
-    expect run_command("details f {name}") == refusal("nobody called {name} is in the 2027 draw")
-    expect files_of(2027) == before
-  })
-}
-
-test "a season with addresses and wishes, in which someone is renamed and moves" with scenarios {
-  with_empty_disk(() => {
-    others: List<Row> = [
-      Row(
-        "Ada",
-        "Okafor",
-        "Nigeria",
-        "yes",
-        spend_max: "20",
-        address: "4  Marina Road\n\n  Lagos ",
-      ),
-      Row("Chidi", "Okafor", "Nigeria", "yes"),
-      Row("Bo", "Berg", "Sweden", "yes", address: "Storgatan 1, Lund"),
-    ]
-    wished = "2026,Ada,A kite,\n2027,elin,Wool socks,20\n2027,Chidi,Tea,5\n2027,Elin,A tent,90\n"
-      + "2027,Elin,A novel,\n2027,Zed,A hat,\n2026,Yan,A cap,\n"
-    write_people(others + [Row("Elin", "Berg", "Norway", "yes")])
-    write_history("2026,Ada,Bo\n2026,Bo,Ada\n")
-    write_wishes(wished)
-    expect succeed("draw f 2027 --currency EUR") == """
-      In wishes.csv but not in people.csv (check the spelling):
-        Zed
-      Gift draw 2027, edition 1: 4 people, 2 households, 3 countries.
-        Berg: Bo, Elin
-        Okafor: Ada, Chidi
-      The first draw repeated nothing from 2026.
-      No address yet:
-        Elin
-      No wishes yet:
-        Ada, Bo
-      Nobody has bought a present yet.
-      Send everyone their own note from 2027/notes, unopened.
-
-      """
-    affordable = "Their wishes:\n  Wool socks (about 20 EUR)\n  A novel\n\n"
-    expect note_of("Ada").contains("to Elin (Berg).\n")
-    expect note_of("Ada").contains("Spend up to 20 EUR.\n{affordable}")
-    expect succeed("details f chidi") == """
-      Chidi, 2027, edition 1
-      Their address:
-        4 Marina Road
-        Lagos
-      Their wishes:
-        Tea (about 5 EUR)
-
-      """
-    expect succeed("bought f Ada") == "Presents bought, 1 of 4:\n  Ada\n"
-
-    bergen = "c/o Dahl\nBryggen 2, Bergen"
-    write_people(
-      others + [Row("Elina", "Berg", "Norway", "yes", former_names: "Elin", address: bergen)]
-    )
-    misspelled = "In wishes.csv but not in people.csv (check the spelling):\n"
-    summary = """
-      Gift draw 2027, edition 2: 4 people, 2 households, 3 countries.
-        Berg: Bo, Elina
-        Okafor: Ada, Chidi
-      The first draw repeated nothing from 2026.
-      No wishes yet:
-        Ada, Bo
-      Presents bought, 1 of 4:
-        Ada
-      Send everyone their own note from 2027/notes, unopened.
-
-      """
-    expect succeed("mend f 2027")
-      == "{misspelled}  Zed\nRenamed:\n  Elin is now Elina\n"
-        + "Mended. Every note is new, so that you can't tell whose recipient changed.\n{summary}"
-    address = "Their address:\n  c/o Dahl\n  Bryggen 2, Bergen\n"
-    expect note_of("Ada").contains("EUR.\nTHE ADDRESS CHANGED IN EDITION 2.\n{address}{affordable}")
-    for name in ["Bo", "Chidi", "Elina"] {
-      expect not note_of(name).lower_ascii().contains("changed in")
-    }
-
-    write_wishes("{wished}2028,Bo,A sled,40\n2027,Boo,A scarf,10\n")
-    expect succeed("mend f 2027") == "{misspelled}  Boo, Zed\nThere is nothing to mend.\n{summary}"
-    expect succeed("details f Elina")
-      == "Elina, 2027, edition 2\n{address}"
-        + "Their wishes:\n  Wool socks (about 20 EUR)\n  A tent (about 90 EUR)\n  A novel\n"
-
-    write_wishes("2027,Bo,A scarf,9.50\n")
-    expect run_command("mend f 2027")
-      == refusal("wishes.csv, line 2: price has to be a whole number, or blank")
-  })
-}
-
-// A and B share a household, and so do C and D. Only A has a budget, and only F comes and goes.
-type Street = unknown | high | low
-type Update = moves(Street) | wishes_for(is_costly: Bool) | drops_a_wish | is_renamed
-type Updates = List<(Relative, Update)> where it.size <= 4
-type Occasion = nothing | a_and_c_buy | f_joins_or_withdraws
-type Mends = List<(Updates, Occasion)> where it.size <= 6
-
-// What the organizer has typed for someone.
-type Member {
-  home: Text,
-  names: List<Text>,  // The latest comes first.
-  street: Street = :unknown,
-  wishes: List<Bool> = [],  // Whether each is costly.
-}
-
-// What an edition should say of someone. `recipient` is a position among the members.
-type Told { name: Text, street: Street, wishes: List<Bool>, recipient: Int }
-
-fn Member.apply(edit self, update: Update) {
-  match update {
-    :moves(street) => @street = street
-    :wishes_for(is_costly) => @wishes.insert(0, is_costly)
-    :drops_a_wish => _ = @wishes.pop()
-    :is_renamed => @names.insert(0, "{99 - @names.size}{@names[@names.size - 1]}")
-  }
-}
-
-fn enter_members(members: [Member]) {
-  var rows = List<Row>(), wished = ""
-  for at, member in members {
-    address = "{member.street.name} street\n{member.home}"
-    rows.push(
-      Row(
-        member.names[0],
-        member.home,
-        spend_max: if at == 0 { "20" } else { "" },
-        former_names: member.names[1..].join("/"),
-        address: if member.street == :unknown { "" } else { address },
-      )
-    )
-    for row, is_costly in member.wishes {
-      name = member.names[row % member.names.size]
-      wished += "2027,{name},Gift {at},{if is_costly { 21 } else { 20 }}\n"
-    }
-  }
-
-  write_people(rows)
-  write_wishes(wished)
-}
-
-fn told_of(members: [Member]) -> List<Told> {
-  members.map(member => {
-    housemates = members.filter(other => other.home == member.home and other.street != :unknown)
-    recipient = recipient_of(member.names[0])
-    Told {
-      name: member.names[0],
-      street: if housemates.size == 1 { housemates[0].street } else { member.street },
-      wishes: member.wishes,
-      recipient: members.find_where(other => other.names[0] == recipient.name)
-        else panic("the recipient takes part"),
-    }
-  })
-}
-
-// Looks back through every edition in which the giver has had their recipient.
-fn model_details(editions: [List<Told>], giver: Int, members: [Member]) -> Text {
-  at = editions[editions.size - 1][giver].recipient
-  var moved = "", wished = ""
-  for edition in reverse 2..=editions.size {
-    if editions[edition - 2].get(giver)?.recipient != at { break }
-    (was, now) = (editions[edition - 2][at], editions[edition - 1][at])
-    if moved == "" and was.street != now.street {
-      moved = "THE ADDRESS CHANGED IN EDITION {edition}.\n"
-    }
-
-    if wished == "" and was.wishes != now.wishes {
-      wished = "Their wishes changed in edition {edition}.\n"
-    }
-  }
-
-  told = editions[editions.size - 1][at]
-  address = "Their address:\n  {told.street.name} street\n  {members[at].home}\n"
-  lines = told.wishes
-    .filter(is_costly => not (is_costly and (giver == 0 or at == 0)))
-    .map(is_costly => "  Gift {at} (about {if is_costly { 21 } else { 20 }})\n")
-  moved
-    + (if told.street == :unknown { "" } else { address })
-    + wished
-    + (if lines.is_empty() { "" } else { "Their wishes:\n{lines.join("")}" })
-}
-
-test "all season, each note has just its own recipient's details and changes, which move nobody" (
-  mends: Mends,
-) with scenarios {
-  with_empty_disk(() => {
-    homes = ["AB", "AB", "CD", "CD", "E", "F"]
-    var everyone = Relative.all.map(who => Member { home: homes[Int(who)], names: [who.letter()] })
-    var size = 5
-    everyone[0].street = :high
-    everyone[2].wishes = [true, false]
-    enter_members(everyone[..size])
-    _ = succeed("draw f 2027")
-    var editions: List<List<Told>> = [told_of(everyone[..size])]
-    for (updates, occasion) in mends {
-      was = copy editions[editions.size - 1]
-      if occasion is :a_and_c_buy { _ = succeed("bought f {was[0].name} {was[2].name}") }
-      if occasion is :f_joins_or_withdraws { size = 11 - size }
-      for (who, update) in updates { everyone[Int(who)].apply(update) }
-      members = everyone[..size]
-      enter_members(members)
-      summary = succeed("status f")
-      redrawn = run_command("draw f 2027")
-
-      output = succeed("mend f 2027")
-      now = told_of(members)
-      expect output.starts_with("There is nothing to mend.") == (now == was)
-      expect redrawn.exit_code == if now == was { 0 } else { 2 }
-      if now != was { editions.push(now) }
-      if now.size == was.size {
-        expect now.map(told => told.recipient) == was.map(told => told.recipient)
-      }
-
-      expect output.contains("Presents bought, 2 of") == summary.contains("Presents bought, 2 of")
-      for giver, told in now {
-        note = note_of(told.name)
-        rest = note.cut_text("\nSpend ").1?.cut('\n').1 else panic("it has a spending line")
-        expect rest.cut_text("\nWhen you").0 == model_details(editions, giver, members)
-        expect note.size == note_of(now[0].name).size
-      }
-    }
-  })
-}
-
 // Two households of two, with each person's cell of keep_apart.
 pub fn okafors_and_bergs(
   ada: Text = "",
@@ -736,223 +450,8 @@ pub fn okafors_and_bergs(
   ]
 }
 
-fn two_households(edition: Int, history_line: Str) -> Text {
-  "Gift draw 2027, edition {edition}: 4 people, 2 households, 1 country.\n"
-    + "  Berg: Bo, Elin\n  Okafor: Ada, Chidi\nThe first draw {history_line} 2026.\n"
-    + "Nobody has bought a present yet.\nSend everyone their own note from 2027/notes, unopened.\n"
-}
-
-const apart_advice: Text =
-  "Look at their households, their spending ranges, who can ship abroad and who is kept apart.\n"
-
-test "a season in which a quarrel is rewritten, changed and then leaves no draw" with scenarios {
-  with_empty_disk(() => {
-    write_people(okafors_and_bergs(ada: "elin / Zed"))
-    write_history("2026,Ada,Bo\n")
-    not_taking_part = "In keep_apart but not taking part (check the spelling):\n"
-    first = two_households(1, "had to relax")
-    expect succeed("draw f 2027") == "{not_taking_part}  Zed\n{first}"
-    expect recipient_of("Ada").name == "Bo"
-
-    write_people(okafors_and_bergs(chidi: "Zed / Yan", elin: "Ada / / ADA"))
-    write_file("f/wishes.csv", "year,name,wish\n2027,Xan,A hat\n")
-    wisher = "In wishes.csv but not in people.csv (check the spelling):\n  Xan\n"
-    lists = "{wisher}{not_taking_part}  Yan, Zed\n"
-    expect succeed("mend f 2027") == "{lists}There is nothing to mend.\n{first}"
-    expect succeed("draw f 2027") == "{lists}2027 is already drawn, and stays as it is.\n{first}"
-
-    write_people(okafors_and_bergs(bo: "Ada"))
-    expect run_command("draw f 2027")
-      == refusal("2027 is already drawn; use mend, or delete the folder 2027 to start over")
-    expect succeed("mend f 2027")
-      == "{wisher}Mended. Every note is new, so that you can't tell whose recipient changed.\n"
-        + two_households(2, "had to relax")
-    expect note_of("Ada")
-      .contains("IS NEW. This replaces any earlier note.\nYou are giving a present to Elin (")
-
-    write_people(okafors_and_bergs(ada: "Elin", bo: "Ada"))
-    ran = run_command("mend f 2027")
-    expect (ran.exit_code, ran.stdout) == (1, "")
-    expect ran.stderr.ends_with("{apart_advice}Edition 2 still stands.\n")
-  })
-}
-
-test "a name that matches nobody is listed before a mend's changes, and alters no advice"
-    with scenarios {
-  with_empty_disk(() => {
-    write_people(okafors_and_bergs(ada: "Elin"))
-    _ = succeed("draw f 2027")
-    ada = Row("Ada", "Okafor", keep_apart: "Elin")
-    write_people([ada])
-    expect run_command("mend f 2027").stderr.contains("ranges and who can ship abroad.\n")
-    write_people([ada, Row("Bo", "Berg")])
-    expect succeed("mend f 2027")
-      .starts_with("In keep_apart but not taking part (check the spelling):\n  Elin\nWithdrew:")
-  })
-}
-
-test "two are kept apart whichever row says it, even if they share a household" with scenarios {
-  with_empty_disk(() => {
-    write_people(okafors_and_bergs(ada: "Chidi", bo: "Ada"))
-    write_history("2026,Ada,Bo\n")
-    expect succeed("draw f 2027") == two_households(1, "repeated nothing from")
-    expect recipient_of("Ada").name == "Elin" and recipient_of("Bo").name == "Chidi"
-  })
-}
-
-test "keeping apart is never relaxed, and follows a former name" with scenarios {
-  with_empty_disk(() => {
-    write_people([
-      Row("Ada", "Okafor", keep_apart: "Bo"),
-      Row("Bosse", "Berg", former_names: "Bo"),
-      Row("Nils", "Lund"),
-    ])
-    expect run_command("draw f 2027") == CommandResult {
-      exit_code: 1,
-      stderr: "No draw is possible.\nThese 2 givers have only 1 possible recipient among them:\n"
-        + "  Ada, Bosse\nThey can only give to:\n  Nils\n{apart_advice}",
-    }
-  })
-}
-
-test "a row that keeps its own person apart is refused" with scenarios {
-  with_empty_disk(() => {
-    write_people(okafors_and_bergs(chidi: "Bo / chidi"))
-    expect run_command("draw f 2027") == refusal(
-      "people.csv, line 3: chidi is this row's own person; keep_apart can only name others"
-    )
-  })
-}
-
-// What happens before a mend. Everyone lives alone, and their household is their first name.
-type Turn =
-  | names(Relative, Relative)  // The first one's row names the second, or stops doing so.
-  | buys(Relative)
-  | undoes(Relative)
-  | joins_or_withdraws(Relative)
-  | is_renamed(Relative)
-
-type Turns = List<Turn> where it.size <= 12
-
-type Clan {
-  members: Set<Relative> = Set.of([:a, :b, :c, :d, :e]),
-  renamed: Set<Relative> = Set(),
-  named: Set<(Relative, Relative)> = Set.of([(:a, :b), (:c, :a), (:d, :f)]),
-}
-
 pub fn toggle<T: Key + Copy>(edit set: Set<T>, take item: T) {
   if set.has(item) { _ = set.swap_remove(item) } else { set.add(item) }
-}
-
-fn Clan.name(self, who: Relative) -> Text {
-  if @renamed.has(who) { "{9 - Int(who)}{who.letter()}" } else { who.letter() }
-}
-
-fn Clan.rows(self) -> List<Row> {
-  @members.map(who => {
-    cell = @named.keys().filter(pair => pair.0 == who).map(pair => pair.1.name).join(" / ")
-    Row(@name(who), who.letter(), former_names: who.letter(), keep_apart: cell)
-  })
-}
-
-// Every pair of those taking part who are kept apart, both ways round.
-fn Clan.apart(self) -> Set<(Relative, Relative)> {
-  pairs = @named.keys().filter(pair => @members.has(pair.0) and @members.has(pair.1))
-  Set.of(pairs + pairs.map(pair => (pair.1, pair.0)))
-}
-
-fn Clan.pairs_in_notes(self) -> Map<Relative, Relative> {
-  Map.of(@members.keys(), who => {
-    household = recipient_of(@name(who)).household
-    (who, Relative.from_name(household.lower_ascii()) else panic("that's a relative's household"))
-  })
-}
-
-// Every way to hand out the names that leaves the buyers alone, and pairs no others who are apart.
-fn Clan.ways(self, presents: Map<Relative, Relative>) -> List<Map<Relative, Relative>> {
-  (everyone, apart) = (@members.keys(), @apart())
-  brute_force.permutations(everyone.size)
-    .map(
-      order => Map.of_pairs(List.filled_by(order.size, at => (everyone[at], everyone[order[at]])))
-    )
-    .filter(way => way.all((giver, recipient) => {
-      if presents.get(giver) is some(kept) and @members.has(kept) { return recipient == kept }
-      giver != recipient and not apart.has((giver, recipient))
-    }))
-}
-
-test "all season, a mend parts those who are kept apart, but for buyers, and moves the fewest" (
-  turns: Turns,
-) with scenarios {
-  with_empty_disk(() => {
-    var clan = Clan {}, saved = Clan {}, buyers = Set<Relative>(), is_undone = false
-    write_people(clan.rows())
-    _ = succeed("draw f 2027")
-    expect clan.ways(Map()).has(clan.pairs_in_notes())
-    for turn in turns {
-      was = saved.pairs_in_notes()
-      match turn {
-        :names(who, other) => if who != other { toggle(edit clan.named, (who, other)) }
-        :joins_or_withdraws(who) => toggle(edit clan.members, who)
-        :is_renamed(who) => clan.renamed.add(who)
-        :buys(who) => if saved.members.has(who) {
-          _ = succeed("bought f {saved.name(who)}")
-          buyers.add(who)
-        }
-        :undoes(who) => if buyers.has(who) {
-          _ = succeed("bought f --undo {saved.name(who)}")
-          _ = buyers.swap_remove(who)
-          is_undone = true
-        }
-      }
-
-      if clan.members.is_empty() { return }
-      write_people(clan.rows())
-      ways = clan.ways(Map.of(buyers.keys(), who => (who, was[who])))
-      ran = run_command("mend f 2027")
-      expect ran.exit_code == if ways.is_empty() { 1 } else { 0 }
-      if ways.is_empty() {
-        expect ran.stderr.contains("kept apart")
-          == (ran.stderr.contains("Look at") and not clan.apart().is_empty())
-        expect saved.pairs_in_notes() == was
-        continue
-      }
-
-      now = clan.pairs_in_notes()
-      moves = ways.map(way => way.count((giver, recipient) => was.get(giver) != recipient))
-      expect ways.find(now) is some(at)
-        and (moves[at] == moves.min() or clan.members.count(who => not was.has(who)) > 1)
-      is_same = clan.members == saved.members
-        and clan.members.all(who => clan.name(who) == saved.name(who))
-        and clan.apart() == saved.apart()
-      expect ran.stdout.contains("nothing to mend") == (is_same and not is_undone)
-      buyers.retain(who => clan.members.has(who))
-      (saved, is_undone) = (clan, false)
-    }
-  })
-}
-
-// Each buyer keeps their recipient, so both mends have the same pairings.
-test "the notes, the summary and details are the same whether or not anyone is kept apart"
-    with scenarios {
-  with_empty_disk(() => {
-    write_people(okafors_and_bergs())
-    _ = succeed("draw f 2027")
-    everyone = ["Ada", "Chidi", "Bo", "Elin"]
-    _ = succeed("bought f {everyone.join(" ")}")
-    write_wishes("2027,Bo,Tea,5\n")
-    backup = saved_draw()
-    quarreling = okafors_and_bergs(ada: "Bo / Elin / Zed", chidi: "Ada", elin: "Chidi")
-    shown = [okafors_and_bergs(), quarreling].map(rows => {
-      write_file("f/2027/draw.sealed", backup)
-      for name in everyone { remove_file(note_file(name)) }
-      write_people(rows)
-      _ = succeed("mend f 2027")
-      everyone.map(name => note_of(name) + succeed("details f {name}")) + [succeed("status f")]
-    })
-
-    expect shown[0] == shown[1]
-  })
 }
 
 // Each sheet has another separator in every line of a cell.
@@ -964,7 +463,7 @@ pub fn write_punctuated_sheets(separator: Str = ";") {
   write_file("f/wishes.csv", "year,name,wish\n2027,Bo,\"Socks; red\nA hat; warm\nTea; green\"\n")
 }
 
-const punctuated_summary: Text = """
+pub const punctuated_summary: Text = """
   Gift draw 2027, edition 1: 2 people, 2 households, 2 countries.
     Berg: Bo
     Okafor: Ada
@@ -974,23 +473,6 @@ const punctuated_summary: Text = """
   Send everyone their own note from 2027/notes, unopened.
 
   """
-
-test "the punctuation in an address or a wish isn't taken for the sheet's separator"
-    with scenarios {
-  with_empty_disk(() => {
-    write_punctuated_sheets(each(";", "\t"))
-    expect succeed("draw f 2027") == punctuated_summary
-    expect succeed("details f Bo") == """
-      Bo, 2027, edition 1
-      Their address:
-        Storgatan 1, lgh 1102
-        222 21 Lund, Sweden
-      Their wishes:
-        Socks; red A hat; warm Tea; green
-
-      """
-  })
-}
 
 pub const cover_letter: Text = "Family gift draw: my letter to everyone\n"
   + "Yours is attached. This note is for you alone, so don't show it.\n"
@@ -1054,20 +536,4 @@ pub fn older_than_notes(edition: Int) -> CommandResult {
 pub fn edition_in(text: Str) -> Int {
   rest = text.cut_text("edition ").1 else panic("it gives an edition")
   rest[..rest.skip(0, ascii_set("0123456789"))].to_int() else panic("that's a number")
-}
-
-test "names in keep_apart with a comma between them are refused, with advice" with scenarios {
-  with_empty_disk(() => {
-    write_people([
-      Row("Ada", "Okafor", keep_apart: "Bo, Elin"),
-      Row("Bo", "Berg"),
-      Row("Elin", "Eze"),
-      Row("Nils", "Lund"),
-      Row("Obi", "Obi"),
-    ])
-    expect run_command("draw f 2027") == refusal(
-      "people.csv, line 2: nobody is called \"Bo, Elin\"; use / between the names in keep_apart"
-    )
-    expect files_of(2027).all(file => file is none)
-  })
 }

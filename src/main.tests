@@ -1,10 +1,38 @@
-// These tests run the real main on a simulated machine, whose family folder is f.
+// The helpers for the tests in commands/, which has a file for each group of rules. Those tests run
+// the real main on a simulated machine, whose family folder is f.
 import csv
-import server/scenarios {
-  CommandResult, check_all_or_nothing, check_concurrent, read_file, remove_file, run_command,
-  write_file,
-}
+import server/scenarios { CommandResult, read_file, run_command, write_file }
 import ./samples
+
+// ---- Running commands ----
+
+// Runs `scene` on a machine whose people.csv lists `households(words)`.
+pub fn with_family(words: Str, scene: fn()) {
+  people = people_csv(households(words))
+  scenarios.run(main, autostart: false, files: [("f/people.csv", people.bytes)], scene)
+}
+
+// The same, for a scene that writes its own files.
+pub fn with_empty_disk(scene: fn()) { scenarios.run(main, autostart: false, scene) }
+
+pub fn succeed(arguments: Str) -> Text {
+  ran = run_command(arguments)
+  expect (ran.exit_code, ran.stderr) == (0, "")
+  ran.stdout
+}
+
+pub fn refusal(message: Str) -> CommandResult {
+  CommandResult { exit_code: 2, stderr: "giftdraw: {message}\n" }
+}
+
+pub fn older_than_notes(edition: Int) -> CommandResult {
+  refusal(
+    "2027/draw.sealed is older than the notes; put back a newer copy, or delete 2027/notes and tell "
+      + "everyone to discard any note after edition {edition}"
+  )
+}
+
+// ---- Writing the sheets ----
 
 // A row of people.csv.
 pub data Row {
@@ -64,24 +92,7 @@ pub fn write_history(rows: Str) { write_file("f/history.csv", "year,giver,recipi
 
 pub fn write_wishes(rows: Str) { write_file("f/wishes.csv", "year,name,wish,price\n{rows}") }
 
-// Runs `scene` on a machine whose people.csv lists `households(words)`.
-pub fn with_family(words: Str, scene: fn()) {
-  people = people_csv(households(words))
-  scenarios.run(main, autostart: false, files: [("f/people.csv", people.bytes)], scene)
-}
-
-// The same, for a scene that writes its own files.
-pub fn with_empty_disk(scene: fn()) { scenarios.run(main, autostart: false, scene) }
-
-pub fn succeed(arguments: Str) -> Text {
-  ran = run_command(arguments)
-  expect (ran.exit_code, ran.stderr) == (0, "")
-  ran.stdout
-}
-
-pub fn refusal(message: Str) -> CommandResult {
-  CommandResult { exit_code: 2, stderr: "giftdraw: {message}\n" }
-}
+// ---- Reading what the program wrote ----
 
 pub fn note_file(giver: Str, year: Int = 2027) -> Text { "f/{year}/notes/{giver}.txt" }
 
@@ -108,6 +119,24 @@ pub fn recipients_of(givers: Str, year: Int = 2027) -> Text {
   givers.char_list().map(giver => recipient_of("{giver}", year).name).join("")
 }
 
+pub fn edition_in(text: Str) -> Int {
+  rest = text.cut_text("edition ").1 else panic("it gives an edition")
+  rest[..rest.skip(0, ascii_set("0123456789"))].to_int() else panic("that's a number")
+}
+
+pub fn saved_draw() -> List<u8> {
+  scenarios.read_file_bytes("f/2027/draw.sealed") else panic("2027 has been drawn")
+}
+
+// What this year's draw.sealed holds, and the notes of A to D.
+pub fn files_of(year: Int) -> List<List<u8>?> {
+  ["draw.sealed", "notes/A.txt", "notes/B.txt", "notes/C.txt", "notes/D.txt"].map(name => {
+    scenarios.read_file_bytes("f/{year}/{name}")
+  })
+}
+
+// ---- Families and files that several groups of tests start from ----
+
 // Draws A to B, B to C, C to D and D to A, since last year rules out the rest.
 pub fn draw_circle() {
   pairs = ["A,C", "A,D", "B,A", "B,D", "C,A", "C,B", "D,B", "D,C"]
@@ -116,23 +145,9 @@ pub fn draw_circle() {
   expect recipients_of("ABCD") == "BCDA"
 }
 
-pub type Relative = a | b | c | d | e | f
-pub fn Relative.letter(self) -> Text { @name.upper_ascii() }
-
 pub fn draw_and_replace_b() {
   _ = succeed("draw f 2027")
   write_people(households("A C"))
-}
-
-pub fn saved_draw() -> List<u8> {
-  scenarios.read_file_bytes("f/2027/draw.sealed") else panic("2027 has been drawn")
-}
-
-// What the files of this year hold.
-pub fn files_of(year: Int) -> List<List<u8>?> {
-  ["draw.sealed", "notes/A.txt", "notes/B.txt", "notes/C.txt", "notes/D.txt"].map(name => {
-    scenarios.read_file_bytes("f/{year}/{name}")
-  })
 }
 
 // Two households of two, with each person's cell of keep_apart.
@@ -150,11 +165,8 @@ pub fn okafors_and_bergs(
   ]
 }
 
-pub fn toggle<T: Key + Copy>(edit set: Set<T>, take item: T) {
-  if set.has(item) { _ = set.swap_remove(item) } else { set.add(item) }
-}
-
-// Each sheet has another separator in every line of a cell.
+// Each sheet has another separator in every line of a cell. They're typed out, since it's their
+// punctuation that matters.
 pub fn write_punctuated_sheets(separator: Str = ";") {
   people = "name;household;country;ships_abroad;address\n"
     + "Ada;Okafor;Nigeria;yes;\"Flat 2, Palm Court\nIkoyi, Lagos\"\n"
@@ -177,14 +189,12 @@ pub const punctuated_summary: Text = """
 pub const cover_letter: Text = "Family gift draw: my letter to everyone\n"
   + "Yours is attached. This note is for you alone, so don't show it.\n"
 
-pub fn older_than_notes(edition: Int) -> CommandResult {
-  refusal(
-    "2027/draw.sealed is older than the notes; put back a newer copy, or delete 2027/notes and tell "
-      + "everyone to discard any note after edition {edition}"
-  )
-}
+// ---- Generated seasons ----
 
-pub fn edition_in(text: Str) -> Int {
-  rest = text.cut_text("edition ").1 else panic("it gives an edition")
-  rest[..rest.skip(0, ascii_set("0123456789"))].to_int() else panic("that's a number")
+pub type Relative = a | b | c | d | e | f
+
+pub fn Relative.letter(self) -> Text { @name.upper_ascii() }
+
+pub fn toggle<T: Key + Copy>(edit set: Set<T>, take item: T) {
+  if set.has(item) { _ = set.swap_remove(item) } else { set.add(item) }
 }

@@ -1,9 +1,10 @@
 // Who mustn't be drawn for each other, such as former spouses.
 import ./family { Person, Roster, Unknown }
+import ./spelling
 
 // Whether this row's cell names `other`, by any of their names.
 pub spec fn names(roster: Roster, row: Person, other: Person) -> Bool {
-  any name in row.kept_apart { roster.knows_as(other, name) }
+  any name in row.kept_apart { roster.is_or_was_loosely_called(other, name) }
 }
 
 // Whether `people` are the roster's, and two are kept apart just if either's row names the other.
@@ -45,14 +46,14 @@ fn named_by(row: Person, roster: Roster, positions: Map<Text, Size>) -> List<Int
   proved require family.has_distinct_names(roster.people), roster.reuses_no_name()
   proved require every name: Text {
     every at, person in roster.people {
-      (positions.get(name) == at) == (family.key(person.name) == name)
+      (positions.get(name) == at) == (spelling.strict_key(person.name) == name)
     }
   }
 
   claim every at, other in roster.people { result.has(at) == names(roster, row, other) }
 
   row.kept_apart.filter_map(
-    name => positions.get(family.key(roster.name_today(name))).map(at => Int(at))
+    name => positions.get(spelling.strict_key(roster.name_today(name))).map(at => Int(at))
   )
 }
 

@@ -6,6 +6,7 @@ import random
 import ./family { Person, Roster }
 import ./history { Gift, Year }
 import ./search { Problem, Start }
+import ./spelling
 
 // The first draw is edition 1, and each mend makes the next.
 pub type Edition = Int where it >= 1
@@ -62,8 +63,8 @@ fn is_exchange(people: [Person], assignments: [Assignment]) -> Bool {
 // Nobody gives within their household, however its name was typed.
 pub proof fn no_gift_stays_home(draw: Draw) {
   claim every giver, assignment in draw.assignments {
-    family.key(draw.people[giver].household)
-      != family.key(draw.people[assignment.recipient].household)
+    spelling.strict_key(draw.people[giver].household)
+      != spelling.strict_key(draw.people[assignment.recipient].household)
   }
 }
 
@@ -196,20 +197,21 @@ pub fn Draw.needs_mending(self, people: [Person]) -> Bool {
 spec fn Draw.has_present(self, giver: Person, recipient: Person) -> Bool {
   giver.household != recipient.household and any was, assignment in @assignments {
     @has_bought[was]
-      and family.is_same(@people[was], giver)
-      and family.is_same(@people[assignment.recipient], recipient)
+      and family.is_strictly_same(@people[was], giver)
+      and family.is_strictly_same(@people[assignment.recipient], recipient)
   }
 }
 
 // The same, whether or not the present has been bought.
 spec fn Draw.has_pair(self, giver: Person, recipient: Person) -> Bool {
   giver.household != recipient.household and any was, assignment in @assignments {
-    family.is_same(@people[was], giver) and family.is_same(@people[assignment.recipient], recipient)
+    family.is_strictly_same(@people[was], giver)
+      and family.is_strictly_same(@people[assignment.recipient], recipient)
   }
 }
 
 spec fn Draw.is_buyer(self, person: Person) -> Bool {
-  any was, other in @people { @has_bought[was] and family.is_same(other, person) }
+  any was, other in @people { @has_bought[was] and family.is_strictly_same(other, person) }
 }
 
 // Whether `next` may be saved in place of this draw. Each buyer who still takes part keeps their
@@ -253,7 +255,8 @@ pub fn Draw.renamed(self, roster: Roster) -> Draw {
   claim if succeeds { @is_renamed_as(result, roster) }
 
   // It's refused just if two people would become one.
-  claim succeeds == @people.all_distinct(person => family.key(roster.name_today(person.name)))
+  claim succeeds
+    == @people.all_distinct(person => spelling.strict_key(roster.name_today(person.name)))
 
   // Whoever has bought a present is still its buyer, and it's for the same person, under any of
   // their names.
@@ -262,8 +265,8 @@ pub fn Draw.renamed(self, roster: Roster) -> Draw {
       every from in roster.people {
         every to in roster.people {
           if @has_bought[giver]
-              and roster.knows_as(from, @people[giver].name)
-              and roster.knows_as(to, @people[assignment.recipient].name) {
+              and roster.is_or_was_loosely_called(from, @people[giver].name)
+              and roster.is_or_was_loosely_called(to, @people[assignment.recipient].name) {
             result.is_buyer(from)
               and (from.household == to.household or result.has_present(from, to))
           }
@@ -275,7 +278,7 @@ pub fn Draw.renamed(self, roster: Roster) -> Draw {
   people = @people.map(person => Person { ..person, name: roster.name_today(person.name) })
   positions = family.positions(people)
   for at, person in people {
-    last = positions[family.key(person.name)]
+    last = positions[spelling.strict_key(person.name)]
     if last != at {
       fail Merged { first: @people[at].name, second: @people[last].name }
     }
@@ -307,7 +310,8 @@ fn Draw.starts_for(self, people: [Person]) -> List<Start> {
   }
 
   claim every giver, person in people {
-    (result[giver] == :newcomer) == every other in @people { not family.is_same(other, person) }
+    (result[giver] == :newcomer)
+      == every other in @people { not family.is_strictly_same(other, person) }
   }
 
   old_positions = family.positions_in(@people, people)
@@ -414,8 +418,8 @@ pub fn Draw.mended(self, people: [Person], past: [Gift], edit rng: random.Rng) -
   claim if succeeds {
     every giver, assignment in result.assignments {
       every was, held in @assignments {
-        if family.is_same(@people[was], people[giver])
-            and family.is_same(@people[held.recipient], people[assignment.recipient]) {
+        if family.is_strictly_same(@people[was], people[giver])
+            and family.is_strictly_same(@people[held.recipient], people[assignment.recipient]) {
           assignment.tells_of_changes(
             held,
             @people[held.recipient],
@@ -458,7 +462,7 @@ pub fn Draw.mended(self, people: [Person], past: [Gift], edit rng: random.Rng) -
 
   prove every giver, person in people {
     every was, other in @people {
-      if family.is_same(other, person) { old_positions[giver] == was }
+      if family.is_strictly_same(other, person) { old_positions[giver] == was }
     }
   }
 
@@ -478,7 +482,7 @@ pub fn Draw.mended(self, people: [Person], past: [Gift], edit rng: random.Rng) -
     if old_positions[giver] is some(was) and starts[giver].holds(recipient) {
       kept = @assignments[was]
       (before, now) = (@people[kept.recipient], people[recipient])
-      prove family.is_same(before, now)
+      prove family.is_strictly_same(before, now)
       return Assignment {
         recipient,
         since: kept.since,
@@ -512,7 +516,7 @@ pub fn Draw.mended(self, people: [Person], past: [Gift], edit rng: random.Rng) -
 pub fn Draw.with_purchases(self, names: [Text], has_bought: Bool) -> Draw {
   // It's refused just if one of the names is nobody's.
   claim succeeds == every name in names {
-    any person in @people { person.is_meant_by(name, @people) }
+    any person in @people { person.is_strictly_or_solely_called(name, @people) }
   }
 
   // It marks those who are named and nobody else, and changes no pairing.
@@ -523,7 +527,7 @@ pub fn Draw.with_purchases(self, names: [Text], has_bought: Bool) -> Draw {
       and result.assignments == @assignments
       and every giver, person in @people {
         result.has_bought[giver]
-          == if names.any(name => person.is_meant_by(name, @people)) {
+          == if names.any(name => person.is_strictly_or_solely_called(name, @people)) {
             has_bought
           } else {
             @has_bought[giver]
@@ -548,12 +552,12 @@ pub fn Draw.with_purchases(self, names: [Text], has_bought: Bool) -> Draw {
 fn who_is_named(people: [Person], names: [Text]) -> List<Bool> {
   proved require family.has_distinct_names(people)
   claim succeeds == every name in names {
-    any person in people { person.is_meant_by(name, people) }
+    any person in people { person.is_strictly_or_solely_called(name, people) }
   }
 
   claim if succeeds {
     result.size == people.size and every at, person in people {
-      result[at] == names.any(name => person.is_meant_by(name, people))
+      result[at] == names.any(name => person.is_strictly_or_solely_called(name, people))
     }
   }
 
@@ -566,7 +570,9 @@ fn who_is_named(people: [Person], names: [Text]) -> List<Bool> {
 spec fn Draw.has_apart(self, giver: Person, recipient: Person) -> Bool {
   any a in @people {
     any b in @people {
-      family.is_same(a, giver) and family.is_same(b, recipient) and a.household != b.household
+      family.is_strictly_same(a, giver)
+        and family.is_strictly_same(b, recipient)
+        and a.household != b.household
     }
   }
 }
@@ -577,7 +583,7 @@ pub proof fn present_lasts(season: [Draw], undone: [Text], giver: Person, recipi
   require season.size > 0, season[0].has_present(giver, recipient)
   require every draw in season {
     every person in draw.people {
-      if family.is_same(person, giver) { not person.is_among(undone) }
+      if family.is_strictly_same(person, giver) { not person.is_among(undone) }
     }
   }
 

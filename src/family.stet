@@ -1,5 +1,5 @@
 // The people who take part, and the rules about who can give to whom.
-import unicode
+import ./spelling { loose_key, strict_key }
 
 // In whole units of the family's one currency.
 pub type Amount = Int where it >= 0
@@ -35,60 +35,29 @@ pub data Roster {
 }
 
 // Whether `name` is this person's name, or one of their former names.
-pub spec fn Roster.knows_as(self, person: Person, name: Text) -> Bool {
-  person.answers_to(name)
-    or (@names_today.get(loose_key(name)) is some(today) and person.is_called(today))
+pub spec fn Roster.is_or_was_loosely_called(self, person: Person, name: Text) -> Bool {
+  person.is_loosely_called(name)
+    or (@names_today.get(loose_key(name)) is some(today) and person.is_strictly_called(today))
 }
 
 // Whether each person's name means them, and so isn't anyone else's name or former name.
 pub spec fn Roster.reuses_no_name(self) -> Bool {
   every person in @people {
-    key(person.name) returns _ and @names_today.get(loose_key(person.name)) == person.name
+    strict_key(person.name) returns _ and @names_today.get(loose_key(person.name)) == person.name
   }
 }
 
-// Each name from a sheet or an earlier draw goes through this, and can then be compared by `key`.
+// Each name from a sheet or an earlier draw goes through this, and can then be compared strictly.
 // One that's nobody's stays as it is.
 pub fn Roster.name_today(self, name: Text) -> Text {
   claim if @reuses_no_name() {
-    every person in @people { person.is_called(result) == @knows_as(person, name) }
+    every person in @people {
+      person.is_strictly_called(result) == @is_or_was_loosely_called(person, name)
+    }
   }
 
   @names_today.get(loose_key(name)) else name
 }
-
-// This tells the people and places of one list apart, and puts them in order. A saved draw is
-// checked and sorted by it, so a change could make an earlier year unreadable, or seem to need
-// mending.
-pub fn key(name: Str) -> Text { unicode.name_key(tidy(name)) }
-
-// Two typed spellings mean the same person or place if they have the same loose key. It also
-// ignores what's hard or impossible to see, and the dot of an i, since Turkish pairs I with ı and İ
-// with i.
-pub inline fn loose_key(label: Str) -> Text { loosened(key(label)) }
-
-const dot_above: Char = '\u{307}'
-
-fn loosened(strict_key: Text) -> Text {
-  var plain = "", is_on_i = false
-  for character in unicode.nfd(strict_key).chars {
-    if unicode.is_default_ignorable(character) { continue }
-
-    // By now, İ is an i with a dot among its accents.
-    if is_on_i and character == dot_above { continue }
-    if unicode.category(character) is not :nonspacing_mark { is_on_i = character is 'i' | 'ı' }
-    plain.push_char(match character {
-      'ı' => 'i'
-      '\u{2018}' | '\u{2019}' | '\u{2bc}' | '\u{b4}' | '`' => '\''
-      _ if unicode.category(character) is :dash_punctuation => '-'
-      else => character
-    })
-  }
-
-  key(plain)
-}
-
-pub spec fn is_same(a: Person, b: Person) -> Bool { key(a.name) == key(b.name) }
 
 pub spec fn differ_only_in_details(a: Person, b: Person) -> Bool {
   a == Person { ..b, address: a.address, wishes: a.wishes }
@@ -99,38 +68,50 @@ pub spec fn differ_only_in_quarrels(a: [Person], b: [Person]) -> Bool {
     and every at, person in a { person == Person { ..b[at], kept_apart: person.kept_apart } }
 }
 
-pub spec fn Person.is_called(self, name: Text) -> Bool { key(@name) == key(name) }
-
-pub spec fn Person.answers_to(self, name: Text) -> Bool { loose_key(@name) == loose_key(name) }
-
-pub spec fn Person.is_among(self, names: [Text]) -> Bool {
-  any name in names { @answers_to(name) }
+// Whether these are one person, in two lists that both have today's spelling of their name.
+pub spec fn is_strictly_same(a: Person, b: Person) -> Bool {
+  strict_key(a.name) == strict_key(b.name)
 }
 
-// Earlier releases let two people of a draw answer to one name. Each then needs their own spelling.
-pub spec fn Person.is_meant_by(self, name: Text, people: [Person]) -> Bool {
-  @is_called(name)
-    or (@answers_to(name) and every other in people {
-      if other.answers_to(name) { is_same(self, other) }
+pub spec fn Person.is_strictly_called(self, name: Text) -> Bool {
+  strict_key(@name) == strict_key(name)
+}
+
+pub spec fn Person.is_loosely_called(self, name: Text) -> Bool {
+  loose_key(@name) == loose_key(name)
+}
+
+pub spec fn Person.is_among(self, names: [Text]) -> Bool {
+  any name in names { @is_loosely_called(name) }
+}
+
+// Whether `name`, on the command line, means this one of a draw's `people`. A loose match is enough
+// only if nobody else has one, since earlier releases could take D'Arcy and D’Arcy for two people.
+pub spec fn Person.is_strictly_or_solely_called(self, name: Text, people: [Person]) -> Bool {
+  @is_strictly_called(name)
+    or (@is_loosely_called(name) and every other in people {
+      if other.is_loosely_called(name) { is_strictly_same(self, other) }
     })
 }
 
+// By the strict key, since that's all that a draw from an earlier release is sure to have.
 pub spec fn has_distinct_names(people: [Person]) -> Bool {
-  people.all_distinct(person => key(person.name))
+  people.all_distinct(person => strict_key(person.name))
 }
 
-// Labels that mean the same are spelled the same, so the rules can compare them with `==`.
-pub spec fn has_one_spelling(people: [Person]) -> Bool {
+// Households or countries with the same strict key are spelled the same, so the rules can compare
+// them with `==`. Every draw has this.
+pub spec fn has_one_place_per_strict_key(people: [Person]) -> Bool {
   every a in people {
     every b in people {
-      (a.household == b.household) == (key(a.household) == key(b.household))
-        and (a.country == b.country) == (key(a.country) == key(b.country))
+      (a.household == b.household) == (strict_key(a.household) == strict_key(b.household))
+        and (a.country == b.country) == (strict_key(a.country) == strict_key(b.country))
     }
   }
 }
 
-// The same, by the looser key.
-pub spec fn has_no_lookalike_places(people: [Person]) -> Bool {
+// The same, by the loose key. people.csv is read so, but an earlier release's draw may not be.
+pub spec fn has_one_place_per_loose_key(people: [Person]) -> Bool {
   every a in people {
     every b in people {
       (a.household == b.household) == (loose_key(a.household) == loose_key(b.household))
@@ -141,36 +122,36 @@ pub spec fn has_no_lookalike_places(people: [Person]) -> Bool {
 
 // This runs whenever a saved draw is read, so it doesn't compare every two people.
 pub fn is_unambiguous(people: [Person]) -> Bool {
-  claim result == (has_distinct_names(people) and has_one_spelling(people))
+  claim result == (has_distinct_names(people) and has_one_place_per_strict_key(people))
 
   by_name = positions(people)
-  (every at, person in people { by_name.get(key(person.name)) == at })
+  (every at, person in people { by_name.get(strict_key(person.name)) == at })
     and is_spelled_alike(people.map(person => person.household))
     and is_spelled_alike(people.map(person => person.country))
 }
 
 fn is_spelled_alike(labels: [Text]) -> Bool {
   claim result == every a in labels {
-    every b in labels { (a == b) == (key(a) == key(b)) }
+    every b in labels { (a == b) == (strict_key(a) == strict_key(b)) }
   }
 
   var spellings = Map<Text, Text>()
-  for label in labels { spellings[key(label)] = label }
-  prove every name, spelling in spellings { labels.has(spelling) and key(spelling) == name }
-  prove every label in labels { spellings.has(key(label)) }
-  labels.all(label => spellings.get(key(label)) == label)
+  for label in labels { spellings[strict_key(label)] = label }
+  prove every key, label in spellings { labels.has(label) and strict_key(label) == key }
+  prove every label in labels { spellings.has(strict_key(label)) }
+  labels.all(label => spellings.get(strict_key(label)) == label)
 }
 
-// Each person's position in the list, by the key of their name.
+// Each person's position in the list, by the strict key of their name.
 pub fn positions(people: [Person]) -> Map<Text, Size> {
   claim every name, position in result {
-    position < people.size and key(people[position].name) == name
+    position < people.size and strict_key(people[position].name) == name
   }
 
-  claim every person in people { result.has(key(person.name)) }
+  claim every person in people { result.has(strict_key(person.name)) }
 
   var by_key = Map<Text, Size>()
-  for position, person in people { by_key[key(person.name)] = position }
+  for position, person in people { by_key[strict_key(person.name)] = position }
   by_key
 }
 
@@ -179,14 +160,14 @@ pub fn positions_in(people: [Person], wanted: [Person]) -> List<Size?> {
   claim result.size == wanted.size
   claim every at, person in wanted {
     if result[at] is some(position) {
-      position < people.size and is_same(people[position], person)
+      position < people.size and is_strictly_same(people[position], person)
     } else {
-      every other in people { not is_same(other, person) }
+      every other in people { not is_strictly_same(other, person) }
     }
   }
 
   by_key = positions(people)
-  wanted.map(person => by_key.get(key(person.name)))
+  wanted.map(person => by_key.get(strict_key(person.name)))
 }
 
 // For each name that was typed, where the person whom it means is in a draw's `people`.
@@ -196,13 +177,13 @@ pub fn positions_meant(people: [Person], names: [Text]) -> List<Size?> {
   claim every at, name in names {
     (if result[at] is some(position) { position < people.size })
       and every position, person in people {
-        (result[at] == position) == person.is_meant_by(name, people)
+        (result[at] == position) == person.is_strictly_or_solely_called(name, people)
       }
   }
 
   by_key = positions(people)
   loose_keys = people.map(person => loose_key(person.name))
-  names.map(name => by_key.get(key(name)) else only_position(loose_keys, loose_key(name)))
+  names.map(name => by_key.get(strict_key(name)) else only_position(loose_keys, loose_key(name)))
 }
 
 fn only_position(keys: [Text], wanted: Text) -> Size? {
@@ -213,21 +194,10 @@ fn only_position(keys: [Text], wanted: Text) -> Size? {
 // Those of `names` that aren't among `people`, sorted, and in one spelling each.
 pub fn unknown(take names: List<Text>, people: [Person]) -> List<Text> {
   known = positions(people)
-  names.retain(name => not known.has(key(name)))
-  names.sort_by(name => (key(name), name))
+  names.retain(name => not known.has(strict_key(name)))
+  names.sort_by(name => (strict_key(name), name))
   var seen = Set<Text>()
   names.filter(name => seen.add(loose_key(name)))
-}
-
-// Removes the spaces around a text, and leaves one between its words.
-// That includes the no-break spaces in pasted text, which would split a household unseen.
-pub fn tidy(text: Str) -> Text {
-  var spaced = ""
-  for character in text.chars {
-    spaced.push_char(if character.is_space() { ' ' } else { character })
-  }
-
-  spaced.words().list().join(" ")
 }
 
 pub spec fn Spending.has(self, amount: Int) -> Bool {

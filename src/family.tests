@@ -30,12 +30,6 @@ test "spending ranges have to overlap, if only at one amount" {
     == Spending { least: 15, most: 20 }
 }
 
-test "case, spacing and the way an accent is typed don't make a new name" {
-  expect key("  ZOË   Berg ") == key("Zoe\u{308} Berg")
-  expect key("The\u{a0}Bergs") == key("The Bergs")
-  expect key("Zoë") != key("Zoe")
-}
-
 test "a list is ambiguous if it repeats a name, or spells a place in two ways" {
   expect is_unambiguous([]) and is_unambiguous([ada(), bo(), Person { ..bo(), name: "Elin" }])
   expect not is_unambiguous([ada(), bo(), Person { ..bo(), name: "ADA" }])

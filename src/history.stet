@@ -1,12 +1,13 @@
 // Who gave to whom in earlier years.
 import ./family { Person, Roster }
+import ./spelling
 
 // A year has four digits, so that 26 can't be taken for one that's older than 2025.
 pub type Year = Int where 1000 <= it <= 9999
 pub data Gift { year: Year, giver: Text, recipient: Text }
 
 spec fn Gift.is_between(self, giver: Person, recipient: Person) -> Bool {
-  giver.is_called(@giver) and recipient.is_called(@recipient)
+  giver.is_strictly_called(@giver) and recipient.is_strictly_called(@recipient)
 }
 
 // The same gifts, with each name as the roster has it today.
@@ -19,7 +20,8 @@ pub fn renamed(gifts: [Gift], roster: Roster) -> List<Gift> {
     result[at].year == gift.year and every from in roster.people {
       every to in roster.people {
         result[at].is_between(from, to)
-          == (roster.knows_as(from, gift.giver) and roster.knows_as(to, gift.recipient))
+          == (roster.is_or_was_loosely_called(from, gift.giver)
+            and roster.is_or_was_loosely_called(to, gift.recipient))
       }
     }
   }
@@ -79,8 +81,8 @@ pub fn last_paired(gifts: [Gift], people: [Person]) -> Map<(Int, Int), Year> {
       }
     }
 
-    giver = positions.get(family.key(gift.giver)) else continue
-    recipient = positions.get(family.key(gift.recipient)) else continue
+    giver = positions.get(spelling.strict_key(gift.giver)) else continue
+    recipient = positions.get(spelling.strict_key(gift.recipient)) else continue
     edit year = last.get_or_insert((giver, recipient), gift.year)
     year = max(year, gift.year)
   }

@@ -3,10 +3,10 @@ import io
 import random
 import system
 import ./draws { Draw }
-import ./family
 import ./folder { Folder }
 import ./history { Year }
 import ./reports
+import ./spelling
 
 // Draws secret gift assignments for a family. FOLDER holds people.csv, whose columns are name,
 // household, country, ships_abroad (yes or no) and, if you like, spend_min, spend_max, address,
@@ -191,7 +191,7 @@ fn mend(home: Folder, year: Year) -> Text {
 
   renamed = was.renamed(roster) catch e {
     fail Failure.refused(
-      "people.csv, line {roster.lines[family.loose_key(e.first)]}: this row matches both {e.first} and "
+      "people.csv, line {roster.lines[spelling.loose_key(e.first)]}: this row matches both {e.first} and "
         + "{e.second}, who are two people in the {year} draw"
     )
   }

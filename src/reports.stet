@@ -8,6 +8,7 @@ import ./draws { Draw }
 import ./family { Person, Unknown }
 import ./history { Gift, Year }
 import ./search { NoDraw }
+import ./spelling
 
 const width = 96.0
 
@@ -44,7 +45,7 @@ pub fn summary(draw: Draw) -> Text {
     + "{households.size} households, {countries.size.with_noun("country", "countries")}.\n"
 
   // A misspelled household would count as a new one, and here that's easy to spot.
-  for household in households.keys().sorted_by(name => family.key(name)) {
+  for household in households.keys().sorted_by(name => spelling.strict_key(name)) {
     members = households.get(household) else panic("that's one of its keys")
     text += "  {household}: {members.map(person => person.name).join(", ")}\n"
   }
@@ -113,9 +114,9 @@ fn year_list(years: [Year]) -> Text {
 // The two lists have the same people, in the same order.
 fn renamings(was: [Person], now: [Person]) -> Text {
   var names = List.filled_by(was.size, at => (was[at].name, now[at].name))
-  names.retain(((former, today)) => family.loose_key(former) != family.loose_key(today))
+  names.retain(((former, today)) => spelling.loose_key(former) != spelling.loose_key(today))
   if names.is_empty() { return "" }
-  names.sort_by(((_, today)) => family.key(today))
+  names.sort_by(((_, today)) => spelling.strict_key(today))
   "Renamed:\n" + names.map(((former, today)) => "  {former} is now {today}\n").join("")
 }
 
@@ -132,7 +133,7 @@ fn changes(was: [Person], now: [Person]) -> Text {
 
 fn only_in(people: [Person], others: [Person]) -> List<Text> {
   known = family.positions(others)
-  people.map(person => person.name).filter(name => not known.has(family.key(name)))
+  people.map(person => person.name).filter(name => not known.has(spelling.strict_key(name)))
 }
 
 // A name that's spelled differently this year would lose its history without a word.

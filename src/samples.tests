@@ -1,6 +1,7 @@
 // Families for the tests.
 import random
 import ./family { Person, Roster, Spending }
+import ./spelling
 
 // Each letter is a person, and each word is a household. They all live in Peru.
 pub fn households(words: Str) -> List<Person> {
@@ -17,7 +18,10 @@ pub fn households(words: Str) -> List<Person> {
 // Each of `renamed` is a former name, and what it has become.
 pub fn roster(people: [Person], renamed: [(Text, Text)]) -> Roster {
   names = people.map(person => (person.name, person.name)) + renamed
-  Roster { people, names_today: Map.of(names, ((name, today)) => (family.loose_key(name), today)) }
+  Roster {
+    people,
+    names_today: Map.of(names, ((name, today)) => (spelling.loose_key(name), today)),
+  }
 }
 
 // Someone whose household, country, limits and quarrels often clash with other people's.

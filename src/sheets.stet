@@ -2,6 +2,7 @@
 import csv
 import ./family { Amount, Person, Roster, Spending, Wish }
 import ./history { Gift, Year }
+import ./spelling
 import ./wishes
 
 // `line` counts from 1.
@@ -20,13 +21,13 @@ const separators: List<csv.Separator> = [',', ';', '\t', '|']
 pub fn read_people(text: Str) -> Roster {
   // Nobody is listed twice, and each household and country has one spelling.
   claim if succeeds {
-    family.has_distinct_names(result.people) and family.has_one_spelling(result.people)
+    family.has_distinct_names(result.people) and family.has_one_place_per_strict_key(result.people)
   }
 
   // That includes spellings that only look the same.
-  claim if succeeds { family.has_no_lookalike_places(result.people) }
+  claim if succeeds { family.has_one_place_per_loose_key(result.people) }
   claim if succeeds {
-    result.people.all_distinct(person => family.loose_key(person.name))
+    result.people.all_distinct(person => spelling.loose_key(person.name))
   }
 
   // No former name can take over someone who is listed under it.
@@ -38,39 +39,39 @@ pub fn read_people(text: Str) -> Roster {
   var people = List<Person>(), lines = Map<Text, Int>(), names_today = Map<Text, Text>()
   var households = Map<Text, Text>(), countries = Map<Text, Text>()
   for row in rows {
-    invariant every _, spelling in households { family.key(spelling) returns _ }
-    invariant every _, spelling in countries { family.key(spelling) returns _ }
-    invariant every key, spelling in households { family.loose_key(spelling) == key }
-    invariant every key, spelling in countries { family.loose_key(spelling) == key }
+    invariant every _, label in households { spelling.strict_key(label) returns _ }
+    invariant every _, label in countries { spelling.strict_key(label) returns _ }
+    invariant every key, label in households { spelling.loose_key(label) == key }
+    invariant every key, label in countries { spelling.loose_key(label) == key }
     invariant every person in people {
-      family.key(person.name) returns _
-        and family.key(person.household) returns _
-        and family.key(person.country) returns _
+      spelling.strict_key(person.name) returns _
+        and spelling.strict_key(person.household) returns _
+        and spelling.strict_key(person.country) returns _
     }
 
     invariant every person in people {
-      lines.has(family.loose_key(person.name))
-        and names_today.get(family.loose_key(person.name)) == person.name
+      lines.has(spelling.loose_key(person.name))
+        and names_today.get(spelling.loose_key(person.name)) == person.name
     }
 
     invariant every person in people {
-      households.get(family.loose_key(person.household)) == person.household
+      households.get(spelling.loose_key(person.household)) == person.household
     }
 
     invariant every person in people {
-      countries.get(family.loose_key(person.country)) == person.country
+      countries.get(spelling.loose_key(person.country)) == person.country
     }
 
     invariant family.has_distinct_names(people)
-    invariant people.all_distinct(person => family.loose_key(person.name))
+    invariant people.all_distinct(person => spelling.loose_key(person.name))
 
     name = row.name()
-    if lines.get(family.loose_key(name)) is some(first) {
+    if lines.get(spelling.loose_key(name)) is some(first) {
       fail row.mistake("{name} is on line {first} too; give each person a name of their own")
     }
 
-    lines[family.loose_key(name)] = row.line
-    names_today[family.loose_key(name)] = name
+    lines[spelling.loose_key(name)] = row.line
+    names_today[spelling.loose_key(name)] = name
     people.push(Person {
       name,
       household: first_spelling(edit households, row.filled("household")),
@@ -88,7 +89,11 @@ pub fn read_people(text: Str) -> Roster {
 
   read_former_names(rows, edit lines, edit names_today)
   check_keep_apart(rows, lines)
-  Roster { people: people.sorted_by(person => family.key(person.name)), names_today, lines }
+  Roster {
+    people: people.sorted_by(person => spelling.strict_key(person.name)),
+    names_today,
+    lines,
+  }
 }
 
 // Both maps come with every row's name, and are given the former names too.
@@ -101,7 +106,7 @@ fn read_former_names(rows: [Row], edit lines: Map<Text, Int>, edit names_today: 
     }
 
     for piece in row.names("former_names") {
-      former = family.loose_key(piece)
+      former = spelling.loose_key(piece)
       if lines.get(former) is some(line) {
         if line == row.line { continue }
         fail row.mistake("{piece} is on line {line} too; a name can only mean one person")
@@ -117,7 +122,7 @@ fn read_former_names(rows: [Row], edit lines: Map<Text, Int>, edit names_today: 
 fn check_keep_apart(rows: [Row], lines: Map<Text, Int>) {
   for row in rows {
     for name in row.names("keep_apart") {
-      line = lines.get(family.loose_key(name))
+      line = lines.get(spelling.loose_key(name))
       if line == row.line {
         fail row.mistake("{name} is this row's own person; keep_apart can only name others")
       }
@@ -153,7 +158,7 @@ pub fn read_wishes(text: Str) -> List<wishes.Entry> {
 }
 
 fn first_spelling(edit spellings: Map<Text, Text>, label: Str) -> Text {
-  spellings.get_or_insert(family.loose_key(label), label)
+  spellings.get_or_insert(spelling.loose_key(label), label)
 }
 
 // An unknown column is refused, since a misspelled one would silently drop a rule. One that's
@@ -178,7 +183,7 @@ fn read_rows(text: Str, required: [Str], optional: [Str]) -> List<Row> {
 
       var row = Row { line: reader.line, cells: Map() }
       for at, column in columns {
-        cell = family.tidy(reader.row[at])
+        cell = spelling.tidy(reader.row[at])
         if column == "address" { row.address = tidy_lines(reader.row[at]) }
         if not column.is_empty() {
           row.cells[column] = cell
@@ -214,7 +219,7 @@ fn separator_of(text: Str, known: [Str]) -> csv.Separator {
 
 fn read_columns(edit reader: csv.Reader) -> List<Text> {
   _ = reader.next()
-  reader.row.map(heading => family.key(heading).replace(" ", "_"))
+  reader.row.map(heading => spelling.strict_key(heading).replace(" ", "_"))
 }
 
 // Spreadsheets and pasted text break lines in all of these ways.
@@ -225,7 +230,7 @@ fn tidy_lines(cell: Str) -> List<Text> {
     text.push_char(if is_break { '\n' } else { character })
   }
 
-  text.split('\n').map(line => family.tidy(line)).filter(line => not line.is_empty())
+  text.split('\n').map(line => spelling.tidy(line)).filter(line => not line.is_empty())
 }
 
 fn check_headings(headings: [Text], required: [Str], optional: [Str]) {
@@ -267,8 +272,8 @@ fn Row.name(self) -> Text {
 fn Row.names(self, column: Str) -> List<Text> {
   cell = @cell(column) else return []
   cell.split('/')
-    .map(piece => family.tidy(piece))
-    .filter(name => not family.loose_key(name).is_empty())
+    .map(piece => spelling.tidy(piece))
+    .filter(name => not spelling.loose_key(name).is_empty())
 }
 
 fn Row.yes_or_no(self, column: Str) -> Bool {

@@ -314,7 +314,7 @@ test "a sheet is read as it was written, whatever its separator and whatever its
   var sheet = csv.Writer.for_programs(separator)
   for row in written { sheet.write_row(row) }
   expect read_history(["", "\u{feff}", "\n\r\n"][rng.below(3)] + sheet.take_text(), 2027)
-    == written[1..].map(row => Gift { year: 2026, giver: "Ada", recipient: family.tidy(row[2]) })
+    == written[1..].map(row => Gift { year: 2026, giver: "Ada", recipient: spelling.tidy(row[2]) })
 }
 
 test "punctuation in a heading isn't taken for the separator either" {

@@ -1,6 +1,7 @@
 // What each person would like.
 import ./family { Person, Roster, Unknown, Wish }
 import ./history { Year }
+import ./spelling
 
 // A row of wishes.csv.
 pub data Entry { year: Year, name: Text, wish: Wish }
@@ -9,7 +10,7 @@ pub data Entry { year: Year, name: Text, wish: Wish }
 spec fn wishes_of(person: Person, roster: Roster, entries: [Entry], year: Year) -> [Wish] {
   entry = entries.last() else return []
   earlier = wishes_of(person, roster, entries[..entries.size - 1], year)
-  if entry.year == year and roster.knows_as(person, entry.name) {
+  if entry.year == year and roster.is_or_was_loosely_called(person, entry.name) {
     earlier + [entry.wish]
   } else {
     earlier
@@ -30,18 +31,18 @@ pub fn added_to(roster: Roster, entries: [Entry], year: Year) -> Roster {
   var by_owner = Map<Text, List<Wish>>(), names = List<Text>()
   for at, entry in entries {
     invariant every person in roster.people {
-      (by_owner.get(family.key(person.name)) else [])
+      (by_owner.get(spelling.strict_key(person.name)) else [])
         == wishes_of(person, roster, entries[..at], year)
     }
 
     if entry.year != year { continue }
     name = roster.name_today(entry.name)
-    by_owner.get_or_insert(family.key(name), []).push(entry.wish)
+    by_owner.get_or_insert(spelling.strict_key(name), []).push(entry.wish)
     names.push(name)
   }
 
   people = roster.people.map(person => {
-    Person { ..person, wishes: by_owner.get(family.key(person.name)) else [] }
+    Person { ..person, wishes: by_owner.get(spelling.strict_key(person.name)) else [] }
   })
 
   unknown = Unknown { ..roster.unknown, wishers: family.unknown(names, people) }

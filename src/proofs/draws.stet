@@ -27,11 +27,13 @@ proof fn standing_is_allowed(draw: Draw, problem: Problem) {
 
 proof fn are_two_people(people: [Person], earlier: Int, later: Int) {
   require family.has_distinct_names(people), 0 <= earlier < later < people.size
-  claim not family.is_same(people[earlier], people[later])
+  claim not family.is_strictly_same(people[earlier], people[later])
 }
 
 proof fn has_one_giver(draw: Draw, a: Person, b: Person, recipient: Person) {
-  claim if draw.has_pair(a, recipient) and draw.has_pair(b, recipient) { family.is_same(a, b) }
+  claim if draw.has_pair(a, recipient) and draw.has_pair(b, recipient) {
+    family.is_strictly_same(a, b)
+  }
 
   prove every later in 0..draw.people.size {
     every earlier in 0..later {

@@ -214,11 +214,18 @@ spec fn Draw.is_buyer(self, person: Person) -> Bool {
   any was, other in @people { @has_bought[was] and family.is_strictly_same(other, person) }
 }
 
+// Whether giving `bought` these names would change this person's entry in this draw.
+spec fn Draw.is_named(self, person: Person, names: [Text]) -> Bool {
+  any entry in @people {
+    family.is_strictly_same(entry, person) and entry.is_named_in(names, @people)
+  }
+}
+
 // Whether `next` may be saved in place of this draw. Each buyer who still takes part keeps their
-// recipient, and stays a buyer unless their purchase is one of those `undone`.
+// recipient, and stays a buyer unless they're named in `undone`.
 pub spec fn Draw.is_honored_by(self, next: Draw, undone: [Text]) -> Bool {
   next.year == @year and every giver, person in next.people {
-    (if @is_buyer(person) and not person.is_among(undone) { next.has_bought[giver] })
+    (if @is_buyer(person) and not @is_named(person, undone) { next.has_bought[giver] })
       and every recipient, other in next.people {
         if @has_present(person, other) { next.assignments[giver].recipient == recipient }
       }
@@ -226,6 +233,13 @@ pub spec fn Draw.is_honored_by(self, next: Draw, undone: [Text]) -> Bool {
 }
 
 pub proof fn honors_itself(draw: Draw) { claim draw.is_honored_by(draw, []) }
+
+// Undoing one person's purchase is no excuse for losing another's, however alike their names are.
+pub proof fn undoing_spares_others(draw: Draw, next: Draw, undoer: Size, buyer: Size) {
+  require undoer < draw.people.size, buyer < draw.people.size, undoer != buyer
+  require next.people == draw.people, draw.is_honored_by(next, [draw.people[undoer].name])
+  claim if draw.has_bought[buyer] { next.has_bought[buyer] }
+}
 
 // Whether `next` has today's names, and differs from this draw in nothing else.
 pub spec fn Draw.is_renamed_as(self, next: Draw, roster: Roster) -> Bool {
@@ -527,11 +541,7 @@ pub fn Draw.with_purchases(self, names: [Text], has_bought: Bool) -> Draw {
       and result.assignments == @assignments
       and every giver, person in @people {
         result.has_bought[giver]
-          == if names.any(name => person.is_strictly_or_solely_called(name, @people)) {
-            has_bought
-          } else {
-            @has_bought[giver]
-          }
+          == if person.is_named_in(names, @people) { has_bought } else { @has_bought[giver] }
       }
   }
 
@@ -556,9 +566,8 @@ fn who_is_named(people: [Person], names: [Text]) -> List<Bool> {
   }
 
   claim if succeeds {
-    result.size == people.size and every at, person in people {
-      result[at] == names.any(name => person.is_strictly_or_solely_called(name, people))
-    }
+    result.size == people.size
+      and every at, person in people { result[at] == person.is_named_in(names, people) }
   }
 
   meant = family.positions_meant(people, names)
@@ -579,22 +588,20 @@ spec fn Draw.has_apart(self, giver: Person, recipient: Person) -> Bool {
 
 // A present that's bought is still for the right person after any number of mends and purchases, so
 // long as its purchase isn't undone, and the two take part and live apart throughout.
-pub proof fn present_lasts(season: [Draw], undone: [Text], giver: Person, recipient: Person) {
-  require season.size > 0, season[0].has_present(giver, recipient)
-  require every draw in season {
-    every person in draw.people {
-      if family.is_strictly_same(person, giver) { not person.is_among(undone) }
-    }
-  }
-
+// `undone` has the names that were given to `bought --undo` to make each draw from the one before.
+pub proof fn present_lasts(season: [Draw], undone: [List<Text>], giver: Person, recipient: Person) {
+  require season.size > 0, undone.size == season.size, season[0].has_present(giver, recipient)
   require every at in 1..season.size {
-    season[at - 1].is_honored_by(season[at], undone) and season[at].has_apart(giver, recipient)
+    season[at - 1].is_honored_by(season[at], undone[at])
+      and not season[at - 1].is_named(giver, undone[at])
+      and season[at].has_apart(giver, recipient)
   }
 
   claim season[season.size - 1].has_present(giver, recipient)
 
   if season.size > 1 {
-    present_lasts(season[..season.size - 1], undone, giver, recipient)
+    last = season.size - 1
+    present_lasts(season[..last], undone[..last], giver, recipient)
   }
 }
 

@@ -81,10 +81,6 @@ pub spec fn Person.is_loosely_called(self, name: Text) -> Bool {
   loose_key(@name) == loose_key(name)
 }
 
-pub spec fn Person.is_among(self, names: [Text]) -> Bool {
-  any name in names { @is_loosely_called(name) }
-}
-
 // Whether `name`, on the command line, means this one of a draw's `people`. A loose match is enough
 // only if nobody else has one, since earlier releases could take D'Arcy and D’Arcy for two people.
 pub spec fn Person.is_strictly_or_solely_called(self, name: Text, people: [Person]) -> Bool {
@@ -92,6 +88,11 @@ pub spec fn Person.is_strictly_or_solely_called(self, name: Text, people: [Perso
     or (@is_loosely_called(name) and every other in people {
       if other.is_loosely_called(name) { is_strictly_same(self, other) }
     })
+}
+
+// Whether `bought`, with or without --undo, names this one of a draw's `people`.
+pub spec fn Person.is_named_in(self, names: [Text], people: [Person]) -> Bool {
+  any name in names { @is_strictly_or_solely_called(name, people) }
 }
 
 // By the strict key, since that's all that a draw from an earlier release is sure to have.

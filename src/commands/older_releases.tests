@@ -112,6 +112,15 @@ test "in a year that has two spellings as two people, each still goes by their o
   })
 }
 
+test "undoing one namesake's purchase leaves the other's" with scenarios {
+  with_empty_disk(() => {
+    put_back(draw_of_namesakes)
+    (undoer, other) = each(("D'Arcy", "D’Arcy"), ("D’Arcy", "D'Arcy"))
+    _ = succeed("bought f \"{undoer}\" \"{other}\"")
+    expect succeed("bought f --undo \"{undoer}\"") == "Presents bought, 1 of 3:\n  {other}\n"
+  })
+}
+
 test "a row that matches both namesakes can't be mended, but gets the history of both"
     with scenarios {
   with_empty_disk(() => {

@@ -60,11 +60,19 @@ fn is_exchange(people: [Person], assignments: [Assignment]) -> Bool {
     })
 }
 
-// Nobody gives within their household, however its name was typed.
+// Nobody gives within their household, by the strict key. That holds by the loose key too, unless
+// the list has two spellings that only it takes for one, as an earlier release's draw can.
 pub proof fn no_gift_stays_home(draw: Draw) {
   claim every giver, assignment in draw.assignments {
     spelling.strict_key(draw.people[giver].household)
       != spelling.strict_key(draw.people[assignment.recipient].household)
+  }
+
+  claim if family.has_one_place_per_loose_key(draw.people) {
+    every giver, assignment in draw.assignments {
+      spelling.loose_key(draw.people[giver].household)
+        != spelling.loose_key(draw.people[assignment.recipient].household)
+    }
   }
 }
 

@@ -1,5 +1,5 @@
 // Who mustn't be drawn for each other, such as former spouses.
-import ./family { Person, Roster, Unknown }
+import ./family { Person, Roster, Unmatched }
 import ./spelling
 
 // Whether this row's cell names `other`, by any of their names.
@@ -37,8 +37,8 @@ pub fn matched(roster: Roster) -> Roster {
   })
 
   typed = roster.people.flat_map(person => person.kept_apart.map(name => roster.name_today(name)))
-  unknown = Unknown { ..roster.unknown, kept_apart: family.unknown(typed, people) }
-  Roster { ..roster, people, unknown }
+  unmatched = Unmatched { ..roster.unmatched, kept_apart: family.unmatched(typed, people) }
+  Roster { ..roster, people, unmatched }
 }
 
 // Where those whom this row names are in the roster.

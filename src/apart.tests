@@ -17,6 +17,6 @@ test "the same pairs come out the same, whichever row has them and under whateve
 
 test "a name that matches nobody keeps nobody apart, and is listed once" {
   roster = matching(["z", "", "Zy", ""])
-  expect roster.people == samples.households("AB C D") and roster.unknown.kept_apart == ["y", "Z"]
-  expect matching(["b", "", "x", ""]).unknown == Unknown {}
+  expect roster.people == samples.households("AB C D") and roster.unmatched.kept_apart == ["y", "Z"]
+  expect matching(["b", "", "x", ""]).unmatched == Unmatched {}
 }

@@ -43,7 +43,7 @@ pub type Draw {
 
 pub Draw is Bytes { is_saved = true }
 
-pub data UnknownName { name: Text }
+pub data UnmatchedName { name: Text }
 
 // Two people of a draw whom the roster takes for one.
 pub data Merged { first: Text, second: Text }
@@ -579,7 +579,7 @@ fn who_is_named(people: [Person], names: [Text]) -> List<Bool> {
   }
 
   meant = family.positions_meant(people, names)
-  if meant.find(none) is some(at) { fail UnknownName { name: names[at] } }
+  if meant.find(none) is some(at) { fail UnmatchedName { name: names[at] } }
   List.filled_by(people.size, position => meant.has(position))
 }
 

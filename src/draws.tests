@@ -367,7 +367,7 @@ test "a purchase marks just those who are named, however often and in whatever c
   expect first.has_bought == [true, false, true]
   expect not first.with_purchases(["B"], false).has_undone_purchase
   expect first.with_purchases(["B", "C"], false).has_bought == [true, false, false]
-  expect first.with_purchases(["B", ""], true) fails UnknownName { name: "" }
+  expect first.with_purchases(["B", ""], true) fails UnmatchedName { name: "" }
 }
 
 test "a buyer keeps a recipient from whom they're later kept apart, until the purchase is undone" {

@@ -24,14 +24,14 @@ pub data Person {
 }
 
 // The names that match nobody, on this year's wishes and in the column keep_apart.
-pub data Unknown { wishers: List<Text> = [], kept_apart: List<Text> = [] }
+pub data Unmatched { wishers: List<Text> = [], kept_apart: List<Text> = [] }
 
 // What people.csv and wishes.csv say. Both maps are by a name's loose key.
 pub data Roster {
   people: List<Person>,
   names_today: Map<Text, Text> = Map(),  // What each name or former name is in `people`.
   lines: Map<Text, Int> = Map(),         // The row that each name or former name is on.
-  unknown: Unknown = Unknown {},
+  unmatched: Unmatched = Unmatched {},
 }
 
 // Whether `name` is this person's name, or one of their former names.
@@ -193,7 +193,7 @@ fn only_position(keys: [Text], wanted: Text) -> Size? {
 }
 
 // Those of `names` that aren't among `people`, sorted, and in one spelling each.
-pub fn unknown(take names: List<Text>, people: [Person]) -> List<Text> {
+pub fn unmatched(take names: List<Text>, people: [Person]) -> List<Text> {
   known = positions(people)
   names.retain(name => not known.has(strict_key(name)))
   names.sort_by(name => (strict_key(name), name))

@@ -133,8 +133,8 @@ pub fn years(gifts: [Gift]) -> List<Year> {
 }
 
 // The names from earlier years that aren't among `people`. They're sorted, which hides the pairs.
-pub fn absent(gifts: [Gift], people: [Person]) -> List<Text> {
-  family.unknown(gifts.map(gift => gift.giver) + gifts.map(gift => gift.recipient), people)
+pub fn unmatched(gifts: [Gift], people: [Person]) -> List<Text> {
+  family.unmatched(gifts.map(gift => gift.giver) + gifts.map(gift => gift.recipient), people)
 }
 
 test "history is matched to people by name, and a pair counts for its latest year" {
@@ -147,5 +147,5 @@ test "history is matched to people by name, and a pair counts for its latest yea
   ]
   expect last_paired(gifts, people) == Map.of_pairs([((0, 1), 2025)])
   expect years(gifts) == [2021, 2023, 2025]
-  expect absent(gifts, people) == ["Cy", "Zed"]
+  expect unmatched(gifts, people) == ["Cy", "Zed"]
 }

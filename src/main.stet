@@ -68,12 +68,12 @@ fn draw_year(home: Folder, year: Year, currency: Text?) -> Text {
     last Folder.latest_draw returned found
       and last Folder.roster returned sheet
       and if found is some(was) and was.year >= year {
-        result == reports.already_drawn(was, sheet.unknown)
+        result == reports.already_drawn(was, sheet.unmatched)
       } else {
         last history.renamed returned gifts
           and last draws.draw returned now
           and Folder.write_notes(_, now) returned _
-          and result == reports.drawn(now, gifts, sheet.unknown)
+          and result == reports.drawn(now, gifts, sheet.unmatched)
       }
   }
 
@@ -104,7 +104,7 @@ fn draw_year(home: Folder, year: Year, currency: Text?) -> Text {
 
     proof draws.honors_itself(latest)
     publish(home, latest)
-    return reports.already_drawn(latest, roster.unknown)
+    return reports.already_drawn(latest, roster.unmatched)
   }
 
   past = history.renamed(home.past(year), roster)
@@ -114,7 +114,7 @@ fn draw_year(home: Folder, year: Year, currency: Text?) -> Text {
   }
 
   publish(home, drawn)
-  reports.drawn(drawn, past, roster.unknown)
+  reports.drawn(drawn, past, roster.unmatched)
 }
 
 // Only the latest year can be mended, since the earlier ones are its history.
@@ -146,9 +146,9 @@ fn mend(home: Folder, year: Year) -> Text {
           and last Draw.renamed returned standing
           and last Draw.mended returned saved
           and Folder.write_notes(_, saved) returned _
-          and result == reports.mended(found, standing, saved, gifts, sheet.unknown)
+          and result == reports.mended(found, standing, saved, gifts, sheet.unmatched)
       } else {
-        result == reports.nothing_to_mend(found, sheet.unknown)
+        result == reports.nothing_to_mend(found, sheet.unmatched)
       }
   }
 
@@ -186,7 +186,7 @@ fn mend(home: Folder, year: Year) -> Text {
   people = roster.people
   if not was.needs_mending(people) {
     publish(home, was)
-    return reports.nothing_to_mend(was, roster.unknown)
+    return reports.nothing_to_mend(was, roster.unmatched)
   }
 
   renamed = was.renamed(roster) catch e {
@@ -203,7 +203,7 @@ fn mend(home: Folder, year: Year) -> Text {
   }
 
   publish(home, now)
-  reports.mended(was, renamed, now, past, roster.unknown)
+  reports.mended(was, renamed, now, past, roster.unmatched)
 }
 
 fn record_purchases(home: Folder, names: [Text], has_bought: Bool) -> Text {

@@ -5,7 +5,7 @@ import random
 import unicode/wrapping
 import ./details
 import ./draws { Draw }
-import ./family { Person, Unknown }
+import ./family { Person, Unmatched }
 import ./history { Gift, Year }
 import ./search { NoDraw }
 import ./spelling
@@ -13,25 +13,26 @@ import ./spelling
 const width = 96.0
 
 // All that `draw` prints, when it has made one.
-pub fn drawn(draw: Draw, past: [Gift], unknown: Unknown) -> Text {
-  absent(history.absent(past, draw.people)) + unmatched(unknown) + ready_to_send(draw)
+pub fn drawn(draw: Draw, past: [Gift], unmatched: Unmatched) -> Text {
+  unmatched_in_history(past, draw.people) + unmatched_in_sheets(unmatched) + ready_to_send(draw)
 }
 
-pub fn already_drawn(draw: Draw, unknown: Unknown) -> Text {
-  unmatched(unknown) + "{draw.year} is already drawn, and stays as it is.\n{ready_to_send(draw)}"
+pub fn already_drawn(draw: Draw, unmatched: Unmatched) -> Text {
+  unmatched_in_sheets(unmatched)
+    + "{draw.year} is already drawn, and stays as it is.\n{ready_to_send(draw)}"
 }
 
 // All that `mend` prints, when it has made a new edition. `renamed` is `was` with today's names.
-pub fn mended(was: Draw, renamed: Draw, now: Draw, past: [Gift], unknown: Unknown) -> Text {
-  absent(history.absent(past, now.people))
-    + unmatched(unknown)
+pub fn mended(was: Draw, renamed: Draw, now: Draw, past: [Gift], unmatched: Unmatched) -> Text {
+  unmatched_in_history(past, now.people)
+    + unmatched_in_sheets(unmatched)
     + renamings(was.people, renamed.people)
     + changes(renamed.people, now.people)
     + ready_to_send(now)
 }
 
-pub fn nothing_to_mend(draw: Draw, unknown: Unknown) -> Text {
-  unmatched(unknown) + "There is nothing to mend.\n{ready_to_send(draw)}"
+pub fn nothing_to_mend(draw: Draw, unmatched: Unmatched) -> Text {
+  unmatched_in_sheets(unmatched) + "There is nothing to mend.\n{ready_to_send(draw)}"
 }
 
 fn ready_to_send(draw: Draw) -> Text {
@@ -137,12 +138,14 @@ fn only_in(people: [Person], others: [Person]) -> List<Text> {
 }
 
 // A name that's spelled differently this year would lose its history without a word.
-fn absent(names: [Text]) -> Text { to_check("In earlier years but not in people.csv", names) }
+fn unmatched_in_history(past: [Gift], people: [Person]) -> Text {
+  to_check("In earlier years but not in people.csv", history.unmatched(past, people))
+}
 
 // The same goes for its wishes, and for being kept apart.
-fn unmatched(unknown: Unknown) -> Text {
-  to_check("In wishes.csv but not in people.csv", unknown.wishers)
-    + to_check("In keep_apart but not taking part", unknown.kept_apart)
+fn unmatched_in_sheets(unmatched: Unmatched) -> Text {
+  to_check("In wishes.csv but not in people.csv", unmatched.wishers)
+    + to_check("In keep_apart but not taking part", unmatched.kept_apart)
 }
 
 fn to_check(heading: Str, names: [Text]) -> Text {

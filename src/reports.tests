@@ -80,7 +80,7 @@ fn season(seed: Int) -> List<Text> {
   var first = draws.draw(2027, none, households("AB C D"), past, edit rng)
   first = first.with_purchases(["A"], true)
   second = first.mended(households("A C D GH"), past, edit rng)
-  [drawn(first, past, Unknown {}), mended(first, first, second, past, Unknown {})]
+  [drawn(first, past, Unmatched {}), mended(first, first, second, past, Unmatched {})]
 }
 
 test "a mend is reported in the same words however it falls" (seed: Int) {
@@ -90,7 +90,7 @@ test "a mend is reported in the same words however it falls" (seed: Int) {
 test "the names of those who have left don't show how last year's draw fell" (seed: Int) {
   var rng = random.new(seed)
   past = draws.draw(2026, none, households("A B C D E F G"), [], edit rng).gifts()
-  report = drawn(draws.draw(2027, none, households("A C E G"), past, edit rng), past, Unknown {})
+  report = drawn(draws.draw(2027, none, households("A C E G"), past, edit rng), past, Unmatched {})
   expect report.starts_with(
     "In earlier years but not in people.csv (check the spelling):\n  B, D, F\nGift"
   )

@@ -28,11 +28,16 @@ pub proof fn details_ignore_quarrels(a: Draw, b: Draw, name: Text) {
 }
 
 // So is what's said when `draw` or `mend` has nothing to do, and whether a mend has.
-pub proof fn running_again_ignores_pairings(a: Draw, b: Draw, people: [Person], unknown: Unknown) {
+pub proof fn running_again_ignores_pairings(
+  a: Draw,
+  b: Draw,
+  people: [Person],
+  unmatched: Unmatched,
+) {
   require a.looks_like(b)
 
-  claim already_drawn(a, unknown) == already_drawn(b, unknown)
-  claim nothing_to_mend(a, unknown) == nothing_to_mend(b, unknown)
+  claim already_drawn(a, unmatched) == already_drawn(b, unmatched)
+  claim nothing_to_mend(a, unmatched) == nothing_to_mend(b, unmatched)
   claim a.needs_mending(people) == b.needs_mending(people)
 }
 
@@ -43,7 +48,7 @@ pub fn draw_ignores_pairings(
   currency: Text?,
   people: [Person],
   past: [Gift],
-  unknown: Unknown,
+  unmatched: Unmatched,
   edit luck: random.Rng,
   edit other_luck: random.Rng,
 ) -> ProofOnly<Bool> fails nothing {
@@ -60,7 +65,7 @@ pub fn draw_ignores_pairings(
 
   b = draws.draw(year, currency, people, past, edit other_luck) catch _ { return proof_only(false) }
   proof draws.first_editions_look_alike(a, b, past)
-  is_told_the_same = drawn(a, past, unknown) == drawn(b, past, unknown)
+  is_told_the_same = drawn(a, past, unmatched) == drawn(b, past, unmatched)
   proof_only(is_told_the_same and a.looks_like(b))
 }
 
@@ -74,9 +79,9 @@ pub fn purchase_ignores_pairings(
   proved require a.looks_like(b)
   claim result
 
-  next_a = a.with_purchases(names, has_bought) catch unknown {
-    _ = b.with_purchases(names, has_bought) catch other_unknown {
-      return proof_only(unknown == other_unknown)
+  next_a = a.with_purchases(names, has_bought) catch unmatched {
+    _ = b.with_purchases(names, has_bought) catch other_unmatched {
+      return proof_only(unmatched == other_unmatched)
     }
 
     return proof_only(false)
@@ -104,7 +109,7 @@ pub fn mend_ignores_pairings(
   next_a = renamed_a.mended(roster.people, past, edit luck)
   next_b = renamed_b.mended(roster.people, past, edit other_luck)
   prove next_a.looks_like(next_b)
-  is_told_the_same = mended(a, renamed_a, next_a, past, roster.unknown)
-    == mended(b, renamed_b, next_b, past, roster.unknown)
+  is_told_the_same = mended(a, renamed_a, next_a, past, roster.unmatched)
+    == mended(b, renamed_b, next_b, past, roster.unmatched)
   proof_only(is_told_the_same and next_a.looks_like(next_b))
 }

@@ -1,5 +1,5 @@
 // What each person would like.
-import ./family { Person, Roster, Unknown, Wish }
+import ./family { Person, Roster, Unmatched, Wish }
 import ./history { Year }
 import ./spelling
 
@@ -45,6 +45,6 @@ pub fn added_to(roster: Roster, entries: [Entry], year: Year) -> Roster {
     Person { ..person, wishes: by_owner.get(spelling.strict_key(person.name)) else [] }
   })
 
-  unknown = Unknown { ..roster.unknown, wishers: family.unknown(names, people) }
-  Roster { ..roster, people, unknown }
+  unmatched = Unmatched { ..roster.unmatched, wishers: family.unmatched(names, people) }
+  Roster { ..roster, people, unmatched }
 }

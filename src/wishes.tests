@@ -17,6 +17,6 @@ test "a year's wishes go to their owners in the sheet's order, and other names a
   wishing = added_to(roster, entries, 2027)
   expect wishing.people.map(person => person.wishes.map(wish => wish.text).join(", "))
     == ["socks, a novel, socks", "", "tea"]
-  expect wishing.unknown.wishers == ["boo", "Zed"]
+  expect wishing.unmatched.wishers == ["boo", "Zed"]
   expect added_to(roster, entries, 2025) == roster
 }

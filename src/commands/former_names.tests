@@ -198,7 +198,7 @@ test "however people are renamed, no pairing changes, and no purchase or history
       if sequel is :draws_next_year {
         (year, buyers) = (year + 1, [])
         output = succeed("draw f {year}")
-        expect output.starts_with("Gift draw") or not homes.has("F")  // Only F can be absent.
+        expect output.starts_with("Gift draw") or not homes.has("F")  // Only F can be unmatched.
         for giver, recipient in pairs_by_household(names, homes, year) {
           expect recipient != was[giver]
         }

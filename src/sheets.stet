@@ -8,8 +8,8 @@ import ./wishes
 // `line` counts from 1.
 pub data Mistake { line: Int, message: Text }
 
-// A row's cells, tidied, by the name of their column. Only an address keeps its lines.
-type Row { line: Int, cells: Map<Text, Text>, address: List<Text> = [] }
+// A row's cells as they were typed, by the name of their column. Its methods tidy what they return.
+type Row { line: Int, cells: Map<Text, Text> }
 
 // A note's file is named after its giver, and most disks allow 255 bytes for that.
 const max_name_bytes = 251
@@ -78,7 +78,7 @@ pub fn read_people(text: Str) -> Roster {
       country: first_spelling(edit countries, row.filled("country")),
       ships_abroad: row.yes_or_no("ships_abroad"),
       spending: row.spending(),
-      address: row.address,
+      address: row.lines("address"),
       kept_apart: row.names("keep_apart"),
     })
   }
@@ -183,26 +183,32 @@ fn read_rows(text: Str, required: [Str], optional: [Str]) -> List<Row> {
 
       var row = Row { line: reader.line, cells: Map() }
       for at, column in columns {
-        cell = spelling.tidy(reader.row[at])
-        if column == "address" { row.address = tidy_lines(reader.row[at]) }
+        cell = reader.row[at]
         if not column.is_empty() {
           row.cells[column] = cell
-        } else if not cell.is_empty() {
+        } else if not is_blank(cell) {
           fail row.mistake("column {at + 1} has text in it, but no heading")
         }
       }
 
-      if row.cells.any((_, cell) => cell.chars.any(c => c.is_unsafe_to_print())) {
+      if row.cells.any((_, cell) => has_control_character(cell)) {
         fail row.mistake("a cell has a control character in it")
       }
 
-      if row.cells.any((_, cell) => not cell.is_empty()) { rows.push(row) }
+      if not row.cells.all((_, cell) => is_blank(cell)) { rows.push(row) }
     }
 
     rows
   } catch csv.ParseError(e) {
     fail Mistake { line: e.line, message: "{e.kind.message()}" }
   }
+}
+
+fn is_blank(cell: Str) -> Bool { cell.chars.all(character => character.is_space()) }
+
+// A tab or a line break doesn't count, since tidying takes it out.
+fn has_control_character(cell: Str) -> Bool {
+  cell.chars.any(character => character.is_unsafe_to_print() and not character.is_space())
 }
 
 // The one that splits the row of headings into the most known columns. The other rows have no say,
@@ -220,17 +226,6 @@ fn separator_of(text: Str, known: [Str]) -> csv.Separator {
 fn read_columns(edit reader: csv.Reader) -> List<Text> {
   _ = reader.next()
   reader.row.map(heading => spelling.strict_key(heading).replace(" ", "_"))
-}
-
-// Spreadsheets and pasted text break lines in all of these ways.
-fn tidy_lines(cell: Str) -> List<Text> {
-  var text = ""
-  for character in cell.chars {
-    is_break = character is '\n'..='\r' | '\u{85}' | '\u{2028}' | '\u{2029}'
-    text.push_char(if is_break { '\n' } else { character })
-  }
-
-  text.split('\n').map(line => spelling.tidy(line)).filter(line => not line.is_empty())
 }
 
 fn check_headings(headings: [Text], required: [Str], optional: [Str]) {
@@ -252,7 +247,7 @@ fn Row.mistake(self, message: Str) -> Mistake { Mistake { line: @line, message }
 
 // Returns none if the cell is blank, or the sheet doesn't have that column.
 fn Row.cell(self, column: Str) -> Text? {
-  cell = try @cells.get(column)
+  cell = spelling.tidy(try @cells.get(column))
   if cell.is_empty() { none } else { cell }
 }
 
@@ -270,10 +265,23 @@ fn Row.name(self) -> Text {
 
 // The names in a cell that has `/` between them, without the blank pieces.
 fn Row.names(self, column: Str) -> List<Text> {
-  cell = @cell(column) else return []
+  cell = @cells.get(column) else return []
   cell.split('/')
     .map(piece => spelling.tidy(piece))
     .filter(name => not spelling.loose_key(name).is_empty())
+}
+
+// The lines of a cell, without the blank ones.
+fn Row.lines(self, column: Str) -> List<Text> {
+  cell = @cells.get(column) else return []
+  var text = ""
+  for character in cell.chars {
+    // Spreadsheets and pasted text break lines in all of these ways.
+    is_break = character is '\n'..='\r' | '\u{85}' | '\u{2028}' | '\u{2029}'
+    text.push_char(if is_break { '\n' } else { character })
+  }
+
+  text.split('\n').map(line => spelling.tidy(line)).filter(line => not line.is_empty())
 }
 
 fn Row.yes_or_no(self, column: Str) -> Bool {

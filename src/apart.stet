@@ -1,10 +1,11 @@
 // Who mustn't be drawn for each other, such as former spouses.
-import ./family { Person, Roster, Unmatched }
+import ./family { Person }
+import ./rosters { Roster, Unmatched }
 import ./spelling
 
 // Whether this row's cell names `other`, by any of their names.
 pub spec fn names(roster: Roster, row: Person, other: Person) -> Bool {
-  any name in row.kept_apart { roster.is_or_was_loosely_called(other, name) }
+  any name in row.kept_apart { roster.index.is_or_was_loosely_called(other, name) }
 }
 
 // Whether `people` are the roster's, and two are kept apart just if either's row names the other.
@@ -21,11 +22,12 @@ pub spec fn is_as_asked(roster: Roster, people: [Person]) -> Bool {
 // sorted and have no repeats, so the same pairs come out the same however they were written.
 // A name that's nobody's is only listed, since that person may be sitting this year out.
 pub fn matched(roster: Roster) -> Roster {
-  proved require family.has_distinct_names(roster.people), roster.reuses_no_name()
+  proved require family.has_distinct_names(roster.people),
+    roster.index.reuses_no_name(roster.people)
   claim is_as_asked(roster, result.people)
 
   // Nothing else about anyone changes.
-  claim result.names_today == roster.names_today
+  claim result.index == roster.index
   claim every at, person in roster.people {
     result.people[at] == Person { ..person, kept_apart: result.people[at].kept_apart }
   }
@@ -36,14 +38,16 @@ pub fn matched(roster: Roster) -> Roster {
     Person { ..roster.people[at], kept_apart: names_at(others[at], roster.people) }
   })
 
-  typed = roster.people.flat_map(person => person.kept_apart.map(name => roster.name_today(name)))
+  typed =
+    roster.people.flat_map(person => person.kept_apart.map(name => roster.index.name_today(name)))
   unmatched = Unmatched { ..roster.unmatched, kept_apart: family.unmatched(typed, people) }
   Roster { ..roster, people, unmatched }
 }
 
 // Where those whom this row names are in the roster.
 fn named_by(row: Person, roster: Roster, positions: Map<Text, Size>) -> List<Int> {
-  proved require family.has_distinct_names(roster.people), roster.reuses_no_name()
+  proved require family.has_distinct_names(roster.people),
+    roster.index.reuses_no_name(roster.people)
   proved require every name: Text {
     every at, person in roster.people {
       (positions.get(name) == at) == (spelling.strict_key(person.name) == name)
@@ -53,7 +57,7 @@ fn named_by(row: Person, roster: Roster, positions: Map<Text, Size>) -> List<Int
   claim every at, other in roster.people { result.has(at) == names(roster, row, other) }
 
   row.kept_apart.filter_map(
-    name => positions.get(spelling.strict_key(roster.name_today(name))).map(at => Int(at))
+    name => positions.get(spelling.strict_key(roster.index.name_today(name))).map(at => Int(at))
   )
 }
 

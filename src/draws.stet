@@ -3,8 +3,9 @@ part proofs/draws
 
 import bytes { Bytes }
 import random
-import ./family { Person, Roster }
+import ./family { Person }
 import ./history { Gift, Year }
+import ./rosters { Roster }
 import ./search { Problem, Start }
 import ./spelling
 
@@ -261,7 +262,7 @@ pub spec fn Draw.is_renamed_as(self, next: Draw, roster: Roster) -> Bool {
     and next.assignments == @assignments
     and next.people.size == @people.size
     and every at, person in @people {
-      next.people[at] == Person { ..person, name: roster.name_today(person.name) }
+      next.people[at] == Person { ..person, name: roster.index.name_today(person.name) }
     }
 }
 
@@ -278,17 +279,17 @@ pub fn Draw.renamed(self, roster: Roster) -> Draw {
 
   // It's refused just if two people would become one.
   claim succeeds
-    == @people.all_distinct(person => spelling.strict_key(roster.name_today(person.name)))
+    == @people.all_distinct(person => spelling.strict_key(roster.index.name_today(person.name)))
 
   // Whoever has bought a present is still its buyer, and it's for the same person, under any of
   // their names.
-  claim if succeeds and roster.reuses_no_name() {
+  claim if succeeds and roster.index.reuses_no_name(roster.people) {
     every giver, assignment in @assignments {
       every from in roster.people {
         every to in roster.people {
           if @has_bought[giver]
-              and roster.is_or_was_loosely_called(from, @people[giver].name)
-              and roster.is_or_was_loosely_called(to, @people[assignment.recipient].name) {
+              and roster.index.is_or_was_loosely_called(from, @people[giver].name)
+              and roster.index.is_or_was_loosely_called(to, @people[assignment.recipient].name) {
             result.is_buyer(from)
               and (from.household == to.household or result.has_present(from, to))
           }
@@ -297,7 +298,7 @@ pub fn Draw.renamed(self, roster: Roster) -> Draw {
     }
   }
 
-  people = @people.map(person => Person { ..person, name: roster.name_today(person.name) })
+  people = @people.map(person => Person { ..person, name: roster.index.name_today(person.name) })
   positions = family.positions(people)
   for at, person in people {
     last = positions[spelling.strict_key(person.name)]

@@ -208,7 +208,7 @@ test "a mend in which some are renamed is the best that it could be if they were
 
   var roster = samples.roster(today, renamed)
   for at, person in people {
-    roster.people[at].kept_apart = person.kept_apart.map(name => roster.name_today(name))
+    roster.people[at].kept_apart = person.kept_apart.map(name => roster.index.name_today(name))
   }
 
   possible = model_mends(model_kept(was, buyers, people), people)

@@ -23,42 +23,6 @@ pub data Person {
   kept_apart: List<Text> = [],
 }
 
-// The names that match nobody, on this year's wishes and in the column keep_apart.
-pub data Unmatched { wishers: List<Text> = [], kept_apart: List<Text> = [] }
-
-// What people.csv and wishes.csv say. Both maps are by a name's loose key.
-pub data Roster {
-  people: List<Person>,
-  names_today: Map<Text, Text> = Map(),  // What each name or former name is in `people`.
-  lines: Map<Text, Int> = Map(),         // The row that each name or former name is on.
-  unmatched: Unmatched = Unmatched {},
-}
-
-// Whether `name` is this person's name, or one of their former names.
-pub spec fn Roster.is_or_was_loosely_called(self, person: Person, name: Text) -> Bool {
-  person.is_loosely_called(name)
-    or (@names_today.get(loose_key(name)) is some(today) and person.is_strictly_called(today))
-}
-
-// Whether each person's name means them, and so isn't anyone else's name or former name.
-pub spec fn Roster.reuses_no_name(self) -> Bool {
-  every person in @people {
-    strict_key(person.name) returns _ and @names_today.get(loose_key(person.name)) == person.name
-  }
-}
-
-// Each name from a sheet or an earlier draw goes through this, and can then be compared strictly.
-// One that's nobody's stays as it is.
-pub fn Roster.name_today(self, name: Text) -> Text {
-  claim if @reuses_no_name() {
-    every person in @people {
-      person.is_strictly_called(result) == @is_or_was_loosely_called(person, name)
-    }
-  }
-
-  @names_today.get(loose_key(name)) else name
-}
-
 pub spec fn differ_only_in_details(a: Person, b: Person) -> Bool {
   a == Person { ..b, address: a.address, wishes: a.wishes }
 }

@@ -10,9 +10,10 @@ import io
 import ./addresses
 import ./apart
 import ./draws { Draw }
-import ./family { Roster }
+import ./family
 import ./history { Gift, Year }
 import ./notes
+import ./rosters { Roster }
 import ./sheets
 import ./wishes
 
@@ -29,7 +30,7 @@ pub fn open(take path: Path) -> Folder {
 // Everyone who takes part, with their address, their wishes for `year` and whom they're kept from.
 pub fn Folder.roster(self, year: Year) -> Roster {
   claim if succeeds {
-    family.is_unambiguous(result.people) and result.reuses_no_name()
+    family.is_unambiguous(result.people) and result.index.reuses_no_name(result.people)
   }
 
   // Those who are kept apart are just those whom people.csv asked to be.

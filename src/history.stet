@@ -1,5 +1,6 @@
 // Who gave to whom in earlier years.
-import ./family { Person, Roster }
+import ./family { Person }
+import ./rosters { Roster }
 import ./spelling
 
 // A year has four digits, so that 26 can't be taken for one that's older than 2025.
@@ -12,7 +13,7 @@ spec fn Gift.is_between(self, giver: Person, recipient: Person) -> Bool {
 
 // The same gifts, with each name as the roster has it today.
 pub fn renamed(gifts: [Gift], roster: Roster) -> List<Gift> {
-  proved require roster.reuses_no_name()
+  proved require roster.index.reuses_no_name(roster.people)
 
   // Each gift counts in its own year for just the two whom it names, under any of their names.
   claim result.size == gifts.size
@@ -20,16 +21,16 @@ pub fn renamed(gifts: [Gift], roster: Roster) -> List<Gift> {
     result[at].year == gift.year and every from in roster.people {
       every to in roster.people {
         result[at].is_between(from, to)
-          == (roster.is_or_was_loosely_called(from, gift.giver)
-            and roster.is_or_was_loosely_called(to, gift.recipient))
+          == (roster.index.is_or_was_loosely_called(from, gift.giver)
+            and roster.index.is_or_was_loosely_called(to, gift.recipient))
       }
     }
   }
 
   gifts.map(gift => Gift {
     ..gift,
-    giver: roster.name_today(gift.giver),
-    recipient: roster.name_today(gift.recipient),
+    giver: roster.index.name_today(gift.giver),
+    recipient: roster.index.name_today(gift.recipient),
   })
 }
 

@@ -6,7 +6,6 @@ import ./draws { Draw }
 import ./folder { Folder }
 import ./history { Year }
 import ./reports
-import ./spelling
 
 // Draws secret gift assignments for a family. FOLDER holds people.csv, whose columns are name,
 // household, country, ships_abroad (yes or no) and, if you like, spend_min, spend_max, address,
@@ -190,9 +189,10 @@ fn mend(home: Folder, year: Year) -> Text {
   }
 
   renamed = was.renamed(roster) catch e {
+    line = roster.index.line_of(e.first) else panic("a row matched that name")
     fail Failure.refused(
-      "people.csv, line {roster.lines[spelling.loose_key(e.first)]}: this row matches both {e.first} and "
-        + "{e.second}, who are two people in the {year} draw"
+      "people.csv, line {line}: this row matches both {e.first} and {e.second}, who are two people "
+        + "in the {year} draw"
     )
   }
 

@@ -5,8 +5,9 @@ import random
 import unicode/wrapping
 import ./details
 import ./draws { Draw }
-import ./family { Person, Unmatched }
+import ./family { Person }
 import ./history { Gift, Year }
+import ./rosters { Roster, Unmatched }
 import ./search { NoDraw }
 import ./spelling
 

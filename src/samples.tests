@@ -1,6 +1,7 @@
 // Families for the tests.
 import random
-import ./family { Person, Roster, Spending }
+import ./family { Person, Spending }
+import ./rosters { Listing, NameIndex, Roster }
 import ./spelling
 
 // Each letter is a person, and each word is a household. They all live in Peru.
@@ -15,13 +16,19 @@ pub fn households(words: Str) -> List<Person> {
   people
 }
 
-// Each of `renamed` is a former name, and what it has become.
-pub fn roster(people: [Person], renamed: [(Text, Text)]) -> Roster {
+// Each of `renamed` is a former name, and what it has become. No test of these looks at a line.
+pub fn index(people: [Person], renamed: [(Text, Text)]) -> NameIndex {
   names = people.map(person => (person.name, person.name)) + renamed
-  Roster {
-    people,
-    names_today: Map.of(names, ((name, today)) => (spelling.loose_key(name), today)),
+  NameIndex {
+    listings: Map.of(
+      names,
+      ((name, today)) => (spelling.loose_key(name), Listing { line: 0, name: today }),
+    ),
   }
+}
+
+pub fn roster(people: [Person], renamed: [(Text, Text)]) -> Roster {
+  Roster { people, index: index(people, renamed) }
 }
 
 // Someone whose household, country, limits and quarrels often clash with other people's.

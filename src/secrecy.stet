@@ -97,7 +97,7 @@ pub fn purchase_ignores_pairings(
 pub fn mend_ignores_pairings(
   a: Draw,
   b: Draw,
-  roster: family.Roster,
+  roster: Roster,
   past: [Gift],
   edit luck: random.Rng,
   edit other_luck: random.Rng,

@@ -1,7 +1,8 @@
 // Reads the spreadsheets that the organizer writes.
 import csv
-import ./family { Amount, Person, Roster, Spending, Wish }
+import ./family { Amount, Person, Spending, Wish }
 import ./history { Gift, Year }
+import ./rosters { Listing, NameIndex, Roster }
 import ./spelling
 import ./wishes
 
@@ -31,12 +32,12 @@ pub fn read_people(text: Str) -> Roster {
   }
 
   // No former name can take over someone who is listed under it.
-  claim if succeeds { result.reuses_no_name() }
+  claim if succeeds { result.index.reuses_no_name(result.people) }
 
   required = ["name", "household", "country", "ships_abroad"]
   optional = ["spend_min", "spend_max", "former_names", "address", "keep_apart"]
   rows = read_rows(text, required, optional)
-  var people = List<Person>(), lines = Map<Text, Int>(), names_today = Map<Text, Text>()
+  var people = List<Person>(), index = NameIndex {}
   var households = Map<Text, Text>(), countries = Map<Text, Text>()
   for row in rows {
     invariant every _, label in households { spelling.strict_key(label) returns _ }
@@ -49,11 +50,7 @@ pub fn read_people(text: Str) -> Roster {
         and spelling.strict_key(person.country) returns _
     }
 
-    invariant every person in people {
-      lines.has(spelling.loose_key(person.name))
-        and names_today.get(spelling.loose_key(person.name)) == person.name
-    }
-
+    invariant index.reuses_no_name(people)
     invariant every person in people {
       households.get(spelling.loose_key(person.household)) == person.household
     }
@@ -66,12 +63,11 @@ pub fn read_people(text: Str) -> Roster {
     invariant people.all_distinct(person => spelling.loose_key(person.name))
 
     name = row.name()
-    if lines.get(spelling.loose_key(name)) is some(first) {
+    if index.line_of(name) is some(first) {
       fail row.mistake("{name} is on line {first} too; give each person a name of their own")
     }
 
-    lines[spelling.loose_key(name)] = row.line
-    names_today[spelling.loose_key(name)] = name
+    index.listings[spelling.loose_key(name)] = Listing { line: row.line, name }
     people.push(Person {
       name,
       household: first_spelling(edit households, row.filled("household")),
@@ -87,42 +83,33 @@ pub fn read_people(text: Str) -> Roster {
     fail Mistake { line: 1, message: "nobody is listed below the headings" }
   }
 
-  read_former_names(rows, edit lines, edit names_today)
-  check_keep_apart(rows, lines)
-  Roster {
-    people: people.sorted_by(person => spelling.strict_key(person.name)),
-    names_today,
-    lines,
-  }
+  add_former_names(rows, edit index)
+  check_keep_apart(rows, index)
+  Roster { people: people.sorted_by(person => spelling.strict_key(person.name)), index }
 }
 
-// Both maps come with every row's name, and are given the former names too.
-fn read_former_names(rows: [Row], edit lines: Map<Text, Int>, edit names_today: Map<Text, Text>) {
-  claim every name, _ in old lines { names_today.get(name) == (old names_today).get(name) }
+// `index` comes with every row's name.
+fn add_former_names(rows: [Row], edit index: NameIndex) {
+  claim every key, listing in old index.listings { index.listings.get(key) == listing }
 
   for row in rows {
-    invariant every name, _ in old lines {
-      lines.has(name) and names_today.get(name) == (old names_today).get(name)
-    }
+    invariant every key, listing in old index.listings { index.listings.get(key) == listing }
 
-    for piece in row.names("former_names") {
-      former = spelling.loose_key(piece)
-      if lines.get(former) is some(line) {
+    for former in row.names("former_names") {
+      if index.line_of(former) is some(line) {
         if line == row.line { continue }
-        fail row.mistake("{piece} is on line {line} too; a name can only mean one person")
+        fail row.mistake("{former} is on line {line} too; a name can only mean one person")
       }
 
-      lines[former] = row.line
-      names_today[former] = row.name()
+      index.listings[spelling.loose_key(former)] = Listing { line: row.line, name: row.name() }
     }
   }
 }
 
-// `lines` has the row of every name and former name.
-fn check_keep_apart(rows: [Row], lines: Map<Text, Int>) {
+fn check_keep_apart(rows: [Row], index: NameIndex) {
   for row in rows {
     for name in row.names("keep_apart") {
-      line = lines.get(spelling.loose_key(name))
+      line = index.line_of(name)
       if line == row.line {
         fail row.mistake("{name} is this row's own person; keep_apart can only name others")
       }

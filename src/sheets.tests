@@ -198,9 +198,9 @@ fn with_former_names(ada: Str, bo: Str) -> Text {
 
 test "former names match as names do, and blank or repeated pieces add nothing" {
   roster = read_people(with_former_names("/ Zoë  Ann /\u{a0}/ADA/ Addy/addy", " /\u{200b}"))
-  expect roster.names_today.keys() == ["ada", "bo", "zoë ann", "addy"]
-  expect roster.name_today(each("ZOE\u{308} ann", "Addy", "ada")) == "Ada"
-  for name in ["Zoe Ann", "Bo", ""] { expect roster.name_today(name) == name }
+  expect roster.index.listings.keys() == ["ada", "bo", "zoë ann", "addy"]
+  expect roster.index.name_today(each("ZOE\u{308} ann", "Addy", "ada")) == "Ada"
+  for name in ["Zoe Ann", "Bo", ""] { expect roster.index.name_today(name) == name }
 }
 
 test "a former name that's another row's name or former name is refused, with its line" {

@@ -1,6 +1,7 @@
 // What each person would like.
-import ./family { Person, Roster, Unmatched, Wish }
+import ./family { Person, Wish }
 import ./history { Year }
+import ./rosters { Roster, Unmatched }
 import ./spelling
 
 // A row of wishes.csv.
@@ -10,7 +11,7 @@ pub data Entry { year: Year, name: Text, wish: Wish }
 spec fn wishes_of(person: Person, roster: Roster, entries: [Entry], year: Year) -> [Wish] {
   entry = entries.last() else return []
   earlier = wishes_of(person, roster, entries[..entries.size - 1], year)
-  if entry.year == year and roster.is_or_was_loosely_called(person, entry.name) {
+  if entry.year == year and roster.index.is_or_was_loosely_called(person, entry.name) {
     earlier + [entry.wish]
   } else {
     earlier
@@ -19,10 +20,10 @@ spec fn wishes_of(person: Person, roster: Roster, entries: [Entry], year: Year) 
 
 // Gives each person their wishes for `year`, and lists the names on those that are nobody's.
 pub fn added_to(roster: Roster, entries: [Entry], year: Year) -> Roster {
-  proved require roster.reuses_no_name()
+  proved require roster.index.reuses_no_name(roster.people)
 
   // They get just their own, and nothing else about them changes.
-  claim result.people.size == roster.people.size and result.names_today == roster.names_today
+  claim result.people.size == roster.people.size and result.index == roster.index
   claim every at, person in roster.people {
     result.people[at] == Person { ..person, wishes: result.people[at].wishes }
       and result.people[at].wishes == wishes_of(person, roster, entries, year)
@@ -36,7 +37,7 @@ pub fn added_to(roster: Roster, entries: [Entry], year: Year) -> Roster {
     }
 
     if entry.year != year { continue }
-    name = roster.name_today(entry.name)
+    name = roster.index.name_today(entry.name)
     by_owner.get_or_insert(spelling.strict_key(name), []).push(entry.wish)
     names.push(name)
   }

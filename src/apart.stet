@@ -1,19 +1,22 @@
 // Who mustn't be drawn for each other, such as former spouses.
 import ./family { Person }
-import ./rosters { Roster, Unmatched }
+import ./rosters { Matched, NameIndex }
 import ./spelling
 
+// The names in each row's cell of keep_apart, as they were typed, by the name of that row's person.
+pub type Cells = Map<Text, List<Text>>
+
 // Whether this row's cell names `other`, by any of their names.
-pub spec fn names(roster: Roster, row: Person, other: Person) -> Bool {
-  any name in row.kept_apart { roster.index.is_or_was_loosely_called(other, name) }
+pub spec fn names(row: Person, other: Person, cells: Cells, index: NameIndex) -> Bool {
+  cells.get(row.name) is some(cell)
+    and any name in cell { index.is_or_was_loosely_called(other, name) }
 }
 
-// Whether `people` are the roster's, and two are kept apart just if either's row names the other.
-pub spec fn is_as_asked(roster: Roster, people: [Person]) -> Bool {
-  people.size == roster.people.size and every first, a in roster.people {
-    every second, b in roster.people {
-      family.are_kept_apart(people[first], people[second])
-        == (names(roster, a, b) or names(roster, b, a))
+// Whether two of `people` are kept apart just if either's row names the other.
+pub spec fn is_as_asked(people: [Person], cells: Cells, index: NameIndex) -> Bool {
+  every a in people {
+    every b in people {
+      family.are_kept_apart(a, b) == (names(a, b, cells, index) or names(b, a, cells, index))
     }
   }
 }
@@ -21,43 +24,55 @@ pub spec fn is_as_asked(roster: Roster, people: [Person]) -> Bool {
 // Puts each pair that a row asks for on both people's lists, under today's names. The lists are
 // sorted and have no repeats, so the same pairs come out the same however they were written.
 // A name that's nobody's is only listed, since that person may be sitting this year out.
-pub fn matched(roster: Roster) -> Roster {
-  proved require family.has_distinct_names(roster.people),
-    roster.index.reuses_no_name(roster.people)
-  claim is_as_asked(roster, result.people)
+pub fn matched(people: [Person], cells: Cells, index: NameIndex) -> Matched {
+  proved require family.has_distinct_names(people), index.reuses_no_name(people)
+  claim is_as_asked(result.people, cells, index)
 
   // Nothing else about anyone changes.
-  claim result.index == roster.index
-  claim every at, person in roster.people {
+  claim result.people.size == people.size
+  claim every at, person in people {
     result.people[at] == Person { ..person, kept_apart: result.people[at].kept_apart }
   }
 
-  positions = family.positions(roster.people)
-  others = both_ways(roster.people.map(row => named_by(row, roster, positions)))
-  people = List.filled_by(roster.people.size, at => {
-    Person { ..roster.people[at], kept_apart: names_at(others[at], roster.people) }
+  positions = family.positions(people)
+  others = both_ways(people.map(row => named_by(row, people, cells, index, positions)))
+  parted = List.filled_by(people.size, at => {
+    Person { ..people[at], kept_apart: names_at(others[at], people) }
   })
 
-  typed =
-    roster.people.flat_map(person => person.kept_apart.map(name => roster.index.name_today(name)))
-  unmatched = Unmatched { ..roster.unmatched, kept_apart: family.unmatched(typed, people) }
-  Roster { ..roster, people, unmatched }
+  prove every first, a in people {
+    every second, b in people {
+      parted[first].kept_apart.has(b.name)
+          == (names(a, b, cells, index) or names(b, a, cells, index))
+        and names(parted[first], parted[second], cells, index) == names(a, b, cells, index)
+    }
+  }
+
+  var typed = List<Text>()
+  for _, cell in cells { typed += cell.map(name => index.name_today(name)) }
+  Matched { people: parted, unmatched: family.unmatched(typed, people) }
 }
 
-// Where those whom this row names are in the roster.
-fn named_by(row: Person, roster: Roster, positions: Map<Text, Size>) -> List<Int> {
-  proved require family.has_distinct_names(roster.people),
-    roster.index.reuses_no_name(roster.people)
+// Where those whom this row names are in `people`.
+fn named_by(
+  row: Person,
+  people: [Person],
+  cells: Cells,
+  index: NameIndex,
+  positions: Map<Text, Size>,
+) -> List<Int> {
+  proved require family.has_distinct_names(people), index.reuses_no_name(people)
   proved require every name: Text {
-    every at, person in roster.people {
+    every at, person in people {
       (positions.get(name) == at) == (spelling.strict_key(person.name) == name)
     }
   }
 
-  claim every at, other in roster.people { result.has(at) == names(roster, row, other) }
+  claim every at, other in people { result.has(at) == names(row, other, cells, index) }
 
-  row.kept_apart.filter_map(
-    name => positions.get(spelling.strict_key(roster.index.name_today(name))).map(at => Int(at))
+  cell = cells.get(row.name) else return []
+  cell.filter_map(
+    name => positions.get(spelling.strict_key(index.name_today(name))).map(at => Int(at))
   )
 }
 

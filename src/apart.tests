@@ -1,13 +1,14 @@
 import ./samples
 
 // Each letter in a cell is a name. A was once called X.
-fn matching(cells: [Str]) -> Roster {
-  var people = samples.households("AB C D")
-  for at, cell in cells {
-    people[at].kept_apart = cell.char_list().map(letter => "{letter}")
+fn matching(typed: [Str]) -> Matched {
+  people = samples.households("AB C D")
+  var cells = Map<Text, List<Text>>()
+  for at, cell in typed {
+    cells[people[at].name] = cell.char_list().map(letter => "{letter}")
   }
 
-  matched(samples.roster(people, [("X", "A")]))
+  matched(people, cells, samples.index(people, [("X", "A")]))
 }
 
 test "the same pairs come out the same, whichever row has them and under whatever name" {
@@ -16,7 +17,7 @@ test "the same pairs come out the same, whichever row has them and under whateve
 }
 
 test "a name that matches nobody keeps nobody apart, and is listed once" {
-  roster = matching(["z", "", "Zy", ""])
-  expect roster.people == samples.households("AB C D") and roster.unmatched.kept_apart == ["y", "Z"]
-  expect matching(["b", "", "x", ""]).unmatched == Unmatched {}
+  found = matching(["z", "", "Zy", ""])
+  expect found.people == samples.households("AB C D") and found.unmatched == ["y", "Z"]
+  expect matching(["b", "", "x", ""]).unmatched.is_empty()
 }

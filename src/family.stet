@@ -19,7 +19,7 @@ pub data Person {
   spending: Spending = Spending {},
   address: List<Text> = [],  // Its lines, of which there are none if it isn't known.
   wishes: List<Wish> = [],   // Those for the year of the draw.
-  // The names of those whom they're kept apart from, as typed until `apart.matched` has run.
+  // Those whom they're kept apart from, by the names that they have in the same list.
   kept_apart: List<Text> = [],
 }
 

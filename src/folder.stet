@@ -7,8 +7,6 @@
 //     2027/notes/Ada.txt    a note for each giver
 import bytes
 import io
-import ./addresses
-import ./apart
 import ./draws { Draw }
 import ./family
 import ./history { Gift, Year }
@@ -35,19 +33,14 @@ pub fn Folder.roster(self, year: Year) -> Roster {
 
   // Those who are kept apart are just those whom people.csv asked to be.
   claim if succeeds {
-    last sheets.read_people returned sheet and apart.is_as_asked(sheet, result.people)
+    last sheets.read_people returned sheet and sheet.is_followed_by(result.people)
   }
 
-  var typed = sheets.read_people(io.read_text("{@path}/people.csv")) catch sheets.Mistake(e) {
+  listed = sheets.read_people(io.read_text("{@path}/people.csv")) catch sheets.Mistake(e) {
     fail BadFile { message: "people.csv, line {e.line}: {e.message}" }
   }
 
-  typed.people = addresses.shared(typed.people)
-  roster = apart.matched(wishes.added_to(typed, @wishes(), year))
-
-  // `read_people` is proved to pass this, but a Draw's claim needs the check to have returned.
-  if not family.is_unambiguous(roster.people) { panic("the list of people is ambiguous") }
-  roster
+  listed.roster(@wishes(), year)
 }
 
 fn Folder.wishes(self) -> List<wishes.Entry> {

@@ -2,11 +2,14 @@
 import ./family { Person }
 import ./spelling { loose_key, strict_key }
 
-// What people.csv and wishes.csv say.
+// All that people.csv and wishes.csv say, put together by `PeopleSheet.roster`.
 pub data Roster { people: List<Person>, index: NameIndex, unmatched: Unmatched = Unmatched {} }
 
 // The names that match nobody, on this year's wishes and in the column keep_apart.
 pub data Unmatched { wishers: List<Text> = [], kept_apart: List<Text> = [] }
+
+// The people once their wishes or their quarrels have been added, and the names that match nobody.
+pub data Matched { people: List<Person>, unmatched: List<Text> }
 
 // The row of people.csv that each name or former name is on, by that name's loose key.
 pub data NameIndex { listings: Map<Text, Listing> = Map() }

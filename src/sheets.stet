@@ -1,8 +1,10 @@
 // Reads the spreadsheets that the organizer writes.
 import csv
+import ./apart
 import ./family { Amount, Person, Spending, Wish }
 import ./history { Gift, Year }
-import ./rosters { Listing, NameIndex, Roster }
+import ./people_sheet { PeopleSheet }
+import ./rosters { Listing, NameIndex }
 import ./spelling
 import ./wishes
 
@@ -19,7 +21,7 @@ const not_in_file_names = `/\:*?"<>|`
 const separators: List<csv.Separator> = [',', ';', '\t', '|']
 
 // The people come in order of their names. Each place is spelled as it is in its first row.
-pub fn read_people(text: Str) -> Roster {
+pub fn read_people(text: Str) -> PeopleSheet {
   // Nobody is listed twice, and each household and country has one spelling.
   claim if succeeds {
     family.has_distinct_names(result.people) and family.has_one_place_per_strict_key(result.people)
@@ -75,7 +77,6 @@ pub fn read_people(text: Str) -> Roster {
       ships_abroad: row.yes_or_no("ships_abroad"),
       spending: row.spending(),
       address: row.lines("address"),
-      kept_apart: row.names("keep_apart"),
     })
   }
 
@@ -84,8 +85,12 @@ pub fn read_people(text: Str) -> Roster {
   }
 
   add_former_names(rows, edit index)
-  check_keep_apart(rows, index)
-  Roster { people: people.sorted_by(person => spelling.strict_key(person.name)), index }
+  keep_apart = read_keep_apart(rows, index)
+  PeopleSheet {
+    people: people.sorted_by(person => spelling.strict_key(person.name)),
+    index,
+    keep_apart,
+  }
 }
 
 // `index` comes with every row's name.
@@ -106,9 +111,11 @@ fn add_former_names(rows: [Row], edit index: NameIndex) {
   }
 }
 
-fn check_keep_apart(rows: [Row], index: NameIndex) {
+fn read_keep_apart(rows: [Row], index: NameIndex) -> apart.Cells {
+  var cells = Map<Text, List<Text>>()
   for row in rows {
-    for name in row.names("keep_apart") {
+    names = row.names("keep_apart")
+    for name in names {
       line = index.line_of(name)
       if line == row.line {
         fail row.mistake("{name} is this row's own person; keep_apart can only name others")
@@ -118,7 +125,11 @@ fn check_keep_apart(rows: [Row], index: NameIndex) {
         fail row.mistake("nobody is called \"{name}\"; use / between the names in keep_apart")
       }
     }
+
+    if not names.is_empty() { cells[row.name()] = names }
   }
+
+  cells
 }
 
 // `drawing` is the year that this is the history of.

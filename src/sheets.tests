@@ -9,8 +9,8 @@ fn mistake_in(text: Str) -> Text {
 }
 
 test "people are read in order of their names, with one spelling for each place" {
-  roster = read_people("{headings}bo, The  Bergs ,Sweden,YES,10,25\nAda,the bergs,SWEDEN,no,,\n")
-  expect roster.people == [
+  sheet = read_people("{headings}bo, The  Bergs ,Sweden,YES,10,25\nAda,the bergs,SWEDEN,no,,\n")
+  expect sheet.people == [
     Person { name: "Ada", household: "The Bergs", country: "Sweden" },
     Person {
       name: "bo",
@@ -75,11 +75,11 @@ test "history has to be from earlier years" {
 
 // Whether these two are read as different households or countries. A refusal does no harm.
 fn splits_a_place(label: Str, retyped: Str) -> Bool {
-  roster = read_people("{headings}A,{label},{label},no,,\nB,{retyped},{retyped},no,,\n") catch _ {
+  sheet = read_people("{headings}A,{label},{label},no,,\nB,{retyped},{retyped},no,,\n") catch _ {
     return false
   }
 
-  people = roster.people
+  people = sheet.people
   people[0].household != people[1].household or people[0].country != people[1].country
 }
 
@@ -197,10 +197,10 @@ fn with_former_names(ada: Str, bo: Str) -> Text {
 }
 
 test "former names match as names do, and blank or repeated pieces add nothing" {
-  roster = read_people(with_former_names("/ Zoë  Ann /\u{a0}/ADA/ Addy/addy", " /\u{200b}"))
-  expect roster.index.listings.keys() == ["ada", "bo", "zoë ann", "addy"]
-  expect roster.index.name_today(each("ZOE\u{308} ann", "Addy", "ada")) == "Ada"
-  for name in ["Zoe Ann", "Bo", ""] { expect roster.index.name_today(name) == name }
+  sheet = read_people(with_former_names("/ Zoë  Ann /\u{a0}/ADA/ Addy/addy", " /\u{200b}"))
+  expect sheet.index.listings.keys() == ["ada", "bo", "zoë ann", "addy"]
+  expect sheet.index.name_today(each("ZOE\u{308} ann", "Addy", "ada")) == "Ada"
+  for name in ["Zoe Ann", "Bo", ""] { expect sheet.index.name_today(name) == name }
 }
 
 test "a former name that's another row's name or former name is refused, with its line" {
@@ -220,8 +220,9 @@ fn with_keep_apart(cell: Str) -> Text {
 }
 
 test "the names in keep_apart are tidied, and blank pieces are dropped" {
-  people = read_people(with_keep_apart("/ addy /\u{a0}/Zoë  Ann/")).people
-  expect people[0].kept_apart.is_empty() and people[1].kept_apart == ["addy", "Zoë Ann"]
+  sheet = read_people(with_keep_apart("/ addy /\u{a0}/Zoë  Ann/"))
+  expect sheet.keep_apart.keys() == ["Bo"] and sheet.keep_apart["Bo"] == ["addy", "Zoë Ann"]
+  expect sheet.people.all(person => person.kept_apart.is_empty())
 }
 
 test "a row that keeps its own person apart is refused with its line, under any of their names" {

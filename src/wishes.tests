@@ -1,7 +1,8 @@
 import ./samples
 
 test "a year's wishes go to their owners in the sheet's order, and other names are listed" {
-  roster = samples.roster(samples.households("A B C"), [("Al", "A")])
+  people = samples.households("A B C")
+  index = samples.index(people, [("Al", "A")])
   entries = [
     (2027, "a", "socks"),
     (2027, "zed", "a hat"),
@@ -14,9 +15,9 @@ test "a year's wishes go to their owners in the sheet's order, and other names a
     (2027, "boo", "a scarf"),
   ].map(((year, name, text)) => Entry { year, name, wish: Wish { text } })
 
-  wishing = added_to(roster, entries, 2027)
+  wishing = matched(people, entries, 2027, index)
   expect wishing.people.map(person => person.wishes.map(wish => wish.text).join(", "))
     == ["socks, a novel, socks", "", "tea"]
-  expect wishing.unmatched.wishers == ["boo", "Zed"]
-  expect added_to(roster, entries, 2025) == roster
+  expect wishing.unmatched == ["boo", "Zed"]
+  expect matched(people, entries, 2025, index) == Matched { people, unmatched: [] }
 }

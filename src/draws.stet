@@ -225,6 +225,7 @@ spec fn Draw.is_buyer(self, person: Person) -> Bool {
 
 // Whether giving `bought` these names would change this person's entry in this draw.
 spec fn Draw.is_named(self, person: Person, names: [Text]) -> Bool {
+  opaque
   any entry in @people {
     family.is_strictly_same(entry, person) and entry.is_named_in(names, @people)
   }

@@ -1,5 +1,5 @@
 // One year's draw. This is the only module that holds who gives to whom.
-part proofs/draws
+part draws/purchases, draws/season, proofs/draws
 
 import bytes { Bytes }
 import random
@@ -43,8 +43,6 @@ pub type Draw {
   claim @assignments.all(assignment => assignment.since <= @edition)
 
 pub Draw is Bytes { is_saved = true }
-
-pub data UnmatchedName { name: Text }
 
 // Two people of a draw whom the roster takes for one.
 pub data Merged { first: Text, second: Text }
@@ -201,54 +199,12 @@ pub fn Draw.needs_mending(self, people: [Person]) -> Bool {
   @people != people or @has_undone_purchase
 }
 
-// Whether `giver` has bought a present for `recipient`, and they still live in different
-// households.
-spec fn Draw.has_present(self, giver: Person, recipient: Person) -> Bool {
-  giver.household != recipient.household and any was, assignment in @assignments {
-    @has_bought[was]
-      and family.is_strictly_same(@people[was], giver)
-      and family.is_strictly_same(@people[assignment.recipient], recipient)
-  }
-}
-
-// The same, whether or not the present has been bought.
+// Whether `giver` has `recipient`, and they still live in different households.
 spec fn Draw.has_pair(self, giver: Person, recipient: Person) -> Bool {
   giver.household != recipient.household and any was, assignment in @assignments {
     family.is_strictly_same(@people[was], giver)
       and family.is_strictly_same(@people[assignment.recipient], recipient)
   }
-}
-
-spec fn Draw.is_buyer(self, person: Person) -> Bool {
-  any was, other in @people { @has_bought[was] and family.is_strictly_same(other, person) }
-}
-
-// Whether giving `bought` these names would change this person's entry in this draw.
-spec fn Draw.is_named(self, person: Person, names: [Text]) -> Bool {
-  opaque
-  any entry in @people {
-    family.is_strictly_same(entry, person) and entry.is_named_in(names, @people)
-  }
-}
-
-// Whether `next` may be saved in place of this draw. Each buyer who still takes part keeps their
-// recipient, and stays a buyer unless they're named in `undone`.
-pub spec fn Draw.is_honored_by(self, next: Draw, undone: [Text]) -> Bool {
-  next.year == @year and every giver, person in next.people {
-    (if @is_buyer(person) and not @is_named(person, undone) { next.has_bought[giver] })
-      and every recipient, other in next.people {
-        if @has_present(person, other) { next.assignments[giver].recipient == recipient }
-      }
-  }
-}
-
-pub proof fn honors_itself(draw: Draw) { claim draw.is_honored_by(draw, []) }
-
-// Undoing one person's purchase is no excuse for losing another's, however alike their names are.
-pub proof fn undoing_spares_others(draw: Draw, next: Draw, undoer: Size, buyer: Size) {
-  require undoer < draw.people.size, buyer < draw.people.size, undoer != buyer
-  require next.people == draw.people, draw.is_honored_by(next, [draw.people[undoer].name])
-  claim if draw.has_bought[buyer] { next.has_bought[buyer] }
 }
 
 // Whether `next` has today's names, and differs from this draw in nothing else.
@@ -265,13 +221,6 @@ pub spec fn Draw.is_renamed_as(self, next: Draw, roster: Roster) -> Bool {
     and every at, person in @people {
       next.people[at] == Person { ..person, name: roster.index.name_today(person.name) }
     }
-}
-
-// Whether `next` may be saved in place of this draw, once its people have the roster's names.
-pub spec fn Draw.is_honored_under(self, roster: Roster, next: Draw) -> Bool {
-  any renamed: Draw {
-    @is_renamed_as(renamed, roster) and renamed.is_honored_by(next, [])
-  }
 }
 
 // The same draw, with each name as the roster has it today. A mend starts from this.
@@ -534,85 +483,6 @@ pub fn Draw.mended(self, people: [Person], past: [Gift], edit rng: random.Rng) -
 
   check_exchange(people, assignments)
   Draw { ..self, edition, people, has_undone_purchase: false, has_bought, assignments }
-}
-
-// Records that the people with these names have bought their presents, or haven't after all.
-pub fn Draw.with_purchases(self, names: [Text], has_bought: Bool) -> Draw {
-  // It's refused just if one of the names is nobody's.
-  claim succeeds == every name in names {
-    any person in @people { person.is_strictly_or_solely_called(name, @people) }
-  }
-
-  // It marks those who are named and nobody else, and changes no pairing.
-  claim if succeeds {
-    result.year == @year
-      and result.edition == @edition
-      and result.people == @people
-      and result.assignments == @assignments
-      and every giver, person in @people {
-        result.has_bought[giver]
-          == if person.is_named_in(names, @people) { has_bought } else { @has_bought[giver] }
-      }
-  }
-
-  claim if succeeds {
-    @is_honored_by(result, if has_bought { [] } else { names })
-  }
-
-  is_named = who_is_named(@people, names)
-  marks = List.filled_by(@people.size, giver => {
-    if is_named[giver] { has_bought } else { @has_bought[giver] }
-  })
-
-  is_undone = not has_bought and marks != @has_bought
-  proof honors_itself(self)
-  Draw { ..self, has_undone_purchase: @has_undone_purchase or is_undone, has_bought: marks }
-}
-
-fn who_is_named(people: [Person], names: [Text]) -> List<Bool> {
-  proved require family.has_distinct_names(people)
-  claim succeeds == every name in names {
-    any person in people { person.is_strictly_or_solely_called(name, people) }
-  }
-
-  claim if succeeds {
-    result.size == people.size
-      and every at, person in people { result[at] == person.is_named_in(names, people) }
-  }
-
-  meant = family.positions_meant(people, names)
-  if meant.find(none) is some(at) { fail UnmatchedName { name: names[at] } }
-  List.filled_by(people.size, position => meant.has(position))
-}
-
-// Whether people with these two names take part, and live in different households.
-spec fn Draw.has_apart(self, giver: Person, recipient: Person) -> Bool {
-  any a in @people {
-    any b in @people {
-      family.is_strictly_same(a, giver)
-        and family.is_strictly_same(b, recipient)
-        and a.household != b.household
-    }
-  }
-}
-
-// A present that's bought is still for the right person after any number of mends and purchases, so
-// long as its purchase isn't undone, and the two take part and live apart throughout.
-// `undone` has the names that were given to `bought --undo` to make each draw from the one before.
-pub proof fn present_lasts(season: [Draw], undone: [List<Text>], giver: Person, recipient: Person) {
-  require season.size > 0, undone.size == season.size, season[0].has_present(giver, recipient)
-  require every at in 1..season.size {
-    season[at - 1].is_honored_by(season[at], undone[at])
-      and not season[at - 1].is_named(giver, undone[at])
-      and season[at].has_apart(giver, recipient)
-  }
-
-  claim season[season.size - 1].has_present(giver, recipient)
-
-  if season.size > 1 {
-    last = season.size - 1
-    present_lasts(season[..last], undone[..last], giver, recipient)
-  }
 }
 
 // This gives away a secret, so it's only for the giver's own note.

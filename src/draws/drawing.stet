@@ -23,10 +23,8 @@ pub fn draw(
     }
   }
 
-  // No other draw has fewer repeats from some year, unless it has more from a later one.
-  claim if succeeds { first_problem(people, past).is_best(result.chosen()) }
-
-  // All that the organizer can see of it follows from what they entered.
+  // No other draw has fewer repeats from some year, unless it has more from a later one. And all
+  // that the organizer can see of it follows from what they entered.
   claim if succeeds { result.is_first_edition(year, old currency, people, past) }
 
   // If there's no draw, the givers who are named have too few possible recipients among them.

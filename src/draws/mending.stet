@@ -22,22 +22,12 @@ pub fn Draw.mended(self, people: [Person], past: [Gift], edit rng: random.Rng) -
   proved require family.is_unambiguous(people)
 
   // Whoever has bought a present keeps their recipient.
-  claim if succeeds {
-    every giver in 0..people.size {
-      every recipient in 0..people.size {
-        if @has_present(people[giver], people[recipient]) {
-          result.assignments[giver].recipient == recipient
-        }
-      }
-    }
-  }
+  claim if succeeds { @is_honored_by(result, []) }
 
   // Every buyer is still a buyer, and nobody else becomes one.
   claim if succeeds {
     every giver, person in people { result.has_bought[giver] == @is_buyer(person) }
   }
-
-  claim if succeeds { @is_honored_by(result, []) }
 
   // Only a buyer can be left with someone whom they couldn't be given today.
   claim if succeeds {

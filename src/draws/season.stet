@@ -29,7 +29,7 @@ pub proof fn undoing_spares_others(draw: Draw, next: Draw, undoer: Size, buyer: 
 }
 
 // Whether people with these two names take part, and live in different households.
-spec fn Draw.has_apart(self, giver: Person, recipient: Person) -> Bool {
+spec fn Draw.has_in_different_households(self, giver: Person, recipient: Person) -> Bool {
   any a in @people {
     any b in @people {
       family.is_strictly_same(a, giver)
@@ -40,14 +40,14 @@ spec fn Draw.has_apart(self, giver: Person, recipient: Person) -> Bool {
 }
 
 // A present that's bought is still for the right person after any number of mends and purchases, so
-// long as its purchase isn't undone, and the two take part and live apart throughout.
+// long as its purchase isn't undone, and the two take part from different households throughout.
 // `undone` has the names that were given to `bought --undo` to make each draw from the one before.
 pub proof fn present_lasts(season: [Draw], undone: [List<Text>], giver: Person, recipient: Person) {
   require season.size > 0, undone.size == season.size, season[0].has_present(giver, recipient)
   require every at in 1..season.size {
     season[at - 1].is_honored_by(season[at], undone[at])
       and not season[at - 1].is_named(giver, undone[at])
-      and season[at].has_apart(giver, recipient)
+      and season[at].has_in_different_households(giver, recipient)
   }
 
   claim season[season.size - 1].has_present(giver, recipient)

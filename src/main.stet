@@ -3,9 +3,11 @@ import io
 import random
 import system
 import ./draws { Draw }
+import ./family
 import ./folder { Folder }
 import ./history { Year }
 import ./reports
+import ./rosters { Roster }
 
 // Draws secret gift assignments for a family. FOLDER holds people.csv, whose columns are name,
 // household, country, ships_abroad (yes or no) and, if you like, spend_min, spend_max, address,
@@ -92,28 +94,38 @@ fn draw_year(home: Folder, year: Year, currency: Text?) -> Text {
   }
 
   roster = home.roster(year)
-  people = roster.people
-  if home.latest_draw() is some(latest) and latest.year >= year {
-    if latest.year == year { home.check_is_current(latest) }
-    if latest.year != year or latest.people != people or latest.currency != currency {
-      fail Failure.refused(
-        "{latest.year} is already drawn; use mend, or delete the folder {latest.year} to start over"
-      )
-    }
-
-    proof draws.honors_itself(latest)
-    publish(home, latest)
-    return reports.already_drawn(latest, roster.unmatched)
+  match home.latest_draw() {
+    some(latest) if latest.year == year => repeat_draw(home, latest, currency, roster)
+    some(latest) if latest.year > year => fail already_drawn(latest.year)
+    else => draw_new_year(home, year, currency, roster)
   }
+}
+
+fn draw_new_year(home: Folder, year: Year, currency: Text?, roster: Roster) -> Text {
+  proved require family.is_unambiguous(roster.people), roster.index.reuses_no_name(roster.people)
 
   past = history.renamed(home.past(year), roster)
   var rng = new_rng()
-  drawn = draws.draw(year, currency, people, past, edit rng) catch e {
-    fail Failure.no_draw(reports.no_draw(e, people))
+  drawn = draws.draw(year, currency, roster.people, past, edit rng) catch e {
+    fail Failure.no_draw(reports.no_draw(e, roster.people))
   }
 
   publish(home, drawn)
   reports.drawn(drawn, past, roster.unmatched)
+}
+
+// Writes the saved draw's notes again, which finishes a run that was cut short.
+fn repeat_draw(home: Folder, saved: Draw, currency: Text?, roster: Roster) -> Text {
+  home.check_is_current(saved)
+  if saved.people != roster.people or saved.currency != currency { fail already_drawn(saved.year) }
+
+  proof draws.honors_itself(saved)
+  publish(home, saved)
+  reports.already_drawn(saved, roster.unmatched)
+}
+
+fn already_drawn(year: Year) -> Failure {
+  :refused("{year} is already drawn; use mend, or delete the folder {year} to start over")
 }
 
 // Only the latest year can be mended, since the earlier ones are its history.

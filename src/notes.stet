@@ -4,8 +4,15 @@ import ./draws { Assignment, Draw, Edition }
 import ./family { Person, Spending }
 import ./history { Year }
 
-// A note's own words and its numbers fit in this.
-const wording_bytes = 640
+// Room for all of a note but its names, places, address, wishes and currency. The claims below
+// prove that each part fits, even if every edition and amount has 19 digits, which is the most for
+// an Int. The notes are padded to a size that follows from this, so changing it changes every
+// note's file.
+const wording_bytes = other_words_bytes + change_lines_bytes + spending_line_bytes
+
+const change_lines_bytes = 112  // The lines on a changed address and changed wishes take up to 105.
+const spending_line_bytes = 64  // "Spend 10 to 30 EUR." takes up to 50, without its currency.
+const other_words_bytes = 464   // The rest of what `note` writes takes up to about 410.
 
 const title = "Family gift draw"
 
@@ -185,7 +192,7 @@ fn note(draw: Draw, position: Size) -> Text {
 fn about(recipient: Person, assignment: Assignment, spending: Spending, currency: Text?) -> Text {
   claim result == telling_of(recipient, assignment, spending, currency)
   claim result.size
-    <= 112
+    <= change_lines_bytes
       + details.showing_address(recipient.address).size
       + details.showing_wishes(recipient.wishes, none, currency).size
 
@@ -251,7 +258,7 @@ fn spending_for(giver: Person, recipient: Person) -> Spending {
 
 fn spending_advice(spending: Spending, currency: Text?) -> Text {
   claim result == asking_for(spending, currency)
-  claim result.size <= 64 + (currency?.size else 0)
+  claim result.size <= spending_line_bytes + (currency?.size else 0)
 
   unit = if currency is some(name) { " {name}" } else { "" }
   match (spending.least, spending.most) {

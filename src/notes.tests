@@ -46,6 +46,12 @@ test "each note has its own giver's recipient, and all are the same size" (seed:
   }
 }
 
+test "a note's file has 640 bytes for its wording, then room for the labels, and a last line break" {
+  var rng = random.new(1)
+  texts = all(draws.draw(2027, "EUR", samples.households("A B"), [], edit rng))
+  expect texts[0].size == 640 + "A B B Peru EUR".replace(" ", "").size + 1
+}
+
 test "the notes' size doesn't show whether two people with long names were paired" {
   var people = samples.households("A B C D"), sizes = Set<Int>()
   (people[0].name, people[1].name) = ("अ".repeat(50), "ब".repeat(50))

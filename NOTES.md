@@ -27,7 +27,7 @@ These are the ones that neither SPEC.md nor README.md gives.
   is the same giver with the same recipient, and counts for the last year that it happened.
 - A mend has the fewest new repeats, in that order, even if that moves more givers. A pairing that
   stands is no new repeat, so history never undoes one. Next it has the fewest newcomers giving to
-  newcomers, or two who join together would know that they have each other.
+  newcomers, or two who join together would know that they have each other. Few changes come last.
 - A buyer who has to get a new recipient still counts as a buyer, and so keeps the new one, even if
   the first comes back.
 - After `bought --undo`, the next mend makes a new edition, and parts a pair that only the purchase

@@ -18,7 +18,7 @@ pub data PeopleSheet {
 pub fn PeopleSheet.roster(self, entries: [wishes.Entry], year: Year) -> Roster {
   proved require family.has_distinct_names(@people), @index.reuses_no_name(@people)
   claim family.is_unambiguous(result.people) and result.index.reuses_no_name(result.people)
-  claim @is_followed_by(result.people)
+  claim result.index == @index and @is_followed_by(result.people)
 
   housed = addresses.shared(@people)
   wishing = wishes.matched(housed, entries, year, @index)
